@@ -1,0 +1,3 @@
+# weather-loops
+
+Renders forecast animations from coarse to fine as airtime approaches.

@@ -1,0 +1,57 @@
+// The show file: the maps that the presenter needs, in the order in which they're shown.
+import json { Json }
+
+pub type Positive = Int where it >= 1
+
+// A map's name is also a folder's name and a renderer's argument.
+pub type MapName = Text
+  where is_map_name(it), "must be lower-case letters, digits, - and _, and can't begin with -"
+
+fn is_map_name(name: Str) -> Bool {
+  not name.is_empty()
+    and not name.starts_with("-")
+    and name.bytes.all(byte => byte is 'a'..='z' | '0'..='9' | '-' | '_')
+}
+
+// At its smoothest, a map has a frame every `step_minutes`, from `from` to `to` inclusive. Frames
+// are numbered from 0.
+pub data WeatherMap {
+  name: MapName,
+  from: Moment,
+  to: Moment,
+  step_minutes: Positive,
+  min_frames: Positive,  // A loop is usable if it has at least this many.
+  slot_ms: Positive,
+}
+  where from.micros() % 60_000_000 == 0, "from must be on a whole minute",
+    is_whole_steps(from, to, step_minutes), "to must be a whole number of steps after from",
+    min_frames <= count_frames(from, to, step_minutes), "min_frames is more than the map has",
+    slot_ms >= count_frames(from, to, step_minutes), "slot_ms must allow 1 ms for each frame"
+
+fn is_whole_steps(from: Moment, to: Moment, step_minutes: Positive) -> Bool {
+  span = (to - from).micros()
+  span >= 0 and span % 60_000_000 == 0 and span / 60_000_000 % step_minutes == 0
+}
+
+fn count_frames(from: Moment, to: Moment, step_minutes: Positive) -> Int {
+  (to - from).micros() / 60_000_000 / step_minutes + 1
+}
+
+pub fn WeatherMap.frame_count(self) -> Positive { count_frames(@from, @to, @step_minutes) }
+
+// Returns the time whose weather this frame shows.
+pub fn WeatherMap.time_of(self, frame: Int) -> Moment {
+  require 0 <= frame < @frame_count()
+  claim result.micros() == @from.micros() + frame * @step_minutes * 60_000_000
+  claim @from <= result <= @to
+
+  @from + 1m * (frame * @step_minutes)
+}
+
+pub data Show { maps: List<WeatherMap> }
+  where not maps.is_empty(), "needs at least one map",
+    Set.of(maps.map(map => map.name)).size == maps.size, "two maps have the same name"
+
+pub Show is Json
+
+pub fn parse(text: [u8]) -> Show { json.decode_strict<Show>(text) }

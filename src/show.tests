@@ -1,0 +1,37 @@
+const rain = `
+  {"name": "rain", "from": "2027-01-06T18:00:00Z", "to": "2027-01-07T06:00:00Z",
+    "step_minutes": 30, "min_frames": 4, "slot_ms": 8000}
+  `
+
+fn refusal(maps: Str) -> Text {
+  _ = parse("\{\"maps\": [{maps}]}") catch e { return "{e}" }
+  "accepted"
+}
+
+test "a map has a frame at each step, including both ends" {
+  map = parse("\{\"maps\": [{rain}]}").maps[0]
+  expect map.frame_count() == 25
+  expect map.time_of(0) == map.from and map.time_of(1) == map.from + 30m
+  expect map.time_of(24) == map.to
+}
+
+test "a show that can't be drawn is refused, with the reason" {
+  expect refusal("").contains("at least one map")
+  expect refusal("{rain}, {rain}").contains("same name")
+  expect refusal(rain.replace("rain", each("", "../up", "-x", "Rain"))).contains("lower-case")
+  expect refusal(rain.replace("18:00:00", "18:00:30")).contains("whole minute")
+  expect refusal(rain.replace("06:00:00", "06:10:00")).contains("whole number of steps")
+  expect refusal(rain.replace("01-07", "01-05")).contains("whole number of steps")
+  expect refusal(rain.replace(": 30", ": 0")).contains("step_minutes")
+  expect refusal(rain.replace(": 30", ": {Int.max_value()}")).contains("whole number of steps")
+  expect refusal(rain.replace(": 4", ": 26")).contains("min_frames is more")
+  expect refusal(rain.replace("8000", "24")).contains("1 ms for each frame")
+  expect refusal(rain.replace("slot_ms", "slot")).contains("slot")
+}
+
+test "a damaged show never panics" (position: u16, new_byte: u8) {
+  var text = copy "\{\"maps\": [{rain}]}".bytes
+  text[Int(position) % text.size] = new_byte
+  show = parse(text) catch _ { return }
+  for map in show.maps { expect map.time_of(map.frame_count() - 1) == map.to }
+}
