@@ -1,0 +1,49 @@
+import system { FakeDisk }
+import ./samples { forecast_at, midnight }
+
+with Fs, Disk, FileInfo, FileControl = FakeDisk.new()
+
+test "a stamp reads back" (minutes: u32) {
+  moment = Moment.epoch() + 1m * Int(minutes / 2)
+  expect parse_stamp(stamp(moment)) == moment
+}
+
+test "other text isn't a stamp" {
+  expect parse_stamp(
+    each("", "20270230T1200Z", "20270106t1200Z", "20270106T1200X", "202é106T1200Z")
+  ) is none
+}
+
+test "only files that are named for a past time are forecasts" {
+  names = [
+    ".20270106T0100Z.grib2",
+    "20270106T0000Z",
+    "20270106T0600Z.grib2",
+    "20270106T0600Z.grib2.idx",
+    "20270106T0700Z.part",
+    "20270106T0800Z.zarr/data",
+    "20720106T0600Z.grib2",
+    "readme.txt",
+  ]
+  for name in names { Fs.files["in/{name}"] = [] }
+
+  listing = list("in", midnight + 12h)
+  expect listing.forecasts.map(forecast => forecast.issued) == [midnight, midnight + 6h]
+  expect listing.ignored.size == 5
+}
+
+test "a forecast that's rewritten or removed has changed" {
+  Fs.files["in/20270106T0600Z.grib2"] = copy "first".bytes
+  forecast = list("in", midnight + 12h).forecasts[0]
+  expect forecast.is_unchanged("in")
+
+  io.save("in/20270106T0600Z.grib2", "corrected")
+  expect not forecast.is_unchanged("in")
+  io.remove("in/20270106T0600Z.grib2")
+  expect not forecast.is_unchanged("in")
+}
+
+test "a correction is newer than its original, and older than the next forecast" {
+  correction = Forecast { ..forecast_at(6), modified: FileTime.of(midnight + 13h), size: 1 }
+  expect forecast_at(6) < correction < forecast_at(12)
+}

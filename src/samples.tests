@@ -1,0 +1,19 @@
+// Values that several modules' tests share.
+import system { FileTime }
+import ./forecasts { Forecast }
+import ./show { WeatherMap }
+
+// 2027-01-06T00:00:00Z
+pub const midnight = Moment.from_seconds(1_799_193_600)
+
+pub fn forecast_at(hour: Int) -> Forecast {
+  issued = midnight + 1h * hour
+  file_name = "{forecasts.stamp(issued)}.grib2"
+  Forecast { issued, modified: FileTime.of(issued), size: 100, file_name }
+}
+
+// Returns a map with a frame for each hour from 18:00.
+pub fn hourly(name: Str, frames: Int, min_frames: Int, slot_ms: Int = 8000) -> WeatherMap {
+  from = midnight + 18h
+  WeatherMap { name, from, to: from + 1h * (frames - 1), step_minutes: 60, min_frames, slot_ms }
+}
