@@ -1,0 +1,104 @@
+// Which of a map's frames have been drawn, and which loop they make.
+//
+// A map is drawn in passes. The first has only frame 0, and each later one halves the stride, so it
+// fills the middle of every gap. A loop is made of a complete pass and those before it.
+import ./forecasts { Forecast }
+import ./show { Positive, WeatherMap }
+
+// Frames 0, stride, 2 * stride and so on, to the end of the map, all from one forecast.
+pub data Loop { forecast: Forecast, stride: Positive }
+
+// Returns the strides of the map's passes, from coarse to fine, as in [8, 4, 2, 1].
+pub fn strides(map: WeatherMap) -> List<Positive> {
+  var all: List<Positive> = [1]
+  while all[0] < map.frame_count() { all.insert(0, all[0] * 2) }
+  all
+}
+
+pub fn loop_length(map: WeatherMap, stride: Positive) -> Positive {
+  claim (result - 1) * stride < map.frame_count() <= result * stride
+
+  (map.frame_count() - 1) / stride + 1
+}
+
+pub fn is_usable(map: WeatherMap, stride: Positive) -> Bool {
+  loop_length(map, stride) >= map.min_frames
+}
+
+// One map's progress. `current` is the loop that would go on the air now.
+pub type Track {
+  pub readonly map: WeatherMap,
+  pub readonly current: Loop? = none,
+  drawn: Map<Forecast, Set<Int>> = Map(),
+}
+  // Every frame of the current loop has been drawn from that loop's forecast.
+  claim if @current is some(current) { is_complete(@map, @drawn, current) }
+
+spec fn is_complete(map: WeatherMap, drawn: Map<Forecast, Set<Int>>, candidate: Loop) -> Bool {
+  drawn.get(candidate.forecast) is some(frames)
+    and every place in 0..loop_length(map, candidate.stride) {
+      frames.has(place * candidate.stride)
+    }
+}
+
+pub fn Track.new(map: WeatherMap) -> Track {
+  claim every forecast: Forecast, frame: Int { not result.has_frame(forecast, frame) }
+
+  Track { map }
+}
+
+pub fn Track.has_frame(self, forecast: Forecast, frame: Int) -> Bool {
+  @drawn.get(forecast) is some(frames) and frames.has(frame)
+}
+
+pub fn Track.usable_loop(self) -> Loop? {
+  if @current is some(current) and is_usable(@map, current.stride) { current } else { none }
+}
+
+pub fn Track.add_frame(edit self, forecast: Forecast, frame: Int) {
+  require 0 <= frame < @map.frame_count()
+  claim @map == old @map
+
+  // The frame counts for its own forecast, and for no other.
+  claim every other: Forecast, number: Int {
+    @has_frame(other, number)
+      == ((old self).has_frame(other, number) or (other == forecast and number == frame))
+  }
+
+  // A usable loop only gives way to a usable one that's newer, or smoother and just as new.
+  claim if (old self).usable_loop() is some(before) {
+    @usable_loop() is some(after)
+      and (after.forecast > before.forecast
+        or (after.forecast == before.forecast and after.stride <= before.stride))
+  }
+
+  edit frames = @drawn.get_or_insert(forecast, Set())
+  frames.add(frame)
+  stride = finest_stride(@map, frames) else return
+  candidate = Loop { forecast, stride }
+  if @current is some(current) and not is_better(@map, candidate, current) { return }
+  @current = candidate
+}
+
+fn finest_stride(map: WeatherMap, frames: Set<Int>) -> Positive? {
+  claim if result is some(stride) {
+    every place in 0..loop_length(map, stride) { frames.has(place * stride) }
+  }
+
+  for stride in reverse strides(map) {
+    if every place in 0..loop_length(map, stride) { frames.has(place * stride) } { return stride }
+  }
+
+  none
+}
+
+// Among usable loops, the newest is best. Until there's one, more frames are better than fewer.
+fn is_better(map: WeatherMap, candidate: Loop, current: Loop) -> Bool {
+  match (is_usable(map, candidate.stride), is_usable(map, current.stride)) {
+    (true, false) => true
+    (false, true) => false
+    (true, true) if candidate.forecast != current.forecast => candidate.forecast > current.forecast
+    _ if candidate.stride != current.stride => candidate.stride < current.stride
+    else => candidate.forecast > current.forecast
+  }
+}

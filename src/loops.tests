@@ -1,0 +1,78 @@
+import ./samples { forecast_at, hourly }
+
+fn Track.add_frames(edit self, hour: Int, frames: [Int]) {
+  for frame in frames { @add_frame(forecast_at(hour), frame) }
+}
+
+fn loop_of(hour: Int, stride: Int) -> Loop { Loop { forecast: forecast_at(hour), stride } }
+
+test "each pass halves the stride" {
+  expect strides(hourly("rain", 1, 1)) == [1]
+  expect strides(hourly("rain", 8, 1)) == [8, 4, 2, 1]
+  expect strides(hourly("rain", 9, 1)) == [16, 8, 4, 2, 1]
+}
+
+test "the frames of an unfinished pass stay out of the loop" {
+  var track = Track.new(hourly("rain", 9, 3))
+  track.add_frames(6, [8, 4])
+  expect track.current is none
+  track.add_frames(6, [0, 2])
+  expect track.current == loop_of(6, 4)
+  track.add_frames(6, [6])
+  expect track.current == loop_of(6, 2)
+}
+
+test "another forecast's frames don't fill the gaps" {
+  var track = Track.new(hourly("rain", 9, 3))
+  track.add_frames(6, [0, 8])
+  track.add_frames(12, [4])
+  expect track.current == loop_of(6, 8) and track.usable_loop() is none
+}
+
+test "an older loop stays until the newer one is usable" {
+  var track = Track.new(hourly("rain", 9, 3))
+  track.add_frames(6, [0, 2, 4, 6, 8])
+  track.add_frames(12, [0, 8])
+  expect track.current == loop_of(6, 2)
+  track.add_frames(12, [4])
+  expect track.current == loop_of(12, 4)
+  track.add_frames(6, [1, 3, 5, 7])
+  expect track.current == loop_of(12, 4)
+}
+
+type Hour = Int where 0 <= it <= 2
+type Count = Int where 1 <= it <= 6
+
+// Tries every forecast and stride, without the code's helpers.
+fn best_loop(count: Int, min_frames: Int, drawn: Set<(Int, Int)>) -> Loop? {
+  var usable: Loop? = none, rough: Loop? = none, rough_length = 0
+  for hour in 0..=2 {
+    for stride in [8, 4, 2, 1] {
+      if stride > 1 and stride >= 2 * count { continue }
+      frames = List.filled_by(count, frame => frame).filter(frame => frame % stride == 0)
+      if not frames.all(frame => drawn.has((hour, frame))) { continue }
+      if frames.size >= min_frames { usable = loop_of(hour, stride) }
+      if frames.size >= rough_length {
+        rough = loop_of(hour, stride)
+        rough_length = frames.size
+      }
+    }
+  }
+
+  usable else rough
+}
+
+test "the current loop is the best that the frames allow, in whatever order they come" (
+  count: Count,
+  wanted: Count,
+  arrivals: List<(Hour, u8)>,
+) {
+  min_frames = min(wanted, count)
+  var track = Track.new(hourly("rain", count, min_frames)), drawn = Set<(Int, Int)>()
+  for (hour, number) in arrivals {
+    frame = Int(number) % count
+    track.add_frame(forecast_at(hour), frame)
+    drawn.add((hour, frame))
+    expect track.current == best_loop(count, min_frames, drawn)
+  }
+}
