@@ -1,0 +1,128 @@
+// The playlist, which tells the player what to show and the presenter how good it is.
+import json { Json }
+import ./frame_store
+import ./loops { Loop, Track }
+import ./show { Positive, WeatherMap }
+
+pub data Playlist { airtime: Moment, is_final: Bool, maps: List<Entry> }
+
+pub Playlist is Json
+
+pub data Entry { name: Text, slot_ms: Int, status: Status, animation: Animation? }
+
+// A rough loop has fewer frames than its map's min_frames.
+pub type Status = usable | rough | missing
+
+pub data Animation {
+  forecast: Text,
+  issued: Moment,
+  age_minutes: Int,         // at airtime
+  step_minutes: Int?,       // none if there's just one frame
+  smoothness_percent: Int,  // the share of the map's frames that the loop has
+  frames: List<Frame>,
+}
+
+pub data Frame { file: Text, time: Moment, display_ms: Int }
+
+// What doesn't divide evenly goes to the first frames, a millisecond each.
+fn display_ms(slot_ms: Positive, length: Positive, place: Int) -> Int {
+  slot_ms / length + if place < slot_ms % length { 1 } else { 0 }
+}
+
+fn list_frames(map: WeatherMap, shown: Loop) -> List<Frame> {
+  claim result.size == loops.loop_length(map, shown.stride)
+  claim result.sum(frame => frame.display_ms) == map.slot_ms
+  claim every place, frame in result {
+    frame.time == map.time_of(place * shown.stride)
+      and frame.file == frame_store.relative_path(map.name, shown.forecast, frame.time)
+      and 1 <= frame.display_ms
+      and 0 <= frame.display_ms - map.slot_ms / result.size <= 1
+  }
+
+  length = loops.loop_length(map, shown.stride)
+  var frames = List<Frame>()
+  for place in 0..length {
+    invariant frames.sum(frame => frame.display_ms)
+      == place * (map.slot_ms / length) + min(place, map.slot_ms % length)
+
+    time = map.time_of(place * shown.stride)
+    file = frame_store.relative_path(map.name, shown.forecast, time)
+    frames.push(Frame { file, time, display_ms: display_ms(map.slot_ms, length, place) })
+  }
+
+  frames
+}
+
+fn Entry.of(track: Track, airtime: Moment) -> Entry {
+  claim (result.animation is none) == (track.current is none)
+  claim (result.status is :usable) == (track.usable_loop() is not none)
+  claim result.slot_ms == track.map.slot_ms
+
+  // The loop fills its slot exactly, and no frame is skipped or lingers.
+  claim if result.animation is some(animation) {
+    animation.frames.sum(frame => frame.display_ms) == result.slot_ms
+      and every a in animation.frames, b in animation.frames {
+        1 <= a.display_ms <= b.display_ms + 1
+      }
+  }
+
+  // The weather moves on by the stated step from each frame to the next.
+  claim if result.animation is some(animation) {
+    every place in 1..animation.frames.size {
+      animation.step_minutes is some(step)
+        and step > 0
+        and animation.frames[place].time.micros() - animation.frames[place - 1].time.micros()
+          == step * 60_000_000
+    }
+  }
+
+  // Every frame has been drawn, and from the one forecast that the entry names.
+  claim if result.animation is some(animation) and track.current is some(shown) {
+    animation.forecast == shown.forecast.file_name and every place, frame in animation.frames {
+      track.has_frame(shown.forecast, place * shown.stride)
+        and frame.time == track.map.time_of(place * shown.stride)
+        and frame.file == frame_store.relative_path(track.map.name, shown.forecast, frame.time)
+    }
+  }
+
+  map = track.map
+  shown = track.current
+    else return Entry { name: map.name, slot_ms: map.slot_ms, status: :missing, animation: none }
+
+  frames = list_frames(map, shown)
+  animation = Animation {
+    forecast: shown.forecast.file_name,
+    issued: shown.forecast.issued,
+    age_minutes: (airtime - shown.forecast.issued) / 1m,
+    step_minutes: if frames.size > 1 { map.step_minutes * shown.stride } else { none },
+    smoothness_percent: frames.size * 100 / map.frame_count(),
+    frames,
+  }
+
+  status: Status = if loops.is_usable(map, shown.stride) { :usable } else { :rough }
+  Entry { name: map.name, slot_ms: map.slot_ms, status, animation }
+}
+
+pub fn Playlist.of(tracks: [Track], airtime: Moment, is_final: Bool) -> Playlist {
+  claim result.maps.size == tracks.size
+  claim every place, track in tracks { result.maps[place] == Entry.of(track, airtime) }
+
+  Playlist { airtime, is_final, maps: tracks.map(track => Entry.of(track, airtime)) }
+}
+
+pub fn Playlist.json_text(self) -> Text { "{json.pretty(json.encode(self))}\n" }
+
+// Describes a map in one line, for the presenter.
+pub fn Entry.summary(self) -> Text {
+  animation = @animation else return "{@name}: MISSING"
+  frames = animation.frames.size.with_noun("frame", "frames")
+  spacing = if animation.step_minutes is some(step) { " {hours(step)} apart" } else { "" }
+  warning = if @status is :rough { "TOO ROUGH, " } else { "" }
+  smoothness = "{frames}{spacing} ({animation.smoothness_percent}% smooth)"
+  "{@name}: {warning}{smoothness}, forecast {hours(animation.age_minutes)} old"
+}
+
+fn hours(minutes: Int) -> Text {
+  if minutes < 60 { return "{minutes}m" }
+  if minutes % 60 == 0 { "{minutes / 60}h" } else { "{minutes / 60}h{(minutes % 60).zero_pad(2)}m" }
+}

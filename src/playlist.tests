@@ -1,0 +1,38 @@
+import ./samples { forecast_at, hourly, midnight }
+
+const airtime = midnight + 18h + 30m
+
+fn track_with(frames: [Int]) -> Track {
+  var track = Track.new(hourly("rain", 9, 3))
+  for frame in frames { track.add_frame(forecast_at(12), frame) }
+  track
+}
+
+test "the playlist gives each map's frames, age and smoothness" {
+  folder = "frames/rain/20270106T1200Z.grib2@1799236800000000000@100"
+  tracks = [track_with([0, 4, 8, 2]), Track.new(hourly("wind", 2, 2))]
+  expected = """
+    \{"airtime":"2027-01-06T18:30:00.000Z","is_final":true,"maps":[
+    \{"name":"rain","slot_ms":8000,"status":"usable","animation":\{
+    "forecast":"20270106T1200Z.grib2","issued":"2027-01-06T12:00:00.000Z",
+    "age_minutes":390,"step_minutes":240,"smoothness_percent":33,"frames":[
+    \{"file":"{folder}/20270106T1800Z.png","time":"2027-01-06T18:00:00.000Z","display_ms":2667},
+    \{"file":"{folder}/20270106T2200Z.png","time":"2027-01-06T22:00:00.000Z","display_ms":2667},
+    \{"file":"{folder}/20270107T0200Z.png","time":"2027-01-07T02:00:00.000Z","display_ms":2666}]}},
+    \{"name":"wind","slot_ms":8000,"status":"missing"}]}
+    """
+  expect json.encode(Playlist.of(tracks, airtime, true)) == expected.replace("\n", "")
+}
+
+test "the summary warns of a loop that's rough or missing" {
+  expect Entry.of(track_with([]), airtime).summary() == "rain: MISSING"
+  expect Entry.of(track_with([0]), midnight + 12h + 5m).summary()
+    == "rain: TOO ROUGH, 1 frame (11% smooth), forecast 5m old"
+  expect Entry.of(track_with([0, 4, 8]), airtime).summary()
+    == "rain: 3 frames 4h apart (33% smooth), forecast 6h30m old"
+}
+
+test "the shortest slot gives each frame a millisecond" {
+  frames = list_frames(hourly("rain", 7, 1, 7), Loop { forecast: forecast_at(0), stride: 1 })
+  expect frames.map(frame => frame.display_ms) == [1, 1, 1, 1, 1, 1, 1]
+}
