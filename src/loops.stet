@@ -51,6 +51,13 @@ pub fn Track.has_frame(self, forecast: Forecast, frame: Int) -> Bool {
   @drawn.get(forecast) is some(frames) and frames.has(frame)
 }
 
+// Returns the frames that a loop of this stride still lacks, in order.
+pub fn Track.missing_frames(self, forecast: Forecast, stride: Positive) -> List<Int> {
+  var missing = List.filled_by(loop_length(@map, stride), place => place * stride)
+  if @drawn.get(forecast) is some(frames) { missing.retain(frame => not frames.has(frame)) }
+  missing
+}
+
 pub fn Track.usable_loop(self) -> Loop? {
   if @current is some(current) and is_usable(@map, current.stride) { current } else { none }
 }
