@@ -8,20 +8,26 @@ import ./show { Positive, WeatherMap }
 pub data Job { map: Size, forecast: Forecast, frame: Int }
 
 // A free renderer's request for work, with the forecasts that there are to draw from.
-pub data Request { renderer: Size, forecasts: [Forecast] }
+pub data Request { renderer: Size, forecasts: [Forecast], now: MonotonicTime, time_left: Duration }
+
+data Drawing { job: Job, started: MonotonicTime }
 
 pub type Schedule {
   pub readonly tracks: List<Track>,
-  running: Map<Size, Job> = Map(),  // by renderer
+  renderer_count: Size,
+  running: Map<Size, Drawing> = Map(),       // by renderer
+  frame_times: Map<Size, Duration> = Map(),  // how long a frame has been taking, by map
 }
 
 // The frames of one pass that nobody has started. Level 0 has all that a usable loop needs, and
 // each level after it halves the stride.
 data Pass { map: Size, forecast: Forecast, level: Size, frames: List<Int> }
 
-pub fn Schedule.new(tracks: [Track]) -> Schedule { Schedule { tracks: copy tracks } }
+pub fn Schedule.new(tracks: [Track], renderer_count: Size) -> Schedule {
+  Schedule { tracks: copy tracks, renderer_count }
+}
 
-pub fn Schedule.job_of(self, renderer: Size) -> Job? { copy @running.get(renderer) }
+pub fn Schedule.job_of(self, renderer: Size) -> Job? { @running.get(renderer)?.job }
 
 // Chooses a frame, and records that the renderer is drawing it.
 pub fn Schedule.assign(edit self, request: Request) -> Job? {
@@ -32,22 +38,49 @@ pub fn Schedule.assign(edit self, request: Request) -> Job? {
     if @choose_pass(map, request) is some(pass) { passes.push(pass) }
   }
 
-  pass = try passes.min_by(each_pass => @rank(each_pass))
+  pass = try passes.min_by(each_pass => @rank(each_pass, request))
   job = Job { map: pass.map, forecast: pass.forecast, frame: coarsest(pass.frames) }
-  @running[request.renderer] = job
+  @running[request.renderer] = Drawing { job, started: request.now }
   job
 }
 
 // Records that the renderer's frame is safely stored.
-pub fn Schedule.finish(edit self, renderer: Size) {
-  job = @running.swap_remove(renderer) else panic("only a busy renderer can finish")
+pub fn Schedule.finish(edit self, renderer: Size, now: MonotonicTime) {
+  Drawing { job, started } = @running.swap_remove(renderer) else panic("the renderer is busy")
   @tracks[job.map].add_frame(job.forecast, job.frame)
+
+  // A moving average follows renderers that slow down or speed up.
+  took = now - started
+  edit average = @frame_times.get_or_insert(job.map, took)
+  average = (average * 3 + took) / 4
 }
 
-// The lowest goes first: a map's first usable loop, then coarser passes, then earlier maps.
-fn Schedule.rank(self, pass: Pass) -> (Bool, Size, Size) {
+// The lowest goes first: a map's first usable loop, then passes that can end in time, then coarser
+// passes, then earlier maps. A pass that can't end in time adds nothing to its loop, but it's still
+// better than standing idle, since the estimate may be wrong.
+fn Schedule.rank(self, pass: Pass, request: Request) -> (Bool, Bool, Size, Size) {
   is_first_loop = pass.level == 0 and @tracks[pass.map].usable_loop() is none
-  (not is_first_loop, pass.level, pass.map)
+  (not is_first_loop, not @fits(pass.map, pass.frames.size, request), pass.level, pass.map)
+}
+
+// Estimates whether this many of a map's frames can be drawn in the time that's left, if each goes
+// to the renderer that's free first. A map that has never been timed gets the benefit of the doubt.
+fn Schedule.fits(self, map: Size, frame_count: Size, request: Request) -> Bool {
+  frame_time = @frame_times.get(map) else return true
+  var busy_for = List.filled_by(@renderer_count, renderer => @busy_for(renderer, request.now))
+  for _ in 0..frame_count {
+    first_free = busy_for.find_min_by(time => time) else panic("one renderer is asking")
+    busy_for[first_free] += frame_time
+    if busy_for[first_free] > request.time_left { return false }
+  }
+
+  true
+}
+
+fn Schedule.busy_for(self, renderer: Size, now: MonotonicTime) -> Duration {
+  drawing = @running.get(renderer) else return 0s
+  frame_time = @frame_times.get(drawing.job.map) else return 0s
+  max(drawing.started + frame_time - now, 0s)
 }
 
 // Returns what this map should work on next.
@@ -58,7 +91,18 @@ fn Schedule.choose_pass(self, map: Size, request: Request) -> Pass? {
   current = @tracks[map].usable_loop()
     else return @next_pass(map, try newest_first.min_by(each_one => @needed(map, each_one).size))
 
-  if newest_first.has(current.forecast) { @next_pass(map, current.forecast) } else { none }
+  // It starts over only if the new loop can become usable in time.
+  newer = newest_first.filter(forecast => forecast > current.forecast)
+  for forecast in newer {
+    if @fits(map, @needed(map, forecast).size, request) { return @next_pass(map, forecast) }
+  }
+
+  if newest_first.has(current.forecast) and @next_pass(map, current.forecast) is some(pass) {
+    return pass
+  }
+
+  // The current loop can't be improved, so there's nothing to lose by trying.
+  @next_pass(map, try newer.first())
 }
 
 // A pass may begin while the last frames of the one before are still being drawn.
@@ -78,7 +122,8 @@ fn Schedule.needed(self, map: Size, forecast: Forecast) -> List<Int> {
 
 fn Schedule.unstarted(self, map: Size, forecast: Forecast, stride: Positive) -> List<Int> {
   var frames = @tracks[map].missing_frames(forecast, stride)
-  for _, job in @running {
+  for _, drawing in @running {
+    job = drawing.job
     if job.map == map and job.forecast == forecast { frames.retain(frame => frame != job.frame) }
   }
 

@@ -1,50 +1,121 @@
 import ./samples { forecast_at, hourly }
 
-fn schedule_of(maps: [WeatherMap]) -> Schedule { Schedule.new(maps.map(map => Track.new(map))) }
-
-// Gives the renderer a frame, and describes it as the map, the forecast's hour and the frame.
-fn Schedule.start(edit self, renderer: Size, hours: [Int]) -> Text {
-  available = hours.map(hour => forecast_at(hour))
-  job = @assign(Request { renderer, forecasts: available }) else return "idle"
-  "{@tracks[job.map].map.name}{(job.forecast.issued - samples.midnight) / 1h}:{job.frame}"
+// A schedule with a clock, an hour before its deadline.
+type Studio {
+  schedule: Schedule,
+  now: MonotonicTime = MonotonicTime.distant_past(),
+  time_left: Duration = 1h,
 }
 
-// Has one renderer draw that many frames.
-fn Schedule.draw(edit self, count: Int, hours: [Int]) -> Text {
+fn Studio.new(maps: [WeatherMap], renderers: Size = 1) -> Studio {
+  Studio { schedule: Schedule.new(maps.map(map => Track.new(map)), renderers) }
+}
+
+fn Studio.wait(edit self, time: Duration) {
+  @now += time
+  @time_left -= time
+}
+
+// Gives the renderer a frame, and describes it as the map, the forecast's hour and the frame.
+fn Studio.start(edit self, renderer: Size, hours: [Int]) -> Text {
+  available = hours.map(hour => forecast_at(hour))
+  request = Request { renderer, forecasts: available, now: @now, time_left: @time_left }
+  job = @schedule.assign(request) else return "idle"
+  hour = (job.forecast.issued - samples.midnight) / 1h
+  "{@schedule.tracks[job.map].map.name}{hour}:{job.frame}"
+}
+
+// Has the first renderer draw that many frames, at 10 s each.
+fn Studio.draw(edit self, count: Int, hours: [Int]) -> Text {
   var drawn = List<Text>()
   for _ in 0..count {
     drawn.push(@start(0, hours))
-    if @job_of(0) is not none { @finish(0) }
+    @wait(10s)
+    if @schedule.job_of(0) is not none { @schedule.finish(0, @now) }
   }
 
   drawn.join(" ")
 }
 
 test "frames are drawn from coarse to fine, from the newest forecast" {
-  var schedule = schedule_of([hourly("a", 9, 5)])
-  expect schedule.draw(10, [6, 0]) == "a6:0 a6:8 a6:4 a6:2 a6:6 a6:1 a6:3 a6:5 a6:7 idle"
+  var studio = Studio([hourly("a", 9, 5)])
+  expect studio.draw(10, [6, 0]) == "a6:0 a6:8 a6:4 a6:2 a6:6 a6:1 a6:3 a6:5 a6:7 idle"
 }
 
 test "every map is made usable first, and then each pass goes in the order of the show" {
-  var schedule = schedule_of([hourly("a", 5, 2), hourly("b", 5, 2)])
-  expect schedule.draw(10, [6]) == "a6:0 a6:4 b6:0 b6:4 a6:2 b6:2 a6:1 a6:3 b6:1 b6:3"
+  var studio = Studio([hourly("a", 5, 2), hourly("b", 5, 2)])
+  expect studio.draw(10, [6]) == "a6:0 a6:4 b6:0 b6:4 a6:2 b6:2 a6:1 a6:3 b6:1 b6:3"
 }
 
 test "renderers get different frames, and don't wait for a pass to end" {
-  var schedule = schedule_of([hourly("a", 3, 2), hourly("b", 1, 1)])
-  expect List.filled_by(5, renderer => schedule.start(renderer, [6])).join(" ")
+  var studio = Studio([hourly("a", 3, 2), hourly("b", 1, 1)], renderers: 5)
+  expect List.filled_by(5, renderer => studio.start(renderer, [6])).join(" ")
     == "a6:0 a6:2 b6:0 a6:1 idle"
 }
 
 test "a map's first loop isn't abandoned for a newer forecast" {
-  var schedule = schedule_of([hourly("a", 5, 3)])
-  expect schedule.draw(1, [0]) == "a0:0"
-  expect schedule.draw(2, [0, 6]) == "a0:4 a0:2"
+  var studio = Studio([hourly("a", 5, 3)])
+  expect studio.draw(1, [0]) == "a0:0"
+  expect studio.draw(2, [0, 6]) == "a0:4 a0:2"
 }
 
 test "there's nothing to draw without a forecast" {
-  var schedule = schedule_of([hourly("a", 5, 2)])
-  expect schedule.draw(1, []) == "idle"
-  _ = schedule.draw(2, [6])
-  expect schedule.draw(1, [0]) == "idle"
+  var studio = Studio([hourly("a", 5, 2)])
+  expect studio.draw(1, []) == "idle"
+  _ = studio.draw(2, [6])
+  expect studio.draw(1, [0]) == "idle"
+}
+
+test "a map starts over if there's just time for the new loop to become usable" {
+  var studio = Studio([hourly("a", 5, 3)])
+  _ = studio.draw(3, [0])
+  studio.time_left = 30s
+  expect studio.draw(3, [0, 6]) == "a6:0 a6:4 a6:2"
+}
+
+test "with less time, it smooths the loop that it has, and only then tries the new one" {
+  var studio = Studio([hourly("a", 5, 3)])
+  _ = studio.draw(3, [0])
+  studio.time_left = 29s
+  expect studio.draw(3, [0, 6]) == "a0:1 a0:3 a6:0"
+}
+
+test "if only one map can start over, it's the earliest" {
+  var studio = Studio([hourly("a", 5, 3), hourly("b", 5, 3)])
+  _ = studio.draw(6, [0])
+  studio.time_left = 50s
+  expect studio.draw(5, [0, 6]) == "a6:0 a6:4 a6:2 a6:1 a6:3"
+}
+
+test "a replacement that's under way is finished if it's too late for an even newer one" {
+  var studio = Studio([hourly("a", 5, 3)])
+  _ = studio.draw(3, [0])
+  expect studio.draw(2, [0, 6]) == "a6:0 a6:4"
+  studio.time_left = 25s
+  expect studio.draw(1, [0, 6, 12]) == "a6:2"
+}
+
+test "the estimate counts every renderer, and what each is still drawing" {
+  var studio = Studio([hourly("a", 7, 4)], renderers: 2)
+  _ = studio.draw(4, [0])
+  expect studio.start(1, [0]) == "a0:1"
+  studio.wait(4s)
+
+  // The other renderer is free in 6 s, and then needs 20 s for its two frames.
+  (time_left, expected) = each((26s, "a6:0"), (25s, "a0:3"))
+  studio.time_left = time_left
+  expect studio.start(0, [0, 6]) == expected
+}
+
+test "a pass that can't end in time gives way to a later map's that can" {
+  var studio = Studio([hourly("a", 9, 5), hourly("b", 5, 3)])
+  _ = studio.draw(8, [6])
+  studio.time_left = 25s
+  expect studio.draw(2, [6]) == "b6:1 b6:3"
+}
+
+test "no map starts over while another has no loop" {
+  var studio = Studio([hourly("a", 3, 2), hourly("b", 3, 2)])
+  _ = studio.draw(2, [0])
+  expect studio.draw(4, [0, 6]) == "b6:0 b6:2 a6:0 a6:2"
 }
