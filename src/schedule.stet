@@ -12,11 +12,18 @@ pub data Request { renderer: Size, forecasts: [Forecast], now: MonotonicTime, ti
 
 data Drawing { job: Job, started: MonotonicTime }
 
+// A renderer that fails leaves that map and forecast alone for a while, and others may take the
+// frame at once. That one rule copes with a broken renderer, a damaged forecast and a brief outage,
+// without having to know which it is.
+data Assignment { renderer: Size, map: Size, forecast: Forecast }
+data Setback { failures_in_a_row: Int, retry_at: MonotonicTime }
+
 pub type Schedule {
   pub readonly tracks: List<Track>,
   renderer_count: Size,
   running: Map<Size, Drawing> = Map(),       // by renderer
   frame_times: Map<Size, Duration> = Map(),  // how long a frame has been taking, by map
+  setbacks: Map<Assignment, Setback> = Map(),
 }
 
 // The frames of one pass that nobody has started. Level 0 has all that a usable loop needs, and
@@ -47,6 +54,10 @@ pub fn Schedule.assign(edit self, request: Request) -> Job? {
 // Records that the renderer's frame is safely stored.
 pub fn Schedule.finish(edit self, renderer: Size, now: MonotonicTime) {
   Drawing { job, started } = @running.swap_remove(renderer) else panic("the renderer is busy")
+  @setbacks.swap_remove(Assignment { renderer, map: job.map, forecast: job.forecast })
+
+  // An overdue frame that another renderer has drawn meanwhile says nothing about the usual time.
+  if @tracks[job.map].has_frame(job.forecast, job.frame) { return }
   @tracks[job.map].add_frame(job.forecast, job.frame)
 
   // A moving average follows renderers that slow down or speed up.
@@ -55,20 +66,47 @@ pub fn Schedule.finish(edit self, renderer: Size, now: MonotonicTime) {
   average = (average * 3 + took) / 4
 }
 
+// Records that the renderer didn't deliver its frame. The pause grows with the time that repeated
+// failures waste, so that they can't crowd out the work that succeeds.
+pub fn Schedule.record_failure(edit self, renderer: Size, now: MonotonicTime) {
+  Drawing { job, started } = @running.swap_remove(renderer) else panic("the renderer is busy")
+  assignment = Assignment { renderer, map: job.map, forecast: job.forecast }
+  earlier = @setbacks.get(assignment)?.failures_in_a_row else 0
+  pause = 1s + (now - started + 1s) * earlier
+  @setbacks[assignment] = Setback { failures_in_a_row: earlier + 1, retry_at: now + pause }
+}
+
+fn Schedule.is_paused(self, map: Size, forecast: Forecast, request: Request) -> Bool {
+  @setbacks.get(Assignment { renderer: request.renderer, map, forecast }) is some(setback)
+    and request.now < setback.retry_at
+}
+
+// An overdue frame is offered to other renderers too, so that one that hangs can't hold up a loop.
+fn Schedule.is_overdue(self, drawing: Drawing, now: MonotonicTime) -> Bool {
+  @frame_times.get(drawing.job.map) is some(usual) and now - drawing.started > usual * 3 + 1s
+}
+
 // The lowest goes first: a map's first usable loop, then passes that can end in time, then coarser
 // passes, then earlier maps. A pass that can't end in time adds nothing to its loop, but it's still
 // better than standing idle, since the estimate may be wrong.
 fn Schedule.rank(self, pass: Pass, request: Request) -> (Bool, Bool, Size, Size) {
   is_first_loop = pass.level == 0 and @tracks[pass.map].usable_loop() is none
-  (not is_first_loop, not @fits(pass.map, pass.frames.size, request), pass.level, pass.map)
+  is_late = not @fits(pass.map, pass.forecast, pass.frames.size, request)
+  (not is_first_loop, is_late, pass.level, pass.map)
 }
 
 // Estimates whether this many of a map's frames can be drawn in the time that's left, if each goes
 // to the renderer that's free first. A map that has never been timed gets the benefit of the doubt.
-fn Schedule.fits(self, map: Size, frame_count: Size, request: Request) -> Bool {
+fn Schedule.fits(self, map: Size, forecast: Forecast, count: Size, request: Request) -> Bool {
   frame_time = @frame_times.get(map) else return true
-  var busy_for = List.filled_by(@renderer_count, renderer => @busy_for(renderer, request.now))
-  for _ in 0..frame_count {
+  var busy_for: List<Duration> = [0s]  // This is the renderer that's asking.
+  for renderer in 0..@renderer_count {
+    if renderer == request.renderer { continue }
+    if @setbacks.has(Assignment { renderer, map, forecast }) { continue }
+    if @busy_for(renderer, request.now) is some(time) { busy_for.push(time) }
+  }
+
+  for _ in 0..count {
     first_free = busy_for.find_min_by(time => time) else panic("one renderer is asking")
     busy_for[first_free] += frame_time
     if busy_for[first_free] > request.time_left { return false }
@@ -77,38 +115,45 @@ fn Schedule.fits(self, map: Size, frame_count: Size, request: Request) -> Bool {
   true
 }
 
-fn Schedule.busy_for(self, renderer: Size, now: MonotonicTime) -> Duration {
+// Returns none if there's no telling when the renderer will be free.
+fn Schedule.busy_for(self, renderer: Size, now: MonotonicTime) -> Duration? {
   drawing = @running.get(renderer) else return 0s
+  if @is_overdue(drawing, now) { return none }
   frame_time = @frame_times.get(drawing.job.map) else return 0s
   max(drawing.started + frame_time - now, 0s)
 }
 
 // Returns what this map should work on next.
 fn Schedule.choose_pass(self, map: Size, request: Request) -> Pass? {
-  newest_first = request.forecasts.sorted().reversed()
+  now = request.now
+  allowed = request.forecasts.filter(forecast => not @is_paused(map, forecast, request))
+  newest_first = allowed.sorted().reversed()
 
   // Until a map has a usable loop, it sticks with the forecast that's closest to giving it one.
-  current = @tracks[map].usable_loop()
-    else return @next_pass(map, try newest_first.min_by(each_one => @needed(map, each_one).size))
+  current = @tracks[map].usable_loop() else {
+    closest = try newest_first.min_by(forecast => @needed(map, forecast, now).size)
+    return @next_pass(map, closest, now)
+  }
 
   // It starts over only if the new loop can become usable in time.
   newer = newest_first.filter(forecast => forecast > current.forecast)
   for forecast in newer {
-    if @fits(map, @needed(map, forecast).size, request) { return @next_pass(map, forecast) }
+    needed = @needed(map, forecast, now)
+    if @fits(map, forecast, needed.size, request) { return @next_pass(map, forecast, now) }
   }
 
-  if newest_first.has(current.forecast) and @next_pass(map, current.forecast) is some(pass) {
+  if newest_first.has(current.forecast) and @next_pass(map, current.forecast, now) is some(pass) {
     return pass
   }
 
   // The current loop can't be improved, so there's nothing to lose by trying.
-  @next_pass(map, try newer.first())
+  @next_pass(map, try newer.first(), now)
 }
 
 // A pass may begin while the last frames of the one before are still being drawn.
-fn Schedule.next_pass(self, map: Size, forecast: Forecast) -> Pass? {
+fn Schedule.next_pass(self, map: Size, forecast: Forecast, now: MonotonicTime) -> Pass? {
   for level, stride in usable_strides(@tracks[map].map) {
-    frames = @unstarted(map, forecast, stride)
+    frames = @unstarted(map, forecast, stride, now)
     if not frames.is_empty() { return Pass { map, forecast, level, frames } }
   }
 
@@ -116,15 +161,23 @@ fn Schedule.next_pass(self, map: Size, forecast: Forecast) -> Pass? {
 }
 
 // Returns the frames that have yet to be started for a usable loop.
-fn Schedule.needed(self, map: Size, forecast: Forecast) -> List<Int> {
-  @unstarted(map, forecast, usable_strides(@tracks[map].map)[0])
+fn Schedule.needed(self, map: Size, forecast: Forecast, now: MonotonicTime) -> List<Int> {
+  @unstarted(map, forecast, usable_strides(@tracks[map].map)[0], now)
 }
 
-fn Schedule.unstarted(self, map: Size, forecast: Forecast, stride: Positive) -> List<Int> {
+fn Schedule.unstarted(
+  self,
+  map: Size,
+  forecast: Forecast,
+  stride: Positive,
+  now: MonotonicTime,
+) -> List<Int> {
   var frames = @tracks[map].missing_frames(forecast, stride)
   for _, drawing in @running {
     job = drawing.job
-    if job.map == map and job.forecast == forecast { frames.retain(frame => frame != job.frame) }
+    if job.map == map and job.forecast == forecast and not @is_overdue(drawing, now) {
+      frames.retain(frame => frame != job.frame)
+    }
   }
 
   frames

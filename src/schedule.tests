@@ -119,3 +119,61 @@ test "no map starts over while another has no loop" {
   _ = studio.draw(2, [0])
   expect studio.draw(4, [0, 6]) == "b6:0 b6:2 a6:0 a6:2"
 }
+
+test "a failed frame goes to another renderer at once, and to the same one after a pause" {
+  var studio = Studio([hourly("a", 1, 1)], renderers: 2)
+  for renderer in 0..2 {
+    expect studio.start(renderer, [6]) == "a6:0"
+    studio.schedule.record_failure(renderer, studio.now)
+    expect studio.start(renderer, [6]) == "idle"
+  }
+
+  studio.wait(1s)
+  expect studio.start(0, [6]) == "a6:0"
+}
+
+test "the pause grows with the time that failures waste, until a frame succeeds" {
+  var studio = Studio([hourly("a", 5, 5)])
+  for pause in [1s, 12s, 23s, 1s] {
+    _ = studio.start(0, [6])
+    studio.wait(10s)
+    studio.schedule.record_failure(0, studio.now)
+    studio.wait(pause - 1ms)
+    expect studio.start(0, [6]) == "idle"
+    studio.wait(1ms)
+    if pause == 23s { expect studio.draw(1, [6]) == "a6:0" }
+  }
+
+  expect studio.start(0, [6]) == "a6:4"
+}
+
+test "if the newest forecast fails, the first loop comes from an older one" {
+  var studio = Studio([hourly("a", 3, 2)])
+  expect studio.start(0, [0, 6]) == "a6:0"
+  studio.schedule.record_failure(0, studio.now)
+  expect studio.draw(3, [0, 6]) == "a0:0 a0:2 a6:0"
+}
+
+test "an overdue frame is given to another renderer, and may then be finished twice" {
+  var studio = Studio([hourly("a", 2, 2)], renderers: 2)
+  expect studio.start(1, [6]) == "a6:0"
+  expect studio.draw(5, [6]) == "a6:1 idle idle idle a6:0"
+  studio.schedule.finish(1, studio.now)
+  expect studio.schedule.tracks[0].usable_loop() is not none
+  expect studio.schedule.frame_times[0] == 10s
+}
+
+test "the estimate doesn't count on a renderer that has failed or is overdue" {
+  var studio = Studio([hourly("a", 7, 4)], renderers: 2)
+  _ = studio.draw(4, [0])
+  if each(true, false) {
+    expect studio.start(1, [0, 6]) == "a6:0"
+    studio.schedule.record_failure(1, studio.now)
+  } else {
+    expect studio.start(1, [0]) == "a0:1"
+    studio.wait(1m)
+  }
+
+  studio.time_left = 39s
+  expect studio.start(0, [0, 6]) == "a0:1"
+}
