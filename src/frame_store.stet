@@ -1,5 +1,22 @@
 // Finished frames are kept in the output folder, as frames/MAP/FORECAST/TIME.png.
+// A renderer draws into a scratch file, which is moved there only once it's known to be whole.
+import io
+import uuid
 import ./forecasts { Forecast }
+
+const png_start: [u8] = [0x89, 'P', 'N', 'G', '\r', '\n', 0x1a, '\n']
+const png_end: [u8] = [0, 0, 0, 0, 'I', 'E', 'N', 'D', 0xae, 0x42, 0x60, 0x82]
+
+pub type BadFrame = absent | not_whole
+
+pub BadFrame is Shown {
+  fn text(self) -> LogLine {
+    match self {
+      :absent => "it wrote no picture"
+      :not_whole => "its picture isn't a whole PNG"
+    }
+  }
+}
 
 // The name has all that tells one forecast from another, so no two share a folder.
 fn folder_name(forecast: Forecast) -> Text {
@@ -11,4 +28,36 @@ fn file_name(time: Moment) -> Text { "{forecasts.stamp(time)}.png" }
 // Returns where a frame is, relative to the output folder.
 pub fn relative_path(map_name: Str, forecast: Forecast, time: Moment) -> Text {
   "frames/{map_name}/{folder_name(forecast)}/{file_name(time)}"
+}
+
+fn scratch_folder(out: Path) -> Path { "{out}/.unfinished-frames" }
+
+// Removes what renderers have left unfinished.
+pub fn clear_scratch(out: Path) { io.remove_tree(scratch_folder(out), durable: false) }
+
+// The name is never used twice, so a renderer that has been given up on can't write into another's
+// frame, even in a later run.
+pub fn new_scratch_file(out: Path) -> Path {
+  io.make_folders(scratch_folder(out), durable: false)
+  "{scratch_folder(out)}/{uuid.v4(Random.bytes(16))}.png"
+}
+
+// Moves a renderer's picture to its place, where it survives a power cut.
+pub fn keep(out: Path, scratch: Path, map_name: Str, forecast: Forecast, time: Moment) {
+  check_picture(scratch)
+  folder: Path = "{out}/frames/{map_name}/{folder_name(forecast)}"
+  io.make_folders(folder)
+  io.rename(scratch, "{folder}/{file_name(time)}")
+}
+
+// Looks only at the two ends, which is enough to catch an error page or a transfer that was cut
+// off.
+fn check_picture(path: Path) {
+  stat = io.stat_no_follow(path) else fail BadFrame.absent
+  if stat.kind is not :file or stat.size < png_start.size + png_end.size { fail BadFrame.not_whole }
+
+  file = io.open(path)
+  start = file.read_exact(0, png_start.size) else fail BadFrame.not_whole
+  end = file.read_exact(stat.size - png_end.size, png_end.size) else fail BadFrame.not_whole
+  if start != png_start or end != png_end { fail BadFrame.not_whole }
 }

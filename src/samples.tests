@@ -17,3 +17,10 @@ pub fn hourly(name: Str, frames: Int, min_frames: Int, slot_ms: Int = 8000) -> W
   from = midnight + 18h
   WeatherMap { name, from, to: from + 1h * (frames - 1), step_minutes: 60, min_frames, slot_ms }
 }
+
+// Returns a stand-in for a PNG, with a caption between its two ends.
+pub fn picture(caption: Str) -> List<u8> {
+  start: [u8] = [137, 80, 78, 71, 13, 10, 26, 10]
+  end: [u8] = [0, 0, 0, 0, 73, 69, 78, 68, 174, 66, 96, 130]
+  concat([start, caption, end])
+}
