@@ -1,21 +1,87 @@
-// weather-loops SHOW
+// weather-loops SHOW --forecasts FOLDER --out FOLDER --renderer PROGRAM... --airtime TIME
 import cli
 import io
+import ./forecasts
 import ./show
+import ./worker { Setup, Worker }
 
-// Renders forecast animations from coarse to fine until airtime.
+const all_usable: u8 = 0
+const some_unusable: u8 = 1
+const cannot_start: u8 = 2
+const cannot_deliver: u8 = 3
+
+// Renders forecast animations from coarse to fine until airtime, and delivers a playlist.
 data Options {
-  show: cli.File,  // a JSON file that lists the maps, in the order they're shown
+  show: cli.File,                // a JSON file that lists the maps, in the order they're shown
+  forecasts: cli.File,           // where forecasts arrive, with names like 20270106T1200Z.grib2
+  out: cli.File,                 // where to put playlist.json and the frames
+  renderers: List<cli.Setting>,  // run as PROGRAM MAP FORECAST TIME OUT.png; repeat to run several
+  airtime: Moment?,              // when the show begins, as in 2027-01-06T18:30:00Z
+  airtime_in: Duration?,         // or how long from now that is, as in 20m
+  margin: Margin = 5s,           // how long before airtime to stop and deliver
+  frame_timeout: Timeout = 2m,   // how long a renderer may take over one frame
+}
+  where not renderers.is_empty(), "--renderer is required",
+    (airtime is none) != (airtime_in is none), "give either --airtime or --in"
+
+Options is cli.Cli {
+  show as "SHOW"
+  forecasts as "--forecasts FOLDER"
+  out as "--out FOLDER"
+  renderers as "--renderer PROGRAM"
+  airtime as "--airtime TIME"
+  airtime_in as "--in DURATION"
 }
 
-Options is cli.Cli { show as "SHOW" }
+type Margin = Duration where it >= 0s, "can't be negative"
+type Timeout = Duration where it > 0s, "must be more than 0s"
+
+fn Options.setup(self, now: Moment) -> Setup {
+  airtime = @airtime else (now + (@airtime_in else panic("Options has one or the other")))
+  Setup {
+    forecast_folder: @forecasts.path(),
+    out: @out.path(),
+    renderers: @renderers,
+    airtime,
+    deadline: airtime - @margin,
+    frame_timeout: @frame_timeout,
+  }
+}
+
+// Fails only before the work has begun.
+fn run(options: Options) -> u8 {
+  setup = options.setup(Clock.now())
+  rundown = show.parse(io.read(options.show.path())) catch e {
+    return io.report(cannot_start, "weather-loops: can't read the show: {e}")
+  }
+
+  // A mistyped folder should be reported now, and not by an empty playlist at airtime.
+  _ = forecasts.list(setup.forecast_folder, Clock.now())
+
+  io.make_folders(setup.out)
+  _lock = io.lock("{setup.out}/", 0s) catch io.Error { reason: :busy, .. } {
+    return io.report(cannot_start, "weather-loops: another run is using {options.out}")
+  }
+
+  var studio = Worker.new(rundown, setup)
+  studio.work_until_deadline()
+
+  // The playlist comes first, since a renderer may be slow to stop.
+  exit_code = deliver(studio)
+  studio.stop_renderers()
+  exit_code
+}
+
+fn deliver(studio: Worker) -> u8 {
+  final = studio.deliver() catch e {
+    return io.report(cannot_deliver, "weather-loops: can't save the final playlist: {e}")
+  }
+
+  for entry in final.maps { Console.print(entry.summary()) }
+  if final.maps.all(entry => entry.status is :usable) { all_usable } else { some_unusable }
+}
 
 fn main() -> u8 {
   options = cli.read<Options>("weather-loops") catch e { return cli.report(e) }
-  maps = show.parse(io.read(options.show.path())).maps catch e {
-    return io.report(2, "weather-loops: can't read the show: {e}")
-  }
-
-  for map in maps { Console.print("{map.name}: {map.frame_count()} frames") }
-  0
+  run(options) catch e { io.report(cannot_start, "weather-loops: {e}") }
 }

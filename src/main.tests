@@ -1,9 +1,117 @@
-// These tests run the real main on a simulated machine.
-import server/scenarios { run_command }
+// These tests run the real main on a simulated machine, with simulated renderers.
+import io
+import json
+import sim
+import tasks
+import time
+import server/scenarios { read_file, read_file_bytes, run_command, start_command, wait, write_file }
+import ./playlist { Playlist }
+import ./samples { picture }
 
-test "a show that's missing or wrong is refused" with scenarios {
-  scenarios.run(main, autostart: false, files: [("empty.json", `{"maps": []}`)], () => {
-    result = run_command(each("missing.json", "empty.json"))
-    expect result.exit_code == 2 and result.stderr.contains("can't read the show")
+const two_maps = `
+  {"maps": [
+    {"name": "rain", "from": "2020-01-06T18:00:00Z", "to": "2020-01-07T02:00:00Z",
+      "step_minutes": 60, "min_frames": 3, "slot_ms": 8000},
+    {"name": "wind", "from": "2020-01-06T18:00:00Z", "to": "2020-01-06T21:00:00Z",
+      "step_minutes": 30, "min_frames": 4, "slot_ms": 5001}
+  ]}
+  `
+
+// Each file holds a word that the renderers copy into every frame that they draw from it.
+const morning = "20200106T0600Z.grib2"
+const noon = "20200106T1200Z.grib2"
+
+// Takes 10 s over a frame. The program's name says how it misbehaves.
+fn render(program: Str) -> u8 {
+  [map, source, shown_time, out] = Env.args() else panic("a renderer gets four arguments")
+  if program == "broken" { return 1 }
+  if program == "silent" { return 0 }
+  if tasks.sleep(if program == "stuck" { 24h } else { 10s }) is not :woke { return 1 }
+
+  weather = io.read_text("{source}") catch _ { return 1 }
+  if weather == "damaged" { return 1 }
+  bytes = picture("{map} {weather} {time.parse(shown_time) else panic("it's RFC 3339")}")
+  io.save(
+    "{out}",
+    if program == "cut-off" { bytes[..24] } else { bytes[..] },
+    durable: false,
+  ) catch _ {
+    return 1
+  }
+
+  0
+}
+
+fn in_studio(scene: fn()) {
+  files: [(Str, [u8])] = [("show.json", two_maps), ("in/{morning}", "morning")]
+  scenarios.run(main, autostart: false, files: files, other_programs: render, scene)
+}
+
+fn command(options: Str) -> Text { "show.json --forecasts in --out out {options}" }
+
+// Checks the saved playlist against the pictures themselves, and describes each loop by its map,
+// its weather and its number of frames.
+fn on_air() -> Text {
+  saved = saved_playlist() else return "no playlist"
+  saved.maps.map(entry => check_loop(entry)).join(", ")
+}
+
+fn saved_playlist() -> Playlist? {
+  json.try_decode<Playlist>(try read_file("out/playlist.json"))
+    else panic("the playlist is damaged")
+}
+
+fn check_loop(entry: playlist.Entry) -> Text {
+  frames = entry.animation?.frames else return "{entry.name} missing"
+  expect frames.sum(frame => frame.display_ms) == entry.slot_ms
+
+  first = read_file_bytes("out/{frames[0].file}") else panic("the first frame isn't there")
+  weather = first.split(' ').list()[1].utf8_lossy()
+  for place, frame in frames {
+    expect read_file_bytes("out/{frame.file}") == picture("{entry.name} {weather} {frame.time}")
+    if place > 0 {
+      expect frame.time - frames[place - 1].time == frames[1].time - frames[0].time
+    }
+  }
+
+  "{entry.name} {weather} {frames.size}"
+}
+
+test "with enough time, every frame is drawn" with scenarios {
+  in_studio(() => {
+    result = run_command(command("--renderer good --renderer good --in 100s"))
+    expect result.exit_code == 0 and on_air() == "rain morning 9, wind morning 7"
+    expect result.stdout.starts_with("rain: 9 frames 1h apart (100% smooth), forecast ")
+  })
+}
+
+test "the deadline leaves whole passes" with scenarios {
+  (seconds, exit_code, expected) = each(
+    (0, 1, "rain missing, wind missing"),
+    (30, 1, "rain morning 1, wind morning 1"),  // Rain can't be usable in time, so wind is tried.
+    (40, 1, "rain morning 3, wind missing"),
+    (60, 1, "rain morning 3, wind morning 2"),
+    (80, 0, "rain morning 3, wind morning 4"),
+    (110, 0, "rain morning 5, wind morning 4"),
+  )
+  in_studio(() => {
+    expect run_command(command("--renderer good --in {seconds}s")).exit_code == exit_code
+    expect on_air() == expected and saved_playlist()?.is_final == true
+  })
+}
+
+test "a mistake in the command or its files is refused at once" with scenarios {
+  (arguments, message) = each(
+    ("missing.json --forecasts in --out out --renderer good --in 1h", "can't read the show"),
+    ("in/{morning} --forecasts in --out out --renderer good --in 1h", "can't read the show"),
+    ("show.json --forecasts typo --out out --renderer good --in 1h", "no such file"),
+    (command("--in 1h"), "--renderer"),
+    (command("--renderer good"), "either --airtime or --in"),
+    (command("--renderer good --in 1h --airtime 2020-01-06T18:30:00Z"), "either --airtime or --in"),
+    (command("--renderer good --in 1h --frame-timeout 0s"), "more than 0s"),
+  )
+  in_studio(() => {
+    result = run_command(arguments)
+    expect result.exit_code == 2 and result.stderr.contains(message) and on_air() == "no playlist"
   })
 }

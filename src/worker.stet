@@ -1,0 +1,194 @@
+// The event loop. It keeps every renderer busy, watches for forecasts and saves the playlist, until
+// the deadline.
+import children
+import cli
+import error
+import exec { any_argument }
+import io
+import system
+import tasks
+import zone
+import ./forecasts { Forecast }
+import ./frame_store
+import ./loops { Loop, Track }
+import ./playlist { Playlist }
+import ./schedule { Job, Request, Schedule }
+import ./show { Show }
+
+// With nothing else to wake it, the loop looks this often for forecasts and for work to retry.
+const poll_interval = 1s
+
+// How long a renderer has between SIGTERM and SIGKILL.
+const grace = 1s
+
+pub data Setup {
+  forecast_folder: Path,
+  out: Path,
+  renderers: List<cli.Setting>,
+  airtime: Moment,
+  deadline: Moment,
+  frame_timeout: Duration,
+}
+
+pub type Worker {
+  setup: Setup,
+  schedule: Schedule,
+  processes: children.Children<Size>,      // by renderer
+  scratch_files: Map<Size, Path> = Map(),  // by renderer
+  forecasts: List<Forecast> = [],
+  saved_loops: List<Loop?> = [],  // what the playlist on disk has
+  warnings: Set<Text> = Set(),
+}
+
+pub fn Worker.new(rundown: Show, setup: Setup) -> Worker {
+  frame_store.clear_scratch(setup.out)
+  tracks = rundown.maps.map(map => Track.new(map))
+  Worker {
+    schedule: Schedule.new(tracks, setup.renderers.size),
+    processes: children.Children<Size>.new(max_queued_bytes: 0),
+    setup,
+  }
+}
+
+// Nothing that goes wrong ends the work early, since it may come right again before airtime.
+pub fn Worker.work_until_deadline(edit self) {
+  while Clock.now() < @setup.deadline and not tasks.is_canceled() {
+    @look_for_forecasts()
+    @start_renderers()
+    @save_progress()
+
+    wait = min(@setup.deadline - Clock.now(), poll_interval)
+    tasks.limit_waits(wait, () => @processes.wait())
+    while @processes.next() is some(event) {
+      if event is :exited(renderer, result) { @collect(renderer, result.status) }
+    }
+  }
+}
+
+// Saves the final playlist, and returns it.
+pub fn Worker.deliver(self) -> Playlist {
+  final = Playlist.of(@schedule.tracks, @setup.airtime, is_final: true)
+  save_playlist(@setup.out, final)
+  final
+}
+
+pub fn Worker.stop_renderers(edit self) {
+  @processes.stop_all()
+  frame_store.clear_scratch(@setup.out) catch e { Log.line("can't remove unfinished frames: {e}") }
+}
+
+fn Worker.look_for_forecasts(edit self) {
+  listing = forecasts.list(@setup.forecast_folder, Clock.now()) catch e {
+    return @warn_once("can't look for forecasts: {e}")
+  }
+
+  for name in listing.ignored {
+    @warn_once("ignoring {name}: a forecast is a plain file that's named for a past time")
+  }
+
+  if listing.forecasts.max() is some(newest) and @forecasts.max() != newest {
+    Log.line("the newest forecast is {newest.file_name}")
+  }
+
+  @forecasts = listing.forecasts
+}
+
+fn Worker.start_renderers(edit self) {
+  for renderer in 0..@setup.renderers.size {
+    if @schedule.job_of(renderer) is not none { continue }
+    now = Clock.monotonic()
+    time_left = @setup.deadline - Clock.now()
+    job = @schedule.assign(Request { renderer, forecasts: @forecasts, now, time_left })
+      else continue
+    @start(renderer, job) catch e { @report_failure(renderer, job, "{e}") }
+  }
+}
+
+fn Worker.start(edit self, renderer: Size, job: Job) {
+  program = @setup.renderers[renderer].setting()
+  map = @schedule.tracks[job.map].map
+  source = job.forecast.path(@setup.forecast_folder)
+  shown_time = zone.format("%FT%TZ", map.time_of(job.frame))
+  scratch = frame_store.new_scratch_file(@setup.out)
+
+  // In a tree, stopping a script also stops whatever it started.
+  started = exec.start(
+    "{program} {any_argument(map.name)} {any_argument(source)} {any_argument(shown_time)} {any_argument(scratch)}",
+    exec.Start { error: :inherit, group: :tree(0s) },
+  )
+
+  if not @processes.add(renderer, started, @setup.frame_timeout, exec.StopOptions { grace }) {
+    panic("a renderer draws one frame at a time")
+  }
+
+  @scratch_files[renderer] = scratch
+}
+
+fn Worker.collect(edit self, renderer: Size, status: exec.ExitStatus) {
+  job = @schedule.job_of(renderer) else panic("a running renderer has a job")
+  scratch = @scratch_files.swap_remove(renderer) else panic("a running renderer has a file")
+  @keep_frame(job, scratch, status) catch e {
+    @report_failure(renderer, job, "{e}")
+    io.remove(scratch, durable: false) catch left { @warn_once("can't remove a bad frame: {left}") }
+    return
+  }
+
+  @schedule.finish(renderer, Clock.monotonic())
+}
+
+fn Worker.keep_frame(self, job: Job, scratch: Path, status: exec.ExitStatus) {
+  if why_failed(status) is some(reason) { fail error.other(reason) }
+
+  // The renderer may have read either version of the file, or some of each.
+  if not job.forecast.is_unchanged(@setup.forecast_folder) {
+    fail error.other("the forecast changed meanwhile")
+  }
+
+  map = @schedule.tracks[job.map].map
+  frame_store.keep(@setup.out, scratch, map.name, job.forecast, map.time_of(job.frame))
+}
+
+fn why_failed(status: exec.ExitStatus) -> LogLine? {
+  match status {
+    :exited(0) => none
+    :exited(code) => "it exited with {code}"
+    :killed(signal) => "it was killed by signal {signal}"
+    :timed_out => "it took too long"
+    :not_runnable => "it isn't a program"
+    :failed(cause) => "it didn't start: {cause}"
+    :needs_terminal => "it needed the terminal"
+    :too_large | :canceled => "it was stopped"
+  }
+}
+
+fn Worker.report_failure(edit self, renderer: Size, job: Job, reason: LogLine) {
+  map = @schedule.tracks[job.map].map
+  frame: LogLine = "{map.name} at {forecasts.stamp(map.time_of(job.frame))}"
+  Log.line("renderer {renderer + 1} didn't draw {frame} from {job.forecast.file_name}: {reason}")
+  @schedule.record_failure(renderer, Clock.monotonic())
+}
+
+// Saves the playlist whenever a loop has improved, so that there's one to air even if this program
+// is killed.
+fn Worker.save_progress(edit self) {
+  current_loops = @schedule.tracks.map(track => track.current)
+  if current_loops == @saved_loops { return }
+
+  draft = Playlist.of(@schedule.tracks, @setup.airtime, is_final: false)
+  save_playlist(@setup.out, draft) catch e { return @warn_once("can't save the playlist yet: {e}") }
+  for place, entry in draft.maps {
+    if entry.status is :usable and @saved_loops.get(place) != some(current_loops[place]) {
+      Log.line("{system.unquoted_line(entry.summary())}")
+    }
+  }
+
+  @saved_loops = current_loops
+}
+
+fn save_playlist(out: Path, contents: Playlist) {
+  io.save("{out}/playlist.json", contents.json_text())
+}
+
+fn Worker.warn_once(edit self, warning: LogLine) {
+  if @warnings.add("{warning}") { Log.line(warning) }
+}
