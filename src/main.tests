@@ -115,3 +115,109 @@ test "a mistake in the command or its files is refused at once" with scenarios {
     expect result.exit_code == 2 and result.stderr.contains(message) and on_air() == "no playlist"
   })
 }
+
+test "a newer forecast replaces a loop only once it's usable" with scenarios {
+  in_studio(() => {
+    process = start_command(command("--renderer good --in 10m"))
+    wait(200s)
+    write_file("in/{noon}", "noon")
+    wait(25s)
+    expect on_air() == "rain morning 9, wind morning 7"
+    wait(10s)
+    expect on_air() == "rain noon 3, wind morning 7"
+    expect process.wait_for_exit(10m) == 0 and on_air() == "rain noon 9, wind noon 7"
+  })
+}
+
+test "a forecast that comes too late doesn't stop the loops from being smoothed" with scenarios {
+  in_studio(() => {
+    process = start_command(command("--renderer good --in 100s"))
+    wait(65s)
+    write_file("in/{noon}", "noon")
+    expect process.wait_for_exit(1m) == 0 and on_air() == "rain morning 5, wind morning 4"
+  })
+}
+
+test "a forecast that's corrected under the same name isn't mixed with the original"
+    with scenarios {
+  seconds = each(5, 15, 25, 75, 155)
+  in_studio(() => {
+    process = start_command(command("--renderer good --renderer good --in 5m"))
+    wait(1s * seconds)
+    write_file("in/{morning}", "corrected")
+    while process.wait_for_exit(5s) is none { _ = on_air() }
+    expect on_air() == "rain corrected 9, wind corrected 7"
+  })
+}
+
+test "a damaged forecast gives way to the one before" with scenarios {
+  in_studio(() => {
+    write_file("in/{noon}", "damaged")
+    result = run_command(command("--renderer good --in 10m"))
+    expect result.exit_code == 0 and on_air() == "rain morning 9, wind morning 7"
+    expect result.stderr.contains("from {noon}: it exited with 1")
+  })
+}
+
+test "the work begins when the first forecast arrives" with scenarios {
+  in_studio(() => {
+    scenarios.remove_file("in/{morning}")
+    write_file("in/latest.grib2", "misnamed")
+    process = start_command(command("--renderer good --in 5m"))
+    wait(1m)
+    expect on_air() == "rain missing, wind missing"
+    write_file("in/{noon}", "noon")
+    expect process.wait_for_exit(5m) == 0 and on_air() == "rain noon 9, wind noon 7"
+    expect process.stderr().count("ignoring latest.grib2") == 1
+  })
+}
+
+test "one good renderer is enough, whatever the other does" with scenarios {
+  other = each("broken", "silent", "stuck", "cut-off")
+  in_studio(() => {
+    expect run_command(command("--renderer {other} --renderer good --in 200s")).exit_code == 0
+    expect on_air() == "rain morning 9, wind morning 7"
+  })
+}
+
+test "with no good renderer, an honest playlist still comes on time" with scenarios {
+  (renderer, reason) = each(
+    ("broken", "it exited with 1"),
+    ("silent", "it wrote no picture"),
+    ("stuck", "it took too long"),
+    ("cut-off", "its picture isn't a whole PNG"),
+  )
+  in_studio(() => {
+    process = start_command(command("--renderer {renderer} --frame-timeout 20s --in 1m"))
+    expect process.wait_for_exit(56s) == 1 and process.stderr().contains(reason)
+    expect process.stdout() == "rain: MISSING\nwind: MISSING\n"
+  })
+}
+
+test "a full disk only delays the work, unless it's still full at the deadline" with scenarios {
+  is_mended = each(true, false)
+  in_studio(() => {
+    process = start_command(command("--renderer good --in 10m"))
+    wait(35s)
+    scenarios.set_disk_fault(:full, checks_next_run: false)
+    wait(1m)
+    if is_mended { scenarios.set_disk_fault(:ok) }
+    outcome = (process.wait_for_exit(10m) else panic("it ends at the deadline"), on_air())
+    expect outcome
+      == if is_mended {
+        (0, "rain morning 9, wind morning 7")
+      } else {
+        (3, "rain morning 3, wind missing")
+      }
+  })
+}
+
+test "a second run can't use the same folder" with scenarios {
+  in_studio(() => {
+    first = start_command(command("--renderer good --in 200s"))
+    wait(15s)
+    second = run_command(command("--renderer good --in 200s"))
+    expect second.exit_code == 2 and second.stderr.contains("another run is using out")
+    expect first.wait_for_exit(200s) == 0 and on_air() == "rain morning 9, wind morning 7"
+  })
+}
