@@ -20,7 +20,7 @@ pub fn parse_stamp(text: Str) -> Moment? {
 }
 
 // A name with a second extension is taken for an index or an unfinished download.
-fn issue_time(file_name: Str) -> Moment? {
+pub fn issue_time(file_name: Str) -> Moment? {
   (stem, extension) = file_name.cut('.')
   if extension is some(rest) and (rest.contains(".") or rest is "part" | "tmp") { return none }
   parse_stamp(stem)

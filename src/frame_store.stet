@@ -1,8 +1,11 @@
 // Finished frames are kept in the output folder, as frames/MAP/FORECAST/TIME.png.
 // A renderer draws into a scratch file, which is moved there only once it's known to be whole.
 import io
+import system { FileTime }
 import uuid
 import ./forecasts { Forecast }
+import ./loops { Track }
+import ./show { WeatherMap }
 
 const png_start: [u8] = [0x89, 'P', 'N', 'G', '\r', '\n', 0x1a, '\n']
 const png_end: [u8] = [0, 0, 0, 0, 'I', 'E', 'N', 'D', 0xae, 0x42, 0x60, 0x82]
@@ -23,11 +26,45 @@ fn folder_name(forecast: Forecast) -> Text {
   "{forecast.file_name}@{forecast.modified}@{forecast.size}"
 }
 
+fn parse_folder_name(name: Str) -> Forecast? {
+  (rest, some(size)) = name.cut_last('@') else return none
+  (source, some(modified)) = rest.cut_last('@') else return none
+  forecast = Forecast {
+    issued: try forecasts.issue_time(source),
+    modified: try FileTime.read(modified),
+    size: try size.to_int(),
+    file_name: source,
+  }
+
+  if folder_name(forecast) == name { forecast } else { none }
+}
+
 fn file_name(time: Moment) -> Text { "{forecasts.stamp(time)}.png" }
+
+fn parse_file_name(name: Str) -> Moment? { forecasts.parse_stamp(try name.strip_suffix(".png")) }
 
 // Returns where a frame is, relative to the output folder.
 pub fn relative_path(map_name: Str, forecast: Forecast, time: Moment) -> Text {
   "frames/{map_name}/{folder_name(forecast)}/{file_name(time)}"
+}
+
+// Returns the map's progress in earlier runs. Frames are named for their times, so they still count
+// if the map's span or step has been edited since.
+pub fn recover(out: Path, map: WeatherMap) -> Track {
+  var track = Track.new(map)
+  map_folder: Path = "{out}/frames/{map.name}"
+  folders = io.list(map_folder) catch io.Error { reason: :missing, .. } { return track }
+  for folder in folders {
+    if folder.stat.kind is not :folder { continue }
+    forecast = parse_folder_name(folder.name) else continue
+    for name in io.list_names("{map_folder}/{folder.name}") {
+      if parse_file_name(name) is some(time) and map.frame_at(time) is some(frame) {
+        track.add_frame(forecast, frame)
+      }
+    }
+  }
+
+  track
 }
 
 fn scratch_folder(out: Path) -> Path { "{out}/.unfinished-frames" }

@@ -1,6 +1,6 @@
 import clock { FakeRandom }
 import system { Disks, FakeDisk }
-import ./samples { forecast_at, midnight, picture }
+import ./samples { forecast_at, hourly, midnight, picture }
 
 with Fs, Disk, Disks, FileInfo, FileControl = FakeDisk.new(), Random = FakeRandom.new()
 
@@ -29,4 +29,19 @@ test "a picture that's missing, cut off or not a PNG is refused" {
   expect keep_bytes(bytes, "rain", forecast_at(6), midnight) fails BadFrame.not_whole
   clear_scratch("out")
   expect Fs.files.is_empty()
+}
+
+test "frames are recovered by their forecast and time, and strays are left out" {
+  map = hourly("rain", 3, 2)
+  for time in [map.from, map.to, map.to + 1h, map.from + 30m] {
+    keep_bytes(picture("wet"), "rain", forecast_at(6), time)
+  }
+
+  keep_bytes(picture("wet"), "rain", forecast_at(12), map.from + 1h)
+  keep_bytes(picture("calm"), "wind", forecast_at(6), map.from + 1h)
+  for stray in ["notes.txt", "copy/20270106T1900Z.png"] { Fs.files["out/frames/rain/{stray}"] = [] }
+
+  track = recover("out", map)
+  expect track.current == loops.Loop { forecast: forecast_at(6), stride: 2 }
+  expect track.has_frame(forecast_at(12), 1)
 }

@@ -17,6 +17,13 @@ const two_maps = `
   ]}
   `
 
+const one_map = `
+  {"maps": [
+    {"name": "rain", "from": "2020-01-06T18:00:00Z", "to": "2020-01-06T20:00:00Z",
+      "step_minutes": 60, "min_frames": 2, "slot_ms": 1000}
+  ]}
+  `
+
 // Each file holds a word that the renderers copy into every frame that they draw from it.
 const morning = "20200106T0600Z.grib2"
 const noon = "20200106T1200Z.grib2"
@@ -219,5 +226,40 @@ test "a second run can't use the same folder" with scenarios {
     second = run_command(command("--renderer good --in 200s"))
     expect second.exit_code == 2 and second.stderr.contains("another run is using out")
     expect first.wait_for_exit(200s) == 0 and on_air() == "rain morning 9, wind morning 7"
+  })
+}
+
+test "a new run keeps the loops, even if their forecast is gone" with scenarios {
+  in_studio(() => {
+    expect run_command(command("--renderer good --in 80s")).exit_code == 0
+    scenarios.remove_file("in/{morning}")
+    write_file("in/{noon}", "noon")
+    expect run_command(command("--renderer broken --in 1m")).exit_code == 0
+    expect on_air() == "rain morning 3, wind morning 4"
+  })
+}
+
+test "after a power cut, the loops are still there, and the next run only draws the rest"
+    with scenarios {
+  in_studio(() => {
+    _ = start_command(command("--renderer good --in 10m"))
+    wait(95s)
+    scenarios.power_loss()
+    expect on_air() == "rain morning 5, wind morning 4" and saved_playlist()?.is_final == false
+    expect run_command(command("--renderer good --in 80s")).exit_code == 0
+    expect on_air() == "rain morning 9, wind morning 7"
+  })
+}
+
+test "whatever fails during a replacement, a usable loop stays on the air" with scenarios {
+  in_studio(() => {
+    write_file("show.json", one_map)
+    expect run_command(command("--renderer good --renderer good --in 30s")).exit_code == 0
+    write_file("in/{noon}", "noon")
+    _ = simulate(() => run_command(command("--renderer good --renderer good --in 30s")))
+    expect on_air() is "rain morning 3" | "rain noon 2" | "rain noon 3"
+
+    expect run_command(command("--renderer good --renderer good --in 30s")).exit_code == 0
+    expect on_air() == "rain noon 3"
   })
 }

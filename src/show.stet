@@ -48,6 +48,14 @@ pub fn WeatherMap.time_of(self, frame: Int) -> Moment {
   @from + 1m * (frame * @step_minutes)
 }
 
+// Returns the frame that shows this time, if the map has one.
+pub fn WeatherMap.frame_at(self, time: Moment) -> Int? {
+  claim if result is some(frame) { 0 <= frame < @frame_count() and @time_of(frame) == time }
+
+  if time > @to or not is_whole_steps(@from, time, @step_minutes) { return none }
+  count_frames(@from, time, @step_minutes) - 1
+}
+
 pub data Show { maps: List<WeatherMap> }
   where not maps.is_empty(), "needs at least one map",
     Set.of(maps.map(map => map.name)).size == maps.size, "two maps have the same name"

@@ -13,6 +13,8 @@ test "a map has a frame at each step, including both ends" {
   expect map.frame_count() == 25
   expect map.time_of(0) == map.from and map.time_of(1) == map.from + 30m
   expect map.time_of(24) == map.to
+  expect map.frame_at(map.from) == 0 and map.frame_at(map.to) == 24
+  expect map.frame_at(each(map.from - 30m, map.from + 10m, map.to + 30m)) is none
 }
 
 test "a show that can't be drawn is refused, with the reason" {

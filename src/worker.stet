@@ -10,7 +10,7 @@ import tasks
 import zone
 import ./forecasts { Forecast }
 import ./frame_store
-import ./loops { Loop, Track }
+import ./loops { Loop }
 import ./playlist { Playlist }
 import ./schedule { Job, Request, Schedule }
 import ./show { Show }
@@ -42,7 +42,7 @@ pub type Worker {
 
 pub fn Worker.new(rundown: Show, setup: Setup) -> Worker {
   frame_store.clear_scratch(setup.out)
-  tracks = rundown.maps.map(map => Track.new(map))
+  tracks = rundown.maps.map(map => frame_store.recover(setup.out, map))
   Worker {
     schedule: Schedule.new(tracks, setup.renderers.size),
     processes: children.Children<Size>.new(max_queued_bytes: 0),
