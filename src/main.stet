@@ -1,6 +1,7 @@
 // weather-loops SHOW --forecasts FOLDER --out FOLDER --renderer PROGRAM... --airtime TIME
 import cli
 import io
+import sockets
 import ./forecasts
 import ./show
 import ./worker { Setup, Worker }
@@ -66,10 +67,12 @@ fn run(options: Options) -> u8 {
   var studio = Worker.new(rundown, setup)
   studio.work_until_deadline()
 
-  // The playlist comes first, since a renderer may be slow to stop.
-  exit_code = deliver(studio)
-  studio.stop_renderers()
-  exit_code
+  // This runs after a signal too. The playlist comes first, since a renderer may be slow to stop.
+  as_cleanup(() => {
+    exit_code = deliver(studio)
+    studio.stop_renderers()
+    exit_code
+  })
 }
 
 fn deliver(studio: Worker) -> u8 {
@@ -83,5 +86,12 @@ fn deliver(studio: Worker) -> u8 {
 
 fn main() -> u8 {
   options = cli.read<Options>("weather-loops") catch e { return cli.report(e) }
-  run(options) catch e { io.report(cannot_start, "weather-loops: {e}") }
+
+  // A signal brings the deadline forward to now.
+  (exit_code, received) = sockets.until_signal([:int, :term, :hup], 5s, () => {
+    run(options) catch e { io.report(cannot_start, "weather-loops: {e}") }
+  })
+
+  if received is some(signal) { Signals.exit_with_signal(signal) }
+  exit_code
 }

@@ -263,3 +263,23 @@ test "whatever fails during a replacement, a usable loop stays on the air" with 
     expect on_air() == "rain noon 3"
   })
 }
+
+test "a signal delivers what there is at once" with scenarios {
+  in_studio(() => {
+    process = start_command(command("--renderer good --in 1h"))
+    wait(75s)
+    process.signal(each(:int, :term, :hup))
+    expect process.wait_for_exit(2s) is not none
+    expect on_air() == "rain morning 3, wind morning 4" and saved_playlist()?.is_final == true
+    expect process.stdout().starts_with("rain: 3 frames 4h apart (33% smooth)")
+  })
+}
+
+test "setting the clock forward brings the deadline with it" with scenarios {
+  in_studio(() => {
+    process = start_command(command("--renderer good --in 1h"))
+    wait(75s)
+    scenarios.move_clock(1h)
+    expect process.wait_for_exit(3s) == 0 and on_air() == "rain morning 3, wind morning 4"
+  })
+}
