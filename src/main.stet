@@ -1,4 +1,4 @@
-// weather-loops SHOW --forecasts FOLDER --out FOLDER --renderer PROGRAM... --airtime TIME
+// weather-loops SHOW --forecasts FOLDER --out FOLDER --renderer PROGRAM --airtime TIME
 import cli
 import io
 import sockets
@@ -13,27 +13,29 @@ const cannot_deliver: u8 = 3
 
 // Renders forecast animations from coarse to fine until airtime, and delivers a playlist.
 data Options {
-  show: cli.File,                // a JSON file that lists the maps, in the order they're shown
-  forecasts: cli.File,           // where forecasts arrive, with names like 20270106T1200Z.grib2
-  out: cli.File,                 // where to put playlist.json and the frames
-  renderers: List<cli.Setting>,  // run as PROGRAM MAP FORECAST TIME OUT.png; repeat to run several
-  airtime: Moment?,              // when the show begins, as in 2027-01-06T18:30:00Z
-  airtime_in: Duration?,         // or how long from now that is, as in 20m
-  margin: Margin = 5s,           // how long before airtime to stop and deliver
-  frame_timeout: Timeout = 2m,   // how long a renderer may take over one frame
-}
-  where not renderers.is_empty(), "--renderer is required",
-    (airtime is none) != (airtime_in is none), "give either --airtime or --in"
+  show: cli.File,  // a JSON file that lists the maps, in the order they're shown
+  forecasts: cli.File,  // where forecasts arrive, with names like 20270106T1200Z.grib2
+  out: cli.File,  // where to put playlist.json and the frames
+  renderer: cli.Setting,  // draws a frame, when run as PROGRAM MAP FORECAST TIME OUT.png NUMBER
+  renderers: RendererCount = 1,  // how many to run at once; each is told its NUMBER, from 1
+  airtime: Moment?,  // when the show begins, as in 2027-01-06T18:30:00Z
+  airtime_in: Duration?,  // or how long from now that is, as in 20m
+  margin: Margin = 5s,  // how long before airtime to stop and deliver
+  frame_timeout: Timeout = 2m,  // how long a renderer may take over one frame
+} where (airtime is none) != (airtime_in is none), "give either --airtime or --in"
 
 Options is cli.Cli {
   show as "SHOW"
   forecasts as "--forecasts FOLDER"
   out as "--out FOLDER"
-  renderers as "--renderer PROGRAM"
+  renderer as "--renderer PROGRAM"
   airtime as "--airtime TIME"
   airtime_in as "--in DURATION"
+  margin as "--margin DURATION"
+  frame_timeout as "--frame-timeout DURATION"
 }
 
+type RendererCount = Int where 1 <= it <= 1000
 type Margin = Duration where it >= 0s, "can't be negative"
 type Timeout = Duration where it > 0s, "must be more than 0s"
 
@@ -42,7 +44,8 @@ fn Options.setup(self, now: Moment) -> Setup {
   Setup {
     forecast_folder: @forecasts.path(),
     out: @out.path(),
-    renderers: @renderers,
+    program: @renderer,
+    renderer_count: @renderers,
     airtime,
     deadline: airtime - @margin,
     frame_timeout: @frame_timeout,

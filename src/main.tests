@@ -28,19 +28,21 @@ const one_map = `
 const morning = "20200106T0600Z.grib2"
 const noon = "20200106T1200Z.grib2"
 
-// Takes 10 s over a frame. The program's name says how it misbehaves.
+// Takes 10 s over a frame. The program's name says how it misbehaves, and if that ends in -first,
+// only renderer 1 does.
 fn render(program: Str) -> u8 {
-  [map, source, shown_time, out] = Env.args() else panic("a renderer gets four arguments")
-  if program == "broken" { return 1 }
-  if program == "silent" { return 0 }
-  if tasks.sleep(if program == "stuck" { 24h } else { 10s }) is not :woke { return 1 }
+  [map, source, shown_time, out, number] = Env.args() else panic("a renderer gets five arguments")
+  habit = if number.to_int() == 1 { program.trim_suffix("-first") } else { program }
+  if habit == "broken" { return 1 }
+  if habit == "silent" { return 0 }
+  if tasks.sleep(if habit == "stuck" { 24h } else { 10s }) is not :woke { return 1 }
 
   weather = io.read_text("{source}") catch _ { return 1 }
   if weather == "damaged" { return 1 }
   bytes = picture("{map} {weather} {time.parse(shown_time) else panic("it's RFC 3339")}")
   io.save(
     "{out}",
-    if program == "cut-off" { bytes[..24] } else { bytes[..] },
+    if habit == "cut-off" { bytes[..24] } else { bytes[..] },
     durable: false,
   ) catch _ {
     return 1
@@ -86,7 +88,7 @@ fn check_loop(entry: playlist.Entry) -> Text {
 
 test "with enough time, every frame is drawn" with scenarios {
   in_studio(() => {
-    result = run_command(command("--renderer good --renderer good --in 100s"))
+    result = run_command(command("--renderer good --renderers 2 --in 100s"))
     expect result.exit_code == 0 and on_air() == "rain morning 9, wind morning 7"
     expect result.stdout.starts_with("rain: 9 frames 1h apart (100% smooth), forecast ")
   })
@@ -149,7 +151,7 @@ test "a forecast that's corrected under the same name isn't mixed with the origi
     with scenarios {
   seconds = each(5, 15, 25, 75, 155)
   in_studio(() => {
-    process = start_command(command("--renderer good --renderer good --in 5m"))
+    process = start_command(command("--renderer good --renderers 2 --in 5m"))
     wait(1s * seconds)
     write_file("in/{morning}", "corrected")
     while process.wait_for_exit(5s) is none { _ = on_air() }
@@ -182,7 +184,7 @@ test "the work begins when the first forecast arrives" with scenarios {
 test "one good renderer is enough, whatever the other does" with scenarios {
   other = each("broken", "silent", "stuck", "cut-off")
   in_studio(() => {
-    expect run_command(command("--renderer {other} --renderer good --in 200s")).exit_code == 0
+    expect run_command(command("--renderer {other}-first --renderers 2 --in 200s")).exit_code == 0
     expect on_air() == "rain morning 9, wind morning 7"
   })
 }
@@ -254,12 +256,12 @@ test "after a power cut, the loops are still there, and the next run only draws 
 test "whatever fails during a replacement, a usable loop stays on the air" with scenarios {
   in_studio(() => {
     write_file("show.json", one_map)
-    expect run_command(command("--renderer good --renderer good --in 30s")).exit_code == 0
+    expect run_command(command("--renderer good --renderers 2 --in 30s")).exit_code == 0
     write_file("in/{noon}", "noon")
-    _ = simulate(() => run_command(command("--renderer good --renderer good --in 30s")))
+    _ = simulate(() => run_command(command("--renderer good --renderers 2 --in 30s")))
     expect on_air() is "rain morning 3" | "rain noon 2" | "rain noon 3"
 
-    expect run_command(command("--renderer good --renderer good --in 30s")).exit_code == 0
+    expect run_command(command("--renderer good --renderers 2 --in 30s")).exit_code == 0
     expect on_air() == "rain noon 3"
   })
 }

@@ -24,7 +24,8 @@ const grace = 1s
 pub data Setup {
   forecast_folder: Path,
   out: Path,
-  renderers: List<cli.Setting>,
+  program: cli.Setting,
+  renderer_count: Size,
   airtime: Moment,
   deadline: Moment,
   frame_timeout: Duration,
@@ -44,7 +45,7 @@ pub fn Worker.new(rundown: Show, setup: Setup) -> Worker {
   frame_store.clear_scratch(setup.out)
   tracks = rundown.maps.map(map => frame_store.recover(setup.out, map))
   Worker {
-    schedule: Schedule.new(tracks, setup.renderers.size),
+    schedule: Schedule.new(tracks, setup.renderer_count),
     processes: children.Children<Size>.new(max_queued_bytes: 0),
     setup,
   }
@@ -94,10 +95,11 @@ fn Worker.look_for_forecasts(edit self) {
 }
 
 fn Worker.start_renderers(edit self) {
-  for renderer in 0..@setup.renderers.size {
+  for renderer in 0..@setup.renderer_count {
     if @schedule.job_of(renderer) is not none { continue }
     now = Clock.monotonic()
     time_left = @setup.deadline - Clock.now()
+    if time_left <= 0s { return }
     job = @schedule.assign(Request { renderer, forecasts: @forecasts, now, time_left })
       else continue
     @start(renderer, job) catch e { @report_failure(renderer, job, "{e}") }
@@ -105,7 +107,7 @@ fn Worker.start_renderers(edit self) {
 }
 
 fn Worker.start(edit self, renderer: Size, job: Job) {
-  program = @setup.renderers[renderer].setting()
+  program = @setup.program.setting()
   map = @schedule.tracks[job.map].map
   source = job.forecast.path(@setup.forecast_folder)
   shown_time = zone.format("%FT%TZ", map.time_of(job.frame))
@@ -113,7 +115,7 @@ fn Worker.start(edit self, renderer: Size, job: Job) {
 
   // In a tree, stopping a script also stops whatever it started.
   started = exec.start(
-    "{program} {any_argument(map.name)} {any_argument(source)} {any_argument(shown_time)} {any_argument(scratch)}",
+    "{program} {any_argument(map.name)} {any_argument(source)} {any_argument(shown_time)} {any_argument(scratch)} {renderer + 1}",
     exec.Start { error: :inherit, group: :tree(0s) },
   )
 
@@ -163,7 +165,7 @@ fn why_failed(status: exec.ExitStatus) -> LogLine? {
 
 fn Worker.report_failure(edit self, renderer: Size, job: Job, reason: LogLine) {
   map = @schedule.tracks[job.map].map
-  frame: LogLine = "{map.name} at {forecasts.stamp(map.time_of(job.frame))}"
+  frame = system.unquoted_line("{map.name} at {forecasts.stamp(map.time_of(job.frame))}")
   Log.line("renderer {renderer + 1} didn't draw {frame} from {job.forecast.file_name}: {reason}")
   @schedule.record_failure(renderer, Clock.monotonic())
 }
