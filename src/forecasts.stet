@@ -45,6 +45,7 @@ pub fn Forecast.is_unchanged(self, folder: Path) -> Bool {
   Forecast.of_file(@file_name, stat) == self
 }
 
+// The forecasts are oldest first.
 pub data Listing { forecasts: List<Forecast> = [], ignored: List<Text> = [] }
 
 // A forecast that's dated after `now` is ignored, or a mistyped year would stay the newest for
@@ -59,5 +60,6 @@ pub fn list(folder: Path, now: Moment) -> Listing {
     }
   }
 
+  listing.forecasts.sort()
   listing
 }

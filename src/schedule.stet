@@ -4,10 +4,14 @@ import ./forecasts { Forecast }
 import ./loops { Track }
 import ./show { Positive, WeatherMap }
 
+// A map starts on only the newest few forecasts. Otherwise a brief outage, in which every frame
+// fails, would race back through a whole archive and draw a loop from last month.
+const forecasts_to_try = 5
+
 // `map` is the map's place in the show.
 pub data Job { map: Size, forecast: Forecast, frame: Int }
 
-// A free renderer's request for work, with the forecasts that there are to draw from.
+// A free renderer's request for work, with the forecasts that there are to draw from, oldest first.
 pub data Request { renderer: Size, forecasts: [Forecast], now: MonotonicTime, time_left: Duration }
 
 data Drawing { job: Job, started: MonotonicTime }
@@ -38,7 +42,7 @@ pub fn Schedule.job_of(self, renderer: Size) -> Job? { @running.get(renderer)?.j
 
 // Chooses a frame, and records that the renderer is drawing it.
 pub fn Schedule.assign(edit self, request: Request) -> Job? {
-  require not @running.has(request.renderer)
+  require not @running.has(request.renderer), request.forecasts.is_sorted()
 
   var passes = List<Pass>()
   for map in 0..@tracks.size {
@@ -126,8 +130,8 @@ fn Schedule.busy_for(self, renderer: Size, now: MonotonicTime) -> Duration? {
 // Returns what this map should work on next.
 fn Schedule.choose_pass(self, map: Size, request: Request) -> Pass? {
   now = request.now
-  allowed = request.forecasts.filter(forecast => not @is_paused(map, forecast, request))
-  newest_first = allowed.sorted().reversed()
+  recent = request.forecasts.last_items(forecasts_to_try)
+  newest_first = recent.filter(forecast => not @is_paused(map, forecast, request)).reversed()
 
   // Until a map has a usable loop, it sticks with the forecast that's closest to giving it one.
   current = @tracks[map].usable_loop() else {
@@ -142,7 +146,9 @@ fn Schedule.choose_pass(self, map: Size, request: Request) -> Pass? {
     if @fits(map, forecast, needed.size, request) { return @next_pass(map, forecast, now) }
   }
 
-  if newest_first.has(current.forecast) and @next_pass(map, current.forecast, now) is some(pass) {
+  if request.forecasts.has(current.forecast)
+      and not @is_paused(map, current.forecast, request)
+      and @next_pass(map, current.forecast, now) is some(pass) {
     return pass
   }
 

@@ -39,7 +39,7 @@ fn Studio.draw(edit self, count: Int, hours: [Int]) -> Text {
 
 test "frames are drawn from coarse to fine, from the newest forecast" {
   var studio = Studio([hourly("a", 9, 5)])
-  expect studio.draw(10, [6, 0]) == "a6:0 a6:8 a6:4 a6:2 a6:6 a6:1 a6:3 a6:5 a6:7 idle"
+  expect studio.draw(10, [0, 6]) == "a6:0 a6:8 a6:4 a6:2 a6:6 a6:1 a6:3 a6:5 a6:7 idle"
 }
 
 test "every map is made usable first, and then each pass goes in the order of the show" {
@@ -176,4 +176,75 @@ test "the estimate doesn't count on a renderer that has failed or is overdue" {
 
   studio.time_left = 39s
   expect studio.start(0, [0, 6]) == "a0:1"
+}
+
+test "failures don't lead back through an archive of forecasts" {
+  var studio = Studio([hourly("a", 3, 2)])
+  archive = List.filled_by(12, hour => hour)
+  for hour in reverse 7..12 {
+    expect studio.start(0, archive) == "a{hour}:0"
+    studio.schedule.record_failure(0, studio.now)
+  }
+
+  expect studio.start(0, archive) == "idle"
+}
+
+test "a loop can still be smoothed after many newer forecasts have come too late" {
+  var studio = Studio([hourly("a", 3, 2)])
+  _ = studio.draw(2, [0])
+  studio.time_left = 15s
+  expect studio.draw(1, List.filled_by(12, hour => hour)) == "a0:1"
+}
+
+type Renderer = Int where 0 <= it <= 2
+
+type Event =
+  | ask(Renderer)
+  | finish(Renderer)
+  | fails_frame(Renderer)
+  | seconds_pass(u8)
+  | new_forecast
+
+test "whatever happens, no frame is drawn twice, and good renderers then catch up" (
+  events: List<Event>,
+  minutes_left: u8,
+) {
+  var studio = Studio([hourly("a", 6, 3), hourly("b", 4, 1), hourly("c", 5, 5)], renderers: 3)
+  studio.time_left = 1m * Int(minutes_left)
+  var hours: List<Int> = [0]
+  for event in events {
+    match event {
+      :ask(renderer) if studio.schedule.job_of(renderer) is none => {
+        _ = studio.start(renderer, hours)
+        job = studio.schedule.job_of(renderer) else continue
+        expect not studio.schedule.tracks[job.map].has_frame(job.forecast, job.frame)
+      }
+      :finish(renderer) if studio.schedule.job_of(renderer) is not none =>
+        studio.schedule.finish(renderer, studio.now)
+      :fails_frame(renderer) if studio.schedule.job_of(renderer) is not none =>
+        studio.schedule.record_failure(renderer, studio.now)
+      :seconds_pass(seconds) => studio.wait(1s * Int(seconds))
+      :new_forecast => hours.push(hours.size)
+      else => {}
+    }
+  }
+
+  for renderer in 0..3 {
+    if studio.schedule.job_of(renderer) is not none { studio.schedule.finish(renderer, studio.now) }
+  }
+
+  // Once the pauses are over, the 9 frames of the first loops come before anything else.
+  studio.wait(1000h)
+  studio.time_left = 1000h
+  for _ in 0..9 {
+    if studio.schedule.tracks.all(track => track.usable_loop() is not none) { break }
+    expect studio.start(0, hours) != "idle"
+    job = studio.schedule.job_of(0) else panic("it isn't idle")
+    expect studio.schedule.tracks.find_where(track => track.usable_loop() is none) == job.map
+    studio.schedule.finish(0, studio.now)
+  }
+
+  _ = studio.draw(15, hours)
+  best = loops.Loop { forecast: forecast_at(hours.size - 1), stride: 1 }
+  expect studio.schedule.tracks.all(track => track.current == best)
 }

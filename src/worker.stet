@@ -87,7 +87,7 @@ fn Worker.look_for_forecasts(edit self) {
     @warn_once("ignoring {name}: a forecast is a plain file that's named for a past time")
   }
 
-  if listing.forecasts.max() is some(newest) and @forecasts.max() != newest {
+  if listing.forecasts.last() is some(newest) and @forecasts.last() != newest {
     Log.line("the newest forecast is {newest.file_name}")
   }
 

@@ -1,0 +1,32 @@
+#!/bin/sh
+# Draws ten days at 15-minute steps for three maps, beside a month of hourly forecasts.
+set -eu
+
+mkdir in
+python3 - <<'END'
+import json
+span = {"from": "2020-01-29T00:00:00Z", "to": "2020-02-08T00:00:00Z", "step_minutes": 15}
+maps = [{"name": f"map{n}", **span, "min_frames": 8, "slot_ms": 10000} for n in range(3)]
+json.dump({"maps": maps}, open("show.json", "w"))
+for day in range(1, 29):
+    for hour in range(24):
+        open(f"in/202001{day:02}T{hour:02}00Z.grib2", "w").close()
+open("frame.png", "wb").write(b"\x89PNG\r\n\x1a\n\0\0\0\0IEND\xaeB`\x82")
+END
+printf '#!/bin/sh\nexec cp frame.png "$4"\n' > render
+chmod +x render
+
+"$PROGRAM" show.json --forecasts in --out out --renderer ./render --renderers 8 --in 1h \
+  > summary 2> log &
+worker=$!
+trap 'kill $worker 2> /dev/null || true' EXIT
+
+for _ in $(seq 200); do
+  sleep 1
+  if [ "$(grep -c '100% smooth' log)" = 3 ]; then break; fi
+done
+
+kill -TERM $worker
+wait $worker || [ $? = 143 ]
+[ "$(grep -c '961 frames 15m apart' summary)" = 3 ]
+[ "$(grep -c '"file": "frames/map./20200128T2300Z' out/playlist.json)" = 2883 ]
