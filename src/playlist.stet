@@ -110,7 +110,11 @@ pub fn Playlist.of(tracks: [Track], airtime: Moment, is_final: Bool) -> Playlist
   Playlist { airtime, is_final, maps: tracks.map(track => Entry.of(track, airtime)) }
 }
 
-pub fn Playlist.json_text(self) -> Text { "{json.pretty(json.encode(self))}\n" }
+pub fn Playlist.json_text(self) -> Text {
+  claim json.try_decode<Playlist>(result) == self
+
+  json.pretty(json.encode(self))
+}
 
 // Describes a map in one line, for the presenter.
 pub fn Entry.summary(self) -> Text {

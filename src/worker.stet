@@ -139,6 +139,13 @@ fn Worker.collect(edit self, renderer: Size, status: exec.ExitStatus) {
 }
 
 fn Worker.keep_frame(self, job: Job, scratch: Path, status: exec.ExitStatus) {
+  // A picture is filed under its job's forecast, and only if that forecast is still the same.
+  claim before frame_store.keep(_, _, _, source, _) {
+    status is :exited(0)
+      and source == job.forecast
+      and Forecast.is_unchanged(source, _) returned true
+  }
+
   if why_failed(status) is some(reason) { fail error.other(reason) }
 
   // The renderer may have read either version of the file, or some of each.
