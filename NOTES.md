@@ -6,6 +6,8 @@
 - **Is a fresh, coarse loop better than a stale, smooth one?** We take it that it is, as long as it's
   usable. So a forecast that arrives late can turn a smooth loop into a coarse one. A higher
   `min_frames` prevents that.
+- **Must a coarse loop reach the map's last time?** We take it that even spacing matters more. Strides
+  are powers of two from the first frame, so a coarse loop may end less than one of its steps early.
 - **Does each map have a deadline of its own?** No. There's one playlist, and all of it is due just
   before airtime. A map's place in the show only decides who goes first.
 - **What is a renderer, and how does a forecast arrive?** A renderer is a program that's run once for
@@ -17,5 +19,26 @@
 3. A loop's display times add up exactly to its slot.
 4. I never lose a usable loop: it stays until a newer one is usable.
 5. The playlist is there by airtime, whatever the renderers do, and every frame in it is complete.
-6. No map is polished while another is waiting for its first usable loop, and among equals the map
-   that's shown earliest goes first.
+6. No renderer polishes a map when it could be drawing another's first usable loop, and among equals
+   the map that's shown earliest goes first.
+
+## Other rules that a user would notice
+- Until a map has a usable loop, it sticks with the forecast that's closest to giving it one, and the
+  playlist has its longest rough loop.
+- A map whose first loop can't be ready in time gives way to a later one whose first loop can.
+- A map that hasn't been timed in this run is assumed to fit in the time left.
+- Work that isn't expected to end in time is still tried when there's nothing better to do.
+- A run lasts until its deadline even if every frame is drawn, since a forecast may yet arrive. If the
+  deadline has passed, it delivers at once from the frames that it finds.
+- A renderer that fails leaves that map and forecast alone for a second, and for longer after each
+  failure in a row. Others may take the frame at once. No frame is ever given up on.
+- Meanwhile that renderer may draw the map from an older forecast, among the newest five.
+- A frame that has taken three times as long as usual, plus a second, is offered to other renderers.
+- A forecast file whose size or modification time changes is another forecast, and frames that were
+  being drawn from it are dropped. Of two with the same issue time, the one modified later is newer.
+- Links, folders, names with two extensions or ending in .part or .tmp, and forecasts dated in the
+  future are ignored, with one line in the log. Hidden files are ignored silently.
+- Finished frames are never deleted, since a player may still be reading an earlier playlist. They're
+  reused by the map's name, so use a new `--out` folder after changing how a map looks.
+- Only one run at a time may use an `--out` folder, with at most 1,000 renderers.
+- Processes that a renderer leaves behind are killed. Its errors go to the log, and its output is dropped.
