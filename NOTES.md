@@ -42,3 +42,5 @@
   reused by the map's name, so use a new `--out` folder after changing how a map looks.
 - Only one run at a time may use an `--out` folder, with at most 1,000 renderers.
 - Processes that a renderer leaves behind are killed. Its errors go to the log, and its output is dropped.
+- Nobody waits for a reader of the log or the summary. About 1 MB of each is kept for a slow one, who gets
+  a second for each at the end. The rest is dropped, and a line says how much if the reader catches up.

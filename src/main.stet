@@ -3,6 +3,7 @@ import cli
 import io
 import sockets
 import ./forecasts
+import ./outlet { Outlet }
 import ./show
 import ./worker { Setup, Worker }
 
@@ -10,6 +11,9 @@ const all_usable: u8 = 0
 const some_unusable: u8 = 1
 const cannot_start: u8 = 2
 const cannot_deliver: u8 = 3
+
+// How long a slow reader of the summary, or of the log, gets once everything else is done.
+const reader_patience = 1s
 
 // Renders forecast animations from coarse to fine until airtime, and delivers a playlist.
 data Options {
@@ -72,18 +76,22 @@ fn run(options: Options) -> u8 {
 
   // This runs after a signal too. The playlist comes first, since a renderer may be slow to stop.
   as_cleanup(() => {
-    exit_code = deliver(studio)
+    var summary = Outlet.open(:output)
+    exit_code = deliver(edit studio, edit summary)
     studio.stop_renderers()
+    studio.log.drain(reader_patience)
+    summary.drain(reader_patience)
     exit_code
   })
 }
 
-fn deliver(studio: Worker) -> u8 {
+fn deliver(edit studio: Worker, edit summary: Outlet) -> u8 {
   final = studio.deliver() catch e {
-    return io.report(cannot_deliver, "weather-loops: can't save the final playlist: {e}")
+    studio.log.line("weather-loops: can't save the final playlist: {e}")
+    return cannot_deliver
   }
 
-  for entry in final.maps { Console.print(entry.summary()) }
+  for entry in final.maps { summary.write("{entry.summary()}\n") }
   if final.maps.all(entry => entry.status is :usable) { all_usable } else { some_unusable }
 }
 

@@ -33,7 +33,7 @@ const noon = "20200106T1200Z.grib2"
 fn render(program: Str) -> u8 {
   [map, source, shown_time, out, number] = Env.args() else panic("a renderer gets five arguments")
   habit = if number.to_int() == 1 { program.trim_suffix("-first") } else { program }
-  if habit == "broken" { return 1 }
+  if habit == "broken" { return io.report(1, "out of ink") }
   if habit == "silent" { return 0 }
   if tasks.sleep(if habit == "stuck" { 24h } else { 10s }) is not :woke { return 1 }
 
@@ -192,6 +192,7 @@ test "one good renderer is enough, whatever the other does" with scenarios {
 test "with no good renderer, an honest playlist still comes on time" with scenarios {
   (renderer, reason) = each(
     ("broken", "it exited with 1"),
+    ("broken", "out of ink"),
     ("silent", "it wrote no picture"),
     ("stuck", "it took too long"),
     ("cut-off", "its picture isn't a whole PNG"),

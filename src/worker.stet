@@ -11,6 +11,7 @@ import zone
 import ./forecasts { Forecast }
 import ./frame_store
 import ./loops { Loop }
+import ./outlet { Outlet }
 import ./playlist { Playlist }
 import ./schedule { Job, Request, Schedule }
 import ./show { Show }
@@ -38,6 +39,7 @@ pub type Worker {
   scratch_files: Map<Size, Path> = Map(),  // by renderer
   forecasts: List<Forecast> = [],
   saved_loops: List<Loop?> = [],  // what the playlist on disk has
+  pub log: Outlet,
   warnings: Set<Text> = Set(),
 }
 
@@ -47,27 +49,54 @@ pub fn Worker.new(rundown: Show, setup: Setup) -> Worker {
   Worker {
     schedule: Schedule.new(tracks, setup.renderer_count),
     processes: children.Children<Size>.new(max_queued_bytes: 0),
+    log: Outlet.open(:error),
     setup,
   }
 }
 
 // Nothing that goes wrong ends the work early, since it may come right again before airtime.
 pub fn Worker.work_until_deadline(edit self) {
+  // It prints only through an Outlet, and never waits for that to empty.
+  claim never uses Log except [Outlet.write]
+  claim never uses Stdout except [Outlet.write]
+  claim never uses Outlet.drain
+
   while Clock.now() < @setup.deadline and not tasks.is_canceled() {
     @look_for_forecasts()
     @start_renderers()
     @save_progress()
+    @log.flush()
+    @attend_to_renderers()
+  }
+}
 
-    wait = min(@setup.deadline - Clock.now(), poll_interval)
-    tasks.limit_waits(wait, () => @processes.wait())
+// Passes the renderers' errors on to the log, until one of them ends or it's time to poll again.
+fn Worker.attend_to_renderers(edit self) {
+  next_poll = Clock.monotonic() + min(@setup.deadline - Clock.now(), poll_interval)
+  var has_one_ended = false
+  while not has_one_ended and Clock.monotonic() < next_poll and not tasks.is_canceled() {
+    tasks.limit_waits(next_poll - Clock.monotonic(), () => @processes.wait())
     while @processes.next() is some(event) {
-      if event is :exited(renderer, result) { @collect(renderer, result.status) }
+      match event {
+        :error(_, bytes) => @log.write(bytes)
+        :exited(renderer, result) => {
+          @collect(renderer, result.status)
+          has_one_ended = true
+        }
+        :output(_, _) | :writable(_) => {}
+      }
     }
   }
 }
 
 // Saves the final playlist, and returns it.
 pub fn Worker.deliver(self) -> Playlist {
+  // It waits for no renderer, and no reader.
+  claim never uses programs
+  claim never uses network.io
+  claim never uses Log
+  claim never uses Stdout
+
   final = Playlist.of(@schedule.tracks, @setup.airtime, is_final: true)
   save_playlist(@setup.out, final)
   final
@@ -75,7 +104,7 @@ pub fn Worker.deliver(self) -> Playlist {
 
 pub fn Worker.stop_renderers(edit self) {
   @processes.stop_all()
-  frame_store.clear_scratch(@setup.out) catch e { Log.line("can't remove unfinished frames: {e}") }
+  frame_store.clear_scratch(@setup.out) catch e { @log.line("can't remove unfinished frames: {e}") }
 }
 
 fn Worker.look_for_forecasts(edit self) {
@@ -88,7 +117,7 @@ fn Worker.look_for_forecasts(edit self) {
   }
 
   if listing.forecasts.last() is some(newest) and @forecasts.last() != newest {
-    Log.line("the newest forecast is {newest.file_name}")
+    @log.line("the newest forecast is {newest.file_name}")
   }
 
   @forecasts = listing.forecasts
@@ -113,10 +142,11 @@ fn Worker.start(edit self, renderer: Size, job: Job) {
   shown_time = zone.format("%FT%TZ", map.time_of(job.frame))
   scratch = frame_store.new_scratch_file(@setup.out)
 
-  // In a tree, stopping a script also stops whatever it started.
+  // In a tree, stopping a script also stops whatever it started. Its errors have a pipe of their
+  // own, so that one renderer can't stall the others by filling ours.
   started = exec.start(
     "{program} {any_argument(map.name)} {any_argument(source)} {any_argument(shown_time)} {any_argument(scratch)} {renderer + 1}",
-    exec.Start { error: :inherit, group: :tree(0s) },
+    exec.Start { error: :pipe, group: :tree(0s) },
   )
 
   if not @processes.add(renderer, started, @setup.frame_timeout, exec.StopOptions { grace }) {
@@ -173,7 +203,7 @@ fn why_failed(status: exec.ExitStatus) -> LogLine? {
 fn Worker.report_failure(edit self, renderer: Size, job: Job, reason: LogLine) {
   map = @schedule.tracks[job.map].map
   frame = system.unquoted_line("{map.name} at {forecasts.stamp(map.time_of(job.frame))}")
-  Log.line("renderer {renderer + 1} didn't draw {frame} from {job.forecast.file_name}: {reason}")
+  @log.line("renderer {renderer + 1} didn't draw {frame} from {job.forecast.file_name}: {reason}")
   @schedule.record_failure(renderer, Clock.monotonic())
 }
 
@@ -187,7 +217,7 @@ fn Worker.save_progress(edit self) {
   save_playlist(@setup.out, draft) catch e { return @warn_once("can't save the playlist yet: {e}") }
   for place, entry in draft.maps {
     if entry.status is :usable and @saved_loops.get(place) != some(current_loops[place]) {
-      Log.line("{system.unquoted_line(entry.summary())}")
+      @log.line("{system.unquoted_line(entry.summary())}")
     }
   }
 
@@ -199,5 +229,5 @@ fn save_playlist(out: Path, contents: Playlist) {
 }
 
 fn Worker.warn_once(edit self, warning: LogLine) {
-  if @warnings.add("{warning}") { Log.line(warning) }
+  if @warnings.add("{warning}") { @log.line(warning) }
 }
