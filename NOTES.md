@@ -44,3 +44,4 @@
 - Processes that a renderer leaves behind are killed. Its errors go to the log, and its output is dropped.
 - Nobody waits for a reader of the log or the summary. About 1 MB of each is kept for a slow one, who gets
   a second for each at the end. The rest is dropped, and a line says how much if the reader catches up.
+- A frame that hasn't been stored by the deadline is dropped, even if its renderer has ended.

@@ -222,6 +222,36 @@ test "a full disk only delays the work, unless it's still full at the deadline" 
   })
 }
 
+test "a rush of frames onto a slow disk doesn't make the playlist late" with scenarios {
+  seconds = each(16..32)
+  in_studio(() => {
+    process = start_command(command("--renderer good --renderers 16 --in {seconds}s"))
+    wait(5s)
+    scenarios.set_disk_fault(:slow(300ms))
+    expect process.wait_for_exit(1s * (seconds - 5)) is not none
+    expect saved_playlist()?.is_final == true and on_air().starts_with("rain morning")
+  })
+}
+
+test "the work stops at the margin before a given airtime" with scenarios {
+  in_studio(() => {
+    airtime = Clock.now() + 100s
+    process = start_command(command("--renderer good --airtime {airtime} --margin 25s"))
+    expect process.wait_for_exit(74s) is none
+    expect process.wait_for_exit(2s) == 0 and on_air() == "rain morning 3, wind morning 4"
+    expect saved_playlist()?.airtime == airtime
+  })
+}
+
+test "what a renderer left behind can't stop the next run" with scenarios {
+  in_studio(() => {
+    write_file("out/.unfinished-frames/locked/part", "")
+    scenarios.main_host().edit_disk(disk => disk.denied.push("out/.unfinished-frames/locked/part"))
+    result = run_command(command("--renderer good --in 80s"))
+    expect result.exit_code == 0 and result.stderr.contains("can't remove unfinished frames")
+  })
+}
+
 test "a second run can't use the same folder" with scenarios {
   in_studio(() => {
     first = start_command(command("--renderer good --in 200s"))

@@ -44,12 +44,13 @@ pub type Worker {
 }
 
 pub fn Worker.new(rundown: Show, setup: Setup) -> Worker {
-  frame_store.clear_scratch(setup.out)
+  var log = Outlet.open(:error)
+  clear_scratch(setup.out, edit log)
   tracks = rundown.maps.map(map => frame_store.recover(setup.out, map))
   Worker {
     schedule: Schedule.new(tracks, setup.renderer_count),
     processes: children.Children<Size>.new(max_queued_bytes: 0),
-    log: Outlet.open(:error),
+    log,
     setup,
   }
 }
@@ -61,7 +62,7 @@ pub fn Worker.work_until_deadline(edit self) {
   claim never uses Stdout except [Outlet.write]
   claim never uses Outlet.drain
 
-  while Clock.now() < @setup.deadline and not tasks.is_canceled() {
+  while @has_time() {
     @look_for_forecasts()
     @start_renderers()
     @save_progress()
@@ -70,13 +71,17 @@ pub fn Worker.work_until_deadline(edit self) {
   }
 }
 
+fn Worker.has_time(self) -> Bool { Clock.now() < @setup.deadline and not tasks.is_canceled() }
+
 // Passes the renderers' errors on to the log, until one of them ends or it's time to poll again.
 fn Worker.attend_to_renderers(edit self) {
   next_poll = Clock.monotonic() + min(@setup.deadline - Clock.now(), poll_interval)
   var has_one_ended = false
-  while not has_one_ended and Clock.monotonic() < next_poll and not tasks.is_canceled() {
+  while not has_one_ended and Clock.monotonic() < next_poll and @has_time() {
     tasks.limit_waits(next_poll - Clock.monotonic(), () => @processes.wait())
-    while @processes.next() is some(event) {
+
+    // Many renderers may end at once, and storing all of their frames could outlast the margin.
+    while @has_time() and @processes.next() is some(event) {
       match event {
         :error(_, bytes) => @log.write(bytes)
         :exited(renderer, result) => {
@@ -104,7 +109,12 @@ pub fn Worker.deliver(self) -> Playlist {
 
 pub fn Worker.stop_renderers(edit self) {
   @processes.stop_all()
-  frame_store.clear_scratch(@setup.out) catch e { @log.line("can't remove unfinished frames: {e}") }
+  clear_scratch(@setup.out, edit @log)
+}
+
+// A renderer may have left something that we can't remove, which does no harm where it is.
+fn clear_scratch(out: Path, edit log: Outlet) {
+  frame_store.clear_scratch(out) catch e { log.line("can't remove unfinished frames: {e}") }
 }
 
 fn Worker.look_for_forecasts(edit self) {
