@@ -59,10 +59,14 @@ pub fn recover(out: Path, map: WeatherMap) -> Track {
     forecast = parse_folder_name(folder.name) else continue
     for name in io.list_names("{map_folder}/{folder.name}") {
       if parse_file_name(name) is some(time) and map.frame_at(time) is some(frame) {
+        check_picture("{map_folder}/{folder.name}/{name}") catch BadFrame(_) { continue }
         track.add_frame(forecast, frame)
       }
     }
   }
+
+  // The last run may have stopped between moving a frame and syncing its folder.
+  if track.current is some(shown) { io.sync("{map_folder}/{folder_name(shown.forecast)}") }
 
   track
 }

@@ -45,3 +45,25 @@ test "frames are recovered by their forecast and time, and strays are left out" 
   expect track.current == loops.Loop { forecast: forecast_at(6), stride: 2 }
   expect track.has_frame(forecast_at(12), 1)
 }
+
+test "a loop that's recovered survives a power cut, even if its run never synced it" {
+  map = hourly("rain", 1, 1)
+  Fs.syncs_before_failure = each(0..12)
+  keep_bytes(picture("wet"), "rain", forecast_at(6), map.from) catch _ {}
+  Fs.syncs_before_failure = none
+
+  track = recover("out", map)
+  Disk.restart(0)
+  stored = Fs.files.get("out/{relative_path("rain", forecast_at(6), map.from)}")
+  if track.current is not none { expect stored == picture("wet") }
+}
+
+test "a picture that was damaged between runs isn't recovered" {
+  map = hourly("rain", 3, 2)
+  for frame in 0..3 {
+    keep_bytes(picture("wet"), "rain", forecast_at(6), map.time_of(frame))
+  }
+
+  Fs.files["out/{relative_path("rain", forecast_at(6), map.time_of(1))}"] = []
+  expect recover("out", map).current == loops.Loop { forecast: forecast_at(6), stride: 2 }
+}
