@@ -56,7 +56,39 @@ fn list_frames(map: WeatherMap, shown: Loop) -> List<Frame> {
 fn Entry.of(track: Track, airtime: Moment) -> Entry {
   claim (result.animation is none) == (track.current is none)
   claim (result.status is :usable) == (track.usable_loop() is not none)
-  claim result.slot_ms == track.map.slot_ms
+  claim result.name == track.map.name and result.slot_ms == track.map.slot_ms
+
+  // The status goes by the frames that are listed.
+  claim match result.animation {
+    none => result.status is :missing
+    some(animation) if animation.frames.size < track.map.min_frames => result.status is :rough
+    some(_) => result.status is :usable
+  }
+
+  // The loop starts at the map's first time, and another step would take it past the last.
+  claim if result.animation is some(animation) {
+    animation.frames.first()?.time == track.map.from
+      and animation.frames.last() is some(last)
+      and last.time <= track.map.to
+      and (animation.step_minutes is none) == (animation.frames.size == 1)
+      and if animation.step_minutes is some(step) {
+        last.time.micros() + step * 60_000_000 > track.map.to.micros()
+      }
+  }
+
+  // The age is the whole minutes from the forecast's issue to airtime.
+  claim if result.animation is some(animation) and track.current is some(shown) {
+    animation.issued == shown.forecast.issued
+      and animation.age_minutes == (airtime.micros() - animation.issued.micros()) / 60_000_000
+  }
+
+  // The smoothness is rounded down, so only a loop with every frame is called 100% smooth.
+  claim if result.animation is some(animation) {
+    count = track.map.frame_count()
+    percent = animation.smoothness_percent
+    percent * count <= 100 * animation.frames.size < (percent + 1) * count
+      and (percent == 100) == (animation.frames.size == count)
+  }
 
   // The loop fills its slot exactly, and no frame is skipped or lingers.
   claim if result.animation is some(animation) {
@@ -104,6 +136,7 @@ fn Entry.of(track: Track, airtime: Moment) -> Entry {
 }
 
 pub fn Playlist.of(tracks: [Track], airtime: Moment, is_final: Bool) -> Playlist {
+  claim result.airtime == airtime and result.is_final == is_final
   claim result.maps.size == tracks.size
   claim every place, track in tracks { result.maps[place] == Entry.of(track, airtime) }
 

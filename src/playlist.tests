@@ -36,3 +36,15 @@ test "the shortest slot gives each frame a millisecond" {
   frames = list_frames(hourly("rain", 7, 1, 7), Loop { forecast: forecast_at(0), stride: 1 })
   expect frames.map(frame => frame.display_ms) == [1, 1, 1, 1, 1, 1, 1]
 }
+
+test hours {
+  0    => "0m"
+  59   => "59m"
+  60   => "1h"
+  65   => "1h05m"
+  1500 => "25h"
+}
+
+test "a forecast that was issued after airtime has a negative age" {
+  expect Entry.of(track_with([0]), midnight + 10h).animation?.age_minutes == -120
+}

@@ -37,7 +37,11 @@ fn count_frames(from: Moment, to: Moment, step_minutes: Positive) -> Int {
   (to - from).micros() / 60_000_000 / step_minutes + 1
 }
 
-pub fn WeatherMap.frame_count(self) -> Positive { count_frames(@from, @to, @step_minutes) }
+pub fn WeatherMap.frame_count(self) -> Positive {
+  claim @from.micros() + (result - 1) * @step_minutes * 60_000_000 == @to.micros()
+
+  count_frames(@from, @to, @step_minutes)
+}
 
 // Returns the time whose weather this frame shows.
 pub fn WeatherMap.time_of(self, frame: Int) -> Moment {
