@@ -10,8 +10,19 @@ pub data Loop { forecast: Forecast, stride: Positive }
 
 // Returns the strides of the map's passes, from coarse to fine, as in [8, 4, 2, 1].
 pub fn strides(map: WeatherMap) -> List<Positive> {
+  claim result.size > 0 and result[0] >= map.frame_count() and result[result.size - 1] == 1
+  claim every pass in 1..result.size { result[pass - 1] == 2 * result[pass] }
+  claim every later in 0..result.size, earlier in 0..later { result[earlier] > result[later] }
+  claim never panics
+  claim terminates
+
   var all: List<Positive> = [1]
-  while all[0] < map.frame_count() { all.insert(0, all[0] * 2) }
+  while all[0] < map.frame_count() {
+    decreases 2 * map.frame_count() - all[0]
+
+    all.insert(0, all[0] * 2)
+  }
+
   all
 }
 
@@ -33,15 +44,42 @@ pub type Track {
 }
   // Every frame of the current loop has been drawn from that loop's forecast.
   claim if @current is some(current) { is_complete(@map, @drawn, current) }
+  // No usable loop that has been drawn is newer than the current one, or as new and smoother.
+  claim every drawn: Loop {
+    if strides(@map).has(drawn.stride)
+        and is_usable(@map, drawn.stride)
+        and is_complete(@map, @drawn, drawn) {
+      @current is some(current) and is_usable(@map, current.stride) and is_as_good(current, drawn)
+    }
+  }
+
+pub spec fn is_as_good(one: Loop, other: Loop) -> Bool {
+  one.forecast > other.forecast or (one.forecast == other.forecast and one.stride <= other.stride)
+}
+
+// A usable loop only gives way to a usable one that's newer, or smoother and just as new.
+pub spec fn keeps_usable_loop(before: Track, after: Track) -> Bool {
+  if before.usable_loop() is some(had) { after.usable_loop() is some(has) and is_as_good(has, had) }
+}
+
+// The frame counts for its own forecast, and for no other.
+pub spec fn adds_frame(before: Track, after: Track, forecast: Forecast, frame: Int) -> Bool {
+  every other: Forecast, number: Int {
+    after.has_frame(other, number)
+      == (before.has_frame(other, number) or (other == forecast and number == frame))
+  }
+}
 
 spec fn is_complete(map: WeatherMap, drawn: Map<Forecast, Set<Int>>, candidate: Loop) -> Bool {
-  drawn.get(candidate.forecast) is some(frames)
-    and every place in 0..loop_length(map, candidate.stride) {
-      frames.has(place * candidate.stride)
-    }
+  drawn.get(candidate.forecast) is some(frames) and covers(map, frames, candidate.stride)
+}
+
+spec fn covers(map: WeatherMap, frames: Set<Int>, stride: Positive) -> Bool {
+  every place in 0..loop_length(map, stride) { frames.has(place * stride) }
 }
 
 pub fn Track.new(map: WeatherMap) -> Track {
+  claim result.map == map
   claim every forecast: Forecast, frame: Int { not result.has_frame(forecast, frame) }
 
   Track { map }
@@ -53,7 +91,18 @@ pub fn Track.has_frame(self, forecast: Forecast, frame: Int) -> Bool {
 
 // Returns the frames that a loop of this stride still lacks, in order.
 pub fn Track.missing_frames(self, forecast: Forecast, stride: Positive) -> List<Int> {
+  claim every frame: Int {
+    result.has(frame)
+      == (0 <= frame < @map.frame_count()
+        and frame % stride == 0
+        and not @has_frame(forecast, frame))
+  }
+
   var missing = List.filled_by(loop_length(@map, stride), place => place * stride)
+  prove every frame in 0..@map.frame_count() {
+    if frame % stride == 0 { missing.get(frame / stride) == frame and missing.has(frame) }
+  }
+
   if @drawn.get(forecast) is some(frames) { missing.retain(frame => not frames.has(frame)) }
   missing
 }
@@ -65,19 +114,8 @@ pub fn Track.usable_loop(self) -> Loop? {
 pub fn Track.add_frame(edit self, forecast: Forecast, frame: Int) {
   require 0 <= frame < @map.frame_count()
   claim @map == old @map
-
-  // The frame counts for its own forecast, and for no other.
-  claim every other: Forecast, number: Int {
-    @has_frame(other, number)
-      == ((old self).has_frame(other, number) or (other == forecast and number == frame))
-  }
-
-  // A usable loop only gives way to a usable one that's newer, or smoother and just as new.
-  claim if (old self).usable_loop() is some(before) {
-    @usable_loop() is some(after)
-      and (after.forecast > before.forecast
-        or (after.forecast == before.forecast and after.stride <= before.stride))
-  }
+  claim adds_frame(old self, self, forecast, frame)
+  claim keeps_usable_loop(old self, self)
 
   edit frames = @drawn.get_or_insert(forecast, Set())
   frames.add(frame)
@@ -88,15 +126,18 @@ pub fn Track.add_frame(edit self, forecast: Forecast, frame: Int) {
 }
 
 fn finest_stride(map: WeatherMap, frames: Set<Int>) -> Positive? {
-  claim if result is some(stride) {
-    every place in 0..loop_length(map, stride) { frames.has(place * stride) }
+  claim if result is some(stride) { covers(map, frames, stride) }
+  claim every stride in strides(map) {
+    if covers(map, frames, stride) { result is some(finest) and finest <= stride }
   }
 
-  for stride in reverse strides(map) {
-    if every place in 0..loop_length(map, stride) { frames.has(place * stride) } { return stride }
-  }
+  strides(map).last_where(stride => has_loop(map, frames, stride))
+}
 
-  none
+fn has_loop(map: WeatherMap, frames: Set<Int>, stride: Positive) -> Bool {
+  claim result == covers(map, frames, stride)
+
+  every place in 0..loop_length(map, stride) { frames.has(place * stride) }
 }
 
 // Among usable loops, the newest is best. Until there's one, more frames are better than fewer.
