@@ -29,12 +29,48 @@ pub type Schedule {
   frame_times: Map<Size, Duration> = Map(),  // how long a frame has been taking, by map
   setbacks: Map<Assignment, Setback> = Map(),
 }
+  // Each frame that's being drawn belongs to one of the maps.
+  claim every _, drawing in @running { is_in_show(drawing.job, @tracks) }
+  // Nothing that happens to a schedule loses a usable loop.
+  claim every method { keeps_usable_loops(old @tracks, @tracks) }
+
+pub spec fn is_in_show(job: Job, tracks: [Track]) -> Bool {
+  job.map < tracks.size and 0 <= job.frame < tracks[job.map].map.frame_count()
+}
+
+pub spec fn keeps_usable_loops(before: [Track], after: [Track]) -> Bool {
+  after.size == before.size and every map in 0..before.size {
+    after[map].map == before[map].map and loops.keeps_usable_loop(before[map], after[map])
+  }
+}
+
+// This renderer now has this job, and the others have the ones that they had.
+spec fn changes_job(before: Schedule, after: Schedule, renderer: Size, job: Job?) -> Bool {
+  every other: Size {
+    after.job_of(other) == if other == renderer { job } else { before.job_of(other) }
+  }
+}
 
 // The frames of one pass that nobody has started. Level 0 has all that a usable loop needs, and
 // each level after it halves the stride.
 data Pass { map: Size, forecast: Forecast, level: Size, frames: List<Int> }
 
+// The frame has yet to be drawn, and nobody is drawing it who isn't overdue.
+spec fn Schedule.is_open(self, job: Job, now: MonotonicTime) -> Bool {
+  is_in_show(job, @tracks)
+    and not @tracks[job.map].has_frame(job.forecast, job.frame)
+    and every _, drawing in @running { drawing.job != job or @is_overdue(drawing, now) }
+}
+
+spec fn Schedule.is_open_pass(self, pass: Pass, now: MonotonicTime) -> Bool {
+  not pass.frames.is_empty() and every frame in pass.frames {
+    @is_open(Job { map: pass.map, forecast: pass.forecast, frame }, now)
+  }
+}
+
 pub fn Schedule.new(tracks: [Track], renderer_count: Size) -> Schedule {
+  claim identical(result.tracks, tracks)
+
   Schedule { tracks: copy tracks, renderer_count }
 }
 
@@ -43,13 +79,11 @@ pub fn Schedule.job_of(self, renderer: Size) -> Job? { @running.get(renderer)?.j
 // Chooses a frame, and records that the renderer is drawing it.
 pub fn Schedule.assign(edit self, request: Request) -> Job? {
   require not @running.has(request.renderer), request.forecasts.is_sorted()
+  claim identical(@tracks, old @tracks)
+  claim changes_job(old self, self, request.renderer, result)
+  claim if result is some(job) { (old self).is_open(job, request.now) }
 
-  var passes = List<Pass>()
-  for map in 0..@tracks.size {
-    if @choose_pass(map, request) is some(pass) { passes.push(pass) }
-  }
-
-  pass = try passes.min_by(each_pass => @rank(each_pass, request))
+  pass = try @best_pass(request)
   job = Job { map: pass.map, forecast: pass.forecast, frame: coarsest(pass.frames) }
   @running[request.renderer] = Drawing { job, started: request.now }
   job
@@ -57,6 +91,17 @@ pub fn Schedule.assign(edit self, request: Request) -> Job? {
 
 // Records that the renderer's frame is safely stored.
 pub fn Schedule.finish(edit self, renderer: Size, now: MonotonicTime) {
+  claim changes_job(old self, self, renderer, none)
+
+  // It's recorded under the map, forecast and number that were assigned, and nowhere else.
+  claim (old self).job_of(renderer) is some(job) and every map, before in old @tracks {
+    if map == job.map {
+      loops.adds_frame(before, @tracks[map], job.forecast, job.frame)
+    } else {
+      identical(@tracks[map], before)
+    }
+  }
+
   Drawing { job, started } = @running.swap_remove(renderer) else panic("the renderer is busy")
   @setbacks.swap_remove(Assignment { renderer, map: job.map, forecast: job.forecast })
 
@@ -73,6 +118,9 @@ pub fn Schedule.finish(edit self, renderer: Size, now: MonotonicTime) {
 // Records that the renderer didn't deliver its frame. The pause grows with the time that repeated
 // failures waste, so that they can't crowd out the work that succeeds.
 pub fn Schedule.record_failure(edit self, renderer: Size, now: MonotonicTime) {
+  claim identical(@tracks, old @tracks)
+  claim changes_job(old self, self, renderer, none)
+
   Drawing { job, started } = @running.swap_remove(renderer) else panic("the renderer is busy")
   assignment = Assignment { renderer, map: job.map, forecast: job.forecast }
   earlier = @setbacks.get(assignment)?.failures_in_a_row else 0
@@ -88,6 +136,19 @@ fn Schedule.is_paused(self, map: Size, forecast: Forecast, request: Request) -> 
 // An overdue frame is offered to other renderers too, so that one that hangs can't hold up a loop.
 fn Schedule.is_overdue(self, drawing: Drawing, now: MonotonicTime) -> Bool {
   @frame_times.get(drawing.job.map) is some(usual) and now - drawing.started > usual * 3 + 1s
+}
+
+fn Schedule.best_pass(self, request: Request) -> Pass? {
+  claim if result is some(pass) { @is_open_pass(pass, request.now) }
+
+  var passes = List<Pass>()
+  for map in 0..@tracks.size {
+    invariant every pass in passes { @is_open_pass(pass, request.now) }
+
+    if @choose_pass(map, request) is some(pass) { passes.push(pass) }
+  }
+
+  passes.min_by(pass => @rank(pass, request))
 }
 
 // The lowest goes first: a map's first usable loop, then passes that can end in time, then coarser
@@ -129,6 +190,8 @@ fn Schedule.busy_for(self, renderer: Size, now: MonotonicTime) -> Duration? {
 
 // Returns what this map should work on next.
 fn Schedule.choose_pass(self, map: Size, request: Request) -> Pass? {
+  claim if result is some(pass) { pass.map == map and @is_open_pass(pass, request.now) }
+
   now = request.now
   recent = request.forecasts.last_items(forecasts_to_try)
   newest_first = recent.filter(forecast => not @is_paused(map, forecast, request)).reversed()
@@ -158,6 +221,10 @@ fn Schedule.choose_pass(self, map: Size, request: Request) -> Pass? {
 
 // A pass may begin while the last frames of the one before are still being drawn.
 fn Schedule.next_pass(self, map: Size, forecast: Forecast, now: MonotonicTime) -> Pass? {
+  claim if result is some(pass) {
+    pass.map == map and pass.forecast == forecast and @is_open_pass(pass, now)
+  }
+
   for level, stride in usable_strides(@tracks[map].map) {
     frames = @unstarted(map, forecast, stride, now)
     if not frames.is_empty() { return Pass { map, forecast, level, frames } }
@@ -178,6 +245,10 @@ fn Schedule.unstarted(
   stride: Positive,
   now: MonotonicTime,
 ) -> List<Int> {
+  claim every frame: Int {
+    result.has(frame) == (frame % stride == 0 and @is_open(Job { map, forecast, frame }, now))
+  }
+
   var frames = @tracks[map].missing_frames(forecast, stride)
   for _, drawing in @running {
     job = drawing.job
@@ -197,5 +268,7 @@ fn usable_strides(map: WeatherMap) -> List<Positive> {
 // Returns the first frame of the widest stride, so that even a loop that never becomes usable is
 // drawn from coarse to fine.
 fn coarsest(frames: [Int]) -> Int {
+  claim frames.has(result)
+
   frames.min_by(frame => -frame.gcd(1 << 62)) else panic("a pass has frames")
 }
