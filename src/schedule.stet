@@ -14,6 +14,8 @@ pub data Job { map: Size, forecast: Forecast, frame: Int }
 // A free renderer's request for work, with the forecasts that there are to draw from, oldest first.
 pub data Request { renderer: Size, forecasts: [Forecast], now: MonotonicTime, time_left: Duration }
 
+fn Request.recent(self) -> [Forecast] { @forecasts.last_items(forecasts_to_try) }
+
 data Drawing { job: Job, started: MonotonicTime }
 
 // A renderer that fails leaves that map and forecast alone for a while, and others may take the
@@ -65,7 +67,38 @@ spec fn Schedule.is_open(self, job: Job, now: MonotonicTime) -> Bool {
 spec fn Schedule.is_open_pass(self, pass: Pass, now: MonotonicTime) -> Bool {
   not pass.frames.is_empty() and every frame in pass.frames {
     @is_open(Job { map: pass.map, forecast: pass.forecast, frame }, now)
+      and (pass.level == 0) == (frame % first_usable_stride(@tracks[pass.map].map) == 0)
   }
+}
+
+spec fn Schedule.has_open_frame(
+  self,
+  map: Size,
+  forecast: Forecast,
+  stride: Positive,
+  now: MonotonicTime,
+) -> Bool {
+  any frame: Int {
+    frame % stride == 0 and @is_open(Job { map, forecast, frame }, now)
+  }
+}
+
+// The map has no usable loop, this renderer may draw it from some forecast, and none of those
+// forecasts has all the frames for one under way already.
+spec fn Schedule.could_draw_first_loop(self, map: Size, request: Request) -> Bool {
+  @tracks.get(map) is some(track)
+    and track.usable_loop() is none
+    and (any forecast in request.recent() { not @is_paused(map, forecast, request) })
+    and every forecast in request.recent() {
+      @is_paused(map, forecast, request)
+        or @has_open_frame(map, forecast, first_usable_stride(track.map), request.now)
+    }
+}
+
+spec fn Schedule.is_for_first_loop(self, map: Size, frame: Int) -> Bool {
+  @tracks.get(map) is some(track)
+    and track.usable_loop() is none
+    and frame % first_usable_stride(track.map) == 0
 }
 
 pub fn Schedule.new(tracks: [Track], renderer_count: Size) -> Schedule {
@@ -82,6 +115,23 @@ pub fn Schedule.assign(edit self, request: Request) -> Job? {
   claim identical(@tracks, old @tracks)
   claim changes_job(old self, self, request.renderer, result)
   claim if result is some(job) { (old self).is_open(job, request.now) }
+
+  // A renderer that could draw some map's first usable loop doesn't polish a map, or stand idle.
+  claim every map in 0..@tracks.size {
+    if (old self).could_draw_first_loop(map, request) {
+      result is some(job) and (old self).is_for_first_loop(job.map, job.frame)
+    }
+  }
+
+  // The frame comes from the best pass, so it follows the order that `best_pass` claims.
+  claim if (old self).best_pass(request) is some(pass) {
+    result is some(job)
+      and job.map == pass.map
+      and job.forecast == pass.forecast
+      and pass.frames.has(job.frame)
+  } else {
+    result is none
+  }
 
   pass = try @best_pass(request)
   job = Job { map: pass.map, forecast: pass.forecast, frame: coarsest(pass.frames) }
@@ -140,10 +190,36 @@ fn Schedule.is_overdue(self, drawing: Drawing, now: MonotonicTime) -> Bool {
 
 fn Schedule.best_pass(self, request: Request) -> Pass? {
   claim if result is some(pass) { @is_open_pass(pass, request.now) }
+  claim if result is some(pass) { @choose_pass(pass.map, request) == pass }
+  claim every map in 0..@tracks.size {
+    if @could_draw_first_loop(map, request) { result is some(pass) and @is_first_loop(pass) }
+  }
+
+  // A map gives way to a later one only for a first loop, for a pass that can end in time when its
+  // own can't, or for a coarser pass.
+  claim every map in 0..@tracks.size {
+    if @choose_pass(map, request) is some(other) {
+      result is some(pass)
+        and (pass.map <= map
+          or (@is_first_loop(pass) and not @is_first_loop(other))
+          or (@is_late(other, request) and not @is_late(pass, request))
+          or pass.level < other.level)
+    }
+  }
 
   var passes = List<Pass>()
   for map in 0..@tracks.size {
     invariant every pass in passes { @is_open_pass(pass, request.now) }
+    invariant every pass in passes { @choose_pass(pass.map, request) == pass }
+    invariant every earlier in 0..map {
+      if @choose_pass(earlier, request) is some(pass) { passes.has(pass) and pass.map == earlier }
+    }
+
+    invariant every earlier in 0..map {
+      if @could_draw_first_loop(earlier, request) {
+        any pass in passes { @is_first_loop(pass) }
+      }
+    }
 
     if @choose_pass(map, request) is some(pass) { passes.push(pass) }
   }
@@ -155,9 +231,15 @@ fn Schedule.best_pass(self, request: Request) -> Pass? {
 // passes, then earlier maps. A pass that can't end in time adds nothing to its loop, but it's still
 // better than standing idle, since the estimate may be wrong.
 fn Schedule.rank(self, pass: Pass, request: Request) -> (Bool, Bool, Size, Size) {
-  is_first_loop = pass.level == 0 and @tracks[pass.map].usable_loop() is none
-  is_late = not @fits(pass.map, pass.forecast, pass.frames.size, request)
-  (not is_first_loop, is_late, pass.level, pass.map)
+  (not @is_first_loop(pass), @is_late(pass, request), pass.level, pass.map)
+}
+
+fn Schedule.is_first_loop(self, pass: Pass) -> Bool {
+  pass.level == 0 and @tracks[pass.map].usable_loop() is none
+}
+
+fn Schedule.is_late(self, pass: Pass, request: Request) -> Bool {
+  not @fits(pass.map, pass.forecast, pass.frames.size, request)
 }
 
 // Estimates whether this many of a map's frames can be drawn in the time that's left, if each goes
@@ -191,9 +273,10 @@ fn Schedule.busy_for(self, renderer: Size, now: MonotonicTime) -> Duration? {
 // Returns what this map should work on next.
 fn Schedule.choose_pass(self, map: Size, request: Request) -> Pass? {
   claim if result is some(pass) { pass.map == map and @is_open_pass(pass, request.now) }
+  claim if @could_draw_first_loop(map, request) { result is some(pass) and @is_first_loop(pass) }
 
   now = request.now
-  recent = request.forecasts.last_items(forecasts_to_try)
+  recent = request.recent()
   newest_first = recent.filter(forecast => not @is_paused(map, forecast, request)).reversed()
 
   // Until a map has a usable loop, it sticks with the forecast that's closest to giving it one.
@@ -225,7 +308,24 @@ fn Schedule.next_pass(self, map: Size, forecast: Forecast, now: MonotonicTime) -
     pass.map == map and pass.forecast == forecast and @is_open_pass(pass, now)
   }
 
-  for level, stride in usable_strides(@tracks[map].map) {
+  spec has_first_pass = @has_open_frame(map, forecast, first_usable_stride(@tracks[map].map), now)
+  claim has_first_pass == (result is some(pass) and pass.level == 0)
+  claim @has_open_frame(map, forecast, 1, now) == (result is not none)
+
+  // It's the coarsest pass that has open frames, and lists all of those.
+  claim if result is some(pass) {
+    all = usable_strides(@tracks[map].map)
+    all.get(pass.level) is some(stride)
+      and pass.frames == @unstarted(map, forecast, stride, now)
+      and every coarser in 0..pass.level { not @has_open_frame(map, forecast, all[coarser], now) }
+  }
+
+  strides = usable_strides(@tracks[map].map)
+  for level, stride in strides {
+    invariant every coarser in 0..level {
+      not @has_open_frame(map, forecast, strides[coarser], now)
+    }
+
     frames = @unstarted(map, forecast, stride, now)
     if not frames.is_empty() { return Pass { map, forecast, level, frames } }
   }
@@ -235,7 +335,7 @@ fn Schedule.next_pass(self, map: Size, forecast: Forecast, now: MonotonicTime) -
 
 // Returns the frames that have yet to be started for a usable loop.
 fn Schedule.needed(self, map: Size, forecast: Forecast, now: MonotonicTime) -> List<Int> {
-  @unstarted(map, forecast, usable_strides(@tracks[map].map)[0], now)
+  @unstarted(map, forecast, first_usable_stride(@tracks[map].map), now)
 }
 
 fn Schedule.unstarted(
@@ -249,6 +349,8 @@ fn Schedule.unstarted(
     result.has(frame) == (frame % stride == 0 and @is_open(Job { map, forecast, frame }, now))
   }
 
+  claim result.is_empty() == not @has_open_frame(map, forecast, stride, now)
+
   var frames = @tracks[map].missing_frames(forecast, stride)
   for _, drawing in @running {
     job = drawing.job
@@ -260,8 +362,20 @@ fn Schedule.unstarted(
   frames
 }
 
+// Returns the stride of the coarsest loop that's usable.
+fn first_usable_stride(map: WeatherMap) -> Positive {
+  claim loops.strides(map).has(result) and loops.is_usable(map, result)
+  claim every stride in loops.strides(map) { stride <= result or not loops.is_usable(map, stride) }
+
+  usable_strides(map)[0]
+}
+
 // This is never empty, since a map with all of its frames is usable.
 fn usable_strides(map: WeatherMap) -> List<Positive> {
+  claim result.has(1)
+  claim never panics
+  claim terminates
+
   loops.strides(map).filter(stride => loops.is_usable(map, stride))
 }
 
