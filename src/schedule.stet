@@ -1,7 +1,7 @@
 // Decides which frame a free renderer draws next. There's no standing plan: each choice is made
 // afresh from what has been drawn and what's being drawn.
 import ./forecasts { Forecast }
-import ./loops { Track }
+import ./loops { Loop, Track }
 import ./show { Positive, WeatherMap }
 
 // A map starts on only the newest few forecasts. Otherwise a brief outage, in which every frame
@@ -99,6 +99,13 @@ spec fn Schedule.is_for_first_loop(self, map: Size, frame: Int) -> Bool {
   @tracks.get(map) is some(track)
     and track.usable_loop() is none
     and frame % first_usable_stride(track.map) == 0
+}
+
+// The loop lacks a frame that this renderer could draw now.
+spec fn Schedule.could_smooth(self, map: Size, current: Loop, request: Request) -> Bool {
+  request.forecasts.has(current.forecast)
+    and not @is_paused(map, current.forecast, request)
+    and @has_open_frame(map, current.forecast, 1, request.now)
 }
 
 pub fn Schedule.new(tracks: [Track], renderer_count: Size) -> Schedule {
@@ -245,15 +252,42 @@ fn Schedule.is_late(self, pass: Pass, request: Request) -> Bool {
 // Estimates whether this many of a map's frames can be drawn in the time that's left, if each goes
 // to the renderer that's free first. A map that has never been timed gets the benefit of the doubt.
 fn Schedule.fits(self, map: Size, forecast: Forecast, count: Size, request: Request) -> Bool {
+  claim if count == 0 or not @frame_times.has(map) { result }
+
+  // It says yes if this renderer has time for them alone, and no if all of them together haven't.
+  claim if @frame_times.get(map) is some(usual)
+      and 0s <= usual
+      and 0s <= request.time_left < forever {
+    work = count * usual.micros()
+    (if work <= request.time_left.micros() { result })
+      and if request.renderer < @renderer_count
+          and work > @renderer_count * request.time_left.micros() {
+            not result
+          }
+  }
+
   frame_time = @frame_times.get(map) else return true
   var busy_for: List<Duration> = [0s]  // This is the renderer that's asking.
   for renderer in 0..@renderer_count {
+    invariant busy_for.size <= renderer + if request.renderer < renderer { 0 } else { 1 }
+    invariant busy_for.get(0) == 0s and every time in busy_for { time >= 0s }
+
     if renderer == request.renderer { continue }
     if @setbacks.has(Assignment { renderer, map, forecast }) { continue }
     if @busy_for(renderer, request.now) is some(time) { busy_for.push(time) }
   }
 
-  for _ in 0..count {
+  spec is_ordinary = 0s <= frame_time and 0s <= request.time_left < forever
+  for placed in 0..count {
+    invariant if is_ordinary { busy_for[0].micros() <= placed * frame_time.micros() }
+    invariant if is_ordinary {
+      every time in busy_for { time >= 0s }
+    }
+
+    invariant if is_ordinary {
+      placed * frame_time.micros() <= busy_for.sum(time => min(time, request.time_left).micros())
+    }
+
     first_free = busy_for.find_min_by(time => time) else panic("one renderer is asking")
     busy_for[first_free] += frame_time
     if busy_for[first_free] > request.time_left { return false }
@@ -274,6 +308,39 @@ fn Schedule.busy_for(self, renderer: Size, now: MonotonicTime) -> Duration? {
 fn Schedule.choose_pass(self, map: Size, request: Request) -> Pass? {
   claim if result is some(pass) { pass.map == map and @is_open_pass(pass, request.now) }
   claim if @could_draw_first_loop(map, request) { result is some(pass) and @is_first_loop(pass) }
+  claim if result is some(pass) {
+    request.forecasts.has(pass.forecast) and not @is_paused(map, pass.forecast, request)
+  }
+
+  // A map with a usable loop never goes back to an older forecast. Nor does it leave a loop that
+  // could be smoothed for one that isn't expected to be usable in time.
+  claim if @tracks[map].usable_loop() is some(current) and result is some(pass) {
+    pass.forecast == current.forecast
+      or (pass.forecast > current.forecast
+        and (@can_be_usable_in_time(map, pass.forecast, request)
+          or not @could_smooth(map, current, request)))
+  }
+
+  // It passes over no recent forecast whose loop is expected to be usable in time.
+  claim if @tracks[map].usable_loop() is not none
+      and result is some(pass)
+      and request.forecasts.is_sorted() {
+    every forecast in request.recent() {
+      if forecast > pass.forecast and not @is_paused(map, forecast, request) {
+        not @can_be_usable_in_time(map, forecast, request)
+      }
+    }
+  }
+
+  // It rests only if all of a newer loop is under way, or it can neither smooth nor start over.
+  claim if @tracks[map].usable_loop() is some(current) and result is none {
+    (any forecast in request.recent() {
+      forecast > current.forecast and not @has_open_frame(map, forecast, 1, request.now)
+    })
+      or (not @could_smooth(map, current, request) and every forecast in request.recent() {
+        forecast <= current.forecast or @is_paused(map, forecast, request)
+      })
+  }
 
   now = request.now
   recent = request.recent()
@@ -287,9 +354,18 @@ fn Schedule.choose_pass(self, map: Size, request: Request) -> Pass? {
 
   // It starts over only if the new loop can become usable in time.
   newer = newest_first.filter(forecast => forecast > current.forecast)
-  for forecast in newer {
-    needed = @needed(map, forecast, now)
-    if @fits(map, forecast, needed.size, request) { return @next_pass(map, forecast, now) }
+  prove if request.forecasts.is_sorted() { is_newest_first(newest_first) }
+  prove if request.forecasts.is_sorted() { is_newest_first(newer) }
+  prove every forecast in recent {
+    if forecast > current.forecast and not @is_paused(map, forecast, request) {
+      newer.has(forecast)
+    }
+  }
+
+  for place, forecast in newer {
+    invariant every passed in 0..place { not @can_be_usable_in_time(map, newer[passed], request) }
+
+    if @can_be_usable_in_time(map, forecast, request) { return @next_pass(map, forecast, now) }
   }
 
   if request.forecasts.has(current.forecast)
@@ -300,6 +376,14 @@ fn Schedule.choose_pass(self, map: Size, request: Request) -> Pass? {
 
   // The current loop can't be improved, so there's nothing to lose by trying.
   @next_pass(map, try newer.first(), now)
+}
+
+spec fn is_newest_first(listed: [Forecast]) -> Bool {
+  every later in 0..listed.size, earlier in 0..later { listed[earlier] >= listed[later] }
+}
+
+fn Schedule.can_be_usable_in_time(self, map: Size, forecast: Forecast, request: Request) -> Bool {
+  @fits(map, forecast, @needed(map, forecast, request.now).size, request)
 }
 
 // A pass may begin while the last frames of the one before are still being drawn.
