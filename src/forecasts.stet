@@ -1,8 +1,7 @@
 // Forecasts are files in a folder, named for the time they were issued. Only renderers read them.
 import io
 import system { FileTime }
-import time
-import zone
+import time { Date, TimeOfDay }
 
 // One version of one file. A file that's corrected under the same name, or that's still being
 // copied, counts as another forecast each time it changes. A newer forecast compares as greater.
@@ -10,13 +9,54 @@ pub data Forecast { issued: Moment, modified: FileTime, size: Int, file_name: Te
 
 pub Forecast is Ordered
 
+// The issue time is the one in the name, and the modification time is one that a disk could report.
+pub spec fn Forecast.is_well_formed(self) -> Bool {
+  issue_time(@file_name) == @issued and 0 <= @modified.subsecond_nanos < 1_000_000_000
+}
+
 // Writes a time for use in a file's name, as in 20270106T1200Z.
-pub fn stamp(moment: Moment) -> Text { zone.format("%Y%m%dT%H%MZ", moment) }
+pub fn stamp(moment: Moment) -> Text {
+  "{date_digits(time.date(moment)).zero_pad(8)}T{clock_digits(time.time_of_day(moment)).zero_pad(4)}Z"
+}
+
+fn date_digits(date: Date) -> Int { date.year * 10_000 + date.month * 100 + date.day }
+fn clock_digits(clock: TimeOfDay) -> Int { clock.hour * 100 + clock.minute }
 
 pub fn parse_stamp(text: Str) -> Moment? {
+  claim if result is some(moment) { stamp(moment) == text }
+
   if text.size != 14 or not text.is_ascii() { return none }
-  moment = try time.parse("{text[..4]}-{text[4..6]}-{text[6..11]}:{text[11..13]}:00Z")
+  day = try text[..8].to_int()
+  clock = try text[9..13].to_int()
+  date = try Date.of(day / 10_000, day / 100 % 100, day % 100)
+  moment = date.at(try TimeOfDay.of(clock / 100, clock % 100, 0))
   if stamp(moment) == text { moment } else { none }
+}
+
+// A stamp holds a whole minute, in the years 0 to 9999.
+pub spec fn fits_stamp(moment: Moment) -> Bool {
+  time.min_millis <= moment.ms() <= time.max_millis and moment.micros() % 60_000_000 == 0
+}
+
+pub proof fn stamp_reads_back(moment: Moment) {
+  require fits_stamp(moment)
+  claim parse_stamp(stamp(moment)) == moment
+
+  date = time.date(moment)
+  time_of_day = time.time_of_day(moment)
+  day = date_digits(date)
+  clock = clock_digits(time_of_day)
+  prove zero_padded(day, 8).size == 8
+  prove zero_padded(clock, 4).size == 4
+  prove stamp(moment) == zero_padded(day, 8) + "T" + zero_padded(clock, 4) + "Z"
+  prove stamp(moment).is_ascii()
+  prove stamp(moment)[..8] == zero_padded(day, 8) and stamp(moment)[9..13] == zero_padded(clock, 4)
+  int_reads_back(day, 8)
+  int_reads_back(clock, 4)
+  prove date.at(time_of_day) == moment
+  prove time_of_day.second == 0 and time_of_day.ms == 0
+  prove Date.of(day / 10_000, day / 100 % 100, day % 100) == date
+  prove TimeOfDay.of(clock / 100, clock % 100, 0) == time_of_day
 }
 
 // A name with a second extension is taken for an index or an unfinished download.
@@ -28,6 +68,14 @@ pub fn issue_time(file_name: Str) -> Moment? {
 
 // Returns none if the file isn't a forecast.
 pub fn Forecast.of_file(file_name: Str, stat: io.Stat) -> Forecast? {
+  require 0 <= stat.modified.subsecond_nanos < 1_000_000_000
+  claim if result is some(forecast) {
+    forecast.is_well_formed()
+      and forecast.file_name == file_name
+      and forecast.modified == stat.modified
+      and forecast.size == stat.size
+  }
+
   if stat.kind is not :file { return none }
   Forecast {
     issued: try issue_time(file_name),
@@ -41,6 +89,15 @@ pub fn Forecast.path(self, folder: Path) -> Path { "{folder}/{@file_name}" }
 
 // Returns false if the file has been changed or removed since it was listed.
 pub fn Forecast.is_unchanged(self, folder: Path) -> Bool {
+  claim if succeeds and result {
+    any io.stat_no_follow(path) returned found {
+      path == @path(folder)
+        and found is some(stat)
+        and stat.modified == @modified
+        and stat.size == @size
+    }
+  }
+
   stat = io.stat_no_follow(@path(folder)) else return false
   Forecast.of_file(@file_name, stat) == self
 }
@@ -51,6 +108,12 @@ pub data Listing { forecasts: List<Forecast> = [], ignored: List<Text> = [] }
 // A forecast that's dated after `now` is ignored, or a mistyped year would stay the newest for
 // good.
 pub fn list(folder: Path, now: Moment) -> Listing {
+  claim if succeeds {
+    result.forecasts.is_sorted() and every forecast in result.forecasts {
+      forecast.is_well_formed() and forecast.issued <= now
+    }
+  }
+
   var listing = Listing {}
   for entry in io.list(folder) {
     if Forecast.of_file(entry.name, entry.stat) is some(forecast) and forecast.issued <= now {

@@ -1,4 +1,5 @@
 import system { FakeDisk }
+import zone
 import ./samples { forecast_at, midnight }
 
 with Fs, Disk, FileInfo, FileControl = FakeDisk.new()
@@ -6,12 +7,15 @@ with Fs, Disk, FileInfo, FileControl = FakeDisk.new()
 test "a stamp reads back" (minutes: u32) {
   moment = Moment.epoch() + 1m * Int(minutes / 2)
   expect parse_stamp(stamp(moment)) == moment
+  expect stamp(moment) == zone.format("%Y%m%dT%H%MZ", moment)
 }
 
 test "other text isn't a stamp" {
   expect parse_stamp(
     each("", "20270230T1200Z", "20270106t1200Z", "20270106T1200X", "202é106T1200Z")
   ) is none
+  expect parse_stamp(each("20270106T2400Z", "20270106T1260Z", "+0270106T1200Z", "20270106T-000Z"))
+    is none
 }
 
 test "only files that are named for a past time are forecasts" {

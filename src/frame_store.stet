@@ -27,11 +27,13 @@ fn folder_name(forecast: Forecast) -> Text {
 }
 
 fn parse_folder_name(name: Str) -> Forecast? {
+  claim if result is some(forecast) { forecast.is_well_formed() and folder_name(forecast) == name }
+
   (rest, some(size)) = name.cut_last('@') else return none
   (source, some(modified)) = rest.cut_last('@') else return none
   forecast = Forecast {
     issued: try forecasts.issue_time(source),
-    modified: try FileTime.read(modified),
+    modified: try parse_file_time(modified),
     size: try size.to_int(),
     file_name: source,
   }
@@ -39,9 +41,52 @@ fn parse_folder_name(name: Str) -> Forecast? {
   if folder_name(forecast) == name { forecast } else { none }
 }
 
+// This does the job of FileTime.read, which doesn't claim to accept all that a FileTime prints.
+fn parse_file_time(text: Str) -> FileTime? {
+  nanos = i128.parse(text) catch _ { return none }
+  seconds = try Int.of(nanos.floor_div(1_000_000_000))
+  FileTime.from_seconds(seconds, Int(nanos.floor_mod(1_000_000_000)))
+}
+
+// A restart reads each folder back as the forecast that it was named for.
+pub proof fn folder_name_reads_back(forecast: Forecast) {
+  require forecast.is_well_formed()
+  claim parse_folder_name(folder_name(forecast)) == forecast
+
+  file_time_reads_back(forecast.modified)
+  int_reads_back(forecast.size, 0)
+}
+
+// No two forecasts share a folder.
+pub proof fn folders_differ(one: Forecast, other: Forecast) {
+  require one.is_well_formed(), other.is_well_formed(), one != other
+  claim folder_name(one) != folder_name(other)
+
+  folder_name_reads_back(one)
+  folder_name_reads_back(other)
+}
+
+proof fn file_time_reads_back(time: FileTime) {
+  require 0 <= time.subsecond_nanos < 1_000_000_000
+  claim parse_file_time(time.text()) == time
+  claim not time.text().has('@')
+
+  nanos = time.seconds * 1_000_000_000 + time.subsecond_nanos
+  prove time.text() == signed_decimal(nanos)
+  int_reads_back(nanos, 0)
+}
+
 fn file_name(time: Moment) -> Text { "{forecasts.stamp(time)}.png" }
 
 fn parse_file_name(name: Str) -> Moment? { forecasts.parse_stamp(try name.strip_suffix(".png")) }
+
+// A restart reads each picture's name back as the time that it shows, so no two times share a name.
+pub proof fn file_name_reads_back(time: Moment) {
+  require forecasts.fits_stamp(time)
+  claim parse_file_name(file_name(time)) == time
+
+  forecasts.stamp_reads_back(time)
+}
 
 // Returns where a frame is, relative to the output folder.
 pub fn relative_path(map_name: Str, forecast: Forecast, time: Moment) -> Text {

@@ -67,3 +67,16 @@ test "a picture that was damaged between runs isn't recovered" {
   Fs.files["out/{relative_path("rain", forecast_at(6), map.time_of(1))}"] = []
   expect recover("out", map).current == loops.Loop { forecast: forecast_at(6), stride: 2 }
 }
+
+test "forecasts with odd names and times are recovered as themselves" {
+  forecast = Forecast {
+    ..forecast_at(6),
+    modified: FileTime.from_seconds(each(-11_644_473_600, -1, 0, 1 << 40), each(0, 999_999_999)),
+    file_name: "20270106T0600Z{each("", ".", ".a@1@2", ". é")}",
+  }
+
+  map = hourly("rain", 1, 1)
+  keep_bytes(picture("wet"), "rain", forecast, map.from)
+  expect recover("out", map).current?.forecast == forecast
+  expect Fs.files.has("out/{relative_path("rain", forecast, map.from)}")
+}
