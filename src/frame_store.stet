@@ -93,9 +93,22 @@ pub fn relative_path(map_name: Str, forecast: Forecast, time: Moment) -> Text {
   "frames/{map_name}/{folder_name(forecast)}/{file_name(time)}"
 }
 
+fn forecast_folder(out: Path, map_name: Str, forecast: Forecast) -> Path {
+  "{out}/frames/{map_name}/{folder_name(forecast)}"
+}
+
+fn frame_path(out: Path, map_name: Str, forecast: Forecast, time: Moment) -> Path {
+  "{forecast_folder(out, map_name, forecast)}/{file_name(time)}"
+}
+
 // Returns the map's progress in earlier runs. Frames are named for their times, so they still count
 // if the map's span or step has been edited since.
 pub fn recover(out: Path, map: WeatherMap) -> Track {
+  // A frame counts only if there's a whole picture in the place where `keep` would have put it.
+  claim before Track.add_frame(_, source, number) {
+    check_picture(frame_path(out, map.name, source, map.time_of(number))) returned _
+  }
+
   var track = Track.new(map)
   map_folder: Path = "{out}/frames/{map.name}"
   folders = io.list(map_folder) catch io.Error { reason: :missing, .. } { return track }
@@ -104,14 +117,14 @@ pub fn recover(out: Path, map: WeatherMap) -> Track {
     forecast = parse_folder_name(folder.name) else continue
     for name in io.list_names("{map_folder}/{folder.name}") {
       if parse_file_name(name) is some(time) and map.frame_at(time) is some(frame) {
-        check_picture("{map_folder}/{folder.name}/{name}") catch BadFrame(_) { continue }
+        check_picture(frame_path(out, map.name, forecast, time)) catch BadFrame(_) { continue }
         track.add_frame(forecast, frame)
       }
     }
   }
 
   // The last run may have stopped between moving a frame and syncing its folder.
-  if track.current is some(shown) { io.sync("{map_folder}/{folder_name(shown.forecast)}") }
+  if track.current is some(shown) { io.sync(forecast_folder(out, map.name, shown.forecast)) }
 
   track
 }
@@ -130,10 +143,18 @@ pub fn new_scratch_file(out: Path) -> Path {
 
 // Moves a renderer's picture to its place, where it survives a power cut.
 pub fn keep(out: Path, scratch: Path, map_name: Str, forecast: Forecast, time: Moment) {
+  claim before io.rename(from, to, is_durable) {
+    from == scratch
+      and check_picture(from) returned _
+      and to == frame_path(out, map_name, forecast, time)
+      and is_durable
+  }
+
+  claim if succeeds { io.rename returned _ }
+
   check_picture(scratch)
-  folder: Path = "{out}/frames/{map_name}/{folder_name(forecast)}"
-  io.make_folders(folder)
-  io.rename(scratch, "{folder}/{file_name(time)}")
+  io.make_folders(forecast_folder(out, map_name, forecast))
+  io.rename(scratch, frame_path(out, map_name, forecast, time))
 }
 
 // Looks only at the two ends, which is enough to catch an error page or a transfer that was cut

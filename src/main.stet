@@ -3,9 +3,15 @@ import cli
 import io
 import sockets
 import ./forecasts
+import ./frame_store
 import ./outlet { Outlet }
+import ./schedule { Schedule }
 import ./show
 import ./worker { Setup, Worker }
+
+// Frames are stored and counted only by the functions whose claims say when they may be.
+claim never uses frame_store.keep except [Worker.keep_frame]
+claim never uses Schedule.finish except [Worker.collect]
 
 const all_usable: u8 = 0
 const some_unusable: u8 = 1
@@ -58,6 +64,11 @@ fn Options.setup(self, now: Moment) -> Setup {
 
 // Fails only before the work has begun.
 fn run(options: Options) -> u8 {
+  // Once the work has stopped, the playlist comes before any wait for a renderer or a reader.
+  claim after Worker.work_until_deadline(_) returned _ { Worker.deliver called }
+  claim before Worker.stop_renderers(_) { Worker.deliver called }
+  claim before Outlet.drain(_, _) { Worker.deliver called }
+
   setup = options.setup(Clock.now())
   rundown = show.parse(io.read(options.show.path())) catch e {
     return io.report(cannot_start, "weather-loops: can't read the show: {e}")

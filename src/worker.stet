@@ -42,6 +42,10 @@ pub type Worker {
   pub log: Outlet,
   warnings: Set<Text> = Set(),
 }
+  // Nothing that happens in a run loses a usable loop.
+  claim every method {
+    schedule.keeps_usable_loops(old @schedule.tracks, @schedule.tracks)
+  }
 
 pub fn Worker.new(rundown: Show, setup: Setup) -> Worker {
   var log = Outlet.open(:error)
@@ -101,6 +105,10 @@ pub fn Worker.deliver(self) -> Playlist {
   claim never uses network.io
   claim never uses Log
   claim never uses Stdout
+  claim if succeeds {
+    result == Playlist.of(@schedule.tracks, @setup.airtime, true)
+      and save_playlist(@setup.out, result) returned _
+  }
 
   final = Playlist.of(@schedule.tracks, @setup.airtime, is_final: true)
   save_playlist(@setup.out, final)
@@ -134,6 +142,8 @@ fn Worker.look_for_forecasts(edit self) {
 }
 
 fn Worker.start_renderers(edit self) {
+  claim before Worker.start(worker, asked, given) { worker.schedule.job_of(asked) == given }
+
   for renderer in 0..@setup.renderer_count {
     if @schedule.job_of(renderer) is not none { continue }
     now = Clock.monotonic()
@@ -146,19 +156,18 @@ fn Worker.start_renderers(edit self) {
 }
 
 fn Worker.start(edit self, renderer: Size, job: Job) {
-  program = @setup.program.setting()
+  // The renderer is asked for its job's frame, in the file that will be collected from it.
+  claim before Setup.run_renderer(_, number, map_name, source, time, _) {
+    number == renderer and (old self).is_frame_of(job, map_name, source, time)
+  }
+
+  claim if succeeds {
+    @scratch_files.get(renderer) is some(file) and Setup.run_renderer(scratch: file) called
+  }
+
   map = @schedule.tracks[job.map].map
-  source = job.forecast.path(@setup.forecast_folder)
-  shown_time = zone.format("%FT%TZ", map.time_of(job.frame))
   scratch = frame_store.new_scratch_file(@setup.out)
-
-  // In a tree, stopping a script also stops whatever it started. Its errors have a pipe of their
-  // own, so that one renderer can't stall the others by filling ours.
-  started = exec.start(
-    "{program} {any_argument(map.name)} {any_argument(source)} {any_argument(shown_time)} {any_argument(scratch)} {renderer + 1}",
-    exec.Start { error: :pipe, group: :tree(0s) },
-  )
-
+  started = @setup.run_renderer(renderer, map.name, job.forecast, map.time_of(job.frame), scratch)
   if not @processes.add(renderer, started, @setup.frame_timeout, exec.StopOptions { grace }) {
     panic("a renderer draws one frame at a time")
   }
@@ -166,7 +175,42 @@ fn Worker.start(edit self, renderer: Size, job: Job) {
   @scratch_files[renderer] = scratch
 }
 
+spec fn Worker.is_frame_of(self, job: Job, map_name: Str, source: Forecast, time: Moment) -> Bool {
+  schedule.is_in_show(job, @schedule.tracks)
+    and map_name == @schedule.tracks[job.map].map.name
+    and source == job.forecast
+    and time == @schedule.tracks[job.map].map.time_of(job.frame)
+}
+
+fn Setup.run_renderer(
+  self,
+  renderer: Size,
+  map_name: Str,
+  forecast: Forecast,
+  time: Moment,
+  scratch: Path,
+) -> exec.StartResult {
+  program = @program.setting()
+  source = forecast.path(@forecast_folder)
+  shown_time = zone.format("%FT%TZ", time)
+
+  // In a tree, stopping a script also stops whatever it started. Its errors have a pipe of their
+  // own, so that one renderer can't stall the others by filling ours.
+  exec.start(
+    "{program} {any_argument(map_name)} {any_argument(source)} {any_argument(shown_time)} {any_argument(scratch)} {renderer + 1}",
+    exec.Start { error: :pipe, group: :tree(0s) },
+  )
+}
+
 fn Worker.collect(edit self, renderer: Size, status: exec.ExitStatus) {
+  // A frame counts as drawn only once that renderer's own picture has been stored as that frame.
+  claim before Schedule.finish(plan, finished, _) {
+    finished == renderer
+      and plan.job_of(renderer) is some(assigned)
+      and (old @scratch_files).get(renderer) is some(file)
+      and Worker.keep_frame(_, assigned, file, status) returned _
+  }
+
   job = @schedule.job_of(renderer) else panic("a running renderer has a job")
   scratch = @scratch_files.swap_remove(renderer) else panic("a running renderer has a file")
   @keep_frame(job, scratch, status) catch e {
@@ -179,12 +223,17 @@ fn Worker.collect(edit self, renderer: Size, status: exec.ExitStatus) {
 }
 
 fn Worker.keep_frame(self, job: Job, scratch: Path, status: exec.ExitStatus) {
-  // A picture is filed under its job's forecast, and only if that forecast is still the same.
-  claim before frame_store.keep(_, _, _, source, _) {
+  // A picture is filed under its job's map, forecast and time, and only if that forecast is still
+  // the same.
+  claim before frame_store.keep(out, file, map_name, source, time) {
     status is :exited(0)
-      and source == job.forecast
-      and Forecast.is_unchanged(source, _) returned true
+      and out == @setup.out
+      and file == scratch
+      and @is_frame_of(job, map_name, source, time)
+      and Forecast.is_unchanged(source, @setup.forecast_folder) returned true
   }
+
+  claim if succeeds { frame_store.keep returned _ }
 
   if why_failed(status) is some(reason) { fail error.other(reason) }
 
@@ -220,6 +269,10 @@ fn Worker.report_failure(edit self, renderer: Size, job: Job, reason: LogLine) {
 // Saves the playlist whenever a loop has improved, so that there's one to air even if this program
 // is killed.
 fn Worker.save_progress(edit self) {
+  claim before save_playlist(_, saved) {
+    saved == Playlist.of(old @schedule.tracks, old @setup.airtime, false)
+  }
+
   current_loops = @schedule.tracks.map(track => track.current)
   if current_loops == @saved_loops { return }
 
@@ -235,6 +288,9 @@ fn Worker.save_progress(edit self) {
 }
 
 fn save_playlist(out: Path, contents: Playlist) {
+  claim before io.save(_, text, is_durable) { text == contents.json_text() and is_durable }
+  claim if succeeds { io.save returned _ }
+
   io.save("{out}/playlist.json", contents.json_text())
 }
 
