@@ -46,15 +46,11 @@ pub proof fn stamp_reads_back(moment: Moment) {
   time_of_day = time.time_of_day(moment)
   day = date_digits(date)
   clock = clock_digits(time_of_day)
-  prove zero_padded(day, 8).size == 8
-  prove zero_padded(clock, 4).size == 4
-  prove stamp(moment) == zero_padded(day, 8) + "T" + zero_padded(clock, 4) + "Z"
   prove stamp(moment).is_ascii()
   prove stamp(moment)[..8] == zero_padded(day, 8) and stamp(moment)[9..13] == zero_padded(clock, 4)
   int_reads_back(day, 8)
   int_reads_back(clock, 4)
   prove date.at(time_of_day) == moment
-  prove time_of_day.second == 0 and time_of_day.ms == 0
   prove Date.of(day / 10_000, day / 100 % 100, day % 100) == date
   prove TimeOfDay.of(clock / 100, clock % 100, 0) == time_of_day
 }

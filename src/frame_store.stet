@@ -54,7 +54,6 @@ pub proof fn folder_name_reads_back(forecast: Forecast) {
   claim parse_folder_name(folder_name(forecast)) == forecast
 
   file_time_reads_back(forecast.modified)
-  int_reads_back(forecast.size, 0)
 }
 
 // No two forecasts share a folder.
@@ -70,10 +69,6 @@ proof fn file_time_reads_back(time: FileTime) {
   require 0 <= time.subsecond_nanos < 1_000_000_000
   claim parse_file_time(time.text()) == time
   claim not time.text().has('@')
-
-  nanos = time.seconds * 1_000_000_000 + time.subsecond_nanos
-  prove time.text() == signed_decimal(nanos)
-  int_reads_back(nanos, 0)
 }
 
 fn file_name(time: Moment) -> Text { "{forecasts.stamp(time)}.png" }

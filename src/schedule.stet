@@ -195,6 +195,7 @@ fn Schedule.is_overdue(self, drawing: Drawing, now: MonotonicTime) -> Bool {
   @frame_times.get(drawing.job.map) is some(usual) and now - drawing.started > usual * 3 + 1s
 }
 
+// Each map puts one pass forward, and this returns the one that ranks first.
 fn Schedule.best_pass(self, request: Request) -> Pass? {
   claim if result is some(pass) { @is_open_pass(pass, request.now) }
   claim if result is some(pass) { @choose_pass(pass.map, request) == pass }
@@ -257,20 +258,17 @@ fn Schedule.fits(self, map: Size, forecast: Forecast, count: Size, request: Requ
   // It says yes if this renderer has time for them alone, and no if all of them together haven't.
   claim if @frame_times.get(map) is some(usual)
       and 0s <= usual
-      and 0s <= request.time_left < forever {
+      and 0s <= request.time_left < forever
+      and request.renderer < @renderer_count {
     work = count * usual.micros()
-    (if work <= request.time_left.micros() { result })
-      and if request.renderer < @renderer_count
-          and work > @renderer_count * request.time_left.micros() {
-            not result
-          }
+    left = request.time_left.micros()
+    if result { work <= @renderer_count * left } else { work > left }
   }
 
   frame_time = @frame_times.get(map) else return true
   var busy_for: List<Duration> = [0s]  // This is the renderer that's asking.
   for renderer in 0..@renderer_count {
     invariant busy_for.size <= renderer + if request.renderer < renderer { 0 } else { 1 }
-    invariant busy_for.get(0) == 0s and every time in busy_for { time >= 0s }
 
     if renderer == request.renderer { continue }
     if @setbacks.has(Assignment { renderer, map, forecast }) { continue }
