@@ -34,14 +34,18 @@
   failure in a row. Others may take the frame at once. No frame is ever given up on.
 - Meanwhile that renderer may draw the map from an older forecast, among the newest five.
 - A frame that has taken three times as long as usual, plus a second, is offered to other renderers.
+  Until one of a map's frames has been timed, only `--frame-timeout` frees a frame that hangs.
 - A forecast file whose size or modification time changes is another forecast, and frames that were
   being drawn from it are dropped. Of two with the same issue time, the one modified later is newer.
 - Links, folders, names with two extensions or ending in .part or .tmp, and forecasts dated in the
   future are ignored, with one line in the log. Hidden files are ignored silently.
 - Finished frames are never deleted, since a player may still be reading an earlier playlist. They're
   reused by the map's name, so use a new `--out` folder after changing how a map looks.
+- A restart draws a stored picture again if it's no longer a whole PNG.
+- A forecast that was issued after airtime, as on a rerun for a past show, has a negative age.
 - Only one run at a time may use an `--out` folder, with at most 1,000 renderers.
 - Processes that a renderer leaves behind are killed. Its errors go to the log, and its output is dropped.
-- Nobody waits for a reader of the log or the summary. About 1 MB of each is kept for a slow one, who gets
-  a second for each at the end. The rest is dropped, and a line says how much if the reader catches up.
+- The work doesn't wait for a reader of the log or the summary. About 1 MB of each is kept for a slow
+  one, who gets a second for each once the playlist is saved. The rest is dropped, and a line says how
+  much if the reader catches up.
 - A frame that hasn't been stored by the deadline is dropped, even if its renderer has ended.

@@ -63,18 +63,62 @@ final playlist couldn't be saved. A new run on the same folder carries on from t
 
 ## What's proved, and what's only tested
 
-Proved, for every show and every order in which frames arrive:
-- Each loop in the playlist names only frames that were recorded as drawn from its one forecast. A
-  picture is stored only if its renderer exited with 0 and a check then found the forecast's file
-  unchanged. That check, and the names that keep forecasts apart on disk, are only tested.
-- A loop's frames are evenly spaced, by the step that the playlist states.
-- Its display times add up exactly to its slot. Each is at least 1 ms, and they differ by at most 1 ms.
-- Within a run, recording a frame never loses a usable loop, and replaces it only with a usable one
-  that's newer, or from the same forecast and at least as smooth.
-- The playlist's JSON reads back as that playlist.
+The proofs cover every show and every order in which frames arrive. They don't rule out a crash, or
+say how long anything takes. Most of the tests are whole runs on a simulated machine, or of the
+schedule alone, and the scripts in test/ use real renderers.
 
-Only tested, mostly by whole runs on a simulated machine: the order of work, the choice to start
-over, that the best loop is chosen, the reported age and smoothness, meeting the deadline, renderers
-that fail or hang, and keeping the loops through a restart, a power cut or a failing disk.
+**One forecast for each loop**
+- Proved: a frame is asked for, stored and recorded under the one map, forecast and time that it was
+  assigned. It's stored only if its renderer exited with 0 and the forecast's file then had the same
+  size and modification time, and it's recorded only once it's stored. A loop lists only frames that
+  were recorded for its forecast.
+- Proved: no two forecasts get the same folder name, each folder's name reads back as its forecast,
+  and each picture's name as its time. A restart counts a frame only after checking the picture in
+  that frame's own place.
+- Only tested: the wording of the renderer's command line, and that the playlist's relative paths
+  lead to the stored pictures.
+- Not checked: what a picture shows, or a forecast that's rewritten with the same size and time.
 
-Checked at run time: the show file, and that each picture begins and ends as a PNG does.
+**The playlist**
+- Proved: a loop starts at its map's first time, and its frames are evenly spaced by the stated step,
+  up to the last such time in the map.
+- Proved: its display times add up exactly to its slot. Each is at least 1 ms, and they differ by at
+  most 1 ms.
+- Proved: each entry has its map's name, and the status, issue time, age and smoothness of the loop
+  that it lists. Only a loop with every frame is 100% smooth. The JSON that's saved reads back as
+  that playlist.
+- Only tested: the printed summary and the exit code.
+
+**Keeping a usable loop**
+- Proved: within a run, a usable loop gives way only to a usable one that's newer, or from the same
+  forecast and smoother. Of the usable loops whose passes are complete, a map has the newest, at its
+  smoothest. Assigning a frame or failing one changes no loop.
+- Only tested: which rough loop is chosen, and keeping the loops through a restart, a power cut or a
+  failing disk.
+
+**The order of work**
+- Proved: a renderer that could draw a map's first usable loop gets a frame of some map's first usable
+  loop. That leaves out a map whose first loop is all under way, or that this renderer is leaving
+  alone after failures. No frame is assigned that's already drawn, or is being drawn and isn't overdue.
+- Proved: a map's next pass gives way to a later map's only if that is a first loop and it isn't, is
+  expected to end in time and it isn't, or is fewer passes beyond usable.
+- Proved: a map with a usable loop never goes back to an older forecast. It starts over only if the
+  new loop is expected to be usable in time, or if this renderer has nothing to add to the old one. It
+  passes over none of the newest five forecasts that's expected to be in time, except after a failure.
+- Proved: once a map has been timed, work is expected to end in time if the free renderer could do it
+  alone, and isn't if all the renderers together couldn't.
+- Only tested: the estimate between those bounds, how frames are timed, when one is overdue, the pause
+  after a failure, which forecast a first loop uses, and the order of frames within a pass. So is that
+  a coarser pass, or one that's in time, does go ahead of an earlier map's.
+
+**The deadline**
+- Proved: once the work stops, it tries to save the final playlist before it waits for any renderer
+  to end, or for the log to be read. While it works, it prints only through src/outlet.stet.
+- Only tested: that it's on time with renderers that fail, hang or flood the log, with a log that
+  nobody reads, and with a slow disk.
+- It can still be late if a disk hangs, or takes longer than `--margin` to store one frame and two
+  playlists. And if the system won't let it open standard error again for writing without waiting, it
+  falls back on ordinary writes, which do wait for their reader.
+
+**Checked at run time:** the show file, and that each picture begins and ends as a PNG does, both
+when it's stored and when a restart finds it.
