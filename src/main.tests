@@ -35,6 +35,11 @@ fn render(program: Str) -> u8 {
   habit = if number.to_int() == 1 { program.trim_suffix("-first") } else { program }
   if habit == "broken" { return io.report(1, "out of ink") }
   if habit == "silent" { return 0 }
+  if habit.strip_prefix("fails-after-")?.to_int() is some(seconds) {
+    _ = tasks.sleep(1s * seconds)
+    return 1
+  }
+
   if tasks.sleep(if habit == "stuck" { 24h } else { 10s }) is not :woke { return 1 }
 
   weather = io.read_text("{source}") catch _ { return 1 }
@@ -186,6 +191,14 @@ test "one good renderer is enough, whatever the other does" with scenarios {
   in_studio(() => {
     expect run_command(command("--renderer {other}-first --renderers 2 --in 200s")).exit_code == 0
     expect on_air() == "rain morning 9, wind morning 7"
+  })
+}
+
+test "a faulty renderer doesn't lead a good one to an older forecast" with scenarios {
+  in_studio(() => {
+    write_file("in/{noon}", "noon")
+    _ = run_command(command("--renderer fails-after-5-first --renderers 2 --in 80s"))
+    expect on_air() == "rain noon 3, wind noon 4"
   })
 }
 
