@@ -310,6 +310,18 @@ fn Schedule.choose_pass(self, map: Size, request: Request) -> Pass? {
     request.forecasts.has(pass.forecast) and not @is_paused(map, pass.forecast, request)
   }
 
+  // For a first loop, a renderer passes over a newer forecast only if it has failed on that one
+  // itself, or more of the older loop has really been drawn.
+  claim if @tracks[map].usable_loop() is none
+      and result is some(pass)
+      and request.forecasts.is_sorted() {
+    every forecast in request.recent() {
+      forecast <= pass.forecast
+        or @setbacks.has(Assignment { renderer: request.renderer, map, forecast })
+        or @frames_lacking(map, pass.forecast) < @frames_lacking(map, forecast)
+    }
+  }
+
   // A map with a usable loop never goes back to an older forecast. Nor does it leave a loop that
   // could be smoothed for one that isn't expected to be usable in time.
   claim if @tracks[map].usable_loop() is some(current) and result is some(pass) {
@@ -413,6 +425,11 @@ fn Schedule.next_pass(self, map: Size, forecast: Forecast, now: MonotonicTime) -
   }
 
   none
+}
+
+// Counts the frames that have yet to be stored for a usable loop.
+spec fn Schedule.frames_lacking(self, map: Size, forecast: Forecast) -> Size {
+  @tracks[map].missing_frames(forecast, first_usable_stride(@tracks[map].map)).size
 }
 
 // Returns the frames that have yet to be started for a usable loop.
