@@ -23,8 +23,8 @@
    the map that's shown earliest goes first.
 
 ## Other rules that a user would notice
-- Until a map has a usable loop, it sticks with the forecast that's closest to giving it one, and the
-  playlist has its longest rough loop.
+- Until a map has a usable loop, it sticks with the forecast that's closest to giving it one, going by
+  the frames that are stored. The playlist has its longest rough loop.
 - A map whose first loop can't be ready in time gives way to a later one whose first loop can.
 - A map that hasn't been timed in this run is assumed to fit in the time left.
 - Work that isn't expected to end in time is still tried when there's nothing better to do.

@@ -310,16 +310,8 @@ fn Schedule.choose_pass(self, map: Size, request: Request) -> Pass? {
     request.forecasts.has(pass.forecast) and not @is_paused(map, pass.forecast, request)
   }
 
-  // For a first loop, a renderer passes over a newer forecast only if it has failed on that one
-  // itself, or more of the older loop has really been drawn.
-  claim if @tracks[map].usable_loop() is none
-      and result is some(pass)
-      and request.forecasts.is_sorted() {
-    every forecast in request.recent() {
-      forecast <= pass.forecast
-        or @setbacks.has(Assignment { renderer: request.renderer, map, forecast })
-        or @frames_lacking(map, pass.forecast) < @frames_lacking(map, forecast)
-    }
+  claim if @tracks[map].usable_loop() is none and result is some(pass) {
+    @is_fair_first_choice(map, pass.forecast, request)
   }
 
   // A map with a usable loop never goes back to an older forecast. Nor does it leave a loop that
@@ -353,20 +345,13 @@ fn Schedule.choose_pass(self, map: Size, request: Request) -> Pass? {
   }
 
   now = request.now
-  recent = request.recent()
-  newest_first = recent.filter(forecast => not @is_paused(map, forecast, request)).reversed()
-
-  // Until a map has a usable loop, it sticks with the forecast that's closest to giving it one.
-  current = @tracks[map].usable_loop() else {
-    closest = try newest_first.min_by(forecast => @needed(map, forecast, now).size)
-    return @next_pass(map, closest, now)
-  }
+  current =
+    @tracks[map].usable_loop() else return @next_pass(map, try @closest_forecast(map, request), now)
 
   // It starts over only if the new loop can become usable in time.
-  newer = newest_first.filter(forecast => forecast > current.forecast)
-  prove if request.forecasts.is_sorted() { is_newest_first(newest_first) }
+  newer = @forecasts_on_offer(map, request).filter(forecast => forecast > current.forecast)
   prove if request.forecasts.is_sorted() { is_newest_first(newer) }
-  prove every forecast in recent {
+  prove every forecast in request.recent() {
     if forecast > current.forecast and not @is_paused(map, forecast, request) {
       newer.has(forecast)
     }
@@ -386,6 +371,42 @@ fn Schedule.choose_pass(self, map: Size, request: Request) -> Pass? {
 
   // The current loop can't be improved, so there's nothing to lose by trying.
   @next_pass(map, try newer.first(), now)
+}
+
+// Until a map has a usable loop, it sticks with the forecast that's closest to giving it one.
+// Frames that are under way don't count, since their renderers may be broken.
+fn Schedule.closest_forecast(self, map: Size, request: Request) -> Forecast? {
+  claim (result is none) == request.recent().all(forecast => @is_paused(map, forecast, request))
+  claim if result is some(closest) {
+    request.recent().has(closest) and not @is_paused(map, closest, request)
+  }
+
+  claim if result is some(closest) { @is_fair_first_choice(map, closest, request) }
+
+  @forecasts_on_offer(map, request).min_by(forecast => @frames_lacking(map, forecast))
+}
+
+// For a first loop, a renderer passes over a newer forecast only if it has failed on that one
+// itself, or more of the older loop has really been drawn.
+spec fn Schedule.is_fair_first_choice(self, map: Size, chosen: Forecast, request: Request) -> Bool {
+  if request.forecasts.is_sorted() {
+    every forecast in request.recent() {
+      forecast <= chosen
+        or @setbacks.has(Assignment { renderer: request.renderer, map, forecast })
+        or @frames_lacking(map, chosen) < @frames_lacking(map, forecast)
+    }
+  }
+}
+
+// Returns the recent forecasts that this renderer may draw the map from, newest first.
+fn Schedule.forecasts_on_offer(self, map: Size, request: Request) -> List<Forecast> {
+  claim if request.forecasts.is_sorted() { is_newest_first(result) }
+  claim every forecast: Forecast {
+    result.has(forecast)
+      == (request.recent().has(forecast) and not @is_paused(map, forecast, request))
+  }
+
+  request.recent().filter(forecast => not @is_paused(map, forecast, request)).reversed()
 }
 
 spec fn is_newest_first(listed: [Forecast]) -> Bool {
@@ -428,7 +449,7 @@ fn Schedule.next_pass(self, map: Size, forecast: Forecast, now: MonotonicTime) -
 }
 
 // Counts the frames that have yet to be stored for a usable loop.
-spec fn Schedule.frames_lacking(self, map: Size, forecast: Forecast) -> Size {
+fn Schedule.frames_lacking(self, map: Size, forecast: Forecast) -> Size {
   @tracks[map].missing_frames(forecast, first_usable_stride(@tracks[map].map)).size
 }
 
