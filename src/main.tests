@@ -28,11 +28,20 @@ const one_map = `
 const morning = "20200106T0600Z.grib2"
 const noon = "20200106T1200Z.grib2"
 
-// Takes 10 s over a frame. The program's name says how it misbehaves, and if that ends in -first,
-// only renderer 1 does.
+// The program's name says how it misbehaves. If that ends in -first, only renderer 1 does, and if
+// it ends in -on-MAP, they all do on that map.
+fn habit_of(program: Str, is_first: Bool, map: Str) -> Str {
+  (habit, some(target)) = program.cut_text("-on-") else {
+    return if is_first { program.trim_suffix("-first") } else { program }
+  }
+
+  if map == target { habit } else { "good" }
+}
+
+// Takes 10 s over a frame.
 fn render(program: Str) -> u8 {
   [map, source, shown_time, out, number] = Env.args() else panic("a renderer gets five arguments")
-  habit = if number.to_int() == 1 { program.trim_suffix("-first") } else { program }
+  habit = habit_of(program, number.to_int() == 1, map)
   if habit == "broken" { return io.report(1, "out of ink") }
   if habit == "silent" { return 0 }
   if habit.strip_prefix("fails-after-")?.to_int() is some(seconds) {
@@ -199,6 +208,16 @@ test "a faulty renderer doesn't lead a good one to an older forecast" with scena
     write_file("in/{noon}", "noon")
     _ = run_command(command("--renderer fails-after-5-first --renderers 2 --in 80s"))
     expect on_air() == "rain noon 3, wind noon 4"
+  })
+}
+
+test "a map that can't be drawn from any forecast doesn't keep the next off the air"
+    with scenarios {
+  habit = each("fails-after-10", "stuck")
+  in_studio(() => {
+    for day in 1..=4 { write_file("in/2020010{day}T0600Z.grib2", "stale") }
+    _ = run_command(command("--renderer {habit}-on-rain --frame-timeout 20s --in 100s"))
+    expect on_air() == "rain missing, wind morning 4"
   })
 }
 
