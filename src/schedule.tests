@@ -196,6 +196,44 @@ test "a loop can still be smoothed after many newer forecasts have come too late
   expect studio.draw(1, List.filled_by(12, hour => hour)) == "a0:1"
 }
 
+type Place = Int where 0 <= it <= 3
+type ForecastCount = Int where 1 <= it <= 7
+type FailureSeconds = Int where 1 <= it <= 120
+
+test "a map that keeps failing gets no more time than the good maps do" (
+  one: Place,
+  other: Place,
+  forecast_count: ForecastCount,
+  failure_seconds: FailureSeconds,
+  had_loops: Bool,
+) {
+  var studio = Studio(["a", "b", "c", "d"].map(name => hourly(name, 5, 3)))
+  studio.time_left = 1000h
+  if had_loops { _ = studio.draw(12, [0]) }
+
+  bad_maps = Set.of([one, other])
+  hours = List.filled_by(forecast_count, place => place + 1)
+  best = loops.Loop { forecast: forecast_at(forecast_count), stride: 1 }
+  failure_time = 1s * failure_seconds
+  var useful = 0s, wasted = 0s
+  while studio.schedule.tracks.count(track => track.current == best) < 4 - bad_maps.size {
+    _ = studio.start(0, hours)
+    job = studio.schedule.job_of(0) else panic("a good map has frames to draw")
+    if bad_maps.has(job.map) {
+      studio.wait(failure_time)
+      studio.schedule.record_failure(0, studio.now)
+      wasted += failure_time
+    } else {
+      studio.wait(10s)
+      studio.schedule.finish(0, studio.now)
+      useful += 10s
+    }
+
+    // It takes a few failures to find out that a map is bad.
+    expect wasted <= useful * bad_maps.size + failure_time * (3 * bad_maps.size)
+  }
+}
+
 type Renderer = Int where 0 <= it <= 2
 
 type Event =
