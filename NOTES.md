@@ -20,7 +20,7 @@
 4. I never lose a usable loop: it stays until a newer one is usable.
 5. The playlist is there by airtime, whatever the renderers do, and every frame in it is complete.
 6. No renderer polishes a map when it could be drawing another's first usable loop, and among equals
-   the map that's shown earliest goes first.
+   the map that's shown earliest goes first. But a map that keeps failing can't crowd out the others.
 
 ## Other rules that a user would notice
 - Until a map has a usable loop, it sticks with the forecast that's closest to giving it one, going by
@@ -32,7 +32,10 @@
   deadline has passed, it delivers at once from the frames that it finds.
 - A renderer that fails leaves that map and forecast alone for a second, and for longer after each
   failure in a row. Others may take the frame at once. No frame is ever given up on.
-- Meanwhile that renderer may draw the map from an older forecast, among the newest five.
+- Meanwhile that renderer may draw the map from an older forecast, among the newest five. In choosing
+  the closest forecast, it counts each of its failures as one more frame to draw.
+- It also lets all other work go ahead of a new loop for that map, for as long as the failure took,
+  times the number of its failures in a row on that map.
 - A frame that has taken three times as long as usual, plus a second, is offered to other renderers.
   Until one of a map's frames has been timed, only `--frame-timeout` frees a frame that hangs.
 - A forecast file whose size or modification time changes is another forecast, and frames that were

@@ -99,9 +99,9 @@ schedule alone, and the scripts in test/ use real renderers.
 **The order of work**
 - Proved: a renderer that could draw a map's first usable loop gets a frame of some map's first usable
   loop. That leaves out a map whose first loop is all under way, or that this renderer is leaving
-  alone after failures. No frame is assigned that's already drawn, or is being drawn and isn't overdue.
+  alone or has put off after failures. No frame is assigned that's already drawn, or is being drawn and isn't overdue.
 - Proved: a map's next pass gives way to a later map's only if that is a first loop and it isn't, is
-  expected to end in time and it isn't, or is fewer passes beyond usable.
+  expected to end in time and it isn't, or is fewer passes beyond usable, or if it has been put off.
 - Proved: a map with a usable loop never goes back to an older forecast. It starts over only if the
   new loop is expected to be usable in time, or if this renderer has nothing to add to the old one. It
   passes over none of the newest five forecasts that's expected to be in time, except after a failure.

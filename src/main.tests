@@ -206,7 +206,7 @@ test "one good renderer is enough, whatever the other does" with scenarios {
 test "a faulty renderer doesn't lead a good one to an older forecast" with scenarios {
   in_studio(() => {
     write_file("in/{noon}", "noon")
-    _ = run_command(command("--renderer fails-after-5-first --renderers 2 --in 80s"))
+    _ = run_command(command("--renderer fails-after-5-first --renderers 2 --in 90s"))
     expect on_air() == "rain noon 3, wind noon 4"
   })
 }

@@ -22,7 +22,7 @@ data Drawing { job: Job, started: MonotonicTime }
 // frame at once. That one rule copes with a broken renderer, a damaged forecast and a brief outage,
 // without having to know which it is.
 data Assignment { renderer: Size, map: Size, forecast: Forecast }
-data Setback { failures_in_a_row: Int, retry_at: MonotonicTime }
+data Setback { failures_in_a_row: Size, retry_at: MonotonicTime }
 
 pub type Schedule {
   pub readonly tracks: List<Track>,
@@ -30,6 +30,7 @@ pub type Schedule {
   running: Map<Size, Drawing> = Map(),       // by renderer
   frame_times: Map<Size, Duration> = Map(),  // how long a frame has been taking, by map
   setbacks: Map<Assignment, Setback> = Map(),
+  map_setbacks: Map<(Size, Size), Setback> = Map(),  // by renderer and map, whatever the forecast
 }
   // Each frame that's being drawn belongs to one of the maps.
   claim every _, drawing in @running { is_in_show(drawing.job, @tracks) }
@@ -123,9 +124,10 @@ pub fn Schedule.assign(edit self, request: Request) -> Job? {
   claim changes_job(old self, self, request.renderer, result)
   claim if result is some(job) { (old self).is_open(job, request.now) }
 
-  // A renderer that could draw some map's first usable loop doesn't polish a map, or stand idle.
+  // A renderer that could draw some map's first usable loop doesn't polish a map, or stand idle,
+  // unless it has put that map off.
   claim every map in 0..@tracks.size {
-    if (old self).could_draw_first_loop(map, request) {
+    if (old self).could_draw_first_loop(map, request) and not (old self).has_put_off(map, request) {
       result is some(job) and (old self).is_for_first_loop(job.map, job.frame)
     }
   }
@@ -161,6 +163,7 @@ pub fn Schedule.finish(edit self, renderer: Size, now: MonotonicTime) {
 
   Drawing { job, started } = @running.swap_remove(renderer) else panic("the renderer is busy")
   @setbacks.swap_remove(Assignment { renderer, map: job.map, forecast: job.forecast })
+  @map_setbacks.swap_remove((renderer, job.map))
 
   // An overdue frame that another renderer has drawn meanwhile says nothing about the usual time.
   if @tracks[job.map].has_frame(job.forecast, job.frame) { return }
@@ -180,9 +183,28 @@ pub fn Schedule.record_failure(edit self, renderer: Size, now: MonotonicTime) {
 
   Drawing { job, started } = @running.swap_remove(renderer) else panic("the renderer is busy")
   assignment = Assignment { renderer, map: job.map, forecast: job.forecast }
-  earlier = @setbacks.get(assignment)?.failures_in_a_row else 0
-  pause = 1s + (now - started + 1s) * earlier
+  wasted = now - started
+  earlier = @failures_on(assignment)
+  pause = 1s + (wasted + 1s) * earlier
   @setbacks[assignment] = Setback { failures_in_a_row: earlier + 1, retry_at: now + pause }
+
+  failures_in_a_row = @failures_on_map(renderer, job.map) + 1
+  retry_at = now + wasted * failures_in_a_row
+  @map_setbacks[(renderer, job.map)] = Setback { failures_in_a_row, retry_at }
+}
+
+fn Schedule.failures_on(self, assignment: Assignment) -> Size {
+  @setbacks.get(assignment)?.failures_in_a_row else 0
+}
+
+fn Schedule.failures_on_map(self, renderer: Size, map: Size) -> Size {
+  @map_setbacks.get((renderer, map))?.failures_in_a_row else 0
+}
+
+// The map itself may be at fault, and then trying one forecast after another would take all of the
+// time. So after a failure, the renderer lets other work go first.
+fn Schedule.has_put_off(self, map: Size, request: Request) -> Bool {
+  @map_setbacks.get((request.renderer, map)) is some(setback) and request.now < setback.retry_at
 }
 
 fn Schedule.is_paused(self, map: Size, forecast: Forecast, request: Request) -> Bool {
@@ -200,15 +222,25 @@ fn Schedule.best_pass(self, request: Request) -> Pass? {
   claim if result is some(pass) { @is_open_pass(pass, request.now) }
   claim if result is some(pass) { @choose_pass(pass.map, request) == pass }
   claim every map in 0..@tracks.size {
-    if @could_draw_first_loop(map, request) { result is some(pass) and @is_first_loop(pass) }
+    if @could_draw_first_loop(map, request) and not @has_put_off(map, request) {
+      result is some(pass) and @is_first_loop(pass)
+    }
   }
 
-  // A map gives way to a later one only for a first loop, for a pass that can end in time when its
-  // own can't, or for a coarser pass.
+  // What has been put off is drawn only if there's nothing else.
+  claim every map in 0..@tracks.size {
+    if @choose_pass(map, request) is some(other) and not @is_put_off(other, request) {
+      result is some(pass) and not @is_put_off(pass, request)
+    }
+  }
+
+  // A map gives way to a later one only if it has been put off, for a first loop, for a pass that
+  // can end in time when its own can't, or for a coarser pass.
   claim every map in 0..@tracks.size {
     if @choose_pass(map, request) is some(other) {
       result is some(pass)
         and (pass.map <= map
+          or (@is_put_off(other, request) and not @is_put_off(pass, request))
           or (@is_first_loop(pass) and not @is_first_loop(other))
           or (@is_late(other, request) and not @is_late(pass, request))
           or pass.level < other.level)
@@ -225,7 +257,7 @@ fn Schedule.best_pass(self, request: Request) -> Pass? {
 
     invariant every earlier in 0..map {
       if @could_draw_first_loop(earlier, request) {
-        any pass in passes { @is_first_loop(pass) }
+        any pass in passes { pass.map == earlier and @is_first_loop(pass) }
       }
     }
 
@@ -235,11 +267,22 @@ fn Schedule.best_pass(self, request: Request) -> Pass? {
   passes.min_by(pass => @rank(pass, request))
 }
 
-// The lowest goes first: a map's first usable loop, then passes that can end in time, then coarser
-// passes, then earlier maps. A pass that can't end in time adds nothing to its loop, but it's still
-// better than standing idle, since the estimate may be wrong.
-fn Schedule.rank(self, pass: Pass, request: Request) -> (Bool, Bool, Size, Size) {
-  (not @is_first_loop(pass), @is_late(pass, request), pass.level, pass.map)
+// The lowest goes first. Of what hasn't been put off, that's a map's first usable loop, then passes
+// that can end in time, then coarser passes, then earlier maps. A pass that can't end in time adds
+// nothing to its loop, but it's still better than standing idle, since the estimate may be wrong.
+fn Schedule.rank(self, pass: Pass, request: Request) -> (Bool, Bool, Bool, Size, Size) {
+  (
+    @is_put_off(pass, request),
+    not @is_first_loop(pass),
+    @is_late(pass, request),
+    pass.level,
+    pass.map,
+  )
+}
+
+// Only a new loop is put off, so that a damaged forecast doesn't stop the old one being smoothed.
+fn Schedule.is_put_off(self, pass: Pass, request: Request) -> Bool {
+  pass.level == 0 and @has_put_off(pass.map, request)
 }
 
 fn Schedule.is_first_loop(self, pass: Pass) -> Bool {
@@ -374,7 +417,8 @@ fn Schedule.choose_pass(self, map: Size, request: Request) -> Pass? {
 }
 
 // Until a map has a usable loop, it sticks with the forecast that's closest to giving it one.
-// Frames that are under way don't count, since their renderers may be broken.
+// Frames that are under way don't count, since their renderers may be broken. Each failure counts
+// as another frame to draw, so that a damaged forecast gives way even once its pause is over.
 fn Schedule.closest_forecast(self, map: Size, request: Request) -> Forecast? {
   claim (result is none) == request.recent().all(forecast => @is_paused(map, forecast, request))
   claim if result is some(closest) {
@@ -383,7 +427,10 @@ fn Schedule.closest_forecast(self, map: Size, request: Request) -> Forecast? {
 
   claim if result is some(closest) { @is_fair_first_choice(map, closest, request) }
 
-  @forecasts_on_offer(map, request).min_by(forecast => @frames_lacking(map, forecast))
+  @forecasts_on_offer(map, request).min_by(forecast => {
+    @frames_lacking(map, forecast)
+      + @failures_on(Assignment { renderer: request.renderer, map, forecast })
+  })
 }
 
 // For a first loop, a renderer passes over a newer forecast only if it has failed on that one

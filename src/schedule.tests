@@ -154,6 +154,18 @@ test "if the newest forecast fails, the first loop comes from an older one" {
   expect studio.draw(3, [0, 6]) == "a0:0 a0:2 a6:0"
 }
 
+test "a map that has been put off comes back to the newest forecast that it hasn't failed on" {
+  var studio = Studio([hourly("a", 3, 2), hourly("b", 9, 2)])
+  for (failed, meanwhile) in [("a12:0", "b12:0"), ("a6:0", "b12:8 b12:4")] {
+    expect studio.start(0, [0, 6, 12]) == failed
+    studio.wait(10s)
+    studio.schedule.record_failure(0, studio.now)
+    expect studio.draw(meanwhile.words().count(), [0, 6, 12]) == meanwhile
+  }
+
+  expect studio.draw(2, [0, 6, 12]) == "a0:0 a0:2"
+}
+
 test "an overdue frame is given to another renderer, and may then be finished twice" {
   var studio = Studio([hourly("a", 2, 2)], renderers: 2)
   expect studio.start(1, [6]) == "a6:0"
