@@ -28,20 +28,20 @@ const one_map = `
 const morning = "20200106T0600Z.grib2"
 const noon = "20200106T1200Z.grib2"
 
-// The program's name says how it misbehaves. If that ends in -first, only renderer 1 does, and if
-// it ends in -on-MAP, they all do on that map.
-fn habit_of(program: Str, is_first: Bool, map: Str) -> Str {
+// The program's name says how it misbehaves. If that ends in -first, only renderer 1 does. If it
+// ends in -on-MAP or -on-MAP-HOUR, they all do, on that map or that one frame.
+fn habit_of(program: Str, is_first: Bool, frame: Str) -> Str {
   (habit, some(target)) = program.cut_text("-on-") else {
     return if is_first { program.trim_suffix("-first") } else { program }
   }
 
-  if map == target { habit } else { "good" }
+  if frame.starts_with(target) { habit } else { "good" }
 }
 
 // Takes 10 s over a frame.
 fn render(program: Str) -> u8 {
   [map, source, shown_time, out, number] = Env.args() else panic("a renderer gets five arguments")
-  habit = habit_of(program, number.to_int() == 1, map)
+  habit = habit_of(program, number.to_int() == 1, "{map}-{shown_time[11..13]}")
   if habit == "broken" { return io.report(1, "out of ink") }
   if habit == "silent" { return 0 }
   if habit.strip_prefix("fails-after-")?.to_int() is some(seconds) {
@@ -217,6 +217,13 @@ test "a map that can't be drawn from any forecast doesn't keep the next off the 
   in_studio(() => {
     for day in 1..=4 { write_file("in/2020010{day}T0600Z.grib2", "stale") }
     _ = run_command(command("--renderer {habit}-on-rain --frame-timeout 20s --in 100s"))
+    expect on_air() == "rain missing, wind morning 4"
+  })
+}
+
+test "a frame that hangs wherever it's drawn doesn't take every renderer with it" with scenarios {
+  in_studio(() => {
+    _ = run_command(command("--renderer stuck-on-rain-18 --renderers 2 --in 120s"))
     expect on_air() == "rain missing, wind morning 4"
   })
 }
