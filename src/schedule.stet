@@ -34,6 +34,10 @@ pub type Schedule {
 }
   // Each frame that's being drawn belongs to one of the maps.
   claim every _, drawing in @running { is_in_show(drawing.job, @tracks) }
+  // However long a frame takes, it never ties up more than two renderers.
+  claim every a, first in @running, b, second in @running, c, third in @running {
+    if first.job == second.job == third.job { a == b or b == c or a == c }
+  }
   // Nothing that happens to a schedule loses a usable loop.
   claim every method { keeps_usable_loops(old @tracks, @tracks) }
 
