@@ -36,7 +36,8 @@
   the closest forecast, it counts each of its failures as one more frame to draw.
 - It also lets all other work go ahead of a new loop for that map, for as long as the failure took,
   times the number of its failures in a row on that map.
-- A frame that has taken three times as long as usual, plus a second, is offered to other renderers.
+- A frame that has taken three times as long as usual, plus a second, is offered to one more renderer.
+  That second try fails once it has taken as long as the first had when it began.
   Until one of a map's frames has been timed, only `--frame-timeout` frees a frame that hangs.
 - A forecast file whose size or modification time changes is another forecast, and frames that were
   being drawn from it are dropped. Of two with the same issue time, the one modified later is newer.

@@ -16,7 +16,8 @@ pub data Request { renderer: Size, forecasts: [Forecast], now: MonotonicTime, ti
 
 fn Request.recent(self) -> [Forecast] { @forecasts.last_items(forecasts_to_try) }
 
-data Drawing { job: Job, started: MonotonicTime }
+// A second try at an overdue frame has a time limit, since it may be the frame itself that hangs.
+data Drawing { job: Job, started: MonotonicTime, time_limit: Duration? }
 
 // A renderer that fails leaves that map and forecast alone for a while, and others may take the
 // frame at once. That one rule copes with a broken renderer, a damaged forecast and a brief outage,
@@ -37,6 +38,12 @@ pub type Schedule {
   // However long a frame takes, it never ties up more than two renderers.
   claim every a, first in @running, b, second in @running, c, third in @running {
     if first.job == second.job == third.job { a == b or b == c or a == c }
+  }
+  // And one of the two has a time limit.
+  claim every a, first in @running, b, second in @running {
+    if a != b and first.job == second.job {
+      (first.time_limit is none) != (second.time_limit is none)
+    }
   }
   // Nothing that happens to a schedule loses a usable loop.
   claim every method { keeps_usable_loops(old @tracks, @tracks) }
@@ -121,6 +128,10 @@ pub fn Schedule.new(tracks: [Track], renderer_count: Size) -> Schedule {
 
 pub fn Schedule.job_of(self, renderer: Size) -> Job? { @running.get(renderer)?.job }
 
+pub fn Schedule.time_limit_of(self, renderer: Size) -> Duration? {
+  @running.get(renderer)?.time_limit
+}
+
 // Chooses a frame, and records that the renderer is drawing it.
 pub fn Schedule.assign(edit self, request: Request) -> Job? {
   require not @running.has(request.renderer), request.forecasts.is_sorted()
@@ -148,8 +159,20 @@ pub fn Schedule.assign(edit self, request: Request) -> Job? {
 
   pass = try @best_pass(request)
   job = Job { map: pass.map, forecast: pass.forecast, frame: coarsest(pass.frames) }
-  @running[request.renderer] = Drawing { job, started: request.now }
+  time_limit = @time_spent_on(job, request.now)
+  @running[request.renderer] = Drawing { job, started: request.now, time_limit }
   job
+}
+
+// Returns none if nobody is drawing the frame.
+fn Schedule.time_spent_on(self, job: Job, now: MonotonicTime) -> Duration? {
+  claim (result is none) == every _, drawing in @running { drawing.job != job }
+
+  for _, drawing in @running {
+    if drawing.job == job { return now - drawing.started }
+  }
+
+  none
 }
 
 // Records that the renderer's frame is safely stored.
@@ -165,7 +188,7 @@ pub fn Schedule.finish(edit self, renderer: Size, now: MonotonicTime) {
     }
   }
 
-  Drawing { job, started } = @running.swap_remove(renderer) else panic("the renderer is busy")
+  Drawing { job, started, .. } = @running.swap_remove(renderer) else panic("the renderer is busy")
   @setbacks.swap_remove(Assignment { renderer, map: job.map, forecast: job.forecast })
   @map_setbacks.swap_remove((renderer, job.map))
 
@@ -185,7 +208,7 @@ pub fn Schedule.record_failure(edit self, renderer: Size, now: MonotonicTime) {
   claim identical(@tracks, old @tracks)
   claim changes_job(old self, self, renderer, none)
 
-  Drawing { job, started } = @running.swap_remove(renderer) else panic("the renderer is busy")
+  Drawing { job, started, .. } = @running.swap_remove(renderer) else panic("the renderer is busy")
   assignment = Assignment { renderer, map: job.map, forecast: job.forecast }
   wasted = now - started
   earlier = @failures_on(assignment)
@@ -216,8 +239,10 @@ fn Schedule.is_paused(self, map: Size, forecast: Forecast, request: Request) -> 
     and request.now < setback.retry_at
 }
 
-// An overdue frame is offered to other renderers too, so that one that hangs can't hold up a loop.
+// An overdue frame is offered to another renderer too, so that one that hangs can't hold up a loop.
+// That second try is never overdue, since it's stopped at its time limit.
 fn Schedule.is_overdue(self, drawing: Drawing, now: MonotonicTime) -> Bool {
+  if drawing.time_limit is not none { return false }
   @frame_times.get(drawing.job.map) is some(usual) and now - drawing.started > usual * 3 + 1s
 }
 

@@ -175,6 +175,19 @@ test "an overdue frame is given to another renderer, and may then be finished tw
   expect studio.schedule.frame_times[0] == 10s
 }
 
+test "a second try gets as long as the first has had, and there's no third until it ends" {
+  var studio = Studio([hourly("a", 2, 2)], renderers: 3)
+  expect studio.start(2, [6]) == "a6:0" and studio.draw(1, [6]) == "a6:1"
+  studio.wait(30s)
+  expect studio.start(1, [6]) == "a6:0"
+  expect studio.schedule.time_limit_of(1) == 40s and studio.schedule.time_limit_of(2) is none
+
+  studio.wait(40s)
+  expect studio.start(0, [6]) == "idle"
+  studio.schedule.record_failure(1, studio.now)
+  expect studio.start(0, [6]) == "a6:0" and studio.schedule.time_limit_of(0) == 80s
+}
+
 test "the estimate doesn't count on a renderer that has failed or is overdue" {
   var studio = Studio([hourly("a", 7, 4)], renderers: 2)
   _ = studio.draw(4, [0])

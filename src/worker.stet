@@ -168,7 +168,8 @@ fn Worker.start(edit self, renderer: Size, job: Job) {
   map = @schedule.tracks[job.map].map
   scratch = frame_store.new_scratch_file(@setup.out)
   started = @setup.run_renderer(renderer, map.name, job.forecast, map.time_of(job.frame), scratch)
-  if not @processes.add(renderer, started, @setup.frame_timeout, exec.StopOptions { grace }) {
+  timeout = min(@setup.frame_timeout, @schedule.time_limit_of(renderer) else forever)
+  if not @processes.add(renderer, started, timeout, exec.StopOptions { grace }) {
     panic("a renderer draws one frame at a time")
   }
 
