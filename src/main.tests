@@ -203,6 +203,14 @@ test "one good renderer is enough, whatever the other does" with scenarios {
   })
 }
 
+test "a renderer that hangs doesn't keep a map with one frame off the air" with scenarios {
+  in_studio(() => {
+    write_file("show.json", one_map.replace("T20:", "T18:").replace(": 2,", ": 1,"))
+    _ = run_command(command("--renderer stuck-first --renderers 2 --in 100s"))
+    expect on_air() == "rain morning 1"
+  })
+}
+
 test "a faulty renderer doesn't lead a good one to an older forecast" with scenarios {
   in_studio(() => {
     write_file("in/{noon}", "noon")
