@@ -259,6 +259,24 @@ test "a map that keeps failing gets no more time than the good maps do" (
   }
 }
 
+type FrameCount = Int where 1 <= it <= 9
+
+test "one hung renderer never costs a loop, however little is left to draw" (
+  frames: FrameCount,
+  lacking: FrameCount,
+  spare_seconds: u16,
+) {
+  // An earlier run drew the rest, so there's nothing to go by for how long a frame takes.
+  var track = Track.new(hourly("a", frames, frames))
+  for frame in min(lacking, frames)..frames { track.add_frame(forecast_at(6), frame) }
+
+  time_left = 100s + 1s * Int(spare_seconds / 16)
+  var studio = Studio { schedule: Schedule.new([track], 2), time_left }
+  expect studio.start(1, [6]) != "idle"
+  _ = studio.draw(time_left / 10s, [6])
+  expect studio.schedule.tracks[0].usable_loop() is not none
+}
+
 type Renderer = Int where 0 <= it <= 2
 
 type Event =
