@@ -38,7 +38,7 @@
   times the number of its failures in a row on that map.
 - A frame that has taken three times as long as usual, plus a second, is offered to one more renderer.
   That second try fails once it has taken as long as the first had when it began.
-  Until one of a map's frames has been timed, only `--frame-timeout` frees a frame that hangs.
+  Until one of a map's frames has been timed, the offer comes halfway from its start to the deadline.
 - A forecast file whose size or modification time changes is another forecast, and frames that were
   being drawn from it are dropped. Of two with the same issue time, the one modified later is newer.
 - Links, folders, names with two extensions or ending in .part or .tmp, and forecasts dated in the

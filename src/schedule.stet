@@ -16,8 +16,12 @@ pub data Request { renderer: Size, forecasts: [Forecast], now: MonotonicTime, ti
 
 fn Request.recent(self) -> [Forecast] { @forecasts.last_items(forecasts_to_try) }
 
-// A second try at an overdue frame has a time limit, since it may be the frame itself that hangs.
-data Drawing { job: Job, started: MonotonicTime, time_limit: Duration? }
+data Drawing {
+  job: Job,
+  started: MonotonicTime,
+  time_left: Duration,    // when it started
+  time_limit: Duration?,  // for a second try, since it may be the frame itself that hangs
+}
 
 // A renderer that fails leaves that map and forecast alone for a while, and others may take the
 // frame at once. That one rule copes with a broken renderer, a damaged forecast and a brief outage,
@@ -159,8 +163,13 @@ pub fn Schedule.assign(edit self, request: Request) -> Job? {
 
   pass = try @best_pass(request)
   job = Job { map: pass.map, forecast: pass.forecast, frame: coarsest(pass.frames) }
-  time_limit = @time_spent_on(job, request.now)
-  @running[request.renderer] = Drawing { job, started: request.now, time_limit }
+  @running[request.renderer] = Drawing {
+    job,
+    started: request.now,
+    time_left: request.time_left,
+    time_limit: @time_spent_on(job, request.now),
+  }
+
   job
 }
 
@@ -243,7 +252,11 @@ fn Schedule.is_paused(self, map: Size, forecast: Forecast, request: Request) -> 
 // That second try is never overdue, since it's stopped at its time limit.
 fn Schedule.is_overdue(self, drawing: Drawing, now: MonotonicTime) -> Bool {
   if drawing.time_limit is not none { return false }
-  @frame_times.get(drawing.job.map) is some(usual) and now - drawing.started > usual * 3 + 1s
+  taken = now - drawing.started
+
+  // With no timing to go by, it leaves a second try as much time as the first has had.
+  usual = @frame_times.get(drawing.job.map) else return taken > drawing.time_left / 2
+  taken > usual * 3 + 1s
 }
 
 // Each map puts one pass forward, and this returns the one that ranks first.
