@@ -280,6 +280,16 @@ test "a rush of frames onto a slow disk doesn't make the playlist late" with sce
   })
 }
 
+test "a forecast folder that stops answering doesn't make the playlist late" with scenarios {
+  in_studio(() => {
+    process = start_command(command("--renderer good --in 100s"))
+    wait(75s)
+    scenarios.set_disk_fault(:stalled("in"))
+    expect process.wait_for_exit(24s) == 0
+    expect on_air() == "rain morning 3, wind morning 4" and saved_playlist()?.is_final == true
+  })
+}
+
 test "the work stops at the margin before a given airtime" with scenarios {
   in_studio(() => {
     airtime = Clock.now() + 100s
