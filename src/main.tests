@@ -51,7 +51,12 @@ fn render(program: Str) -> u8 {
 
   if tasks.sleep(if habit == "stuck" { 24h } else { 10s }) is not :woke { return 1 }
 
-  weather = io.read_text("{source}") catch _ { return 1 }
+  weather = if habit == "blind" {
+    habit
+  } else {
+    io.read_text("{source}") catch _ { return 1 }
+  }
+
   if weather == "damaged" { return 1 }
   bytes = picture("{map} {weather} {time.parse(shown_time) else panic("it's RFC 3339")}")
   io.save(
@@ -287,6 +292,31 @@ test "a forecast folder that stops answering doesn't make the playlist late" wit
     scenarios.set_disk_fault(:stalled("in"))
     expect process.wait_for_exit(24s) == 0
     expect on_air() == "rain morning 3, wind morning 4" and saved_playlist()?.is_final == true
+  })
+}
+
+test "whenever the forecasts hang, the run can still end, or carry on once they're back"
+    with scenarios {
+  // At 0 s it hangs as it starts, at 5 s as it polls, and at 9.5 s as it collects a frame.
+  hangs_at = each(0s, 5s, 9.5s)
+  ending = each("deadline", "signal", "recovery")
+  in_studio(() => {
+    if hangs_at == 0s { scenarios.set_disk_fault(:stalled("in")) }
+    process = start_command(command("--renderer blind --in 5m"))
+    wait(hangs_at)
+    if hangs_at > 0s { scenarios.set_disk_fault(:stalled("in")) }
+    wait(1m - hangs_at)
+
+    if ending == "signal" { process.signal(:term) }
+    if ending == "recovery" { scenarios.set_disk_fault(:ok) }
+    expect process.wait_for_exit(if ending == "signal" { 2s } else { 237s }) is not none
+    expect saved_playlist()?.is_final == true
+    expect on_air()
+      == if ending == "recovery" {
+        "rain blind 9, wind blind 7"
+      } else {
+        "rain missing, wind missing"
+      }
   })
 }
 
