@@ -43,6 +43,7 @@
   being drawn from it are dropped. Of two with the same issue time, the one modified later is newer.
 - Links, folders, names with two extensions or ending in .part or .tmp, and forecasts dated in the
   future are ignored, with one line in the log. Hidden files are ignored silently.
+- While the forecast folder doesn't answer, the work waits for it, until the deadline or a signal.
 - Finished frames are never deleted, since a player may still be reading an earlier playlist. They're
   reused by the map's name, so use a new `--out` folder after changing how a map looks.
 - A restart draws a stored picture again if it's no longer a whole PNG.

@@ -115,10 +115,11 @@ schedule alone, and the scripts in test/ use real renderers.
 - Proved: once the work stops, it tries to save the final playlist before it waits for any renderer
   to end, or for the log to be read. While it works, it prints only through src/outlet.stet.
 - Only tested: that it's on time with renderers that fail, hang or flood the log, with a log that
-  nobody reads, and with a slow disk.
-- It can still be late if a disk hangs, or takes longer than `--margin` to store one frame and two
-  playlists. And if the system won't let it open standard error again for writing without waiting, it
-  falls back on ordinary writes, which do wait for their reader.
+  nobody reads, with a slow disk, and with a forecast folder that stops answering.
+- It can still be late if the disk that holds `--out`, the log or the renderer hangs, or takes longer
+  than `--margin` to store one frame and two playlists. And if the system won't let it open standard
+  error again for writing without waiting, it falls back on ordinary writes, which do wait for their
+  reader.
 
 **Checked at run time:** the show file, and that each picture begins and ends as a PNG does, both
 when it's stored and when a restart finds it.

@@ -1,6 +1,8 @@
 // Forecasts are files in a folder, named for the time they were issued. Only renderers read them.
+import cores
 import io
 import system { FileTime }
+import tasks
 import time { Date, TimeOfDay }
 
 // One version of one file. A file that's corrected under the same name, or that's still being
@@ -83,8 +85,17 @@ pub fn Forecast.of_file(file_name: Str, stat: io.Stat) -> Forecast? {
 
 pub fn Forecast.path(self, folder: Path) -> Path { "{folder}/{@file_name}" }
 
+// Forecasts often arrive on a network mount. If that hangs, an ordinary call on a file would stop
+// the whole program, whatever the time limit or signal.
+inline fn with_patience<R: Owned>(
+  patience: Duration,
+  look: concurrent fn() -> R fails io.Error,
+) -> R {
+  tasks.limit_waits(patience, () => cores.without_blocking(look))
+}
+
 // Returns false if the file has been changed or removed since it was listed.
-pub fn Forecast.is_unchanged(self, folder: Path) -> Bool {
+pub fn Forecast.is_unchanged(self, folder: Path, patience: Duration) -> Bool {
   claim if succeeds and result {
     any io.stat_no_follow(path) returned found {
       path == @path(folder)
@@ -94,7 +105,8 @@ pub fn Forecast.is_unchanged(self, folder: Path) -> Bool {
     }
   }
 
-  stat = io.stat_no_follow(@path(folder)) else return false
+  file = @path(folder)
+  stat = with_patience(patience, () => io.stat_no_follow(file)) else return false
   Forecast.of_file(@file_name, stat) == self
 }
 
@@ -103,7 +115,7 @@ pub data Listing { forecasts: List<Forecast> = [], ignored: List<Text> = [] }
 
 // A forecast that's dated after `now` is ignored, or a mistyped year would stay the newest for
 // good.
-pub fn list(folder: Path, now: Moment) -> Listing {
+pub fn list(folder: Path, now: Moment, patience: Duration) -> Listing {
   claim if succeeds {
     result.forecasts.is_sorted() and every forecast in result.forecasts {
       forecast.is_well_formed() and forecast.issued <= now
@@ -111,7 +123,7 @@ pub fn list(folder: Path, now: Moment) -> Listing {
   }
 
   var listing = Listing {}
-  for entry in io.list(folder) {
+  for entry in with_patience(patience, () => io.list(folder)) {
     if Forecast.of_file(entry.name, entry.stat) is some(forecast) and forecast.issued <= now {
       listing.forecasts.push(forecast)
     } else if not entry.name.starts_with(".") {

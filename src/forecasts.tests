@@ -31,20 +31,20 @@ test "only files that are named for a past time are forecasts" {
   ]
   for name in names { Fs.files["in/{name}"] = [] }
 
-  listing = list("in", midnight + 12h)
+  listing = list("in", midnight + 12h, 1s)
   expect listing.forecasts.map(forecast => forecast.issued) == [midnight, midnight + 6h]
   expect listing.ignored.size == 5
 }
 
 test "a forecast that's rewritten or removed has changed" {
   Fs.files["in/20270106T0600Z.grib2"] = copy "first".bytes
-  forecast = list("in", midnight + 12h).forecasts[0]
-  expect forecast.is_unchanged("in")
+  forecast = list("in", midnight + 12h, 1s).forecasts[0]
+  expect forecast.is_unchanged("in", 1s)
 
   io.save("in/20270106T0600Z.grib2", "corrected")
-  expect not forecast.is_unchanged("in")
+  expect not forecast.is_unchanged("in", 1s)
   io.remove("in/20270106T0600Z.grib2")
-  expect not forecast.is_unchanged("in")
+  expect not forecast.is_unchanged("in", 1s)
 }
 
 test "a correction is newer than its original, and older than the next forecast" {

@@ -1,5 +1,6 @@
 // weather-loops SHOW --forecasts FOLDER --out FOLDER --renderer PROGRAM --airtime TIME
 import cli
+import cores
 import io
 import sockets
 import ./forecasts
@@ -74,8 +75,9 @@ fn run(options: Options) -> u8 {
     return io.report(cannot_start, "weather-loops: can't read the show: {e}")
   }
 
-  // A mistyped folder should be reported now, and not by an empty playlist at airtime.
-  _ = forecasts.list(setup.forecast_folder, Clock.now())
+  // A mistyped folder should be reported now, and not by an empty playlist at airtime. One that
+  // doesn't answer may yet come back.
+  _ = forecasts.list(setup.forecast_folder, Clock.now(), patience: 1s) catch cores.Interrupted(_) {}
 
   io.make_folders(setup.out)
   _lock = io.lock("{setup.out}/", 0s) catch io.Error { reason: :busy, .. } {

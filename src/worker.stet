@@ -75,11 +75,13 @@ pub fn Worker.work_until_deadline(edit self) {
   }
 }
 
+fn Worker.time_left(self) -> Duration { @setup.deadline - Clock.now() }
+
 fn Worker.has_time(self) -> Bool { Clock.now() < @setup.deadline and not tasks.is_canceled() }
 
 // Passes the renderers' errors on to the log, until one of them ends or it's time to poll again.
 fn Worker.attend_to_renderers(edit self) {
-  next_poll = Clock.monotonic() + min(@setup.deadline - Clock.now(), poll_interval)
+  next_poll = Clock.monotonic() + min(@time_left(), poll_interval)
   var has_one_ended = false
   while not has_one_ended and Clock.monotonic() < next_poll and @has_time() {
     tasks.limit_waits(next_poll - Clock.monotonic(), () => @processes.wait())
@@ -126,7 +128,7 @@ fn clear_scratch(out: Path, edit log: Outlet) {
 }
 
 fn Worker.look_for_forecasts(edit self) {
-  listing = forecasts.list(@setup.forecast_folder, Clock.now()) catch e {
+  listing = forecasts.list(@setup.forecast_folder, Clock.now(), @time_left()) catch e {
     return @warn_once("can't look for forecasts: {e}")
   }
 
@@ -147,8 +149,8 @@ fn Worker.start_renderers(edit self) {
   for renderer in 0..@setup.renderer_count {
     if @schedule.job_of(renderer) is not none { continue }
     now = Clock.monotonic()
-    time_left = @setup.deadline - Clock.now()
-    if time_left <= 0s { return }
+    time_left = @time_left()
+    if not @has_time() { return }
     job = @schedule.assign(Request { renderer, forecasts: @forecasts, now, time_left })
       else continue
     @start(renderer, job) catch e { @report_failure(renderer, job, "{e}") }
@@ -231,7 +233,7 @@ fn Worker.keep_frame(self, job: Job, scratch: Path, status: exec.ExitStatus) {
       and out == @setup.out
       and file == scratch
       and @is_frame_of(job, map_name, source, time)
-      and Forecast.is_unchanged(source, @setup.forecast_folder) returned true
+      and Forecast.is_unchanged(source, @setup.forecast_folder, _) returned true
   }
 
   claim if succeeds { frame_store.keep returned _ }
@@ -239,7 +241,7 @@ fn Worker.keep_frame(self, job: Job, scratch: Path, status: exec.ExitStatus) {
   if why_failed(status) is some(reason) { fail error.other(reason) }
 
   // The renderer may have read either version of the file, or some of each.
-  if not job.forecast.is_unchanged(@setup.forecast_folder) {
+  if not job.forecast.is_unchanged(@setup.forecast_folder, @time_left()) {
     fail error.other("the forecast changed meanwhile")
   }
 
