@@ -1,0 +1,32 @@
+#!/bin/sh
+# Runs the built program, $PROGRAM, with renderers that hang and a low limit on open files.
+set -eu
+
+mkdir in
+touch in/20200106T0600Z.grib2
+cat > show.json <<'END'
+{"maps": [{"name": "rain", "from": "2020-01-06T00:00:00Z", "to": "2020-01-16T00:00:00Z",
+  "step_minutes": 60, "min_frames": 3, "slot_ms": 8000}]}
+END
+printf '#!/bin/sh\nexec sleep 60\n' > render
+chmod +x render
+
+# Says whether a run with this limit and this many renderers was refused, or delivered a playlist.
+outcome() {
+  code=0
+  (
+    ulimit -n "$1"
+    exec "$PROGRAM" show.json --forecasts in --out "out-$1-$2" --renderer ./render --renderers "$2" \
+      --in 2s --margin 0s
+  ) > summary 2> log || code=$?
+
+  if [ $code = 2 ] && grep -q 'limit on open files' log; then
+    echo refused
+  elif [ $code = 1 ] && ! grep -q 'too many files' log; then
+    grep -q '"is_final": true' "out-$1-$2/playlist.json" && echo delivered
+  else
+    tail -1 log >&2
+  fi
+}
+
+[ "$(outcome 256 100)" = refused ]
