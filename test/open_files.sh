@@ -30,3 +30,14 @@ outcome() {
 }
 
 [ "$(outcome 256 100)" = refused ]
+
+# The most renderers that a limit accepts really fit, and no more than a few are refused needlessly.
+for limit in 100 256 512; do
+  renderers=$((limit / 4))
+  while result=$(outcome $limit $renderers) && [ "$result" = refused ]; do
+    renderers=$((renderers - 1))
+  done
+
+  [ "$result" = delivered ]
+  [ $renderers -ge $((limit / 4 - 16)) ]
+done
