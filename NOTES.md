@@ -49,6 +49,7 @@
 - A restart draws a stored picture again if it's no longer a whole PNG.
 - A forecast that was issued after airtime, as on a rerun for a past show, has a negative age.
 - Only one run at a time may use an `--out` folder, with at most 1,000 renderers.
+- A run doesn't start unless the hard limit on open files is at least 64, plus 4 for each renderer.
 - Processes that a renderer leaves behind are killed. Its errors go to the log, and its output is dropped.
 - The work doesn't wait for a reader of the log or the summary. About 1 MB of each is kept for a slow
   one, who gets a second for each once the playlist is saved. The rest is dropped, and a line says how

@@ -3,6 +3,7 @@ import cli
 import cores
 import io
 import sockets
+import unix { Process }
 import ./forecasts
 import ./frame_store
 import ./outlet { Outlet }
@@ -63,12 +64,29 @@ fn Options.setup(self, now: Moment) -> Setup {
   }
 }
 
+// Running out of descriptors would leave none for saving the playlist.
+fn has_room_for(renderer_count: Size) -> Bool {
+  :ok(limit, _) = Process.resource_limit(:files) else return true  // This system has no such limit.
+  open_files_for(renderer_count) <= limit
+}
+
+// Each renderer takes four: its pipe, and those for watching it and what it starts.
+fn open_files_for(renderer_count: Size) -> Int { 64 + 4 * renderer_count }
+
 // Fails only before the work has begun.
 fn run(options: Options) -> u8 {
   // Once the work has stopped, the playlist comes before any wait for a renderer or a reader.
   claim after Worker.work_until_deadline(_) returned _ { Worker.deliver called }
   claim before Worker.stop_renderers(_) { Worker.deliver called }
   claim before Outlet.drain(_, _) { Worker.deliver called }
+
+  if not has_room_for(options.renderers) {
+    needed = open_files_for(options.renderers)
+    return io.report(
+      cannot_start,
+      "weather-loops: use fewer renderers, or raise the limit on open files to {needed}",
+    )
+  }
 
   setup = options.setup(Clock.now())
   rundown = show.parse(io.read(options.show.path())) catch e {
