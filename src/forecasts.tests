@@ -36,6 +36,12 @@ test "only files that are named for a past time are forecasts" {
   expect listing.ignored.size == 5
 }
 
+test "a name that a playlist can't spell isn't a forecast's" {
+  name = concat(["20270106T0600Z.caf", [0xe9]])
+  expect issue_time(system.decode_file_name(name)) is none
+  expect issue_time("20270106T0600Z.café") == midnight + 6h
+}
+
 test "a forecast that's rewritten or removed has changed" {
   Fs.files["in/20270106T0600Z.grib2"] = copy "first".bytes
   forecast = list("in", midnight + 12h, 1s).forecasts[0]
