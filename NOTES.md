@@ -41,8 +41,8 @@
   Until one of a map's frames has been timed, the offer comes halfway from its start to the deadline.
 - A forecast file whose size or modification time changes is another forecast, and frames that were
   being drawn from it are dropped. Of two with the same issue time, the one modified later is newer.
-- Links, folders, names with two extensions or ending in .part or .tmp, and forecasts dated in the
-  future are ignored, with one line in the log. Hidden files are ignored silently.
+- Links, folders, names that have two extensions, end in .part or .tmp or aren't UTF-8, and forecasts
+  dated in the future are ignored, with one line in the log. Hidden files are ignored silently.
 - While the forecast folder doesn't answer, the work waits for it, until the deadline or a signal.
 - Finished frames are never deleted, since a player may still be reading an earlier playlist. They're
   reused by the map's name, so use a new `--out` folder after changing how a map looks.

@@ -57,8 +57,14 @@ pub proof fn stamp_reads_back(moment: Moment) {
   prove TimeOfDay.of(clock / 100, clock % 100, 0) == time_of_day
 }
 
+// In a listing, a byte that isn't UTF-8 appears as a private-use character, which begins with this.
+const escape_start: u8 = 0xf4
+
 // A name with a second extension is taken for an index or an unfinished download.
 pub fn issue_time(file_name: Str) -> Moment? {
+  // The name goes into the playlist's paths, where JSON can only spell UTF-8.
+  if file_name.bytes.has(escape_start) { return none }
+
   (stem, extension) = file_name.cut('.')
   if extension is some(rest) and (rest.contains(".") or rest is "part" | "tmp") { return none }
   parse_stamp(stem)
