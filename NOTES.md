@@ -12,6 +12,16 @@
   before airtime. A map's place in the show only decides who goes first.
 - **What is a renderer, and how does a forecast arrive?** A renderer is a program that's run once for
   each frame, and may pass the work to another machine. A forecast is a file that appears in a folder.
+- **How is a corrected forecast recognized?** By its size and modification time. So if a correction
+  keeps both, a loop can mix the two, against rule 1. If its time is earlier, a map with a usable loop
+  keeps that one, and can't smooth it. Going by the file's change time would catch both, but then a
+  `chmod` or a new hard link would start every map over, and could leave it coarse at airtime.
+- **May a forecast be downloaded straight to its final name?** We take it that it's renamed when
+  whole. While the newest one keeps growing, its frames are dropped, and a map with no loop waits for
+  it, even beside a sound older one. Waiting for each file to settle would cure that, but delay them all.
+- **Should a first try at a frame be stopped before `--frame-timeout`?** We take it that it
+  may just be slow, so it isn't. If every frame of a map hangs, that map can hold as many
+  renderers as it has frames on offer for that long. Set the timeout well below the length of the run.
 
 ## Rules that must always hold
 1. A loop never mixes frames from different forecasts.

@@ -28,7 +28,8 @@ its smoothest, a map has a frame every `step_minutes` from `from` to `to`. Its l
 
 **Forecasts** are files in the `--forecasts` folder, named for when they were issued, in UTC, as in
 `20270106T1200Z.grib2`. They may arrive at any time. Download one under another name, such as
-`20270106T1200Z.grib2.part`, and then rename it.
+`20270106T1200Z.grib2.part`, and then rename it. A correction under the same name needs a later
+modification time than the file that it replaces.
 
 **The renderer** is a program that draws one frame, on this machine or another. It's run as
 `PROGRAM MAP FORECAST TIME OUT.png NUMBER`, and has 2 minutes (`--frame-timeout`) to write the PNG and
@@ -51,7 +52,9 @@ that a script can choose a machine by it.
 
 A line for each map is printed too, as in `rain: 13 frames 2h apart (26% smooth), forecast 6h30m old`.
 The exit code is 0 if every map is usable, 1 if one isn't, 2 if the run couldn't start and 3 if the
-final playlist couldn't be saved. A new run on the same folder carries on from the frames there.
+final playlist couldn't be saved. It's 101 if the summary was lost, as to a full disk, and a run that
+a signal stopped ends by that signal once it has delivered. A new run on the same folder carries on
+from the frames there.
 
 ## What gets drawn next
 
@@ -77,7 +80,8 @@ schedule alone, and the scripts in test/ use real renderers.
   that frame's own place.
 - Only tested: the wording of the renderer's command line, and that the playlist's relative paths
   lead to the stored pictures.
-- Not checked: what a picture shows, or a forecast that's rewritten with the same size and time.
+- Not checked: what a picture shows. Nor is a forecast that's replaced by one with the same name, size
+  and modification time, so a loop can mix those two.
 
 **The playlist**
 - Proved: a loop starts at its map's first time, and its frames are evenly spaced by the stated step,
@@ -99,7 +103,11 @@ schedule alone, and the scripts in test/ use real renderers.
 **The order of work**
 - Proved: a renderer that could draw a map's first usable loop gets a frame of some map's first usable
   loop. That leaves out a map whose first loop is all under way, or that this renderer is leaving
-  alone or has put off after failures. No frame is assigned that's already drawn, or is being drawn and isn't overdue.
+  alone or has put off after failures.
+- Proved: no frame is assigned that's already drawn, or is being drawn and isn't overdue. No frame is
+  with more than two renderers at once.
+- Proved: for a first loop, a renderer passes over a newer forecast among the newest five only if it
+  has failed on that one, or more of the older loop is stored.
 - Proved: a map's next pass gives way to a later map's only if that is a first loop and it isn't, is
   expected to end in time and it isn't, or is fewer passes beyond usable, or if it has been put off.
 - Proved: a map with a usable loop never goes back to an older forecast. It starts over only if the
@@ -107,15 +115,17 @@ schedule alone, and the scripts in test/ use real renderers.
   passes over none of the newest five forecasts that's expected to be in time, except after a failure.
 - Proved: once a map has been timed, work is expected to end in time if the free renderer could do it
   alone, and isn't if all the renderers together couldn't.
-- Only tested: the estimate between those bounds, how frames are timed, when one is overdue, the pause
-  after a failure, which forecast a first loop uses, and the order of frames within a pass. So is that
-  a coarser pass, or one that's in time, does go ahead of an earlier map's.
+- Only tested: the estimate between those bounds, how frames are timed, when one is overdue, stopping
+  a second try, how long a failure pauses or puts off work, that a first loop sticks with its forecast,
+  and the order of frames within a pass. So is that a coarser pass, or one that's in time, does go
+  ahead of an earlier map's.
 
 **The deadline**
 - Proved: once the work stops, it tries to save the final playlist before it waits for any renderer
   to end, or for the log to be read. While it works, it prints only through src/outlet.stet.
 - Only tested: that it's on time with renderers that fail, hang or flood the log, with a log that
-  nobody reads, with a slow disk, and with a forecast folder that stops answering.
+  nobody reads, with a slow disk, with a forecast folder that stops answering, and with as many
+  renderers as the limit on open files allows.
 - It can still be late if the disk that holds `--out`, the log or the renderer hangs, or takes longer
   than `--margin` to store one frame and two playlists. And if the system won't let it open standard
   error again for writing without waiting, it falls back on ordinary writes, which do wait for their
