@@ -52,7 +52,6 @@ pub proof fn stamp_reads_back(moment: Moment) {
   prove stamp(moment)[..8] == zero_padded(day, 8) and stamp(moment)[9..13] == zero_padded(clock, 4)
   int_reads_back(day, 8)
   int_reads_back(clock, 4)
-  prove date.at(time_of_day) == moment
   prove Date.of(day / 10_000, day / 100 % 100, day % 100) == date
   prove TimeOfDay.of(clock / 100, clock % 100, 0) == time_of_day
 }

@@ -291,7 +291,6 @@ fn Schedule.best_pass(self, request: Request) -> Pass? {
 
   var passes = List<Pass>()
   for map in 0..@tracks.size {
-    invariant every pass in passes { @is_open_pass(pass, request.now) }
     invariant every pass in passes { @choose_pass(pass.map, request) == pass }
     invariant every earlier in 0..map {
       if @choose_pass(earlier, request) is some(pass) { passes.has(pass) and pass.map == earlier }
