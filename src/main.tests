@@ -1,7 +1,9 @@
 // These tests run the real main on a simulated machine, with simulated renderers.
+import file_details
 import io
 import json
 import sim
+import system { FileTime }
 import tasks
 import time
 import server/scenarios { read_file, read_file_bytes, run_command, start_command, wait, write_file }
@@ -175,6 +177,38 @@ test "a forecast that's corrected under the same name isn't mixed with the origi
     write_file("in/{morning}", "corrected")
     while process.wait_for_exit(5s) is none { _ = on_air() }
     expect on_air() == "rain corrected 9, wind corrected 7"
+  })
+}
+
+// Writes a file as a copying tool that keeps dates would, either in place or by a rename.
+fn copy_in(path: Text, contents: Text, modified: Moment, is_renamed: Bool = true) {
+  scenarios.main_host().run_function(() => {
+    target = system.any_path(path)
+    file: Path = if is_renamed { "incoming" } else { target }
+    io.open_to_write(file).write_at(0, contents)
+    file_details.set_times(file, FileTime.of(modified), FileTime.of(modified))
+    io.sync(file)
+    if is_renamed { io.rename(file, target) }
+  })
+}
+
+test "a correction with the same size and modification time isn't mixed in" with scenarios {
+  in_studio(() => {
+    copy_in("in/{morning}", "first", samples.midnight)
+    process = start_command(command("--renderer good --in 5m"))
+    wait(15s)
+    copy_in("in/{morning}", "fixed", samples.midnight)
+    expect process.wait_for_exit(5m) == 0 and on_air() == "rain fixed 9, wind fixed 7"
+  })
+}
+
+test "a correction with an earlier modification time is drawn" with scenarios {
+  in_studio(() => {
+    copy_in("in/{morning}", "first", samples.midnight)
+    process = start_command(command("--renderer good --in 5m"))
+    wait(75s)
+    copy_in("in/{morning}", "fixed", samples.midnight - 24h)
+    expect process.wait_for_exit(5m) == 0 and on_air() == "rain fixed 9, wind fixed 7"
   })
 }
 
