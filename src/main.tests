@@ -212,6 +212,44 @@ test "a correction with an earlier modification time is drawn" with scenarios {
   })
 }
 
+type Offset = Int where -1 <= it <= 1
+
+data Version {
+  years_off: Offset,  // its modification time
+  is_renamed: Bool,
+  has_other_extension: Bool,
+  is_between_runs: Bool,
+  seconds_later: Seconds,
+}
+
+type Versions = List<Version> where 1 <= it.size <= 4
+
+test "however a forecast's versions are copied in, none are mixed and the last one airs" (
+  versions: Versions,
+) with scenarios {
+  in_studio(() => {
+    write_file("show.json", one_map)
+    start = Clock.now()
+    arguments = command("--renderer good --airtime {start + 5m}")
+    var process = start_command(arguments)
+    for number, version in versions {
+      wait(1s + 1s * version.seconds_later)
+      if version.is_between_runs { scenarios.power_loss() }
+      name = if version.has_other_extension { noon.replace("grib2", "nc") } else { noon }
+      copy_in("in/{name}", "v{number}", start + 24h * (365 * version.years_off), version.is_renamed)
+      if version.is_between_runs { process = start_command(arguments) }
+      _ = on_air()
+    }
+
+    while process.wait_for_exit(5s) is none { _ = on_air() }
+    expect on_air() == "rain v{versions.size - 1} 3"
+
+    // The order is the same for a later run, which has only the stored frames to go by.
+    _ = run_command(command("--renderer broken --in 0s"))
+    expect on_air() == "rain v{versions.size - 1} 3"
+  })
+}
+
 test "a damaged forecast gives way to the one before" with scenarios {
   in_studio(() => {
     write_file("in/{noon}", "damaged")
