@@ -1,30 +1,15 @@
 # Notes
 
 ## Open questions about the spec
-- **When is a loop usable?** The spec doesn't say, so the presenter does, with each map's
-  `min_frames`.
-- **Is a fresh, coarse loop better than a stale, smooth one?** We take it that it is, as long as it's
-  usable. So a forecast that arrives late can turn a smooth loop into a coarse one. A higher
-  `min_frames` prevents that.
-- **Must a coarse loop reach the map's last time?** We take it that even spacing matters more. Strides
-  are powers of two from the first frame, so a coarse loop may end less than one of its steps early.
-- **Does each map have a deadline of its own?** No. There's one playlist, and all of it is due just
-  before airtime. A map's place in the show only decides who goes first.
-- **What is a renderer, and how does a forecast arrive?** A renderer is a program that's run once for
-  each frame, and may pass the work to another machine. A forecast is a file that appears in a folder.
-- **How is a corrected forecast recognized?** By its size and modification time. So if a correction
-  keeps both, a loop can mix the two, against rule 1. If its time is earlier, a map with a usable loop
-  keeps that one, and can't smooth it. Going by the file's change time would catch both, but then a
-  `chmod` or a new hard link would start every map over, and could leave it coarse at airtime.
+- **Must a coarse loop reach the map's last time?** For now, even spacing matters more. Strides are
+  powers of two from the first frame, so a coarse loop may end less than one of its steps early.
 - **May a forecast be downloaded straight to its final name?** We take it that it's renamed when
   whole. While the newest one keeps growing, its frames are dropped, and a map with no loop waits for
   it, even beside a sound older one. Waiting for each file to settle would cure that, but delay them all.
-- **Should a first try at a frame be stopped before `--frame-timeout`?** We take it that it
-  may just be slow, so it isn't. If every frame of a map hangs, that map can hold as many
-  renderers as it has frames on offer for that long. Set the timeout well below the length of the run.
 
 ## Rules that must always hold
-1. A loop never mixes frames from different forecasts.
+1. A loop never mixes frames from different forecasts, nor a forecast with its correction, whatever
+   their sizes and modification times.
 2. A loop's frames are evenly spaced in time.
 3. A loop's display times add up exactly to its slot.
 4. I never lose a usable loop: it stays until a newer one is usable.
@@ -33,6 +18,9 @@
    the map that's shown earliest goes first. But a map that keeps failing can't crowd out the others.
 
 ## Other rules that a user would notice
+- A fresh, usable loop beats a stale, smooth one, so a late forecast can turn a smooth loop into a
+  coarse one. A higher `min_frames` prevents that.
+- There's one deadline, for the whole playlist. A map's place in the show only decides who goes first.
 - Until a map has a usable loop, it sticks with the forecast that's closest to giving it one, going by
   the frames that are stored. The playlist has its longest rough loop.
 - A map whose first loop can't be ready in time gives way to a later one whose first loop can.
@@ -49,8 +37,10 @@
 - A frame that has taken three times as long as usual, plus a second, is offered to one more renderer.
   That second try fails once it has taken as long as the first had when it began.
   Until one of a map's frames has been timed, the offer comes halfway from its start to the deadline.
-- A forecast file whose size or modification time changes is another forecast, and frames that were
-  being drawn from it are dropped. Of two with the same issue time, the one modified later is newer.
+- When a forecast's file changes, frames that were being drawn from it are dropped.
+- Frames in a folder whose name has no change time, as earlier releases stored them, may be from any
+  version of their file. They air until they're replaced, are never added to, and count as older than
+  any other forecast with the same issue time.
 - Links, folders, names that have two extensions, end in .part or .tmp or aren't UTF-8, and forecasts
   dated in the future are ignored, with one line in the log. Hidden files are ignored silently.
 - While the forecast folder doesn't answer, the work waits for it, until the deadline or a signal.

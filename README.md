@@ -28,13 +28,17 @@ its smoothest, a map has a frame every `step_minutes` from `from` to `to`. Its l
 
 **Forecasts** are files in the `--forecasts` folder, named for when they were issued, in UTC, as in
 `20270106T1200Z.grib2`. They may arrive at any time. Download one under another name, such as
-`20270106T1200Z.grib2.part`, and then rename it. A correction under the same name needs a later
-modification time than the file that it replaces.
+`20270106T1200Z.grib2.part`, and then rename it.
+
+A file that's replaced or written to is another forecast, whatever its size and modification time. Of
+two with the same issue time, the one that arrived or changed later is newer. This goes by the file's
+change time (ctime), so a change of permissions or a new hard link may start maps over too.
 
 **The renderer** is a program that draws one frame, on this machine or another. It's run as
 `PROGRAM MAP FORECAST TIME OUT.png NUMBER`, and has 2 minutes (`--frame-timeout`) to write the PNG and
 exit with 0. Up to `--renderers` copies run at once, and NUMBER, from 1, says which this one is, so
-that a script can choose a machine by it.
+that a script can choose a machine by it. Only `--frame-timeout` stops a first try at a frame, so keep
+it well below the length of the run.
 
 ## What you get
 
@@ -73,15 +77,16 @@ schedule alone, and the scripts in test/ use real renderers.
 **One forecast for each loop**
 - Proved: a frame is asked for, stored and recorded under the one map, forecast and time that it was
   assigned. It's stored only if its renderer exited with 0 and the forecast's file then had the same
-  size and modification time, and it's recorded only once it's stored. A loop lists only frames that
-  were recorded for its forecast.
+  change time, modification time and size, and it's recorded only once it's stored. A loop lists only
+  frames that were recorded for its forecast.
 - Proved: no two forecasts get the same folder name, each folder's name reads back as its forecast,
   and each picture's name as its time. A restart counts a frame only after checking the picture in
   that frame's own place.
-- Only tested: the wording of the renderer's command line, and that the playlist's relative paths
-  lead to the stored pictures.
-- Not checked: what a picture shows. Nor is a forecast that's replaced by one with the same name, size
-  and modification time, so a loop can mix those two.
+- Only tested: the wording of the renderer's command line, that the playlist's relative paths lead to
+  the stored pictures, and that a correction counts as newer than what it replaces.
+- Not checked: what a picture shows. The file system's change times are trusted, so two writes within
+  one tick of its clock can look like one. If that clock is set back, or the whole folder is swapped for
+  one that was filled earlier, a correction can look older than what it replaces.
 
 **The playlist**
 - Proved: a loop starts at its map's first time, and its frames are evenly spaced by the stated step,

@@ -1,19 +1,32 @@
 // Forecasts are files in a folder, named for the time they were issued. Only renderers read them.
 import cores
+import file_details
 import io
 import system { FileTime }
 import tasks
 import time { Date, TimeOfDay }
+import unix { Metadata }
 
 // One version of one file. A file that's corrected under the same name, or that's still being
 // copied, counts as another forecast each time it changes. A newer forecast compares as greater.
-pub data Forecast { issued: Moment, modified: FileTime, size: Int, file_name: Text }
+pub data Forecast {
+  issued: Moment,
+  changed: FileTime,  // The system sets this at each write or rename, and no copying tool can.
+  modified: FileTime,
+  size: Int,
+  file_name: Text,
+}
 
 pub Forecast is Ordered
 
-// The issue time is the one in the name, and the modification time is one that a disk could report.
+// Stands for `changed` where frames were stored without it. Any version that has one is newer.
+pub const unknown_time = FileTime.from_seconds(Int.min_value())
+
+// The issue time is the one in the name, and the others are times that a disk could report.
 pub spec fn Forecast.is_well_formed(self) -> Bool {
-  issue_time(@file_name) == @issued and 0 <= @modified.subsecond_nanos < 1_000_000_000
+  issue_time(@file_name) == @issued
+    and 0 <= @changed.subsecond_nanos < 1_000_000_000
+    and 0 <= @modified.subsecond_nanos < 1_000_000_000
 }
 
 // Writes a time for use in a file's name, as in 20270106T1200Z.
@@ -70,11 +83,13 @@ pub fn issue_time(file_name: Str) -> Moment? {
 }
 
 // Returns none if the file isn't a forecast.
-pub fn Forecast.of_file(file_name: Str, stat: io.Stat) -> Forecast? {
+pub fn Forecast.of_file(file_name: Str, stat: Metadata) -> Forecast? {
   require 0 <= stat.modified.subsecond_nanos < 1_000_000_000
+  require 0 <= stat.changed.subsecond_nanos < 1_000_000_000
   claim if result is some(forecast) {
     forecast.is_well_formed()
       and forecast.file_name == file_name
+      and forecast.changed == stat.changed
       and forecast.modified == stat.modified
       and forecast.size == stat.size
   }
@@ -82,6 +97,7 @@ pub fn Forecast.of_file(file_name: Str, stat: io.Stat) -> Forecast? {
   if stat.kind is not :file { return none }
   Forecast {
     issued: try issue_time(file_name),
+    changed: stat.changed,
     modified: stat.modified,
     size: stat.size,
     file_name,
@@ -102,16 +118,20 @@ inline fn with_patience<R: Owned>(
 // Returns false if the file has been changed or removed since it was listed.
 pub fn Forecast.is_unchanged(self, folder: Path, patience: Duration) -> Bool {
   claim if succeeds and result {
-    any io.stat_no_follow(path) returned found {
-      path == @path(folder)
-        and found is some(stat)
-        and stat.modified == @modified
-        and stat.size == @size
-    }
+    io.Folder.open_to_read(folder) returned _
+      and any file_details.metadata_in(_, name) returned found {
+        name == @file_name
+          and found is some(stat)
+          and stat.changed == @changed
+          and stat.modified == @modified
+          and stat.size == @size
+      }
   }
 
-  file = @path(folder)
-  stat = with_patience(patience, () => io.stat_no_follow(file)) else return false
+  stat = with_patience(
+    patience,
+    () => file_details.metadata_in(io.Folder.open_to_read(folder), @file_name),
+  ) else return false
   Forecast.of_file(@file_name, stat) == self
 }
 
@@ -128,14 +148,20 @@ pub fn list(folder: Path, now: Moment, patience: Duration) -> Listing {
   }
 
   var listing = Listing {}
-  for entry in with_patience(patience, () => io.list(folder)) {
-    if Forecast.of_file(entry.name, entry.stat) is some(forecast) and forecast.issued <= now {
+  for (name, stat) in with_patience(patience, () => list_metadata(folder)) {
+    if Forecast.of_file(name, stat) is some(forecast) and forecast.issued <= now {
       listing.forecasts.push(forecast)
-    } else if not entry.name.starts_with(".") {
-      listing.ignored.push(entry.name)
+    } else if not name.starts_with(".") {
+      listing.ignored.push(name)
     }
   }
 
   listing.forecasts.sort()
   listing
+}
+
+// This does the job of io.list, which leaves out when each file changed.
+fn list_metadata(path: Path) -> List<(Text, Metadata)> {
+  folder = io.Folder.open_to_read(path)
+  folder.list_names().filter_map(name => (name, try file_details.metadata_in(folder, name)))
 }

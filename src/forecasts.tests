@@ -54,6 +54,12 @@ test "a forecast that's rewritten or removed has changed" {
 }
 
 test "a correction is newer than its original, and older than the next forecast" {
-  correction = Forecast { ..forecast_at(6), modified: FileTime.of(midnight + 13h), size: 1 }
+  correction = Forecast {
+    ..forecast_at(6),
+    changed: FileTime.of(midnight + 13h),
+    modified: FileTime.of(midnight + each(0h, 6h, 13h)),
+    size: each(1, 100),
+  }
+
   expect forecast_at(6) < correction < forecast_at(12)
 }

@@ -23,16 +23,19 @@ pub BadFrame is Shown {
 
 // The name has all that tells one forecast from another, so no two share a folder.
 fn folder_name(forecast: Forecast) -> Text {
-  "{forecast.file_name}@{forecast.modified}@{forecast.size}"
+  name = "{forecast.file_name}@{forecast.modified}@{forecast.size}"
+  if forecast.changed == forecasts.unknown_time { name } else { "{name}_{forecast.changed}" }
 }
 
 fn parse_folder_name(name: Str) -> Forecast? {
   claim if result is some(forecast) { forecast.is_well_formed() and folder_name(forecast) == name }
 
-  (rest, some(size)) = name.cut_last('@') else return none
+  (rest, some(ending)) = name.cut_last('@') else return none
+  (size, changed) = ending.cut('_')
   (source, some(modified)) = rest.cut_last('@') else return none
   forecast = Forecast {
     issued: try forecasts.issue_time(source),
+    changed: if changed is some(text) { try parse_file_time(text) } else { forecasts.unknown_time },
     modified: try parse_file_time(modified),
     size: try size.to_int(),
     file_name: source,
@@ -52,8 +55,10 @@ fn parse_file_time(text: Str) -> FileTime? {
 pub proof fn folder_name_reads_back(forecast: Forecast) {
   require forecast.is_well_formed()
   claim parse_folder_name(folder_name(forecast)) == forecast
+  claim if folder_name(forecast) returns name { parse_folder_name(name) returns _ }
 
   file_time_reads_back(forecast.modified)
+  file_time_reads_back(forecast.changed)
 }
 
 // No two forecasts share a folder.

@@ -69,10 +69,12 @@ test "a picture that was damaged between runs isn't recovered" {
 }
 
 test "forecasts with odd names and times are recovered as themselves" {
+  odd_time = FileTime.from_seconds(each(-11_644_473_600, -1, 0, 1 << 40), each(0, 999_999_999))
   forecast = Forecast {
     ..forecast_at(6),
-    modified: FileTime.from_seconds(each(-11_644_473_600, -1, 0, 1 << 40), each(0, 999_999_999)),
-    file_name: "20270106T0600Z{each("", ".", ".a@1@2", ". é")}",
+    changed: each(odd_time, forecasts.unknown_time),
+    modified: odd_time,
+    file_name: "20270106T0600Z{each("", ".", ".a@1@2", ".a@1@2_3", ". é")}",
   }
 
   map = hourly("rain", 1, 1)

@@ -250,6 +250,26 @@ test "however a forecast's versions are copied in, none are mixed and the last o
   })
 }
 
+test "a loop that was stored without a change time airs until it's replaced, and isn't added to"
+    with scenarios {
+  modified = Clock.now() + each(-24h, 24h)
+  in_studio(() => {
+    write_file("show.json", one_map)
+    copy_in("in/{morning}", "fixed", modified)
+    for hour in [18, 20] {
+      write_file(
+        "out/frames/rain/{morning}@{FileTime.of(modified)}@5/20200106T{hour}00Z.png",
+        picture("rain first 2020-01-06T{hour}:00:00.000Z"),
+      )
+    }
+
+    expect run_command(command("--renderer good --in 20s")).exit_code == 0
+    expect on_air() == "rain first 2"
+    expect run_command(command("--renderer good --in 30s")).exit_code == 0
+    expect on_air() == "rain fixed 3"
+  })
+}
+
 test "a damaged forecast gives way to the one before" with scenarios {
   in_studio(() => {
     write_file("in/{noon}", "damaged")

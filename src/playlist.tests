@@ -9,7 +9,7 @@ fn track_with(frames: [Int]) -> Track {
 }
 
 test "the playlist gives each map's frames, age and smoothness" {
-  folder = "frames/rain/20270106T1200Z.grib2@1799236800000000000@100"
+  folder = "frames/rain/20270106T1200Z.grib2@1799236800000000000@100_1799236800000000000"
   tracks = [track_with([0, 4, 8, 2]), Track.new(hourly("wind", 2, 2))]
   expected = """
     \{"airtime":"2027-01-06T18:30:00.000Z","is_final":true,"maps":[

@@ -9,7 +9,8 @@ pub const midnight = Moment.from_seconds(1_799_193_600)
 pub fn forecast_at(hour: Int) -> Forecast {
   issued = midnight + 1h * hour
   file_name = "{forecasts.stamp(issued)}.grib2"
-  Forecast { issued, modified: FileTime.of(issued), size: 100, file_name }
+  written = FileTime.of(issued)
+  Forecast { issued, changed: written, modified: written, size: 100, file_name }
 }
 
 // Returns a map with a frame for each hour from 18:00.
