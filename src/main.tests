@@ -51,7 +51,8 @@ fn render(program: Str) -> u8 {
     return 1
   }
 
-  if tasks.sleep(if habit == "stuck" { 24h } else { 10s }) is not :woke { return 1 }
+  is_stuck = habit == "stuck" or (habit == "stuck-once" and is_first_try())
+  if tasks.sleep(if is_stuck { 24h } else { 10s }) is not :woke { return 1 }
 
   weather = if habit == "blind" {
     habit
@@ -70,6 +71,11 @@ fn render(program: Str) -> u8 {
   }
 
   0
+}
+
+fn is_first_try() -> Bool {
+  io.save_new("tried", "") catch _ { return false }
+  true
 }
 
 fn in_studio(scene: fn()) {
@@ -323,6 +329,14 @@ test "a map that can't be drawn from any forecast doesn't keep the next off the 
     for day in 1..=4 { write_file("in/2020010{day}T0600Z.grib2", "stale") }
     _ = run_command(command("--renderer {habit}-on-rain --frame-timeout 20s --in 100s"))
     expect on_air() == "rain missing, wind morning 4"
+  })
+}
+
+test "one hang doesn't keep a map off the air while another is smoothed" with scenarios {
+  in_studio(() => {
+    // Rain takes 30 s, the hang 60 s, a frame during the pause 10 s, and wind 40 s.
+    _ = run_command(command("--renderer stuck-once-on-wind --frame-timeout 1m --in 150s"))
+    expect on_air() == "rain morning 3, wind morning 4"
   })
 }
 
