@@ -69,6 +69,20 @@ spec fn changes_job(before: Schedule, after: Schedule, renderer: Size, job: Job?
   }
 }
 
+// This renderer now has this many failures in a row on this map, and no other count has changed.
+spec fn sets_failures(
+  before: Schedule,
+  after: Schedule,
+  renderer: Size,
+  map: Size,
+  count: Int,
+) -> Bool {
+  every who: Size, place: Size {
+    after.failures_on_map(who, place)
+      == if who == renderer and place == map { count } else { before.failures_on_map(who, place) }
+  }
+}
+
 // The frames of one pass that nobody has started. Level 0 has all that a usable loop needs, and
 // each level after it halves the stride.
 data Pass { map: Size, forecast: Forecast, level: Size, frames: List<Int> }
@@ -111,6 +125,10 @@ spec fn Schedule.could_draw_first_loop(self, map: Size, request: Request) -> Boo
     }
 }
 
+spec fn Schedule.keeps_failing(self, map: Size, request: Request) -> Bool {
+  @failures_on_map(request.renderer, map) > 1 and @has_put_off(map, request)
+}
+
 spec fn Schedule.is_for_first_loop(self, map: Size, frame: Int) -> Bool {
   @tracks.get(map) is some(track)
     and track.usable_loop() is none
@@ -141,12 +159,14 @@ pub fn Schedule.assign(edit self, request: Request) -> Job? {
   require not @running.has(request.renderer), request.forecasts.is_sorted()
   claim identical(@tracks, old @tracks)
   claim changes_job(old self, self, request.renderer, result)
+  claim identical(@setbacks, old @setbacks) and identical(@map_setbacks, old @map_setbacks)
   claim if result is some(job) { (old self).is_open(job, request.now) }
 
   // A renderer that could draw some map's first usable loop doesn't polish a map, or stand idle,
-  // unless it has put that map off.
+  // unless it has put that map off after failing on it more than once in a row.
   claim every map in 0..@tracks.size {
-    if (old self).could_draw_first_loop(map, request) and not (old self).has_put_off(map, request) {
+    if (old self).could_draw_first_loop(map, request)
+        and not (old self).keeps_failing(map, request) {
       result is some(job) and (old self).is_for_first_loop(job.map, job.frame)
     }
   }
@@ -197,6 +217,9 @@ pub fn Schedule.finish(edit self, renderer: Size, now: MonotonicTime) {
     }
   }
 
+  claim (old self).job_of(renderer) is some(job)
+    and sets_failures(old self, self, renderer, job.map, 0)
+
   Drawing { job, started, .. } = @running.swap_remove(renderer) else panic("the renderer is busy")
   @setbacks.swap_remove(Assignment { renderer, map: job.map, forecast: job.forecast })
   @map_setbacks.swap_remove((renderer, job.map))
@@ -216,6 +239,22 @@ pub fn Schedule.finish(edit self, renderer: Size, now: MonotonicTime) {
 pub fn Schedule.record_failure(edit self, renderer: Size, now: MonotonicTime) {
   claim identical(@tracks, old @tracks)
   claim changes_job(old self, self, renderer, none)
+
+  // One failure counts once.
+  claim (old self).job_of(renderer) is some(job)
+    and sets_failures(
+      old self,
+      self,
+      renderer,
+      job.map,
+      (old self).failures_on_map(renderer, job.map) + 1,
+    )
+
+  // The first pause is over in a second, however long the failure took.
+  claim (old self).job_of(renderer) is some(job) and {
+    failed = Assignment { renderer, map: job.map, forecast: job.forecast }
+    (old @setbacks).has(failed) or @setbacks.get(failed)?.retry_at == now + 1s
+  }
 
   Drawing { job, started, .. } = @running.swap_remove(renderer) else panic("the renderer is busy")
   assignment = Assignment { renderer, map: job.map, forecast: job.forecast }
@@ -264,7 +303,7 @@ fn Schedule.best_pass(self, request: Request) -> Pass? {
   claim if result is some(pass) { @is_open_pass(pass, request.now) }
   claim if result is some(pass) { @choose_pass(pass.map, request) == pass }
   claim every map in 0..@tracks.size {
-    if @could_draw_first_loop(map, request) and not @has_put_off(map, request) {
+    if @could_draw_first_loop(map, request) and not @keeps_failing(map, request) {
       result is some(pass) and @is_first_loop(pass)
     }
   }

@@ -259,6 +259,37 @@ test "a map that keeps failing gets no more time than the good maps do" (
   }
 }
 
+test "a second after one failure, a first loop waits only for other first loops" (
+  unlucky: Place,
+  frames_before: Place,
+  forecast_count: ForecastCount,
+  failure_seconds: FailureSeconds,
+  frame_ms: u16,
+  gets_newer_forecast: Bool,
+) {
+  var studio = Studio(["a", "b", "c", "d"].map(name => hourly(name, 17, 5)))
+  studio.time_left = 1000h
+  var hours = List.filled_by(forecast_count, hour => hour)
+  _ = studio.draw(5 * unlucky + frames_before, hours)
+  _ = studio.start(0, hours)
+  expect studio.schedule.job_of(0)?.map == unlucky
+  studio.wait(1s * failure_seconds)
+  studio.schedule.record_failure(0, studio.now)
+  if gets_newer_forecast { hours.push(forecast_count) }
+
+  pause_end = studio.now + 1s
+  while studio.schedule.tracks[unlucky].usable_loop() is none {
+    _ = studio.start(0, hours)
+    job = studio.schedule.job_of(0)
+    if studio.now >= pause_end {
+      expect job is some(given) and studio.schedule.tracks[given.map].usable_loop() is none
+    }
+
+    studio.wait(1ms + 1ms * Int(frame_ms))
+    if job is not none { studio.schedule.finish(0, studio.now) }
+  }
+}
+
 type FrameCount = Int where 1 <= it <= 9
 
 test "one hung renderer never costs a loop, however little is left to draw" (
