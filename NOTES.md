@@ -16,6 +16,8 @@
 5. The playlist is there by airtime, whatever the renderers do, and every frame in it is complete.
 6. No renderer polishes a map when it could be drawing another's first usable loop, and among equals
    the map that's shown earliest goes first. But a map that keeps failing can't crowd out the others.
+7. One failure never makes a map's first loop wait for another map's polish, beyond the pause of a
+   second and a frame that's already under way.
 
 ## Other rules that a user would notice
 - A fresh, usable loop beats a stale, smooth one, so a late forecast can turn a smooth loop into a
@@ -33,7 +35,8 @@
 - Meanwhile that renderer may draw the map from an older forecast, among the newest five. In choosing
   the closest forecast, it counts each of its failures as one more frame to draw.
 - It also lets all other work go ahead of a new loop for that map, for as long as the failure took,
-  times the number of its failures in a row on that map.
+  times the number of its failures in a row on that map. But after the first, if the map has no usable
+  loop, only other maps' first loops go ahead.
 - A frame that has taken three times as long as usual, plus a second, is offered to one more renderer.
   That second try fails once it has taken as long as the first had when it began.
   Until one of a map's frames has been timed, the offer comes halfway from its start to the deadline.

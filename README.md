@@ -107,23 +107,25 @@ schedule alone, and the scripts in test/ use real renderers.
 
 **The order of work**
 - Proved: a renderer that could draw a map's first usable loop gets a frame of some map's first usable
-  loop. That leaves out a map whose first loop is all under way, or that this renderer is leaving
-  alone or has put off after failures.
+  loop, even after one failure on that map. That leaves out a map whose first loop is all under way,
+  that this renderer is pausing on, or that it has put off after two or more failures in a row. The
+  pause after its first failure on a map and forecast is one second.
 - Proved: no frame is assigned that's already drawn, or is being drawn and isn't overdue. No frame is
   with more than two renderers at once.
 - Proved: for a first loop, a renderer passes over a newer forecast among the newest five only if it
   has failed on that one, or more of the older loop is stored.
-- Proved: a map's next pass gives way to a later map's only if that is a first loop and it isn't, is
-  expected to end in time and it isn't, or is fewer passes beyond usable, or if it has been put off.
+- Proved: a map's next pass gives way to a later map's only if that is a first loop and it isn't or has
+  just failed, is expected to end in time and it isn't, or is fewer passes beyond usable, or if it has
+  been put off.
 - Proved: a map with a usable loop never goes back to an older forecast. It starts over only if the
   new loop is expected to be usable in time, or if this renderer has nothing to add to the old one. It
   passes over none of the newest five forecasts that's expected to be in time, except after a failure.
 - Proved: once a map has been timed, work is expected to end in time if the free renderer could do it
   alone, and isn't if all the renderers together couldn't.
 - Only tested: the estimate between those bounds, how frames are timed, when one is overdue, stopping
-  a second try, how long a failure pauses or puts off work, that a first loop sticks with its forecast,
-  and the order of frames within a pass. So is that a coarser pass, or one that's in time, does go
-  ahead of an earlier map's.
+  a second try, how long later pauses last and work is put off, that a first loop sticks with its
+  forecast, and the order of frames within a pass. So is that a coarser pass, or one that's in time,
+  does go ahead of an earlier map's.
 
 **The deadline**
 - Proved: once the work stops, it tries to save the final playlist before it waits for any renderer

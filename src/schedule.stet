@@ -126,7 +126,7 @@ spec fn Schedule.could_draw_first_loop(self, map: Size, request: Request) -> Boo
 }
 
 spec fn Schedule.keeps_failing(self, map: Size, request: Request) -> Bool {
-  @failures_on_map(request.renderer, map) > 1 and @has_put_off(map, request)
+  @failures_on_map(request.renderer, map) > 1 and @has_just_failed(map, request)
 }
 
 spec fn Schedule.is_for_first_loop(self, map: Size, frame: Int) -> Bool {
@@ -277,8 +277,8 @@ fn Schedule.failures_on_map(self, renderer: Size, map: Size) -> Size {
 }
 
 // The map itself may be at fault, and then trying one forecast after another would take all of the
-// time. So after a failure, the renderer lets other work go first.
-fn Schedule.has_put_off(self, map: Size, request: Request) -> Bool {
+// time. So for a while after a failure, the renderer lets some other work go first.
+fn Schedule.has_just_failed(self, map: Size, request: Request) -> Bool {
   @map_setbacks.get((request.renderer, map)) is some(setback) and request.now < setback.retry_at
 }
 
@@ -315,14 +315,16 @@ fn Schedule.best_pass(self, request: Request) -> Pass? {
     }
   }
 
-  // A map gives way to a later one only if it has been put off, for a first loop, for a pass that
-  // can end in time when its own can't, or for a coarser pass.
+  // A map gives way to a later one only if it has been put off, for a first loop when its own pass
+  // isn't one or has just failed, for a pass that can end in time when its own can't, or for a
+  // coarser pass.
   claim every map in 0..@tracks.size {
     if @choose_pass(map, request) is some(other) {
       result is some(pass)
         and (pass.map <= map
           or (@is_put_off(other, request) and not @is_put_off(pass, request))
           or (@is_first_loop(pass) and not @is_first_loop(other))
+          or (@is_first_loop(pass) and @is_retry(other, request) and not @is_retry(pass, request))
           or (@is_late(other, request) and not @is_late(pass, request))
           or pass.level < other.level)
     }
@@ -347,22 +349,30 @@ fn Schedule.best_pass(self, request: Request) -> Pass? {
   passes.min_by(pass => @rank(pass, request))
 }
 
-// The lowest goes first. Of what hasn't been put off, that's a map's first usable loop, then passes
-// that can end in time, then coarser passes, then earlier maps. A pass that can't end in time adds
-// nothing to its loop, but it's still better than standing idle, since the estimate may be wrong.
-fn Schedule.rank(self, pass: Pass, request: Request) -> (Bool, Bool, Bool, Size, Size) {
+// The lowest goes first. Of what hasn't been put off, that's a map's first usable loop, then one
+// that hasn't just failed, then passes that can end in time, then coarser passes, then earlier
+// maps. A pass that can't end in time adds nothing to its loop, but it's still better than standing
+// idle, since the estimate may be wrong.
+fn Schedule.rank(self, pass: Pass, request: Request) -> (Bool, Bool, Bool, Bool, Size, Size) {
   (
     @is_put_off(pass, request),
     not @is_first_loop(pass),
+    @is_retry(pass, request),
     @is_late(pass, request),
     pass.level,
     pass.map,
   )
 }
 
-// Only a new loop is put off, so that a damaged forecast doesn't stop the old one being smoothed.
+// Only a new loop counts, so that a damaged forecast doesn't stop the old one being smoothed.
+fn Schedule.is_retry(self, pass: Pass, request: Request) -> Bool {
+  pass.level == 0 and @has_just_failed(pass.map, request)
+}
+
+// One failure may be bad luck, which mustn't keep a map off the air while others are polished.
 fn Schedule.is_put_off(self, pass: Pass, request: Request) -> Bool {
-  pass.level == 0 and @has_put_off(pass.map, request)
+  @is_retry(pass, request)
+    and (not @is_first_loop(pass) or @failures_on_map(request.renderer, pass.map) > 1)
 }
 
 fn Schedule.is_first_loop(self, pass: Pass) -> Bool {
