@@ -285,6 +285,25 @@ test "a damaged forecast gives way to the one before" with scenarios {
   })
 }
 
+// Keeps rewriting the noon forecast for this long.
+fn download(contents: Str, pause: Duration, time: Duration) {
+  for _ in 0..time / pause {
+    write_file("in/{noon}", contents)
+    wait(pause)
+  }
+}
+
+test "a download in progress doesn't take the renderers from a sound forecast" with scenarios {
+  begins_at = each(0s, 75s)
+  in_studio(() => {
+    if begins_at == 0s { write_file("in/{noon}", "partial") }
+    process = start_command(command("--renderer good --in 180s"))
+    wait(begins_at + 4500ms * each(0, 1))
+    download("partial", 500ms, 180s)
+    expect process.exit_code() == 0 and on_air() == "rain morning 9, wind morning 7"
+  })
+}
+
 test "the work begins when the first forecast arrives" with scenarios {
   in_studio(() => {
     scenarios.remove_file("in/{morning}")
