@@ -304,6 +304,35 @@ test "a download in progress doesn't take the renderers from a sound forecast" w
   })
 }
 
+type PauseMs = Int where 200 <= it <= 1999
+type Renderers = Int where 1 <= it <= 3
+
+test "any download costs each renderer one frame at most, and airs once it's whole" (
+  begins_after: Seconds,
+  pause_ms: PauseMs,
+  renderers: Renderers,
+  is_drawable: Bool,
+) with scenarios {
+  in_studio(() => {
+    process = start_command(command("--renderer good --renderers {renderers} --in 10m"))
+    wait(1s * begins_after)
+
+    // The two maps have 16 frames between them.
+    time_for_all = 10s * 16.ceil_div(renderers)
+    download(
+      if is_drawable { "partial" } else { "damaged" },
+      1ms * pause_ms,
+      time_for_all + 13s - 1s * begins_after,
+    )
+    expect on_air() == "rain morning 9, wind morning 7"
+
+    write_file("in/{noon}", "noon")
+    wait(time_for_all + 4s)
+    expect on_air() == "rain noon 9, wind noon 7"
+    expect process.stderr().count("didn't draw") <= renderers
+  })
+}
+
 test "the work begins when the first forecast arrives" with scenarios {
   in_studio(() => {
     scenarios.remove_file("in/{morning}")
