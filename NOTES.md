@@ -3,9 +3,9 @@
 ## Open questions about the spec
 - **Must a coarse loop reach the map's last time?** For now, even spacing matters more. Strides are
   powers of two from the first frame, so a coarse loop may end less than one of its steps early.
-- **May a forecast be downloaded straight to its final name?** We take it that it's renamed when
-  whole. While the newest one keeps growing, its frames are dropped, and a map with no loop waits for
-  it, even beside a sound older one. Waiting for each file to settle would cure that, but delay them all.
+- **May a loop from a partial download give way to an older forecast?** If a loop becomes usable before
+  its file is seen to change, rule 4 keeps it, and it can't be smoothed until the download ends. We
+  can't tell it from a loop whose forecast has been corrected, which should stay.
 
 ## Rules that must always hold
 1. A loop never mixes frames from different forecasts, nor a forecast with its correction, whatever
@@ -18,6 +18,7 @@
    the map that's shown earliest goes first. But a map that keeps failing can't crowd out the others.
 7. One failure never makes a map's first loop wait for another map's polish, beyond the pause of a
    second and a frame that's already under way.
+8. A forecast that's still growing never stops the work on the rest.
 
 ## Other rules that a user would notice
 - A fresh, usable loop beats a stale, smooth one, so a late forecast can turn a smooth loop into a
@@ -40,7 +41,8 @@
 - A frame that has taken three times as long as usual, plus a second, is offered to one more renderer.
   That second try fails once it has taken as long as the first had when it began.
   Until one of a map's frames has been timed, the offer comes halfway from its start to the deadline.
-- When a forecast's file changes, frames that were being drawn from it are dropped.
+- When a forecast's file changes, frames that were being drawn from it are dropped once their renderers
+  end. A file that's removed and comes back different within a run has changed too.
 - Frames in a folder whose name has no change time, as earlier releases stored them, may be from any
   version of their file. They air until they're replaced, are never added to, and count as older than
   any other forecast with the same issue time.

@@ -27,7 +27,9 @@ its smoothest, a map has a frame every `step_minutes` from `from` to `to`. Its l
 `min_frames` frames or more, and lasts `slot_ms` milliseconds.
 
 **Forecasts** are files in the `--forecasts` folder, named for when they were issued, in UTC, as in
-`20270106T1200Z.grib2`. They may arrive at any time. Download one under another name, such as
+`20270106T1200Z.grib2`. They may arrive at any time, and a new one is used at once. If a file is then
+seen to change, the work goes on without it until it has stayed the same for 2 seconds. A download that
+stalls for longer is taken for whole. So it's safest to download under another name, such as
 `20270106T1200Z.grib2.part`, and then rename it.
 
 A file that's replaced or written to is another forecast, whatever its size and modification time. Of
@@ -83,7 +85,8 @@ schedule alone, and the scripts in test/ use real renderers.
   and each picture's name as its time. A restart counts a frame only after checking the picture in
   that frame's own place.
 - Only tested: the wording of the renderer's command line, that the playlist's relative paths lead to
-  the stored pictures, and that a correction counts as newer than what it replaces.
+  the stored pictures, that a correction counts as newer than what it replaces, and that a file that's
+  still changing is left alone.
 - Not checked: what a picture shows. The file system's change times are trusted, so two writes within
   one tick of its clock can look like one. If that clock is set back, or the whole folder is swapped for
   one that was filled earlier, a correction can look older than what it replaces.

@@ -165,3 +165,23 @@ fn list_metadata(path: Path) -> List<(Text, Metadata)> {
   folder = io.Folder.open_to_read(path)
   folder.list_names().filter_map(name => (name, try file_details.metadata_in(folder, name)))
 }
+
+// A file that has changed may still be downloading, until it has stayed the same for this long.
+const settling_time = 2s
+
+// `changed_at` is when this version was first seen, if it took the place of another.
+data Sighting { forecast: Forecast, changed_at: MonotonicTime? }
+
+// Remembers what each file was like when it was last listed.
+pub type Watch { sightings: Map<Text, Sighting> = Map() }
+
+pub fn Watch.new() -> Watch { Watch {} }
+
+// Records that the forecast has just been listed, and returns whether it may be drawn from.
+pub fn Watch.see(edit self, forecast: Forecast, now: MonotonicTime) -> Bool {
+  edit last =
+    @sightings.get_or_insert_by(forecast.file_name, () => Sighting { forecast, changed_at: none })
+  if last.forecast != forecast { last = Sighting { forecast, changed_at: now } }
+  changed_at = last.changed_at else return true
+  now - changed_at >= settling_time
+}

@@ -63,3 +63,17 @@ test "a correction is newer than its original, and older than the next forecast"
 
   expect forecast_at(6) < correction < forecast_at(12)
 }
+
+test "a file is left alone for 2 s after each change, and not before the first" {
+  var watch = Watch.new()
+  start = MonotonicTime.distant_past()
+  original = forecast_at(6)
+  expect watch.see(original, start) and watch.see(original, start + 1s)
+
+  expect not watch.see(Forecast { ..original, size: 200 }, start + 2s)
+  whole = Forecast { ..original, size: 300 }
+  expect not watch.see(whole, start + 3s)
+  expect watch.see(forecast_at(12), start + 4s)
+  expect not watch.see(whole, start + 4999ms)
+  expect watch.see(whole, start + 5s)
+}

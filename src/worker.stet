@@ -8,7 +8,7 @@ import io
 import system
 import tasks
 import zone
-import ./forecasts { Forecast }
+import ./forecasts { Forecast, Watch }
 import ./frame_store
 import ./loops { Loop }
 import ./outlet { Outlet }
@@ -37,8 +37,9 @@ pub type Worker {
   schedule: Schedule,
   processes: children.Children<Size>,      // by renderer
   scratch_files: Map<Size, Path> = Map(),  // by renderer
-  forecasts: List<Forecast> = [],
-  saved_loops: List<Loop?> = [],  // what the playlist on disk has
+  watch: Watch = Watch.new(),
+  forecasts: List<Forecast> = [],  // those that may be drawn from
+  saved_loops: List<Loop?> = [],   // what the playlist on disk has
   pub log: Outlet,
   warnings: Set<Text> = Set(),
 }
@@ -136,11 +137,21 @@ fn Worker.look_for_forecasts(edit self) {
     @warn_once("ignoring {name}: a forecast is a plain file that's named for a past time")
   }
 
-  if listing.forecasts.last() is some(newest) and @forecasts.last() != newest {
+  now = Clock.monotonic()
+  var settled = List<Forecast>()
+  for forecast in listing.forecasts {
+    if @watch.see(forecast, now) {
+      settled.push(forecast)
+    } else {
+      @warn_once("{forecast.file_name} has changed, so it's left alone until it stays the same")
+    }
+  }
+
+  if settled.last() is some(newest) and @forecasts.last() != newest {
     @log.line("the newest forecast is {newest.file_name}")
   }
 
-  @forecasts = listing.forecasts
+  @forecasts = settled
 }
 
 fn Worker.start_renderers(edit self) {
