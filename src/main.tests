@@ -388,6 +388,20 @@ test "one hang doesn't keep a map off the air while another is smoothed" with sc
   })
 }
 
+test "a frame that's lost to a download doesn't count as a second failure" with scenarios {
+  contents = each("partial", "damaged")
+  in_studio(() => {
+    process = start_command(command("--renderer stuck-once-on-wind --frame-timeout 1m --in 150s"))
+
+    // Wind hangs until 90 s, and is then tried from a file that hasn't yet been seen to change.
+    wait(80s)
+    write_file("in/{noon}", contents)
+    wait(15s)
+    download(contents, 500ms, 1m)
+    expect process.exit_code() == 0 and on_air() == "rain morning 3, wind morning 4"
+  })
+}
+
 test "a frame that hangs wherever it's drawn doesn't take every renderer with it" with scenarios {
   in_studio(() => {
     _ = run_command(command("--renderer stuck-on-rain-18 --renderers 2 --in 120s"))
