@@ -42,7 +42,7 @@
   That second try fails once it has taken as long as the first had when it began.
   Until one of a map's frames has been timed, the offer comes halfway from its start to the deadline.
 - When a forecast's file changes, frames that were being drawn from it are dropped once their renderers
-  end. A file that's removed and comes back different within a run has changed too.
+  end, and don't count as failures. A file that's removed and comes back different has changed too.
 - Frames in a folder whose name has no change time, as earlier releases stored them, may be from any
   version of their file. They air until they're replaced, are never added to, and count as older than
   any other forecast with the same issue time.

@@ -128,11 +128,13 @@ pub fn Forecast.is_unchanged(self, folder: Path, patience: Duration) -> Bool {
       }
   }
 
-  stat = with_patience(
-    patience,
-    () => file_details.metadata_in(io.Folder.open_to_read(folder), @file_name),
-  ) else return false
-  Forecast.of_file(@file_name, stat) == self
+  metadata = with_patience(patience, () => {
+    file_details.metadata_in(io.Folder.open_to_read(folder), @file_name)
+  }) catch io.Error { reason: :missing, .. } {
+    return false
+  }
+
+  metadata is some(stat) and Forecast.of_file(@file_name, stat) == self
 }
 
 // The forecasts are oldest first.

@@ -333,6 +333,16 @@ test "any download costs each renderer one frame at most, and airs once it's who
   })
 }
 
+test "a renderer isn't started again and again for a forecast folder that has gone" with scenarios {
+  in_studio(() => {
+    process = start_command(command("--renderer good --in 5m"))
+    wait(5s)
+    scenarios.main_host().run_function(() => io.rename("in", "elsewhere"))
+    expect process.wait_for_exit(5m) == 1
+    expect process.stderr().count("didn't draw") == 1
+  })
+}
+
 test "the work begins when the first forecast arrives" with scenarios {
   in_studio(() => {
     scenarios.remove_file("in/{morning}")

@@ -268,6 +268,14 @@ pub fn Schedule.record_failure(edit self, renderer: Size, now: MonotonicTime) {
   @map_setbacks[(renderer, job.map)] = Setback { failures_in_a_row, retry_at }
 }
 
+// Frees the renderer, for a frame that was lost through no fault of its own or the map's.
+pub fn Schedule.release(edit self, renderer: Size) {
+  claim identical(self, Schedule { ..old self, running: @running })
+  claim changes_job(old self, self, renderer, none)
+
+  @running.swap_remove(renderer)
+}
+
 fn Schedule.failures_on(self, assignment: Assignment) -> Size {
   @setbacks.get(assignment)?.failures_in_a_row else 0
 }

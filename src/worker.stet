@@ -277,7 +277,15 @@ fn Worker.report_failure(edit self, renderer: Size, job: Job, reason: LogLine) {
   map = @schedule.tracks[job.map].map
   frame = system.unquoted_line("{map.name} at {forecasts.stamp(map.time_of(job.frame))}")
   @log.line("renderer {renderer + 1} didn't draw {frame} from {job.forecast.file_name}: {reason}")
-  @schedule.record_failure(renderer, Clock.monotonic())
+
+  // A forecast that has changed explains the failure, and that version isn't tried again.
+  is_unchanged = job.forecast.is_unchanged(@setup.forecast_folder, @time_left()) catch _ { true }
+  if is_unchanged {
+    @schedule.record_failure(renderer, Clock.monotonic())
+  } else {
+    @schedule.release(renderer)
+    @forecasts.retain(forecast => forecast != job.forecast)
+  }
 }
 
 // Saves the playlist whenever a loop has improved, so that there's one to air even if this program
