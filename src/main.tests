@@ -97,6 +97,12 @@ fn saved_playlist() -> Playlist? {
     else panic("the playlist is damaged")
 }
 
+// Returns the paths of the pictures that the playlist has for this map.
+fn stored_frames(map: Size) -> List<Text> {
+  saved = saved_playlist() else panic("there's no playlist")
+  (saved.maps[map].animation?.frames else []).map(frame => "out/{frame.file}")
+}
+
 fn check_loop(entry: playlist.Entry) -> Text {
   frames = entry.animation?.frames else return "{entry.name} missing"
   expect frames.sum(frame => frame.display_ms) == entry.slot_ms
@@ -514,6 +520,21 @@ test "what a renderer left behind can't stop the next run" with scenarios {
     scenarios.main_host().edit_disk(disk => disk.denied.push("out/.unfinished-frames/locked/part"))
     result = run_command(command("--renderer good --in 80s"))
     expect result.exit_code == 0 and result.stderr.contains("can't remove unfinished frames")
+  })
+}
+
+test "one unreadable picture doesn't stop a restart" with scenarios {
+  in_studio(() => {
+    expect run_command(command("--renderer good --in 200s")).exit_code == 0
+    file = stored_frames(0)[1]
+    scenarios.main_host().run_function(() => file_details.chmod(system.any_path(file), 0))
+
+    result = run_command(command("--renderer good --in 0s"))
+    expect result.exit_code == 0 and result.stderr.contains(file)
+    expect on_air() == "rain morning 5, wind morning 7"
+
+    expect run_command(command("--renderer good --in 20s")).exit_code == 0
+    expect on_air() == "rain morning 9, wind morning 7"
   })
 }
 
