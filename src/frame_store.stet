@@ -104,6 +104,9 @@ fn frame_path(out: Path, map_name: Str, forecast: Forecast, time: Moment) -> Pat
 // Returns the map's progress in earlier runs. Frames are named for their times, so they still count
 // if the map's span or step has been edited since.
 pub fn recover(out: Path, map: WeatherMap) -> Track {
+  // Nothing that's wrong with the stored frames stops a run.
+  claim succeeds
+
   // A frame counts only if there's a whole picture in the place where `keep` would have put it.
   claim before Track.add_frame(_, source, number) {
     check_picture(frame_path(out, map.name, source, map.time_of(number))) returned _

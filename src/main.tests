@@ -538,6 +538,36 @@ test "one unreadable picture doesn't stop a restart" with scenarios {
   })
 }
 
+test "whatever can't be read among one map's frames is logged, and the work goes on"
+    with scenarios {
+  // The names in the path of the map's folder, the forecast's folder or a picture.
+  depth = each(3, 4, 5)
+  harm = each("no permission", "no lookup", "wrong kind")
+  in_studio(() => {
+    expect run_command(command("--renderer good --in 80s")).exit_code == 0
+    place = stored_frames(0)[1].split('/').list()[..depth].join("/")
+    if harm == "no lookup" {
+      scenarios.main_host().edit_disk(disk => disk.denied.push(place))
+    }
+
+    scenarios.main_host().run_function(() => {
+      path = system.any_path(place)
+      if harm == "no permission" { file_details.chmod(path, 0) }
+      if harm == "wrong kind" {
+        io.rename(path, "elsewhere")
+        if depth == 5 { io.make_folders(path) } else { io.save(path, "not a folder") }
+      }
+    })
+
+    result = run_command(command("--renderer good --in 0s"))
+    expect result.exit_code == 1 and result.stderr.contains(place)
+    expect on_air() == "rain {if depth == 5 { "morning 2" } else { "missing" }}, wind morning 4"
+
+    _ = run_command(command("--renderer good --in 150s"))
+    expect on_air().ends_with("wind morning 7")
+  })
+}
+
 test "a second run can't use the same folder" with scenarios {
   in_studio(() => {
     first = start_command(command("--renderer good --in 200s"))
