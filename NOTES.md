@@ -18,7 +18,7 @@
    the map that's shown earliest goes first. But a map that keeps failing can't crowd out the others.
 7. One failure never makes a map's first loop wait for another map's polish, beyond the pause of a
    second and a frame that's already under way.
-8. A forecast that's still growing never stops the work on the rest.
+8. A forecast that's still growing, or a stored frame that can't be read, never stops the work on the rest.
 
 ## Other rules that a user would notice
 - A fresh, usable loop beats a stale, smooth one, so a late forecast can turn a smooth loop into a
@@ -51,7 +51,10 @@
 - While the forecast folder doesn't answer, the work waits for it, until the deadline or a signal.
 - Finished frames are never deleted, since a player may still be reading an earlier playlist. They're
   reused by the map's name, so use a new `--out` folder after changing how a map looks.
-- A restart draws a stored picture again if it's no longer a whole PNG.
+- A restart draws a stored picture again if it isn't a whole PNG, or can't be read in two tries. A loop
+  that needs it is no longer usable meanwhile. It doesn't mend or move a folder that it can't use, so
+  frames that belong there fail until someone does.
+- If a restart can't sync a loop that it finds, it logs that, and the loop still airs.
 - A forecast that was issued after airtime, as on a rerun for a past show, has a negative age.
 - Only one run at a time may use an `--out` folder, with at most 1,000 renderers.
 - A run doesn't start unless the hard limit on open files is at least 64, plus 4 for each renderer.

@@ -60,7 +60,7 @@ A line for each map is printed too, as in `rain: 13 frames 2h apart (26% smooth)
 The exit code is 0 if every map is usable, 1 if one isn't, 2 if the run couldn't start and 3 if the
 final playlist couldn't be saved. It's 101 if the summary was lost, as to a full disk, and a run that
 a signal stopped ends by that signal once it has delivered. A new run on the same folder carries on
-from the frames there.
+from the frames there. Whatever it can't read among them counts as not drawn, and is named in the log.
 
 ## What gets drawn next
 
@@ -105,8 +105,9 @@ schedule alone, and the scripts in test/ use real renderers.
 - Proved: within a run, a usable loop gives way only to a usable one that's newer, or from the same
   forecast and smoother. Of the usable loops whose passes are complete, a map has the newest, at its
   smoothest. Assigning a frame or failing one changes no loop.
-- Only tested: which rough loop is chosen, and keeping the loops through a restart, a power cut or a
-  failing disk.
+- Proved: no error in reading a map's stored frames ends a restart.
+- Only tested: which rough loop is chosen, that a restart finds and keeps the frames that can be read,
+  and keeping the loops through a power cut or a failing disk.
 
 **The order of work**
 - Proved: a renderer that could draw a map's first usable loop gets a frame of some map's first usable

@@ -102,8 +102,9 @@ fn frame_path(out: Path, map_name: Str, forecast: Forecast, time: Moment) -> Pat
 }
 
 // Returns the map's progress in earlier runs. Frames are named for their times, so they still count
-// if the map's span or step has been edited since.
-pub fn recover(out: Path, map: WeatherMap) -> Track {
+// if the map's span or step has been edited since. What can't be read counts as not drawn, and adds
+// a line to `problems`.
+pub fn recover(out: Path, map: WeatherMap, edit problems: List<LogLine>) -> Track {
   // Nothing that's wrong with the stored frames stops a run.
   claim succeeds
 
@@ -113,23 +114,62 @@ pub fn recover(out: Path, map: WeatherMap) -> Track {
   }
 
   var track = Track.new(map)
-  map_folder: Path = "{out}/frames/{map.name}"
-  folders = io.list(map_folder) catch io.Error { reason: :missing, .. } { return track }
-  for folder in folders {
-    if folder.stat.kind is not :folder { continue }
-    forecast = parse_folder_name(folder.name) else continue
-    for name in io.list_names("{map_folder}/{folder.name}") {
-      if parse_file_name(name) is some(time) and map.frame_at(time) is some(frame) {
-        check_picture(frame_path(out, map.name, forecast, time)) catch BadFrame(_) { continue }
-        track.add_frame(forecast, frame)
-      }
-    }
+
+  // An error may pass, and shouldn't cost a usable loop, so what can't be read gets a second look.
+  if not add_stored_frames(edit track, out, map).is_empty() {
+    problems.append(add_stored_frames(edit track, out, map))
   }
 
   // The last run may have stopped between moving a frame and syncing its folder.
-  if track.current is some(shown) { io.sync(forecast_folder(out, map.name, shown.forecast)) }
+  if track.current is some(shown) {
+    io.sync(forecast_folder(out, map.name, shown.forecast)) catch e {
+      problems.push("can't sync stored frames: {e}")
+    }
+  }
 
   track
+}
+
+// Returns a line for each picture or folder that can't be read.
+fn add_stored_frames(edit track: Track, out: Path, map: WeatherMap) -> List<LogLine> {
+  map_folder: Path = "{out}/frames/{map.name}"
+  folders = io.list_names(map_folder) catch e {
+    return if e.reason is :missing { [] } else { ["can't read stored frames: {e}"] }
+  }
+
+  var problems = List<LogLine>()
+  for folder in folders {
+    forecast = parse_folder_name(folder) else continue
+    names = list_pictures("{map_folder}/{folder}") catch e {
+      problems.push("can't read stored frames: {e}")
+      continue
+    }
+
+    for name in names {
+      time = parse_file_name(name) else continue
+      frame = map.frame_at(time) else continue
+      if track.has_frame(forecast, frame) { continue }
+      picture = frame_path(out, map.name, forecast, time)
+      check_picture(picture) catch e {
+        problems.push(match e {
+          io.Error(cause) => "can't read a stored frame: {cause}"
+          BadFrame(_) => "can't read a stored frame: {picture}: it isn't a whole PNG"
+        })
+
+        continue
+      }
+
+      track.add_frame(forecast, frame)
+    }
+  }
+
+  problems
+}
+
+// A link isn't followed, since it could lead to another forecast's pictures.
+fn list_pictures(folder: Path) -> List<Text> {
+  if io.stat_no_follow(folder)?.kind != :folder { fail io.error(folder, :not_folder) }
+  io.list_names(folder)
 }
 
 fn scratch_folder(out: Path) -> Path { "{out}/.unfinished-frames" }

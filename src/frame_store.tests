@@ -10,6 +10,11 @@ fn keep_bytes(bytes: [u8], map_name: Str, forecast: Forecast, time: Moment) {
   keep("out", scratch, map_name, forecast, time)
 }
 
+fn recovered(map: WeatherMap) -> Track {
+  var problems = List<LogLine>()
+  recover("out", map, edit problems)
+}
+
 test "a frame is kept where the playlist says it is" {
   keep_bytes(picture("wet"), "rain", forecast_at(6), midnight)
   expect Fs.files["out/{relative_path("rain", forecast_at(6), midnight)}"] == picture("wet")
@@ -41,7 +46,7 @@ test "frames are recovered by their forecast and time, and strays are left out" 
   keep_bytes(picture("calm"), "wind", forecast_at(6), map.from + 1h)
   for stray in ["notes.txt", "copy/20270106T1900Z.png"] { Fs.files["out/frames/rain/{stray}"] = [] }
 
-  track = recover("out", map)
+  track = recovered(map)
   expect track.current == loops.Loop { forecast: forecast_at(6), stride: 2 }
   expect track.has_frame(forecast_at(12), 1)
 }
@@ -52,7 +57,7 @@ test "a loop that's recovered survives a power cut, even if its run never synced
   keep_bytes(picture("wet"), "rain", forecast_at(6), map.from) catch _ {}
   Fs.syncs_before_failure = none
 
-  track = recover("out", map)
+  track = recovered(map)
   Disk.restart(0)
   stored = Fs.files.get("out/{relative_path("rain", forecast_at(6), map.from)}")
   if track.current is not none { expect stored == picture("wet") }
@@ -65,7 +70,20 @@ test "a picture that was damaged between runs isn't recovered" {
   }
 
   Fs.files["out/{relative_path("rain", forecast_at(6), map.time_of(1))}"] = []
-  expect recover("out", map).current == loops.Loop { forecast: forecast_at(6), stride: 2 }
+  expect recovered(map).current == loops.Loop { forecast: forecast_at(6), stride: 2 }
+}
+
+test "an error that passes costs no frame" {
+  map = hourly("rain", 1, 1)
+  keep_bytes(picture("wet"), "rain", forecast_at(6), map.from)
+  if each(true, false) {
+    Disk.read_at.answer_next(:failed(:other))
+  } else {
+    Fs.list.answer_next(:failed(:other))
+  }
+
+  var problems = List<LogLine>()
+  expect recover("out", map, edit problems).usable_loop() is not none and problems.is_empty()
 }
 
 test "forecasts with odd names and times are recovered as themselves" {
@@ -79,6 +97,6 @@ test "forecasts with odd names and times are recovered as themselves" {
 
   map = hourly("rain", 1, 1)
   keep_bytes(picture("wet"), "rain", forecast, map.from)
-  expect recover("out", map).current?.forecast == forecast
+  expect recovered(map).current?.forecast == forecast
   expect Fs.files.has("out/{relative_path("rain", forecast, map.from)}")
 }

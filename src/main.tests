@@ -605,8 +605,12 @@ test "whatever fails during a replacement, a usable loop stays on the air" with 
     write_file("show.json", one_map)
     expect run_command(command("--renderer good --renderers 2 --in 30s")).exit_code == 0
     write_file("in/{noon}", "noon")
-    _ = simulate(() => run_command(command("--renderer good --renderers 2 --in 30s")))
+    result = simulate(() => run_command(command("--renderer good --renderers 2 --in 30s")))
+
+    // The one exception is a loop that the disk won't read, which counts as not drawn.
     expect on_air() is "rain morning 3" | "rain noon 2" | "rain noon 3"
+      or result.stderr.lines()
+        .any(line => line.starts_with("can't read") and line.contains("out/frames/rain"))
 
     expect run_command(command("--renderer good --renderers 2 --in 30s")).exit_code == 0
     expect on_air() == "rain noon 3"
@@ -621,6 +625,19 @@ test "a signal delivers what there is at once" with scenarios {
     expect process.wait_for_exit(2s) is not none
     expect on_air() == "rain morning 3, wind morning 4" and saved_playlist()?.is_final == true
     expect process.stdout().starts_with("rain: 3 frames 4h apart (33% smooth)")
+  })
+}
+
+test "a signal during a restart loses no loop" with scenarios {
+  signal_after = 100ms * each(1..8)
+  in_studio(() => {
+    expect run_command(command("--renderer good --in 80s")).exit_code == 0
+    scenarios.set_disk_fault(:slow(200ms))
+    process = start_command(command("--renderer good --in 1h"))
+    wait(signal_after)
+    process.signal(:term)
+    expect process.wait_for_exit(5s) is not none
+    expect on_air() == "rain morning 3, wind morning 4"
   })
 }
 

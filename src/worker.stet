@@ -51,7 +51,14 @@ pub type Worker {
 pub fn Worker.new(rundown: Show, setup: Setup) -> Worker {
   var log = Outlet.open(:error)
   clear_scratch(setup.out, edit log)
-  tracks = rundown.maps.map(map => frame_store.recover(setup.out, map))
+
+  // After a signal the frames would otherwise seem unreadable, and the playlist would lose them.
+  var problems = List<LogLine>()
+  tracks = tasks.uncanceled(forever, () => {
+    rundown.maps.map(map => frame_store.recover(setup.out, map, edit problems))
+  })
+
+  for problem in problems { log.line(problem) }
   Worker {
     schedule: Schedule.new(tracks, setup.renderer_count),
     processes: children.Children<Size>.new(max_queued_bytes: 0),
