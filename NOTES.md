@@ -18,7 +18,8 @@
    the map that's shown earliest goes first. But a map that keeps failing can't crowd out the others.
 7. One failure never makes a map's first loop wait for another map's polish, beyond the pause of a
    second and a frame that's already under way.
-8. A forecast that's still growing, or a stored frame that can't be read, never stops the work on the rest.
+8. A forecast that's still growing, or a stored frame that can't be read, never stops the work on the
+   rest.
 
 ## Other rules that a user would notice
 - A fresh, usable loop beats a stale, smooth one, so a late forecast can turn a smooth loop into a

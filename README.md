@@ -113,7 +113,7 @@ schedule alone, and the scripts in test/ use real renderers.
 - Proved: a renderer that could draw a map's first usable loop gets a frame of some map's first usable
   loop, even after one failure on that map. That leaves out a map whose first loop is all under way,
   that this renderer is pausing on, or that it has put off after two or more failures in a row. The
-  pause after its first failure on a map and forecast is one second.
+  pause after its first failure in a row on a map and forecast is over in a second.
 - Proved: no frame is assigned that's already drawn, or is being drawn and isn't overdue. No frame is
   with more than two renderers at once.
 - Proved: for a first loop, a renderer passes over a newer forecast among the newest five only if it

@@ -117,6 +117,7 @@ inline fn with_patience<R: Owned>(
 
 // Returns false if the file has been changed or removed since it was listed.
 pub fn Forecast.is_unchanged(self, folder: Path, patience: Duration) -> Bool {
+  claim before io.Folder.open_to_read(path) { path == folder }
   claim if succeeds and result {
     io.Folder.open_to_read(folder) returned _
       and any file_details.metadata_in(_, name) returned found {

@@ -251,9 +251,12 @@ pub fn Schedule.record_failure(edit self, renderer: Size, now: MonotonicTime) {
     )
 
   // The first pause is over in a second, however long the failure took.
-  claim (old self).job_of(renderer) is some(job) and {
-    failed = Assignment { renderer, map: job.map, forecast: job.forecast }
-    (old @setbacks).has(failed) or @setbacks.get(failed)?.retry_at == now + 1s
+  claim (old self).job_of(renderer) is some(job) and every later: Request {
+    if later.renderer == renderer
+        and later.now >= now + 1s
+        and not (old @setbacks).has(Assignment { renderer, map: job.map, forecast: job.forecast }) {
+      not @is_paused(job.map, job.forecast, later)
+    }
   }
 
   Drawing { job, started, .. } = @running.swap_remove(renderer) else panic("the renderer is busy")
