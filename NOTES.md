@@ -1,18 +1,17 @@
 # Notes
 
 ## Open questions about the spec
-- **Must a coarse loop reach the map's last time?** For now, even spacing matters more. Strides are
-  powers of two from the first frame, so a coarse loop may end less than one of its steps early.
-- **May a loop from a partial download give way to an older forecast?** If a loop becomes usable before
-  its file is seen to change, rule 4 keeps it, and it can't be smoothed until the download ends. We
-  can't tell it from a loop whose forecast has been corrected, which should stay.
+- **Should a loop that was drawn for other key times still air?** For now, a loop is one of the passes
+  that the map has today, or would have without key times. So changing or removing key times can leave
+  a map rough or missing until more is drawn, even if its old loop shows all of the new ones.
 
 ## Rules that must always hold
 1. A loop never mixes frames from different forecasts, nor a forecast with its correction, whatever
    their sizes and modification times.
-2. A loop's frames are evenly spaced in time.
-3. A loop's display times add up exactly to its slot.
-4. I never lose a usable loop: it stays until a newer one is usable.
+2. A loop's frames are evenly spaced in time, with or without key times.
+3. A loop's display times, holds included, add up exactly to its slot.
+4. I never lose a usable loop: it stays until a newer one is usable. Loops are judged by the show as it
+   now is.
 5. The playlist is there by airtime, whatever the renderers do, and every frame in it is complete.
 6. No renderer polishes a map when it could be drawing another's first usable loop, and among equals
    the map that's shown earliest goes first. But a map that keeps failing can't crowd out the others.
@@ -20,13 +19,19 @@
    second and a frame that's already under way.
 8. A forecast that's still growing, or a stored frame that can't be read, never stops the work on the
    rest.
+9. A loop that's called usable has `min_frames` frames and shows every one of its map's key times.
+10. Giving a map its first key time never blanks it.
 
 ## Other rules that a user would notice
 - A fresh, usable loop beats a stale, smooth one, so a late forecast can turn a smooth loop into a
   coarse one. A higher `min_frames` prevents that.
 - There's one deadline, for the whole playlist. A map's place in the show only decides who goes first.
 - Until a map has a usable loop, it sticks with the forecast that's closest to giving it one, going by
-  the frames that are stored. The playlist has its longest rough loop.
+  the frames that are stored.
+- Meanwhile the playlist has its longest rough loop, which may be one that the map would have without
+  key times. A tie goes to the newer forecast, and then to the passes through the earliest key time.
+- A loop that becomes usable from a partial download, before its file is seen to change, stays on the
+  air. It can't be smoothed until the download ends.
 - A map whose first loop can't be ready in time gives way to a later one whose first loop can.
 - A map that hasn't been timed in this run is assumed to fit in the time left.
 - Work that isn't expected to end in time is still tried when there's nothing better to do.
