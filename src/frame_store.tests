@@ -1,6 +1,6 @@
 import clock { FakeRandom }
 import system { Disks, FakeDisk }
-import ./samples { forecast_at, hourly, midnight, picture }
+import ./samples { forecast_at, hourly, loop_of, midnight, picture }
 
 with Fs, Disk, Disks, FileInfo, FileControl = FakeDisk.new(), Random = FakeRandom.new()
 
@@ -47,7 +47,7 @@ test "frames are recovered by their forecast and time, and strays are left out" 
   for stray in ["notes.txt", "copy/20270106T1900Z.png"] { Fs.files["out/frames/rain/{stray}"] = [] }
 
   track = recovered(map)
-  expect track.current == loops.Loop { forecast: forecast_at(6), stride: 2 }
+  expect track.current == loop_of(6, 2)
   expect track.has_frame(forecast_at(12), 1)
 }
 
@@ -70,7 +70,7 @@ test "a picture that was damaged between runs isn't recovered" {
   }
 
   Fs.files["out/{relative_path("rain", forecast_at(6), map.time_of(1))}"] = []
-  expect recovered(map).current == loops.Loop { forecast: forecast_at(6), stride: 2 }
+  expect recovered(map).current == loop_of(6, 2)
 }
 
 test "an error that passes costs no frame" {

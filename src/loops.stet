@@ -5,11 +5,34 @@
 import ./forecasts { Forecast }
 import ./show { Positive, WeatherMap }
 
-// Frames 0, stride, 2 * stride and so on, to the end of the map, all from one forecast.
-pub data Loop { forecast: Forecast, stride: Positive }
+// Every `stride`th frame of a map, as far both ways as the map allows.
+pub data Grid { first: Size = 0, stride: Positive } where first < stride
+
+pub const every_frame = Grid { stride: 1 }
+
+pub fn Grid.has(self, frame: Int) -> Bool { frame % @stride == @first }
+
+// Returns the frame at this place in a loop.
+pub fn Grid.frame(self, place: Int) -> Int { @first + place * @stride }
+
+// A grid's frames, all from one forecast.
+pub data Loop { forecast: Forecast, grid: Grid }
+
+// Returns the frames that the map has after each of its passes, from coarse to fine.
+pub fn pass_grids(map: WeatherMap) -> List<Grid> {
+  claim result.last() == every_frame
+  claim every later in 0..result.size, earlier in 0..later {
+    result[earlier].stride > result[later].stride
+  }
+
+  claim never panics
+  claim terminates
+
+  strides(map).map(stride => Grid { stride })
+}
 
 // Returns the strides of the map's passes, from coarse to fine, as in [8, 4, 2, 1].
-pub fn strides(map: WeatherMap) -> List<Positive> {
+fn strides(map: WeatherMap) -> List<Positive> {
   claim result.size > 0 and result[0] >= map.frame_count() and result[result.size - 1] == 1
   claim every pass in 1..result.size { result[pass - 1] == 2 * result[pass] }
   claim every later in 0..result.size, earlier in 0..later { result[earlier] > result[later] }
@@ -26,15 +49,13 @@ pub fn strides(map: WeatherMap) -> List<Positive> {
   all
 }
 
-pub fn loop_length(map: WeatherMap, stride: Positive) -> Positive {
-  claim (result - 1) * stride < map.frame_count() <= result * stride
+pub fn loop_length(map: WeatherMap, grid: Grid) -> Size {
+  claim (result - 1) * grid.stride < map.frame_count() - grid.first <= result * grid.stride
 
-  (map.frame_count() - 1) / stride + 1
+  (map.frame_count() - 1 - grid.first).floor_div(grid.stride) + 1
 }
 
-pub fn is_usable(map: WeatherMap, stride: Positive) -> Bool {
-  loop_length(map, stride) >= map.min_frames
-}
+pub fn is_usable(map: WeatherMap, grid: Grid) -> Bool { loop_length(map, grid) >= map.min_frames }
 
 // One map's progress. `current` is the loop that would go on the air now.
 pub type Track {
@@ -46,15 +67,16 @@ pub type Track {
   claim if @current is some(current) { is_complete(@map, @drawn, current) }
   // No usable loop that has been drawn is newer than the current one, or as new and smoother.
   claim every drawn: Loop {
-    if strides(@map).has(drawn.stride)
-        and is_usable(@map, drawn.stride)
+    if pass_grids(@map).has(drawn.grid)
+        and is_usable(@map, drawn.grid)
         and is_complete(@map, @drawn, drawn) {
-      @current is some(current) and is_usable(@map, current.stride) and is_as_good(current, drawn)
+      @current is some(current) and is_usable(@map, current.grid) and is_as_good(current, drawn)
     }
   }
 
 pub spec fn is_as_good(one: Loop, other: Loop) -> Bool {
-  one.forecast > other.forecast or (one.forecast == other.forecast and one.stride <= other.stride)
+  one.forecast > other.forecast
+    or (one.forecast == other.forecast and one.grid.stride <= other.grid.stride)
 }
 
 // A usable loop only gives way to a usable one that's newer, or smoother and just as new.
@@ -71,11 +93,12 @@ pub spec fn adds_frame(before: Track, after: Track, forecast: Forecast, frame: I
 }
 
 spec fn is_complete(map: WeatherMap, drawn: Map<Forecast, Set<Int>>, candidate: Loop) -> Bool {
-  drawn.get(candidate.forecast) is some(frames) and covers(map, frames, candidate.stride)
+  drawn.get(candidate.forecast) is some(frames) and covers(map, frames, candidate.grid)
 }
 
-spec fn covers(map: WeatherMap, frames: Set<Int>, stride: Positive) -> Bool {
-  every place in 0..loop_length(map, stride) { frames.has(place * stride) }
+spec fn covers(map: WeatherMap, frames: Set<Int>, grid: Grid) -> Bool {
+  grid.first < map.frame_count()
+    and every place in 0..loop_length(map, grid) { frames.has(grid.frame(place)) }
 }
 
 pub fn Track.new(map: WeatherMap) -> Track {
@@ -89,18 +112,18 @@ pub fn Track.has_frame(self, forecast: Forecast, frame: Int) -> Bool {
   @drawn.get(forecast) is some(frames) and frames.has(frame)
 }
 
-// Returns the frames that a loop of this stride still lacks, in order.
-pub fn Track.missing_frames(self, forecast: Forecast, stride: Positive) -> List<Int> {
+// Returns the frames that a loop on this grid still lacks, in order.
+pub fn Track.missing_frames(self, forecast: Forecast, grid: Grid) -> List<Int> {
   claim every frame: Int {
     result.has(frame)
-      == (0 <= frame < @map.frame_count()
-        and frame % stride == 0
-        and not @has_frame(forecast, frame))
+      == (0 <= frame < @map.frame_count() and grid.has(frame) and not @has_frame(forecast, frame))
   }
 
-  var missing = List.filled_by(loop_length(@map, stride), place => place * stride)
+  var missing = List.filled_by(loop_length(@map, grid), place => grid.frame(place))
   prove every frame in 0..@map.frame_count() {
-    if frame % stride == 0 { missing.get(frame / stride) == frame and missing.has(frame) }
+    if grid.has(frame) {
+      missing.get(frame / grid.stride) == frame and missing.has(frame)
+    }
   }
 
   if @drawn.get(forecast) is some(frames) { missing.retain(frame => not frames.has(frame)) }
@@ -108,7 +131,7 @@ pub fn Track.missing_frames(self, forecast: Forecast, stride: Positive) -> List<
 }
 
 pub fn Track.usable_loop(self) -> Loop? {
-  if @current is some(current) and is_usable(@map, current.stride) { current } else { none }
+  if @current is some(current) and is_usable(@map, current.grid) { current } else { none }
 }
 
 pub fn Track.add_frame(edit self, forecast: Forecast, frame: Int) {
@@ -119,34 +142,35 @@ pub fn Track.add_frame(edit self, forecast: Forecast, frame: Int) {
 
   edit frames = @drawn.get_or_insert(forecast, Set())
   frames.add(frame)
-  stride = finest_stride(@map, frames) else return
-  candidate = Loop { forecast, stride }
+  grid = finest_grid(@map, frames) else return
+  candidate = Loop { forecast, grid }
   if @current is some(current) and not is_better(@map, candidate, current) { return }
   @current = candidate
 }
 
-fn finest_stride(map: WeatherMap, frames: Set<Int>) -> Positive? {
-  claim if result is some(stride) { covers(map, frames, stride) }
-  claim every stride in strides(map) {
-    if covers(map, frames, stride) { result is some(finest) and finest <= stride }
+fn finest_grid(map: WeatherMap, frames: Set<Int>) -> Grid? {
+  claim if result is some(grid) { covers(map, frames, grid) }
+  claim every grid in pass_grids(map) {
+    if covers(map, frames, grid) { result is some(finest) and finest.stride <= grid.stride }
   }
 
-  strides(map).last_where(stride => has_loop(map, frames, stride))
+  pass_grids(map).last_where(grid => has_loop(map, frames, grid))
 }
 
-fn has_loop(map: WeatherMap, frames: Set<Int>, stride: Positive) -> Bool {
-  claim result == covers(map, frames, stride)
+fn has_loop(map: WeatherMap, frames: Set<Int>, grid: Grid) -> Bool {
+  claim result == covers(map, frames, grid)
 
-  every place in 0..loop_length(map, stride) { frames.has(place * stride) }
+  length = loop_length(map, grid)
+  length > 0 and every place in 0..length { frames.has(grid.frame(place)) }
 }
 
 // Among usable loops, the newest is best. Until there's one, more frames are better than fewer.
 fn is_better(map: WeatherMap, candidate: Loop, current: Loop) -> Bool {
-  match (is_usable(map, candidate.stride), is_usable(map, current.stride)) {
+  match (is_usable(map, candidate.grid), is_usable(map, current.grid)) {
     (true, false) => true
     (false, true) => false
     (true, true) if candidate.forecast != current.forecast => candidate.forecast > current.forecast
-    _ if candidate.stride != current.stride => candidate.stride < current.stride
+    _ if candidate.grid != current.grid => candidate.grid.stride < current.grid.stride
     else => candidate.forecast > current.forecast
   }
 }

@@ -1,10 +1,8 @@
-import ./samples { forecast_at, hourly }
+import ./samples { forecast_at, hourly, loop_of }
 
 fn Track.add_frames(edit self, hour: Int, frames: [Int]) {
   for frame in frames { @add_frame(forecast_at(hour), frame) }
 }
-
-fn loop_of(hour: Int, stride: Int) -> Loop { Loop { forecast: forecast_at(hour), stride } }
 
 test "each pass halves the stride" {
   expect strides(hourly("rain", 1, 1)) == [1]
@@ -75,4 +73,11 @@ test "the current loop is the best that the frames allow, in whatever order they
     drawn.add((hour, frame))
     expect track.current == best_loop(count, min_frames, drawn)
   }
+}
+
+test "a grid may start after the map's first frame" {
+  map = hourly("rain", 10, 1)
+  grid = Grid { first: 2, stride: 4 }
+  expect loop_length(map, grid) == 2 and loop_length(map, Grid { first: 1, stride: 4 }) == 3
+  expect Track.new(map).missing_frames(forecast_at(6), grid) == [2, 6]
 }

@@ -30,22 +30,23 @@ fn display_ms(slot_ms: Positive, length: Positive, place: Int) -> Int {
 }
 
 fn list_frames(map: WeatherMap, shown: Loop) -> List<Frame> {
-  claim result.size == loops.loop_length(map, shown.stride)
+  require shown.grid.first < map.frame_count()
+  claim result.size == loops.loop_length(map, shown.grid)
   claim result.sum(frame => frame.display_ms) == map.slot_ms
   claim every place, frame in result {
-    frame.time == map.time_of(place * shown.stride)
+    frame.time == map.time_of(shown.grid.frame(place))
       and frame.file == frame_store.relative_path(map.name, shown.forecast, frame.time)
       and 1 <= frame.display_ms
       and 0 <= frame.display_ms - map.slot_ms / result.size <= 1
   }
 
-  length = loops.loop_length(map, shown.stride)
+  length = loops.loop_length(map, shown.grid)
   var frames = List<Frame>()
   for place in 0..length {
     invariant frames.sum(frame => frame.display_ms)
       == place * (map.slot_ms / length) + min(place, map.slot_ms % length)
 
-    time = map.time_of(place * shown.stride)
+    time = map.time_of(shown.grid.frame(place))
     file = frame_store.relative_path(map.name, shown.forecast, time)
     frames.push(Frame { file, time, display_ms: display_ms(map.slot_ms, length, place) })
   }
@@ -111,8 +112,8 @@ fn Entry.of(track: Track, airtime: Moment) -> Entry {
   // Every frame has been drawn, and from the one forecast that the entry names.
   claim if result.animation is some(animation) and track.current is some(shown) {
     animation.forecast == shown.forecast.file_name and every place, frame in animation.frames {
-      track.has_frame(shown.forecast, place * shown.stride)
-        and frame.time == track.map.time_of(place * shown.stride)
+      track.has_frame(shown.forecast, shown.grid.frame(place))
+        and frame.time == track.map.time_of(shown.grid.frame(place))
         and frame.file == frame_store.relative_path(track.map.name, shown.forecast, frame.time)
     }
   }
@@ -126,12 +127,12 @@ fn Entry.of(track: Track, airtime: Moment) -> Entry {
     forecast: shown.forecast.file_name,
     issued: shown.forecast.issued,
     age_minutes: (airtime - shown.forecast.issued) / 1m,
-    step_minutes: if frames.size > 1 { map.step_minutes * shown.stride } else { none },
+    step_minutes: if frames.size > 1 { map.step_minutes * shown.grid.stride } else { none },
     smoothness_percent: frames.size * 100 / map.frame_count(),
     frames,
   }
 
-  status: Status = if loops.is_usable(map, shown.stride) { :usable } else { :rough }
+  status: Status = if loops.is_usable(map, shown.grid) { :usable } else { :rough }
   Entry { name: map.name, slot_ms: map.slot_ms, status, animation }
 }
 

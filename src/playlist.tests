@@ -1,4 +1,4 @@
-import ./samples { forecast_at, hourly, midnight }
+import ./samples { forecast_at, hourly, loop_of, midnight }
 
 const airtime = midnight + 18h + 30m
 
@@ -33,7 +33,7 @@ test "the summary warns of a loop that's rough or missing" {
 }
 
 test "the shortest slot gives each frame a millisecond" {
-  frames = list_frames(hourly("rain", 7, 1, 7), Loop { forecast: forecast_at(0), stride: 1 })
+  frames = list_frames(hourly("rain", 7, 1, 7), loop_of(0, 1))
   expect frames.map(frame => frame.display_ms) == [1, 1, 1, 1, 1, 1, 1]
 }
 

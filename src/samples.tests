@@ -1,6 +1,7 @@
 // Values that several modules' tests share.
 import system { FileTime }
 import ./forecasts { Forecast }
+import ./loops { Grid, Loop }
 import ./show { WeatherMap }
 
 // 2027-01-06T00:00:00Z
@@ -11,6 +12,10 @@ pub fn forecast_at(hour: Int) -> Forecast {
   file_name = "{forecasts.stamp(issued)}.grib2"
   written = FileTime.of(issued)
   Forecast { issued, changed: written, modified: written, size: 100, file_name }
+}
+
+pub fn loop_of(hour: Int, stride: Int, first: Int = 0) -> Loop {
+  Loop { forecast: forecast_at(hour), grid: Grid { first, stride } }
 }
 
 // Returns a map with a frame for each hour from 18:00.

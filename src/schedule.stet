@@ -1,8 +1,8 @@
 // Decides which frame a free renderer draws next. There's no standing plan: each choice is made
 // afresh from what has been drawn and what's being drawn.
 import ./forecasts { Forecast }
-import ./loops { Loop, Track }
-import ./show { Positive, WeatherMap }
+import ./loops { Grid, Loop, Track, every_frame }
+import ./show { WeatherMap }
 
 // A map starts on only the newest few forecasts. Otherwise a brief outage, in which every frame
 // fails, would race back through a whole archive and draw a loop from last month.
@@ -97,7 +97,7 @@ spec fn Schedule.is_open(self, job: Job, now: MonotonicTime) -> Bool {
 spec fn Schedule.is_open_pass(self, pass: Pass, now: MonotonicTime) -> Bool {
   not pass.frames.is_empty() and every frame in pass.frames {
     @is_open(Job { map: pass.map, forecast: pass.forecast, frame }, now)
-      and (pass.level == 0) == (frame % first_usable_stride(@tracks[pass.map].map) == 0)
+      and (pass.level == 0) == first_usable_grid(@tracks[pass.map].map).has(frame)
   }
 }
 
@@ -105,11 +105,11 @@ spec fn Schedule.has_open_frame(
   self,
   map: Size,
   forecast: Forecast,
-  stride: Positive,
+  grid: Grid,
   now: MonotonicTime,
 ) -> Bool {
   any frame: Int {
-    frame % stride == 0 and @is_open(Job { map, forecast, frame }, now)
+    grid.has(frame) and @is_open(Job { map, forecast, frame }, now)
   }
 }
 
@@ -121,7 +121,7 @@ spec fn Schedule.could_draw_first_loop(self, map: Size, request: Request) -> Boo
     and (any forecast in request.recent() { not @is_paused(map, forecast, request) })
     and every forecast in request.recent() {
       @is_paused(map, forecast, request)
-        or @has_open_frame(map, forecast, first_usable_stride(track.map), request.now)
+        or @has_open_frame(map, forecast, first_usable_grid(track.map), request.now)
     }
 }
 
@@ -132,14 +132,14 @@ spec fn Schedule.keeps_failing(self, map: Size, request: Request) -> Bool {
 spec fn Schedule.is_for_first_loop(self, map: Size, frame: Int) -> Bool {
   @tracks.get(map) is some(track)
     and track.usable_loop() is none
-    and frame % first_usable_stride(track.map) == 0
+    and first_usable_grid(track.map).has(frame)
 }
 
 // The loop lacks a frame that this renderer could draw now.
 spec fn Schedule.could_smooth(self, map: Size, current: Loop, request: Request) -> Bool {
   request.forecasts.has(current.forecast)
     and not @is_paused(map, current.forecast, request)
-    and @has_open_frame(map, current.forecast, 1, request.now)
+    and @has_open_frame(map, current.forecast, every_frame, request.now)
 }
 
 pub fn Schedule.new(tracks: [Track], renderer_count: Size) -> Schedule {
@@ -481,7 +481,7 @@ fn Schedule.choose_pass(self, map: Size, request: Request) -> Pass? {
   // It rests only if all of a newer loop is under way, or it can neither smooth nor start over.
   claim if @tracks[map].usable_loop() is some(current) and result is none {
     (any forecast in request.recent() {
-      forecast > current.forecast and not @has_open_frame(map, forecast, 1, request.now)
+      forecast > current.forecast and not @has_open_frame(map, forecast, every_frame, request.now)
     })
       or (not @could_smooth(map, current, request) and every forecast in request.recent() {
         forecast <= current.forecast or @is_paused(map, forecast, request)
@@ -571,25 +571,23 @@ fn Schedule.next_pass(self, map: Size, forecast: Forecast, now: MonotonicTime) -
     pass.map == map and pass.forecast == forecast and @is_open_pass(pass, now)
   }
 
-  spec has_first_pass = @has_open_frame(map, forecast, first_usable_stride(@tracks[map].map), now)
+  spec has_first_pass = @has_open_frame(map, forecast, first_usable_grid(@tracks[map].map), now)
   claim has_first_pass == (result is some(pass) and pass.level == 0)
-  claim @has_open_frame(map, forecast, 1, now) == (result is not none)
+  claim @has_open_frame(map, forecast, every_frame, now) == (result is not none)
 
   // It's the coarsest pass that has open frames, and lists all of those.
   claim if result is some(pass) {
-    all = usable_strides(@tracks[map].map)
-    all.get(pass.level) is some(stride)
-      and pass.frames == @unstarted(map, forecast, stride, now)
+    all = usable_grids(@tracks[map].map)
+    all.get(pass.level) is some(grid)
+      and pass.frames == @unstarted(map, forecast, grid, now)
       and every coarser in 0..pass.level { not @has_open_frame(map, forecast, all[coarser], now) }
   }
 
-  strides = usable_strides(@tracks[map].map)
-  for level, stride in strides {
-    invariant every coarser in 0..level {
-      not @has_open_frame(map, forecast, strides[coarser], now)
-    }
+  grids = usable_grids(@tracks[map].map)
+  for level, grid in grids {
+    invariant every coarser in 0..level { not @has_open_frame(map, forecast, grids[coarser], now) }
 
-    frames = @unstarted(map, forecast, stride, now)
+    frames = @unstarted(map, forecast, grid, now)
     if not frames.is_empty() { return Pass { map, forecast, level, frames } }
   }
 
@@ -598,28 +596,28 @@ fn Schedule.next_pass(self, map: Size, forecast: Forecast, now: MonotonicTime) -
 
 // Counts the frames that have yet to be stored for a usable loop.
 fn Schedule.frames_lacking(self, map: Size, forecast: Forecast) -> Size {
-  @tracks[map].missing_frames(forecast, first_usable_stride(@tracks[map].map)).size
+  @tracks[map].missing_frames(forecast, first_usable_grid(@tracks[map].map)).size
 }
 
 // Returns the frames that have yet to be started for a usable loop.
 fn Schedule.needed(self, map: Size, forecast: Forecast, now: MonotonicTime) -> List<Int> {
-  @unstarted(map, forecast, first_usable_stride(@tracks[map].map), now)
+  @unstarted(map, forecast, first_usable_grid(@tracks[map].map), now)
 }
 
 fn Schedule.unstarted(
   self,
   map: Size,
   forecast: Forecast,
-  stride: Positive,
+  grid: Grid,
   now: MonotonicTime,
 ) -> List<Int> {
   claim every frame: Int {
-    result.has(frame) == (frame % stride == 0 and @is_open(Job { map, forecast, frame }, now))
+    result.has(frame) == (grid.has(frame) and @is_open(Job { map, forecast, frame }, now))
   }
 
-  claim result.is_empty() == not @has_open_frame(map, forecast, stride, now)
+  claim result.is_empty() == not @has_open_frame(map, forecast, grid, now)
 
-  var frames = @tracks[map].missing_frames(forecast, stride)
+  var frames = @tracks[map].missing_frames(forecast, grid)
   for _, drawing in @running {
     job = drawing.job
     if job.map == map and job.forecast == forecast and not @is_overdue(drawing, now) {
@@ -630,21 +628,23 @@ fn Schedule.unstarted(
   frames
 }
 
-// Returns the stride of the coarsest loop that's usable.
-fn first_usable_stride(map: WeatherMap) -> Positive {
-  claim loops.strides(map).has(result) and loops.is_usable(map, result)
-  claim every stride in loops.strides(map) { stride <= result or not loops.is_usable(map, stride) }
+// Returns the frames of the coarsest loop that's usable.
+fn first_usable_grid(map: WeatherMap) -> Grid {
+  claim loops.pass_grids(map).has(result) and loops.is_usable(map, result)
+  claim every grid in loops.pass_grids(map) {
+    grid.stride <= result.stride or not loops.is_usable(map, grid)
+  }
 
-  usable_strides(map)[0]
+  usable_grids(map)[0]
 }
 
 // This is never empty, since a map with all of its frames is usable.
-fn usable_strides(map: WeatherMap) -> List<Positive> {
-  claim result.has(1)
+fn usable_grids(map: WeatherMap) -> List<Grid> {
+  claim result.has(every_frame)
   claim never panics
   claim terminates
 
-  loops.strides(map).filter(stride => loops.is_usable(map, stride))
+  loops.pass_grids(map).filter(grid => loops.is_usable(map, grid))
 }
 
 // Returns the first frame of the widest stride, so that even a loop that never becomes usable is

@@ -1,4 +1,4 @@
-import ./samples { forecast_at, hourly }
+import ./samples { forecast_at, hourly, loop_of }
 
 // A schedule with a clock, an hour before its deadline.
 type Studio {
@@ -238,7 +238,7 @@ test "a map that keeps failing gets no more time than the good maps do" (
 
   bad_maps = Set.of([one, other])
   hours = List.filled_by(forecast_count, place => place + 1)
-  best = loops.Loop { forecast: forecast_at(forecast_count), stride: 1 }
+  best = loop_of(forecast_count, 1)
   failure_time = 1s * failure_seconds
   var useful = 0s, wasted = 0s
   while studio.schedule.tracks.count(track => track.current == best) < 4 - bad_maps.size {
@@ -357,6 +357,6 @@ test "whatever happens, no frame is drawn twice, and good renderers then catch u
   }
 
   _ = studio.draw(15, hours)
-  best = loops.Loop { forecast: forecast_at(hours.size - 1), stride: 1 }
+  best = loop_of(hours.size - 1, 1)
   expect studio.schedule.tracks.all(track => track.current == best)
 }
