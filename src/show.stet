@@ -13,6 +13,11 @@ fn is_map_name(name: Str) -> Bool {
     and name.bytes.all(byte => byte is 'a'..='z' | '0'..='9' | '-' | '_')
 }
 
+// A time that a map's loop has to show, and how much longer than the others its frame stays up.
+pub data KeyTime { time: Moment, hold_ms: Hold = 0 }
+
+pub type Hold = Int where it >= 0, "can't be negative"
+
 // At its smoothest, a map has a frame every `step_minutes`, from `from` to `to` inclusive. Frames
 // are numbered from 0.
 pub data WeatherMap {
@@ -20,13 +25,19 @@ pub data WeatherMap {
   from: Moment,
   to: Moment,
   step_minutes: Positive,
-  min_frames: Positive,  // A loop is usable if it has at least this many.
+  min_frames: Positive,  // A usable loop has at least this many.
   slot_ms: Positive,
+  key_times: List<KeyTime> = [],  // in any order
 }
   where from.micros() % 60_000_000 == 0, "from must be on a whole minute",
     is_whole_steps(from, to, step_minutes), "to must be a whole number of steps after from",
     min_frames <= count_frames(from, to, step_minutes), "min_frames is more than the map has",
-    slot_ms >= count_frames(from, to, step_minutes), "slot_ms must allow 1 ms for each frame"
+    slot_ms >= count_frames(from, to, step_minutes), "slot_ms must allow 1 ms for each frame",
+    key_times.all(key => key.time <= to and is_whole_steps(from, key.time, step_minutes)),
+    "key_times has a time that isn't one of the map's",
+    Set.of(key_times.map(key => key.time)).size == key_times.size, "key_times repeats a time",
+    key_times.sum(key => i128(key.hold_ms)) <= slot_ms - count_frames(from, to, step_minutes),
+    "hold_ms must leave 1 ms of the slot for each frame"
 
 fn is_whole_steps(from: Moment, to: Moment, step_minutes: Positive) -> Bool {
   span = (to - from).micros()
