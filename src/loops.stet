@@ -1,7 +1,8 @@
 // Which of a map's frames have been drawn, and which loop they make.
 //
-// A map is drawn in passes. The first has only frame 0, and each later one halves the stride, so it
-// fills the middle of every gap. A loop is made of a complete pass and those before it.
+// A map is drawn in passes. The first has only its earliest key time, or frame 0 if it has none.
+// Each later one divides the stride, so it fills every gap evenly. A loop is made of a complete
+// pass and those before it.
 import ./forecasts { Forecast }
 import ./show { Positive, WeatherMap }
 
@@ -28,25 +29,62 @@ pub fn pass_grids(map: WeatherMap) -> List<Grid> {
   claim never panics
   claim terminates
 
-  strides(map).map(stride => Grid { stride })
+  keys = map.key_frames()
+  anchor = keys.min() else 0
+  strides(map, anchor, common_stride(keys, anchor))
+    .map(stride => Grid { first: anchor % stride, stride })
 }
 
-// Returns the strides of the map's passes, from coarse to fine, as in [8, 4, 2, 1].
-fn strides(map: WeatherMap) -> List<Positive> {
-  claim result.size > 0 and result[0] >= map.frame_count() and result[result.size - 1] == 1
-  claim every pass in 1..result.size { result[pass - 1] == 2 * result[pass] }
+// Returns the widest stride that leads from the earliest key frame to all of the others, or 1 if
+// there are no others.
+fn common_stride(keys: [Size], earliest: Size) -> Positive {
+  var common = 0
+  for key in keys { common = common.gcd(key - earliest) }
+  if common == 0 { 1 } else { common }
+}
+
+// Returns the strides of passes that begin with the `anchor` frame alone. They halve down to
+// `common`, and then lose its prime factors, largest first, as in [48, 24, 12, 4, 2, 1].
+fn strides(map: WeatherMap, anchor: Size, common: Positive) -> List<Positive> {
+  require anchor < map.frame_count()
+  claim result.size > 0 and result[result.size - 1] == 1
+  claim result[0] > anchor and anchor + result[0] >= map.frame_count()
+  claim result.has(common)
+  claim every pass in 1..result.size {
+    result[pass - 1] % result[pass] == 0
+      and if result[pass] >= common { result[pass - 1] == 2 * result[pass] }
+  }
+
   claim every later in 0..result.size, earlier in 0..later { result[earlier] > result[later] }
   claim never panics
   claim terminates
 
-  var all: List<Positive> = [1]
-  while all[0] < map.frame_count() {
-    decreases 2 * map.frame_count() - all[0]
+  reach = max(anchor, map.frame_count() - 1 - anchor)
+  var all: List<Positive> = [common]
+  while all[0] <= reach {
+    decreases 2 * reach - all[0]
 
     all.insert(0, all[0] * 2)
   }
 
+  var stride = common
+  while stride > 1 {
+    decreases stride
+
+    stride /= largest_prime_factor(stride)
+    all.push(stride)
+  }
+
   all
+}
+
+fn largest_prime_factor(number: Positive) -> Positive {
+  var rest = number, factor = 2
+  while factor <= rest / factor {
+    if rest % factor == 0 { rest /= factor } else { factor += 1 }
+  }
+
+  rest
 }
 
 pub fn loop_length(map: WeatherMap, grid: Grid) -> Size {

@@ -1,13 +1,39 @@
-import ./samples { forecast_at, hourly, loop_of }
+import ./samples { forecast_at, hourly, keyed, loop_of }
 
 fn Track.add_frames(edit self, hour: Int, frames: [Int]) {
   for frame in frames { @add_frame(forecast_at(hour), frame) }
 }
 
+fn strides_of(map: WeatherMap) -> List<Int> { pass_grids(map).map(grid => Int(grid.stride)) }
+
 test "each pass halves the stride" {
-  expect strides(hourly("rain", 1, 1)) == [1]
-  expect strides(hourly("rain", 8, 1)) == [8, 4, 2, 1]
-  expect strides(hourly("rain", 9, 1)) == [16, 8, 4, 2, 1]
+  expect strides_of(hourly("rain", 1, 1)) == [1]
+  expect strides_of(hourly("rain", 8, 1)) == [8, 4, 2, 1]
+  expect strides_of(hourly("rain", 9, 1)) == [16, 8, 4, 2, 1]
+}
+
+test "the strides halve down to the one that key times share, and then lose its prime factors" {
+  week = hourly("week", 121, 4)
+  expect strides_of(keyed(week, [120, 0])) == [240, 120, 24, 8, 4, 2, 1]
+  expect strides_of(keyed(week, [24, 96])) == [144, 72, 24, 8, 4, 2, 1]
+  expect strides_of(keyed(week, [78, 60, 72])) == [96, 48, 24, 12, 6, 2, 1]
+  expect strides_of(keyed(week, [0, 98])) == [196, 98, 14, 2, 1]
+  expect strides_of(keyed(week, [3, 116])) == [226, 113, 1]
+}
+
+test "each pass goes through the earliest key time, and as far both ways as the map allows" {
+  track = Track.new(keyed(hourly("rain", 12, 1), [10, 7]))
+  passes = pass_grids(track.map).map(grid => track.missing_frames(forecast_at(6), grid))
+  expect passes == [[7], [1, 7], [1, 4, 7, 10], List.filled_by(12, frame => frame)]
+}
+
+test "the largest prime factor is the one that a plain search finds" {
+  for number in 2..400 {
+    primes = List
+      .filled_by(number - 1, place => place + 2)
+      .filter(factor => number % factor == 0 and every other in 2..factor { factor % other != 0 })
+    expect primes.last() == largest_prime_factor(number)
+  }
 }
 
 test "the frames of an unfinished pass stay out of the loop" {

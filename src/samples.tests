@@ -2,7 +2,7 @@
 import system { FileTime }
 import ./forecasts { Forecast }
 import ./loops { Grid, Loop }
-import ./show { WeatherMap }
+import ./show { KeyTime, WeatherMap }
 
 // 2027-01-06T00:00:00Z
 pub const midnight = Moment.from_seconds(1_799_193_600)
@@ -22,6 +22,11 @@ pub fn loop_of(hour: Int, stride: Int, first: Int = 0) -> Loop {
 pub fn hourly(name: Str, frames: Int, min_frames: Int, slot_ms: Int = 8000) -> WeatherMap {
   from = midnight + 18h
   WeatherMap { name, from, to: from + 1h * (frames - 1), step_minutes: 60, min_frames, slot_ms }
+}
+
+// Returns the map with these frames as its key times.
+pub fn keyed(map: WeatherMap, frames: [Int]) -> WeatherMap {
+  WeatherMap { ..map, key_times: frames.map(frame => KeyTime { time: map.time_of(frame) }) }
 }
 
 // Returns a stand-in for a PNG, with a caption between its two ends.

@@ -84,7 +84,7 @@ spec fn sets_failures(
 }
 
 // The frames of one pass that nobody has started. Level 0 has all that a usable loop needs, and
-// each level after it halves the stride.
+// each level after it is one pass finer.
 data Pass { map: Size, forecast: Forecast, level: Size, frames: List<Int> }
 
 // The frame has yet to be drawn, and nobody is drawing it who isn't overdue.
@@ -182,7 +182,8 @@ pub fn Schedule.assign(edit self, request: Request) -> Job? {
   }
 
   pass = try @best_pass(request)
-  job = Job { map: pass.map, forecast: pass.forecast, frame: coarsest(pass.frames) }
+  frame = coarsest(@tracks[pass.map].map, pass.frames)
+  job = Job { map: pass.map, forecast: pass.forecast, frame }
   @running[request.renderer] = Drawing {
     job,
     started: request.now,
@@ -647,10 +648,14 @@ fn usable_grids(map: WeatherMap) -> List<Grid> {
   loops.pass_grids(map).filter(grid => loops.is_usable(map, grid))
 }
 
-// Returns the first frame of the widest stride, so that even a loop that never becomes usable is
+// Returns the first frame of the earliest pass, so that even a loop that never becomes usable is
 // drawn from coarse to fine.
-fn coarsest(frames: [Int]) -> Int {
+fn coarsest(map: WeatherMap, frames: [Int]) -> Int {
   claim frames.has(result)
 
-  frames.min_by(frame => -frame.gcd(1 << 62)) else panic("a pass has frames")
+  for grid in loops.pass_grids(map) {
+    if frames.first_where(frame => grid.has(frame)) is some(first) { return first }
+  }
+
+  panic("a pass has frames")
 }

@@ -1,4 +1,4 @@
-import ./samples { forecast_at, hourly, loop_of }
+import ./samples { forecast_at, hourly, keyed, loop_of }
 
 // A schedule with a clock, an hour before its deadline.
 type Studio {
@@ -40,6 +40,11 @@ fn Studio.draw(edit self, count: Int, hours: [Int]) -> Text {
 test "frames are drawn from coarse to fine, from the newest forecast" {
   var studio = Studio([hourly("a", 9, 5)])
   expect studio.draw(10, [0, 6]) == "a6:0 a6:8 a6:4 a6:2 a6:6 a6:1 a6:3 a6:5 a6:7 idle"
+}
+
+test "a map with key times is drawn pass by pass, from the earliest of them" {
+  var studio = Studio([keyed(hourly("a", 10, each(2, 10)), [9, 3])])
+  expect studio.draw(11, [6]) == "a6:3 a6:9 a6:1 a6:5 a6:7 a6:0 a6:2 a6:4 a6:6 a6:8 idle"
 }
 
 test "every map is made usable first, and then each pass goes in the order of the show" {

@@ -71,6 +71,16 @@ pub fn WeatherMap.frame_at(self, time: Moment) -> Int? {
   count_frames(@from, time, @step_minutes) - 1
 }
 
+// Returns the frames that show the key times, in the same order.
+pub fn WeatherMap.key_frames(self) -> List<Size> {
+  claim result.size == @key_times.size
+  claim every place, frame in result {
+    frame < @frame_count() and @time_of(frame) == @key_times[place].time
+  }
+
+  @key_times.map(key => Size(count_frames(@from, key.time, @step_minutes) - 1))
+}
+
 pub data Show { maps: List<WeatherMap> }
   where not maps.is_empty(), "needs at least one map",
     Set.of(maps.map(map => map.name)).size == maps.size, "two maps have the same name"
