@@ -93,7 +93,9 @@ pub fn loop_length(map: WeatherMap, grid: Grid) -> Size {
   (map.frame_count() - 1 - grid.first).floor_div(grid.stride) + 1
 }
 
-pub fn is_usable(map: WeatherMap, grid: Grid) -> Bool { loop_length(map, grid) >= map.min_frames }
+pub fn is_usable(map: WeatherMap, grid: Grid) -> Bool {
+  loop_length(map, grid) >= map.min_frames and map.key_frames().all(frame => grid.has(frame))
+}
 
 // One map's progress. `current` is the loop that would go on the air now.
 pub type Track {

@@ -64,6 +64,17 @@ test "an older loop stays until the newer one is usable" {
   expect track.current == loop_of(12, 4)
 }
 
+test "a loop isn't usable, and doesn't replace an older one, until it has every key time" {
+  var track = Track.new(keyed(hourly("rain", 13, 2), [0, 3]))
+  track.add_frames(6, [0, 6, 12])
+  expect track.current == loop_of(6, 6) and track.usable_loop() is none
+  track.add_frames(6, [3, 9])
+  track.add_frames(12, [0, 1, 2, 4, 5, 6, 7, 8, 9, 10, 11, 12])
+  expect track.usable_loop() == loop_of(6, 3)
+  track.add_frames(12, [3])
+  expect track.usable_loop() == loop_of(12, 1)
+}
+
 type Hour = Int where 0 <= it <= 2
 type Count = Int where 1 <= it <= 6
 

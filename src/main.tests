@@ -142,6 +142,26 @@ test "the deadline leaves whole passes" with scenarios {
   })
 }
 
+// Gives rain these key times.
+fn set_key_times(key_times: Str) {
+  write_file("show.json", two_maps.replace("8000", "8000, \"key_times\": [{key_times}]"))
+}
+
+const landfall =
+  `{"time": "2020-01-06T23:00:00Z", "hold_ms": 2000}, {"time": "2020-01-06T21:00:00Z"}`
+
+test "the log begins with what key times cost, and the exit code goes by them" with scenarios {
+  (seconds, exit_code, expected) =
+    each((80, 1, "rain morning 4, wind morning 2"), (90, 0, "rain morning 4, wind morning 4"))
+  in_studio(() => {
+    set_key_times(landfall)
+    result = run_command(command("--renderer good --in {seconds}s"))
+    expect result.exit_code == exit_code and on_air() == expected
+    expect result.stderr.starts_with("rain: a usable loop takes 4 of 9 frames\n")
+    expect result.stderr.count("a usable loop takes") == 1
+  })
+}
+
 test "a mistake in the command or its files is refused at once" with scenarios {
   (arguments, message) = each(
     ("missing.json --forecasts in --out out --renderer good --in 1h", "can't read the show"),

@@ -10,7 +10,7 @@ pub Playlist is Json
 
 pub data Entry { name: Text, slot_ms: Int, status: Status, animation: Animation? }
 
-// A rough loop has fewer frames than its map's min_frames.
+// A rough loop has fewer frames than its map's min_frames, or lacks one of its key times.
 pub type Status = usable | rough | missing
 
 pub data Animation {

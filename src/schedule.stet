@@ -630,7 +630,7 @@ fn Schedule.unstarted(
 }
 
 // Returns the frames of the coarsest loop that's usable.
-fn first_usable_grid(map: WeatherMap) -> Grid {
+pub fn first_usable_grid(map: WeatherMap) -> Grid {
   claim loops.pass_grids(map).has(result) and loops.is_usable(map, result)
   claim every grid in loops.pass_grids(map) {
     grid.stride <= result.stride or not loops.is_usable(map, grid)

@@ -85,6 +85,19 @@ test "with less time, it smooths the loop that it has, and only then tries the n
   expect studio.draw(3, [0, 6]) == "a0:1 a0:3 a6:0"
 }
 
+test "a map's key times come before another map's polish" {
+  var studio = Studio([hourly("a", 5, 2), keyed(hourly("b", 5, 2), [1, 2])])
+  expect studio.draw(8, [6]) == "a6:0 a6:4 b6:1 b6:3 b6:0 b6:2 b6:4 a6:2"
+}
+
+test "a map starts over only if there's time for a loop with all of its key times" {
+  var studio = Studio([keyed(hourly("a", 13, 2), [0, 3])])
+  _ = studio.draw(5, [0])
+  (time_left, expected) = each((50s, "a6:0"), (49s, "a0:1"))
+  studio.time_left = time_left
+  expect studio.draw(1, [0, 6]) == expected
+}
+
 test "if only one map can start over, it's the earliest" {
   var studio = Studio([hourly("a", 5, 3), hourly("b", 5, 3)])
   _ = studio.draw(6, [0])

@@ -14,7 +14,7 @@ import ./loops { Loop }
 import ./outlet { Outlet }
 import ./playlist { Playlist }
 import ./schedule { Job, Request, Schedule }
-import ./show { Show }
+import ./show { Show, WeatherMap }
 
 // With nothing else to wake it, the loop looks this often for forecasts and for work to retry.
 const poll_interval = 1s
@@ -50,6 +50,10 @@ pub type Worker {
 
 pub fn Worker.new(rundown: Show, setup: Setup) -> Worker {
   var log = Outlet.open(:error)
+  for map in rundown.maps {
+    if not map.key_times.is_empty() { log.line(usable_loop_cost(map)) }
+  }
+
   clear_scratch(setup.out, edit log)
 
   // After a signal the frames would otherwise seem unreadable, and the playlist would lose them.
@@ -65,6 +69,12 @@ pub fn Worker.new(rundown: Show, setup: Setup) -> Worker {
     log,
     setup,
   }
+}
+
+// Key times that are close together can make this far more than min_frames.
+fn usable_loop_cost(map: WeatherMap) -> LogLine {
+  length = loops.loop_length(map, schedule.first_usable_grid(map))
+  "{system.unquoted_line(map.name)}: a usable loop takes {length} of {map.frame_count()} frames"
 }
 
 // Nothing that goes wrong ends the work early, since it may come right again before airtime.
