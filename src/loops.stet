@@ -22,10 +22,7 @@ pub data Loop { forecast: Forecast, grid: Grid }
 // Returns the frames that the map has after each of its passes, from coarse to fine.
 pub fn pass_grids(map: WeatherMap) -> List<Grid> {
   claim result.last() == every_frame
-  claim every later in 0..result.size, earlier in 0..later {
-    result[earlier].stride > result[later].stride
-  }
-
+  claim is_coarse_to_fine(result)
   claim never panics
   claim terminates
 
@@ -33,6 +30,13 @@ pub fn pass_grids(map: WeatherMap) -> List<Grid> {
   anchor = keys.min() else 0
   strides(map, anchor, common_stride(keys, anchor))
     .map(stride => Grid { first: anchor % stride, stride })
+}
+
+// Returns the passes that the map would have without key times.
+fn plain_grids(map: WeatherMap) -> List<Grid> { strides(map, 0, 1).map(stride => Grid { stride }) }
+
+spec fn is_coarse_to_fine(grids: [Grid]) -> Bool {
+  every later in 0..grids.size, earlier in 0..later { grids[earlier].stride > grids[later].stride }
 }
 
 // Returns the widest stride that leads from the earliest key frame to all of the others, or 1 if
@@ -182,19 +186,30 @@ pub fn Track.add_frame(edit self, forecast: Forecast, frame: Int) {
 
   edit frames = @drawn.get_or_insert(forecast, Set())
   frames.add(frame)
-  grid = finest_grid(@map, frames) else return
+  grid = best_grid(@map, frames) else return
   candidate = Loop { forecast, grid }
   if @current is some(current) and not is_better(@map, candidate, current) { return }
   @current = candidate
 }
 
-fn finest_grid(map: WeatherMap, frames: Set<Int>) -> Grid? {
+// Until a pass is usable, a longer loop that was drawn before the map had key times is better.
+fn best_grid(map: WeatherMap, frames: Set<Int>) -> Grid? {
+  finest = finest_grid(map, frames, pass_grids(map))
+  if map.key_times.is_empty() or (finest is some(grid) and is_usable(map, grid)) { return finest }
+
+  plain = finest_grid(map, frames, plain_grids(map)) else return finest
+  pass = finest else return plain
+  if loop_length(map, plain) > loop_length(map, pass) { plain } else { pass }
+}
+
+fn finest_grid(map: WeatherMap, frames: Set<Int>, grids: [Grid]) -> Grid? {
+  proved require is_coarse_to_fine(grids)
   claim if result is some(grid) { covers(map, frames, grid) }
-  claim every grid in pass_grids(map) {
+  claim every grid in grids {
     if covers(map, frames, grid) { result is some(finest) and finest.stride <= grid.stride }
   }
 
-  pass_grids(map).last_where(grid => has_loop(map, frames, grid))
+  grids.last_where(grid => has_loop(map, frames, grid))
 }
 
 fn has_loop(map: WeatherMap, frames: Set<Int>, grid: Grid) -> Bool {
@@ -204,13 +219,16 @@ fn has_loop(map: WeatherMap, frames: Set<Int>, grid: Grid) -> Bool {
   length > 0 and every place in 0..length { frames.has(grid.frame(place)) }
 }
 
-// Among usable loops, the newest is best. Until there's one, more frames are better than fewer.
+// Among usable loops, the newest is best. Until there's one, more frames are better than fewer. The
+// candidate is the best loop from its own forecast, so it wins a tie with another from there.
 fn is_better(map: WeatherMap, candidate: Loop, current: Loop) -> Bool {
+  extra_frames = loop_length(map, candidate.grid) - loop_length(map, current.grid)
   match (is_usable(map, candidate.grid), is_usable(map, current.grid)) {
     (true, false) => true
     (false, true) => false
-    (true, true) if candidate.forecast != current.forecast => candidate.forecast > current.forecast
-    _ if candidate.grid != current.grid => candidate.grid.stride < current.grid.stride
-    else => candidate.forecast > current.forecast
+    (true, true) if candidate.forecast == current.forecast =>
+      candidate.grid.stride < current.grid.stride
+    (false, false) if extra_frames != 0 => extra_frames > 0
+    else => candidate.forecast >= current.forecast
   }
 }

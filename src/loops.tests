@@ -75,6 +75,23 @@ test "a loop isn't usable, and doesn't replace an older one, until it has every 
   expect track.usable_loop() == loop_of(12, 1)
 }
 
+test "the longest rough loop airs, even one that the map would have without key times" {
+  var track = Track.new(keyed(hourly("rain", 9, 2), [3]))
+  track.add_frames(6, [0, 4, 8, 3])
+  expect track.current == loop_of(6, 4) and track.usable_loop() is none
+  track.add_frames(6, [7])
+  expect track.usable_loop() == loop_of(6, 4, first: 3)
+}
+
+test "a tie between rough loops goes to the newer forecast, and then to the key time's passes" {
+  var track = Track.new(keyed(hourly("rain", 9, 4), [3]))
+  track.add_frames(6, each([0, 8, 3, 7], [3, 7, 0, 8]))
+  expect track.current == loop_of(6, 4, first: 3)
+  track.add_frames(12, [0, 8])
+  track.add_frames(0, [3, 7])
+  expect track.current == loop_of(12, 8)
+}
+
 type Hour = Int where 0 <= it <= 2
 type Count = Int where 1 <= it <= 6
 
@@ -117,4 +134,85 @@ test "a grid may start after the map's first frame" {
   grid = Grid { first: 2, stride: 4 }
   expect loop_length(map, grid) == 2 and loop_length(map, Grid { first: 1, stride: 4 }) == 3
   expect Track.new(map).missing_frames(forecast_at(6), grid) == [2, 6]
+}
+
+// A slow model of the passes, as lists of frames, without the code's helpers.
+fn model_passes(count: Int, keys: [Int]) -> List<List<Int>> {
+  all = List.filled_by(count, frame => frame)
+  earliest = keys.min() else 0
+  var stride = 1
+  for steps in 1..count {
+    if keys.size > 1 and keys.all(a => keys.all(b => (a - b) % steps == 0)) { stride = steps }
+  }
+
+  common = stride
+  while all.count(frame => (frame - earliest) % stride == 0) > 1 { stride *= 2 }
+
+  var passes = List<List<Int>>()
+  loop {
+    passes.push(all.filter(frame => (frame - earliest) % stride == 0))
+    if stride == 1 { return passes }
+    var divisor = 2
+    for factor in 2..=stride {
+      is_prime = every other in 2..factor { factor % other != 0 }
+      if stride <= common and stride % factor == 0 and is_prime { divisor = factor }
+    }
+
+    stride /= divisor
+  }
+}
+
+// Returns the forecast and frames of the loop that should air, and whether it's usable.
+fn model_loop(
+  count: Int,
+  min_frames: Int,
+  keys: [Int],
+  drawn: Set<(Int, Int)>,
+) -> (Forecast, List<Int>, Bool)? {
+  var usable: (Forecast, List<Int>, Bool)? = none, rough: (Forecast, List<Int>, Bool)? = none
+  var rough_length = 0
+  passes = model_passes(count, []) + model_passes(count, keys)
+  for hour in 0..=2 {
+    for frames in passes {
+      if not frames.all(frame => drawn.has((hour, frame))) { continue }
+      if frames.size >= min_frames and keys.all(key => frames.has(key)) {
+        usable = (forecast_at(hour), frames, true)
+      } else if frames.size >= rough_length {
+        rough = (forecast_at(hour), frames, false)
+        rough_length = frames.size
+      }
+    }
+  }
+
+  usable else rough
+}
+
+type LongCount = Int where 1 <= it <= 40
+type KeyNumbers = List<u8> where it.size <= 3
+
+test "with any key times, the passes and the current loop are the model's" (
+  count: LongCount,
+  wanted: Count,
+  numbers: KeyNumbers,
+  arrivals: List<(Hour, u8)>,
+) {
+  keys = Set.of(numbers.map(number => Int(number) % count)).keys()
+  min_frames = min(wanted, count)
+  blank = Track.new(keyed(hourly("rain", count, min_frames), keys))
+  expect pass_grids(blank.map).map(grid => blank.missing_frames(forecast_at(0), grid))
+    == model_passes(count, keys)
+
+  // Frames come a pass at a time, since a few at random would seldom make a loop.
+  passes = model_passes(count, []) + model_passes(count, keys)
+  var track = copy blank, drawn = Set<(Int, Int)>()
+  for (hour, number) in arrivals {
+    for frame in passes[Int(number) % passes.size] {
+      if not drawn.add((hour, frame)) { continue }
+      track.add_frame(forecast_at(hour), frame)
+      expect model_loop(count, min_frames, keys, drawn) == track.current.map(shown => {
+        frames = blank.missing_frames(shown.forecast, shown.grid)
+        (shown.forecast, frames, track.usable_loop() is not none)
+      })
+    }
+  }
 }
