@@ -8,7 +8,7 @@ import ./forecasts
 import ./frame_store
 import ./outlet { Outlet }
 import ./schedule { Schedule }
-import ./show
+import ./show { Show }
 import ./worker { Setup, Worker }
 
 // Frames are stored and counted only by the functions whose claims say when they may be.
@@ -108,7 +108,7 @@ fn run(options: Options) -> u8 {
   // This runs after a signal too. The playlist comes first, since a renderer may be slow to stop.
   as_cleanup(() => {
     var summary = Outlet.open(:output)
-    exit_code = deliver(edit studio, edit summary)
+    exit_code = deliver(rundown, edit studio, edit summary)
     studio.stop_renderers()
     studio.log.drain(reader_patience)
     summary.drain(reader_patience)
@@ -116,13 +116,13 @@ fn run(options: Options) -> u8 {
   })
 }
 
-fn deliver(edit studio: Worker, edit summary: Outlet) -> u8 {
+fn deliver(rundown: Show, edit studio: Worker, edit summary: Outlet) -> u8 {
   final = studio.deliver() catch e {
     studio.log.line("weather-loops: can't save the final playlist: {e}")
     return cannot_deliver
   }
 
-  for entry in final.maps { summary.write("{entry.summary()}\n") }
+  for place, entry in final.maps { summary.write("{entry.summary(rundown.maps[place])}\n") }
   if final.maps.all(entry => entry.status is :usable) { all_usable } else { some_unusable }
 }
 

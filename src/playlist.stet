@@ -1,5 +1,6 @@
 // The playlist, which tells the player what to show and the presenter how good it is.
 import json { Json }
+import zone
 import ./frame_store
 import ./loops { Loop, Track }
 import ./show { Positive, WeatherMap }
@@ -151,13 +152,21 @@ pub fn Playlist.json_text(self) -> Text {
 }
 
 // Describes a map in one line, for the presenter.
-pub fn Entry.summary(self) -> Text {
+pub fn Entry.summary(self, map: WeatherMap) -> Text {
   animation = @animation else return "{@name}: MISSING"
   frames = animation.frames.size.with_noun("frame", "frames")
   spacing = if animation.step_minutes is some(step) { " {hours(step)} apart" } else { "" }
   warning = if @status is :rough { "TOO ROUGH, " } else { "" }
   smoothness = "{frames}{spacing} ({animation.smoothness_percent}% smooth)"
-  "{@name}: {warning}{smoothness}, forecast {hours(animation.age_minutes)} old"
+  lacking = animation.lacking_key_times(map).map(time => zone.format("%FT%TZ", time))
+  ending = if lacking.is_empty() { "" } else { ", lacks {lacking.join(", ")}" }
+  "{@name}: {warning}{smoothness}, forecast {hours(animation.age_minutes)} old{ending}"
+}
+
+fn Animation.lacking_key_times(self, map: WeatherMap) -> List<Moment> {
+  var lacking = Set.of(map.key_times.map(key => key.time))
+  for frame in @frames { lacking.swap_remove(frame.time) }
+  lacking.keys().sorted()
 }
 
 fn hours(minutes: Int) -> Text {

@@ -1,9 +1,9 @@
-import ./samples { forecast_at, hourly, loop_of, midnight }
+import ./samples { forecast_at, hourly, keyed, loop_of, midnight }
 
 const airtime = midnight + 18h + 30m
 
-fn track_with(frames: [Int]) -> Track {
-  var track = Track.new(hourly("rain", 9, 3))
+fn track_with(frames: [Int], keys: [Int] = []) -> Track {
+  var track = Track.new(keyed(hourly("rain", 9, 3), keys))
   for frame in frames { track.add_frame(forecast_at(12), frame) }
   track
 }
@@ -24,12 +24,23 @@ test "the playlist gives each map's frames, age and smoothness" {
   expect json.encode(Playlist.of(tracks, airtime, true)) == expected.replace("\n", "")
 }
 
+fn summary_of(track: Track, at: Moment) -> Text { Entry.of(track, at).summary(track.map) }
+
 test "the summary warns of a loop that's rough or missing" {
-  expect Entry.of(track_with([]), airtime).summary() == "rain: MISSING"
-  expect Entry.of(track_with([0]), midnight + 12h + 5m).summary()
+  expect summary_of(track_with([]), airtime) == "rain: MISSING"
+  expect summary_of(track_with([0]), midnight + 12h + 5m)
     == "rain: TOO ROUGH, 1 frame (11% smooth), forecast 5m old"
-  expect Entry.of(track_with([0, 4, 8]), airtime).summary()
+  expect summary_of(track_with([0, 4, 8]), airtime)
     == "rain: 3 frames 4h apart (33% smooth), forecast 6h30m old"
+}
+
+test "the summary ends with the key times that a loop lacks, in time order" {
+  expect summary_of(track_with([], keys: [7, 4, 1]), airtime) == "rain: MISSING"
+  expect summary_of(track_with([0, 4, 8], keys: [7, 4, 1]), airtime)
+    == "rain: TOO ROUGH, 3 frames 4h apart (33% smooth), forecast 6h30m old, "
+      + "lacks 2027-01-06T19:00:00Z, 2027-01-07T01:00:00Z"
+  expect summary_of(track_with([3, 7], keys: [3]), airtime)
+    == "rain: TOO ROUGH, 2 frames 4h apart (22% smooth), forecast 6h30m old"
 }
 
 test "the shortest slot gives each frame a millisecond" {

@@ -319,7 +319,7 @@ fn Worker.save_progress(edit self) {
   save_playlist(@setup.out, draft) catch e { return @warn_once("can't save the playlist yet: {e}") }
   for place, entry in draft.maps {
     if entry.status is :usable and @saved_loops.get(place) != some(current_loops[place]) {
-      @log.line("{system.unquoted_line(entry.summary())}")
+      @log.line("{system.unquoted_line(entry.summary(@schedule.tracks[place].map))}")
     }
   }
 
