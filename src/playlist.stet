@@ -2,7 +2,7 @@
 import json { Json }
 import zone
 import ./frame_store
-import ./loops { Loop, Track }
+import ./loops { Grid, Loop, Track }
 import ./show { Positive, WeatherMap }
 
 pub data Playlist { airtime: Moment, is_final: Bool, maps: List<Entry> }
@@ -25,9 +25,26 @@ pub data Animation {
 
 pub data Frame { file: Text, time: Moment, display_ms: Int }
 
+// The frame's display time, less the hold that the show gives for its time.
+spec fn Frame.unheld_ms(self, map: WeatherMap) -> Int { @display_ms - hold_at(map, @time) }
+
+spec fn hold_at(map: WeatherMap, time: Moment) -> Int {
+  map.key_times.first_where(key => key.time == time)?.hold_ms else 0
+}
+
 // What doesn't divide evenly goes to the first frames, a millisecond each.
-fn display_ms(slot_ms: Positive, length: Positive, place: Int) -> Int {
-  slot_ms / length + if place < slot_ms % length { 1 } else { 0 }
+fn share_ms(total_ms: Positive, length: Positive, place: Int) -> Int {
+  total_ms / length + if place < total_ms % length { 1 } else { 0 }
+}
+
+// Returns the hold of each of the loop's frames. A key time that the loop lacks takes nothing.
+fn list_holds(map: WeatherMap, grid: Grid) -> List<Int> {
+  var holds = List.filled(loops.loop_length(map, grid), 0)
+  for number, frame in map.key_frames() {
+    if grid.has(frame) { holds[frame / grid.stride] = map.key_times[number].hold_ms }
+  }
+
+  holds
 }
 
 fn list_frames(map: WeatherMap, shown: Loop) -> List<Frame> {
@@ -37,19 +54,22 @@ fn list_frames(map: WeatherMap, shown: Loop) -> List<Frame> {
   claim every place, frame in result {
     frame.time == map.time_of(shown.grid.frame(place))
       and frame.file == frame_store.relative_path(map.name, shown.forecast, frame.time)
-      and 1 <= frame.display_ms
-      and 0 <= frame.display_ms - map.slot_ms / result.size <= 1
   }
 
+  claim every a in result, b in result { 1 <= a.unheld_ms(map) <= b.unheld_ms(map) + 1 }
+
   length = loops.loop_length(map, shown.grid)
+  holds = list_holds(map, shown.grid)
+  shared_ms = map.slot_ms - holds.sum()
   var frames = List<Frame>()
   for place in 0..length {
     invariant frames.sum(frame => frame.display_ms)
-      == place * (map.slot_ms / length) + min(place, map.slot_ms % length)
+      == place * (shared_ms / length) + min(place, shared_ms % length) + holds[..place].sum()
 
     time = map.time_of(shown.grid.frame(place))
     file = frame_store.relative_path(map.name, shown.forecast, time)
-    frames.push(Frame { file, time, display_ms: display_ms(map.slot_ms, length, place) })
+    display_ms = share_ms(shared_ms, length, place) + holds[place]
+    frames.push(Frame { file, time, display_ms })
   }
 
   frames
@@ -92,11 +112,11 @@ fn Entry.of(track: Track, airtime: Moment) -> Entry {
       and (percent == 100) == (animation.frames.size == count)
   }
 
-  // The loop fills its slot exactly, and no frame is skipped or lingers.
+  // The loop fills its slot exactly, and each frame gets its hold and an even share of the rest.
   claim if result.animation is some(animation) {
     animation.frames.sum(frame => frame.display_ms) == result.slot_ms
       and every a in animation.frames, b in animation.frames {
-        1 <= a.display_ms <= b.display_ms + 1
+        1 <= a.display_ms and 1 <= a.unheld_ms(track.map) <= b.unheld_ms(track.map) + 1
       }
   }
 

@@ -48,6 +48,31 @@ test "the shortest slot gives each frame a millisecond" {
   expect frames.map(frame => frame.display_ms) == [1, 1, 1, 1, 1, 1, 1]
 }
 
+// Gives the map a key time at each of these frames, with its hold.
+fn held(map: WeatherMap, holds: [(Int, Int)]) -> WeatherMap {
+  key_times = holds.map(((frame, hold_ms)) => show.KeyTime { time: map.time_of(frame), hold_ms })
+  WeatherMap { ..map, key_times }
+}
+
+test "a hold goes to its own frame, and the rest of the slot is shared" {
+  frames = list_frames(held(hourly("storm", 25, 3, 10_000), [(9, 2000)]), loop_of(0, 4, first: 1))
+  expect frames.map(frame => (frame.time - midnight) / 1h % 24) == [19, 23, 3, 7, 11, 15]
+  expect frames.map(frame => frame.display_ms) == [1334, 1334, 3333, 1333, 1333, 1333]
+}
+
+test "a key time that the loop lacks takes nothing from the slot" {
+  storm = held(hourly("storm", 25, 3, 10_000), [(15, 3000), (9, 500), (11, 0)])
+  expect list_frames(storm, loop_of(0, 4, first: 1)).map(frame => frame.display_ms)
+    == [1584, 1584, 2083, 1583, 1583, 1583]
+}
+
+test "the longest holds leave each frame a millisecond" {
+  slot_ms = each(10, Int.max_value())
+  map = held(hourly("rain", 4, 1, slot_ms), [(3, slot_ms - 6), (0, 2)])
+  expect list_frames(map, loop_of(0, 1)).map(frame => frame.display_ms) == [3, 1, 1, slot_ms - 5]
+  expect list_frames(map, loop_of(0, 6)).map(frame => frame.display_ms) == [slot_ms]
+}
+
 test hours {
   0    => "0m"
   59   => "59m"
