@@ -1,12 +1,16 @@
 #!/bin/sh
-# Draws ten days at 15-minute steps for three maps, beside a month of hourly forecasts.
+# Draws ten days at 15-minute steps for four maps, beside a month of hourly forecasts. Every time
+# of the last map is a key time.
 set -eu
 
 mkdir in
 python3 - <<'END'
 import json
+from datetime import datetime, timedelta
 span = {"from": "2020-01-29T00:00:00Z", "to": "2020-02-08T00:00:00Z", "step_minutes": 15}
-maps = [{"name": f"map{n}", **span, "min_frames": 8, "slot_ms": 10000} for n in range(3)]
+maps = [{"name": f"map{n}", **span, "min_frames": 8, "slot_ms": 10000} for n in range(4)]
+times = [datetime(2020, 1, 29) + timedelta(minutes=15 * n) for n in range(961)]
+maps[3]["key_times"] = [{"time": f"{time.isoformat()}Z", "hold_ms": 9} for time in times]
 json.dump({"maps": maps}, open("show.json", "w"))
 for day in range(1, 29):
     for hour in range(24):
@@ -23,10 +27,11 @@ trap 'kill $worker 2> /dev/null || true' EXIT
 
 for _ in $(seq 200); do
   sleep 1
-  if [ "$(grep -c '100% smooth' log)" = 3 ]; then break; fi
+  if [ "$(grep -c '100% smooth' log)" = 4 ]; then break; fi
 done
 
 kill -TERM $worker
 wait $worker || [ $? = 143 ]
-[ "$(grep -c '961 frames 15m apart' summary)" = 3 ]
-[ "$(grep -c '"file": "frames/map./20200128T2300Z' out/playlist.json)" = 2883 ]
+[ "$(grep -c '961 frames 15m apart' summary)" = 4 ]
+[ "$(grep -c '"file": "frames/map./20200128T2300Z' out/playlist.json)" = 3844 ]
+grep -qx 'map3: a usable loop takes 961 of 961 frames' log
