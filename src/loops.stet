@@ -13,6 +13,11 @@ pub const every_frame = Grid { stride: 1 }
 
 pub fn Grid.has(self, frame: Int) -> Bool { frame % @stride == @first }
 
+// It has every frame that the other has.
+spec fn Grid.includes(self, other: Grid) -> Bool {
+  other.stride % @stride == 0 and other.first % @stride == @first
+}
+
 // Returns the frame at this place in a loop.
 pub fn Grid.frame(self, place: Int) -> Int { @first + place * @stride }
 
@@ -23,20 +28,43 @@ pub data Loop { forecast: Forecast, grid: Grid }
 pub fn pass_grids(map: WeatherMap) -> List<Grid> {
   claim result.last() == every_frame
   claim is_coarse_to_fine(result)
+
+  // The first pass is the earliest key time alone, and every pass goes through it.
+  claim loop_length(map, result[0]) == 1
+  claim every grid in result { grid.has(map.key_frames().min() else 0) }
+
+  // Without key times, every pass starts at the map's first frame and halves the stride.
+  claim if map.key_times.is_empty() {
+    (every grid in result { grid.first == 0 })
+      and every pass in 1..result.size { result[pass - 1].stride == 2 * result[pass].stride }
+  }
+
   claim never panics
   claim terminates
 
   keys = map.key_frames()
   anchor = keys.min() else 0
-  strides(map, anchor, common_stride(keys, anchor))
-    .map(stride => Grid { first: anchor % stride, stride })
+  all = strides(map, anchor, common_stride(keys, anchor))
+  prove every later in 0..all.size, earlier in 0..later {
+    anchor % all[earlier] % all[later] == anchor % all[later]
+  } by {
+    remainder_of_remainder(anchor, all[earlier], all[later])
+  }
+
+  all.map(stride => Grid { first: anchor % stride, stride })
 }
 
 // Returns the passes that the map would have without key times.
-fn plain_grids(map: WeatherMap) -> List<Grid> { strides(map, 0, 1).map(stride => Grid { stride }) }
+fn plain_grids(map: WeatherMap) -> List<Grid> {
+  claim is_coarse_to_fine(result)
+
+  strides(map, 0, 1).map(stride => Grid { stride })
+}
 
 spec fn is_coarse_to_fine(grids: [Grid]) -> Bool {
-  every later in 0..grids.size, earlier in 0..later { grids[earlier].stride > grids[later].stride }
+  every later in 0..grids.size, earlier in 0..later {
+    grids[earlier].stride > grids[later].stride and grids[later].includes(grids[earlier])
+  }
 }
 
 // Returns the widest stride that leads from the earliest key frame to all of the others, or 1 if
@@ -54,12 +82,7 @@ fn strides(map: WeatherMap, anchor: Size, common: Positive) -> List<Positive> {
   claim result.size > 0 and result[result.size - 1] == 1
   claim result[0] > anchor and anchor + result[0] >= map.frame_count()
   claim result.has(common)
-  claim every pass in 1..result.size {
-    result[pass - 1] % result[pass] == 0
-      and if result[pass] >= common { result[pass - 1] == 2 * result[pass] }
-  }
-
-  claim every later in 0..result.size, earlier in 0..later { result[earlier] > result[later] }
+  claim halves_down_to(result, common) and each_divides_those_before(result)
   claim never panics
   claim terminates
 
@@ -67,6 +90,12 @@ fn strides(map: WeatherMap, anchor: Size, common: Positive) -> List<Positive> {
   var all: List<Positive> = [common]
   while all[0] <= reach {
     decreases 2 * reach - all[0]
+    invariant all.size > 0 and all[all.size - 1] == common
+    invariant halves_down_to(all, common) and each_divides_those_before(all)
+
+    prove every stride in all { all[0] * 2 % stride == 0 } by {
+      divides_multiple(stride, all[0], all[0] * 2)
+    }
 
     all.insert(0, all[0] * 2)
   }
@@ -74,17 +103,59 @@ fn strides(map: WeatherMap, anchor: Size, common: Positive) -> List<Positive> {
   var stride = common
   while stride > 1 {
     decreases stride
+    invariant all.size > 0 and all[all.size - 1] == stride and stride <= common
+    invariant all[0] > reach and all.has(common)
+    invariant halves_down_to(all, common) and each_divides_those_before(all)
 
+    spec before = stride
     stride /= largest_prime_factor(stride)
+    prove stride < before and before % stride == 0
+    prove every wider in all { wider % stride == 0 } by { divides_multiple(stride, before, wider) }
     all.push(stride)
   }
 
   all
 }
 
+spec fn halves_down_to(all: [Positive], common: Int) -> Bool {
+  every pass in 1..all.size {
+    if all[pass] >= common { all[pass - 1] == 2 * all[pass] }
+  }
+}
+
+spec fn each_divides_those_before(all: [Positive]) -> Bool {
+  every later in 0..all.size, earlier in 0..later {
+    all[earlier] > all[later] and all[earlier] % all[later] == 0
+  }
+}
+
+proof fn divides_multiple(small: Int, middle: Int, large: Int) {
+  require small > 0, middle > 0, large >= 0, middle % small == 0, large % middle == 0
+  claim large % small == 0
+
+  division_is_unique(large, small, large / middle * (middle / small), 0)
+}
+
+proof fn remainder_of_remainder(number: Int, wide: Int, narrow: Int) {
+  require number >= 0, wide > 0, narrow > 0, wide % narrow == 0
+  claim number % wide % narrow == number % narrow
+
+  quotient = number / wide * (wide / narrow) + number % wide / narrow
+  division_is_unique(number, narrow, quotient, number % wide % narrow)
+}
+
 fn largest_prime_factor(number: Positive) -> Positive {
+  claim number % result == 0 and (result > 1) == (number > 1)
+
   var rest = number, factor = 2
   while factor <= rest / factor {
+    decreases rest - factor
+    invariant factor >= 2 and number % rest == 0 and (rest > 1) == (number > 1)
+
+    prove if rest % factor == 0 { number % (rest / factor) == 0 } by {
+      divides_multiple(rest / factor, rest, number)
+    }
+
     if rest % factor == 0 { rest /= factor } else { factor += 1 }
   }
 
@@ -101,6 +172,20 @@ pub fn is_usable(map: WeatherMap, grid: Grid) -> Bool {
   loop_length(map, grid) >= map.min_frames and map.key_frames().all(frame => grid.has(frame))
 }
 
+// A finer pass has the key times of a coarser one, and at least as many frames.
+proof fn finer_is_usable(map: WeatherMap, coarse: Grid, fine: Grid) {
+  require fine.includes(coarse), is_usable(map, coarse)
+  claim is_usable(map, fine)
+
+  prove every frame in map.key_frames() { fine.has(frame) } by {
+    remainder_of_remainder(frame, coarse.stride, fine.stride)
+  }
+
+  prove fine.first <= coarse.first and fine.stride <= coarse.stride
+  prove (map.min_frames - 1) * coarse.stride < map.frame_count() - coarse.first
+  prove (map.min_frames - 1) * fine.stride < map.frame_count() - fine.first
+}
+
 // One map's progress. `current` is the loop that would go on the air now.
 pub type Track {
   pub readonly map: WeatherMap,
@@ -109,6 +194,8 @@ pub type Track {
 }
   // Every frame of the current loop has been drawn from that loop's forecast.
   claim if @current is some(current) { is_complete(@map, @drawn, current) }
+  // Without key times, it starts at the map's first frame.
+  claim if @map.key_times.is_empty() and @current is some(current) { current.grid.first == 0 }
   // No usable loop that has been drawn is newer than the current one, or as new and smoother.
   claim every drawn: Loop {
     if pass_grids(@map).has(drawn.grid)
@@ -194,7 +281,25 @@ pub fn Track.add_frame(edit self, forecast: Forecast, frame: Int) {
 
 // Until a pass is usable, a longer loop that was drawn before the map had key times is better.
 fn best_grid(map: WeatherMap, frames: Set<Int>) -> Grid? {
+  claim if result is some(grid) { covers(map, frames, grid) }
+  claim if map.key_times.is_empty() and result is some(grid) { grid.first == 0 }
+  claim every grid in pass_grids(map) {
+    if is_usable(map, grid) and covers(map, frames, grid) {
+      result is some(best) and is_usable(map, best) and best.stride <= grid.stride
+    }
+  }
+
   finest = finest_grid(map, frames, pass_grids(map))
+  prove every grid in pass_grids(map) {
+    if is_usable(map, grid) and covers(map, frames, grid) {
+      finest is some(best) and is_usable(map, best)
+    }
+  } by {
+    if finest is some(best) and is_usable(map, grid) and covers(map, frames, grid) {
+      finer_is_usable(map, grid, best)
+    }
+  }
+
   if map.key_times.is_empty() or (finest is some(grid) and is_usable(map, grid)) { return finest }
 
   plain = finest_grid(map, frames, plain_grids(map)) else return finest
@@ -204,9 +309,11 @@ fn best_grid(map: WeatherMap, frames: Set<Int>) -> Grid? {
 
 fn finest_grid(map: WeatherMap, frames: Set<Int>, grids: [Grid]) -> Grid? {
   proved require is_coarse_to_fine(grids)
-  claim if result is some(grid) { covers(map, frames, grid) }
+  claim if result is some(grid) { grids.has(grid) and covers(map, frames, grid) }
   claim every grid in grids {
-    if covers(map, frames, grid) { result is some(finest) and finest.stride <= grid.stride }
+    if covers(map, frames, grid) {
+      result is some(finest) and finest.stride <= grid.stride and finest.includes(grid)
+    }
   }
 
   grids.last_where(grid => has_loop(map, frames, grid))
