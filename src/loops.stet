@@ -168,6 +168,13 @@ pub fn loop_length(map: WeatherMap, grid: Grid) -> Size {
   (map.frame_count() - 1 - grid.first).floor_div(grid.stride) + 1
 }
 
+// Each of a grid's frames has a place in its loop.
+pub proof fn has_place(map: WeatherMap, grid: Grid, frame: Int) {
+  require 0 <= frame < map.frame_count(), grid.has(frame)
+  claim 0 <= frame / grid.stride < loop_length(map, grid)
+  claim grid.frame(frame / grid.stride) == frame
+}
+
 pub fn is_usable(map: WeatherMap, grid: Grid) -> Bool {
   loop_length(map, grid) >= map.min_frames and map.key_frames().all(frame => grid.has(frame))
 }

@@ -3,7 +3,7 @@ import json { Json }
 import zone
 import ./frame_store
 import ./loops { Grid, Loop, Track }
-import ./show { Positive, WeatherMap }
+import ./show { KeyTime, Positive, WeatherMap }
 
 pub data Playlist { airtime: Moment, is_final: Bool, maps: List<Entry> }
 
@@ -26,10 +26,18 @@ pub data Animation {
 pub data Frame { file: Text, time: Moment, display_ms: Int }
 
 // The frame's display time, less the hold that the show gives for its time.
-spec fn Frame.unheld_ms(self, map: WeatherMap) -> Int { @display_ms - hold_at(map, @time) }
+spec fn Frame.unheld_ms(self, map: WeatherMap) -> Int {
+  @display_ms - hold_at(map.key_times, @time)
+}
 
-spec fn hold_at(map: WeatherMap, time: Moment) -> Int {
-  map.key_times.first_where(key => key.time == time)?.hold_ms else 0
+spec fn hold_at(key_times: [KeyTime], time: Moment) -> Int {
+  key_times.first_where(key => key.time == time)?.hold_ms else 0
+}
+
+spec fn shows_key_times(frames: [Frame], map: WeatherMap) -> Bool {
+  every key in map.key_times {
+    any frame in frames { frame.time == key.time }
+  }
 }
 
 // What doesn't divide evenly goes to the first frames, a millisecond each.
@@ -39,8 +47,34 @@ fn share_ms(total_ms: Positive, length: Positive, place: Int) -> Int {
 
 // Returns the hold of each of the loop's frames. A key time that the loop lacks takes nothing.
 fn list_holds(map: WeatherMap, grid: Grid) -> List<Int> {
+  claim result.size == loops.loop_length(map, grid)
+  claim every place, hold in result {
+    hold == hold_at(map.key_times, map.time_of(grid.frame(place)))
+  }
+
+  claim result.sum() <= map.slot_ms - map.frame_count()
+
   var holds = List.filled(loops.loop_length(map, grid), 0)
+  prove every later in 0..map.key_times.size, earlier in 0..later {
+    map.key_times[earlier].time != map.key_times[later].time
+  }
+
   for number, frame in map.key_frames() {
+    invariant holds.size == loops.loop_length(map, grid)
+    invariant every hold in holds { hold >= 0 }
+    invariant holds.sum() <= map.key_times[..number].sum(key => i128(key.hold_ms))
+    invariant every place, hold in holds {
+      hold == hold_at(map.key_times[..number], map.time_of(grid.frame(place)))
+    }
+
+    prove every place in 0..holds.size {
+      (map.time_of(grid.frame(place)) == map.key_times[number].time) == (grid.frame(place) == frame)
+    }
+
+    prove every place in 0..holds.size {
+      (grid.frame(place) == frame) == (grid.has(frame) and place == frame / grid.stride)
+    }
+
     if grid.has(frame) { holds[frame / grid.stride] = map.key_times[number].hold_ms }
   }
 
@@ -57,6 +91,8 @@ fn list_frames(map: WeatherMap, shown: Loop) -> List<Frame> {
   }
 
   claim every a in result, b in result { 1 <= a.unheld_ms(map) <= b.unheld_ms(map) + 1 }
+  claim every frame in result { frame.display_ms >= 1 }
+  claim shows_key_times(result, map) == map.key_frames().all(frame => shown.grid.has(frame))
 
   length = loops.loop_length(map, shown.grid)
   holds = list_holds(map, shown.grid)
@@ -65,11 +101,26 @@ fn list_frames(map: WeatherMap, shown: Loop) -> List<Frame> {
   for place in 0..length {
     invariant frames.sum(frame => frame.display_ms)
       == place * (shared_ms / length) + min(place, shared_ms % length) + holds[..place].sum()
+    invariant every done, frame in frames {
+      frame.unheld_ms(map) == share_ms(shared_ms, length, done)
+    }
 
     time = map.time_of(shown.grid.frame(place))
     file = frame_store.relative_path(map.name, shown.forecast, time)
     display_ms = share_ms(shared_ms, length, place) + holds[place]
     frames.push(Frame { file, time, display_ms })
+  }
+
+  prove every number, frame in map.key_frames() {
+    if shown.grid.has(frame) {
+      frames.get(frame / shown.grid.stride)?.time == map.key_times[number].time
+    }
+  } by {
+    if shown.grid.has(frame) { loops.has_place(map, shown.grid, frame) }
+  }
+
+  prove every number, frame in map.key_frames(), listed in frames {
+    if listed.time == map.key_times[number].time { shown.grid.has(frame) }
   }
 
   frames
@@ -84,17 +135,25 @@ fn Entry.of(track: Track, airtime: Moment) -> Entry {
   claim match result.animation {
     none => result.status is :missing
     some(animation) if animation.frames.size < track.map.min_frames => result.status is :rough
+    some(animation) if not shows_key_times(animation.frames, track.map) => result.status is :rough
     some(_) => result.status is :usable
   }
 
-  // The loop starts at the map's first time, and another step would take it past the last.
-  claim if result.animation is some(animation) {
+  // Without key times, the loop starts at the map's first time.
+  claim if result.animation is some(animation) and track.map.key_times.is_empty() {
     animation.frames.first()?.time == track.map.from
+  }
+
+  // The loop is within the map, and another step either way would take it outside.
+  claim if result.animation is some(animation) {
+    animation.frames.first() is some(first)
       and animation.frames.last() is some(last)
+      and track.map.from <= first.time
       and last.time <= track.map.to
       and (animation.step_minutes is none) == (animation.frames.size == 1)
       and if animation.step_minutes is some(step) {
-        last.time.micros() + step * 60_000_000 > track.map.to.micros()
+        first.time.micros() - step * 60_000_000 < track.map.from.micros()
+          and last.time.micros() + step * 60_000_000 > track.map.to.micros()
       }
   }
 
