@@ -619,7 +619,18 @@ fn Schedule.unstarted(
   claim result.is_empty() == not @has_open_frame(map, forecast, grid, now)
 
   var frames = @tracks[map].missing_frames(forecast, grid)
+  spec missing = frames
   for _, drawing in @running {
+    // Only frames that are still missing are left, less those that a renderer has in hand.
+    invariant every frame: Int {
+      frames.has(frame)
+        == (missing.has(frame) and every renderer, other in @running {
+          _rest.has(renderer)
+            or other.job != Job { map, forecast, frame }
+            or @is_overdue(other, now)
+        })
+    }
+
     job = drawing.job
     if job.map == map and job.forecast == forecast and not @is_overdue(drawing, now) {
       frames.retain(frame => frame != job.frame)
