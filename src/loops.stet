@@ -57,6 +57,7 @@ pub fn pass_grids(map: WeatherMap) -> List<Grid> {
 // Returns the passes that the map would have without key times.
 fn plain_grids(map: WeatherMap) -> List<Grid> {
   claim is_coarse_to_fine(result)
+  claim result.size > 0 and result[0].first == 0 and loop_length(map, result[0]) == 1
 
   strides(map, 0, 1).map(stride => Grid { stride })
 }
@@ -203,6 +204,10 @@ pub type Track {
   claim if @current is some(current) { is_complete(@map, @drawn, current) }
   // Without key times, it starts at the map's first frame.
   claim if @map.key_times.is_empty() and @current is some(current) { current.grid.first == 0 }
+  // Key times never blank a map: its first frame gives it a loop, as it would without them.
+  claim every forecast: Forecast {
+    if @drawn.get(forecast) is some(frames) and frames.has(0) { @current is not none }
+  }
   // No usable loop that has been drawn is newer than the current one, or as new and smoother.
   claim every drawn: Loop {
     if pass_grids(@map).has(drawn.grid)
@@ -290,6 +295,7 @@ pub fn Track.add_frame(edit self, forecast: Forecast, frame: Int) {
 fn best_grid(map: WeatherMap, frames: Set<Int>) -> Grid? {
   claim if result is some(grid) { covers(map, frames, grid) }
   claim if map.key_times.is_empty() and result is some(grid) { grid.first == 0 }
+  claim if frames.has(0) { result is not none }
   claim every grid in pass_grids(map) {
     if is_usable(map, grid) and covers(map, frames, grid) {
       result is some(best) and is_usable(map, best) and best.stride <= grid.stride

@@ -162,6 +162,25 @@ test "the log begins with what key times cost, and the exit code goes by them" w
   })
 }
 
+test "stored frames are judged by the key times that the show has now" with scenarios {
+  in_studio(() => {
+    expect run_command(command("--renderer good --in 80s")).exit_code == 0
+    set_key_times(`{"time": "2020-01-06T22:00:00Z", "hold_ms": 2000}`)
+    expect run_command(command("--renderer good --in 0s")).exit_code == 0
+    expect saved_playlist()?.maps[0].animation?.frames.map(frame => frame.display_ms)
+      == [2000, 4000, 2000]
+
+    // The old loop has neither of these, but it airs until there's a better one.
+    set_key_times(landfall)
+    result = run_command(command("--renderer good --in 0s"))
+    expect result.exit_code == 1 and on_air() == "rain morning 3, wind morning 4"
+    expect result.stdout.lines()[0].ends_with(", lacks 2020-01-06T21:00:00Z, 2020-01-06T23:00:00Z")
+
+    expect run_command(command("--renderer good --in 50s")).exit_code == 0
+    expect on_air() == "rain morning 4, wind morning 4"
+  })
+}
+
 test "a mistake in the command or its files is refused at once" with scenarios {
   (arguments, message) = each(
     ("missing.json --forecasts in --out out --renderer good --in 1h", "can't read the show"),
