@@ -24,7 +24,26 @@ before airtime (`--margin`), or at once on Ctrl-C, SIGTERM or SIGHUP.
 
 **The show** lists the maps in the order they're shown, as [demo/show.json](demo/show.json) does. At
 its smoothest, a map has a frame every `step_minutes` from `from` to `to`. Its loop is *usable* with
-`min_frames` frames or more, and lasts `slot_ms` milliseconds.
+`min_frames` frames or more and all of its key times, and lasts `slot_ms` milliseconds.
+
+**Key times** are moments that a loop must show, and may pause on. A map can list any of its times, in
+any order. To make a loop reach its end, list `to`.
+
+    "key_times": [{"time": "2027-01-06T03:00:00Z", "hold_ms": 2000}, {"time": "2027-01-06T18:00:00Z"}]
+
+Such a map's loop goes through its earliest key time, so it needn't start at `from`. The holds of the
+key times that it shows come out of the slot, the rest is shared among all of its frames, and each hold
+is added to its own frame. `hold_ms` is 0 if it's left out, and the holds have to leave 1 ms for each of
+the map's frames.
+
+**Close key times are costly.** A loop is evenly spaced, so its step has to divide every gap between
+them. Two that are one step apart, or three with gaps of 6 and 7 steps, need every frame of the map
+before it's usable, and again for each newer forecast. Meanwhile other maps aren't smoothed. A run
+begins by logging the cost for each map with key times, as in `rain: a usable loop takes 5 of 13 frames`.
+
+Stored frames still count after you edit key times or holds, and giving a map its first key time never
+blanks it. But changing or removing key times changes the map's passes, which can leave it rough or
+missing until more is drawn.
 
 **Forecasts** are files in the `--forecasts` folder, named for when they were issued, in UTC, as in
 `20270106T1200Z.grib2`. They may arrive at any time, and a new one is used at once. If a file is then
@@ -46,7 +65,8 @@ it well below the length of the run.
 
 `playlist.json`, in the `--out` folder, is replaced whenever a loop improves, and has
 `"is_final": true` at the end. Each of its `maps` has a `name`, a `slot_ms` and a `status`: `usable`,
-`rough` (too few frames) or `missing`. Unless it's missing, it has an `animation`:
+`rough` (too few frames, or a key time is lacking) or `missing`. Unless it's missing, it has an
+`animation`:
 
 | Field | Meaning |
 |-|-|
@@ -57,6 +77,7 @@ it well below the length of the run.
 | `frames` | Each frame's `file` (relative to the playlist), `time` and `display_ms` |
 
 A line for each map is printed too, as in `rain: 13 frames 2h apart (26% smooth), forecast 6h30m old`.
+It ends with any key times that the loop lacks, as in `, lacks 2027-01-06T03:00:00Z`.
 The exit code is 0 if every map is usable, 1 if one isn't, 2 if the run couldn't start and 3 if the
 final playlist couldn't be saved. It's 101 if the summary was lost, as to a full disk, and a run that
 a signal stopped ends by that signal once it has delivered. A new run on the same folder carries on
@@ -67,8 +88,12 @@ from the frames there. Whatever it can't read among them counts as not drawn, an
 1. Every map gets a usable loop, earliest first.
 2. If there's a newer forecast, a map starts over, provided that the times of recent frames say that
    the new loop can be usable by the deadline. The old loop stays in the playlist until it is.
-3. The gaps are halved, one pass at a time, taking the maps in order. A pass that can't end in time
+3. The gaps are filled, one pass at a time, taking the maps in order. A pass that can't end in time
    gives way to one that can.
+
+Each pass halves the step between frames. With key times, that stops at the widest step that shows them
+all, and each later step is the one before divided by its largest prime factor. So key times that are
+120 steps apart give …, 240, 120, 24, 8, 4, 2, 1.
 
 ## What's proved, and what's only tested
 
@@ -92,14 +117,23 @@ schedule alone, and the scripts in test/ use real renderers.
   one that was filled earlier, a correction can look older than what it replaces.
 
 **The playlist**
-- Proved: a loop starts at its map's first time, and its frames are evenly spaced by the stated step,
-  up to the last such time in the map.
-- Proved: its display times add up exactly to its slot. Each is at least 1 ms, and they differ by at
-  most 1 ms.
+- Proved: a loop's frames are evenly spaced by the stated step, as far both ways as the map allows.
+  Without key times, it starts at its map's first time.
+- Proved: its display times add up exactly to its slot. Each is its own key time's hold, if any, plus a
+  share of at least 1 ms, and the shares differ by at most 1 ms.
+- Proved: it's called usable if, and only if, it lists `min_frames` frames and every key time.
 - Proved: each entry has its map's name, and the status, issue time, age and smoothness of the loop
   that it lists. Only a loop with every frame is 100% smooth. The JSON that's saved reads back as
   that playlist.
-- Only tested: the printed summary and the exit code.
+- Only tested: which frames get the odd milliseconds, the printed summary, the logged cost of key times
+  and the exit code.
+
+**Passes**
+- Proved: a map's first pass is its earliest key time alone, or its first time if it has none. Each
+  later pass is finer and has all the frames of those before, and the last has every frame. Without key
+  times, each halves the step.
+- Proved: once a map's first frame is recorded it has a loop, whatever its key times.
+- Only tested: which steps a map with key times takes.
 
 **Keeping a usable loop**
 - Proved: within a run, a usable loop gives way only to a usable one that's newer, or from the same
