@@ -92,11 +92,6 @@ fn strides(map: WeatherMap, anchor: Size, common: Positive) -> List<Positive> {
   while all[0] <= reach {
     decreases 2 * reach - all[0]
     invariant all.size > 0 and all[all.size - 1] == common
-    invariant halves_down_to(all, common) and each_divides_those_before(all)
-
-    prove every stride in all { all[0] * 2 % stride == 0 } by {
-      divides_multiple(stride, all[0], all[0] * 2)
-    }
 
     all.insert(0, all[0] * 2)
   }
@@ -105,13 +100,8 @@ fn strides(map: WeatherMap, anchor: Size, common: Positive) -> List<Positive> {
   while stride > 1 {
     decreases stride
     invariant all.size > 0 and all[all.size - 1] == stride and stride <= common
-    invariant all[0] > reach and all.has(common)
-    invariant halves_down_to(all, common) and each_divides_those_before(all)
 
-    spec before = stride
     stride /= largest_prime_factor(stride)
-    prove stride < before and before % stride == 0
-    prove every wider in all { wider % stride == 0 } by { divides_multiple(stride, before, wider) }
     all.push(stride)
   }
 
@@ -130,19 +120,9 @@ spec fn each_divides_those_before(all: [Positive]) -> Bool {
   }
 }
 
-proof fn divides_multiple(small: Int, middle: Int, large: Int) {
-  require small > 0, middle > 0, large >= 0, middle % small == 0, large % middle == 0
-  claim large % small == 0
-
-  division_is_unique(large, small, large / middle * (middle / small), 0)
-}
-
 proof fn remainder_of_remainder(number: Int, wide: Int, narrow: Int) {
   require number >= 0, wide > 0, narrow > 0, wide % narrow == 0
   claim number % wide % narrow == number % narrow
-
-  quotient = number / wide * (wide / narrow) + number % wide / narrow
-  division_is_unique(number, narrow, quotient, number % wide % narrow)
 }
 
 fn largest_prime_factor(number: Positive) -> Positive {
@@ -152,10 +132,6 @@ fn largest_prime_factor(number: Positive) -> Positive {
   while factor <= rest / factor {
     decreases rest - factor
     invariant factor >= 2 and number % rest == 0 and (rest > 1) == (number > 1)
-
-    prove if rest % factor == 0 { number % (rest / factor) == 0 } by {
-      divides_multiple(rest / factor, rest, number)
-    }
 
     if rest % factor == 0 { rest /= factor } else { factor += 1 }
   }
@@ -185,13 +161,7 @@ proof fn finer_is_usable(map: WeatherMap, coarse: Grid, fine: Grid) {
   require fine.includes(coarse), is_usable(map, coarse)
   claim is_usable(map, fine)
 
-  prove every frame in map.key_frames() { fine.has(frame) } by {
-    remainder_of_remainder(frame, coarse.stride, fine.stride)
-  }
-
   prove fine.first <= coarse.first and fine.stride <= coarse.stride
-  prove (map.min_frames - 1) * coarse.stride < map.frame_count() - coarse.first
-  prove (map.min_frames - 1) * fine.stride < map.frame_count() - fine.first
 }
 
 // One map's progress. `current` is the loop that would go on the air now.

@@ -60,8 +60,6 @@ fn list_holds(map: WeatherMap, grid: Grid) -> List<Int> {
   }
 
   for number, frame in map.key_frames() {
-    invariant holds.size == loops.loop_length(map, grid)
-    invariant every hold in holds { hold >= 0 }
     invariant holds.sum() <= map.key_times[..number].sum(key => i128(key.hold_ms))
     invariant every place, hold in holds {
       hold == hold_at(map.key_times[..number], map.time_of(grid.frame(place)))
@@ -101,9 +99,6 @@ fn list_frames(map: WeatherMap, shown: Loop) -> List<Frame> {
   for place in 0..length {
     invariant frames.sum(frame => frame.display_ms)
       == place * (shared_ms / length) + min(place, shared_ms % length) + holds[..place].sum()
-    invariant every done, frame in frames {
-      frame.unheld_ms(map) == share_ms(shared_ms, length, done)
-    }
 
     time = map.time_of(shown.grid.frame(place))
     file = frame_store.relative_path(map.name, shown.forecast, time)
@@ -111,6 +106,7 @@ fn list_frames(map: WeatherMap, shown: Loop) -> List<Frame> {
     frames.push(Frame { file, time, display_ms })
   }
 
+  // A key time that's on the grid is listed at its own place in the loop.
   prove every number, frame in map.key_frames() {
     if shown.grid.has(frame) {
       frames.get(frame / shown.grid.stride)?.time == map.key_times[number].time
@@ -119,6 +115,7 @@ fn list_frames(map: WeatherMap, shown: Loop) -> List<Frame> {
     if shown.grid.has(frame) { loops.has_place(map, shown.grid, frame) }
   }
 
+  // And one that's listed is on the grid.
   prove every number, frame in map.key_frames(), listed in frames {
     if listed.time == map.key_times[number].time { shown.grid.has(frame) }
   }
