@@ -100,6 +100,11 @@ fn list_frames(map: WeatherMap, shown: Loop) -> List<Frame> {
     invariant frames.sum(frame => frame.display_ms)
       == place * (shared_ms / length) + min(place, shared_ms % length) + holds[..place].sum()
 
+    // Apart from its hold, each frame has just its share.
+    invariant every done, frame in frames {
+      frame.unheld_ms(map) == share_ms(shared_ms, length, done)
+    }
+
     time = map.time_of(shown.grid.frame(place))
     file = frame_store.relative_path(map.name, shown.forecast, time)
     display_ms = share_ms(shared_ms, length, place) + holds[place]
