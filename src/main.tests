@@ -181,6 +181,22 @@ test "stored frames are judged by the key times that the show has now" with scen
   })
 }
 
+test "a loop stays on the air after its key times are removed or moved" with scenarios {
+  (key_times, exit_code) =
+    each(("", 0), (`{"time": "2020-01-07T01:00:00Z"}`, 0), (`{"time": "2020-01-06T22:00:00Z"}`, 1))
+  in_studio(() => {
+    set_key_times(landfall)
+    expect run_command(command("--renderer good --in 90s")).exit_code == 0
+    drawn = stored_frames(0)
+
+    set_key_times(key_times)
+    for _ in 0..2 {
+      expect run_command(command("--renderer good --in 0s")).exit_code == exit_code
+      expect on_air() == "rain morning 4, wind morning 4" and stored_frames(0) == drawn
+    }
+  })
+}
+
 test "a mistake in the command or its files is refused at once" with scenarios {
   (arguments, message) = each(
     ("missing.json --forecasts in --out out --renderer good --in 1h", "can't read the show"),

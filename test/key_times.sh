@@ -83,6 +83,57 @@ END
   [ "$(frames 1)" = "19=1584 23=1584 03=2083 07=1583 11=1583 15=1583" ]
 )
 
+# Loops are carried over from the playlist, though they're no longer among their maps' passes.
+(
+  begin carried
+  script storm 'case "$2" in *T19:*|*T23:*|*T03:*|*T07:*|*T11:*|*T15:*|*T18:*|*T02:*|*T10:*) ;;
+    *) exit 1;; esac'
+  script week 'case "$1 $2" in *T1200Z*T18:*) ;; *) exit 1;; esac'
+  show "$(map storm 06T18 3 10000 "$(key 06T03 2000)"),
+    $(map week 10T18 4 10000 "$(key 05T18), $(key 10T18 1000)")"
+  draw
+
+  cat > kept <<'END'
+storm: 6 frames 4h apart (24% smooth), forecast 6h old
+week: 6 frames 24h apart (4% smooth), forecast 6h old
+END
+  show "$(map storm 06T18 3 10000 ""), $(map week 10T18 4 10000 "$(key 05T18), $(key 07T18 1000)")"
+  air 0
+  diff kept summary
+  [ "$(frames 0)" = "19=1667 23=1667 03=1667 07=1667 11=1666 15=1666" ]
+  [ "$(frames 1)" = "18=1500 18=1500 18=2500 18=1500 18=1500 18=1500" ]
+
+  show "$(map storm 06T18 3 10000 "$(key 06T04 2000)"), $(map week 10T18 4 10000 "$(key 06T18)")"
+  air 1
+  diff - summary <<'END'
+storm: TOO ROUGH, 6 frames 4h apart (24% smooth), forecast 6h old, lacks 2020-01-06T04:00:00Z
+week: 6 frames 24h apart (4% smooth), forecast 6h old
+END
+
+  # Storm now gets a usable pass of 4 frames, which isn't as smooth.
+  show "$(map storm 06T18 3 10000 ""), $(map week 10T18 4 10000 "")"
+  draw
+  air 0
+  diff kept summary
+
+  rm in/20200105T1200Z.txt
+  echo 2 > in/20200105T1500Z.txt
+  draw
+  air 0
+  diff - summary <<'END'
+storm: 4 frames 8h apart (16% smooth), forecast 3h old
+week: 6 frames 24h apart (4% smooth), forecast 6h old
+END
+
+  # Week's loop stops a day short of its new end.
+  show "$(map storm 06T18 3 10000 ""), $(map week 11T18 4 10000 "")"
+  air 1
+  diff - summary <<'END'
+storm: 4 frames 8h apart (16% smooth), forecast 3h old
+week: TOO ROUGH, 1 frame (0% smooth), forecast 6h old
+END
+)
+
 # The noon forecast has every time but 21:00, which is a key time.
 (
   begin lacking
