@@ -7,8 +7,9 @@ import system { FileTime }
 import tasks
 import time
 import server/scenarios { read_file, read_file_bytes, run_command, start_command, wait, write_file }
-import ./playlist { Playlist }
+import ./playlist { Animation, Playlist }
 import ./samples { picture }
+import ./show { KeyTime, Show, WeatherMap }
 
 const two_maps = `
   {"maps": [
@@ -193,6 +194,60 @@ test "a loop stays on the air after its key times are removed or moved" with sce
     for _ in 0..2 {
       expect run_command(command("--renderer good --in 0s")).exit_code == exit_code
       expect on_air() == "rain morning 4, wind morning 4" and stored_frames(0) == drawn
+    }
+  })
+}
+
+type FrameCount = Int where 1 <= it <= 13
+type MinFrames = Int where 1 <= it <= 4
+type FramesDrawn = Int where 0 <= it <= 8
+type KeyNumbers = List<u8> where it.size <= 3
+
+// A run after an edit. Each number picks a key time, and is also its hold.
+data Edit { key_numbers: KeyNumbers, has_new_forecast: Bool, frames_drawn: FramesDrawn }
+
+type Edits = List<Edit> where 2 <= it.size <= 5
+
+fn Edit.applied_to(self, map: WeatherMap) -> WeatherMap {
+  holds = Map.of(@key_numbers, number => (Int(number) % map.frame_count(), Int(number)))
+  key_times = holds.map((frame, hold_ms) => KeyTime { time: map.time_of(frame), hold_ms })
+  WeatherMap { ..map, key_times }
+}
+
+fn is_usable_for(map: WeatherMap, animation: Animation) -> Bool {
+  animation.frames.size >= map.min_frames
+    and map.key_times.all(key => animation.frames.any(frame => frame.time == key.time))
+}
+
+// Runs a show of one map, and checks that what airs is no worse than what the playlist had.
+fn check_restart(map: WeatherMap, seconds: Int) {
+  before = saved_playlist()?.maps[0].animation
+  write_file("show.json", json.encode(Show { maps: [map] }))
+  exit_code = run_command(command("--renderer good --margin 0s --in {seconds}s")).exit_code
+  _ = on_air()
+
+  had = before else return
+  has = saved_playlist()?.maps[0].animation else panic("the map has gone blank")
+  expect exit_code == if is_usable_for(map, has) { 0 } else { 1 }
+  if is_usable_for(map, had) {
+    expect is_usable_for(map, has)
+      and (has.issued, has.frames.size) >= (had.issued, had.frames.size)
+  } else if not is_usable_for(map, has) {
+    expect (has.frames.size, has.issued) >= (had.frames.size, had.issued)
+  }
+}
+
+test "however key times are edited between runs, a loop only gives way to a better one" (
+  count: FrameCount,
+  wanted: MinFrames,
+  edits: Edits,
+) with scenarios {
+  in_studio(() => {
+    for number, change in edits {
+      if change.has_new_forecast { write_file("in/20200106T1{number}00Z.grib2", "v{number}") }
+      map = change.applied_to(samples.hourly("rain", count, min(wanted, count)))
+      check_restart(map, 0)
+      check_restart(map, 10 * change.frames_drawn + 5)
     }
   })
 }
