@@ -159,7 +159,7 @@ pub fn is_usable(map: WeatherMap, grid: Grid) -> Bool {
 // A finer pass has the key times of a coarser one, and at least as many frames.
 proof fn finer_is_usable(map: WeatherMap, coarse: Grid, fine: Grid) {
   require fine.includes(coarse), is_usable(map, coarse)
-  claim is_usable(map, fine)
+  claim is_usable(map, fine) and loop_length(map, fine) >= loop_length(map, coarse)
 
   prove fine.first <= coarse.first and fine.stride <= coarse.stride
 }
@@ -183,18 +183,22 @@ pub type Track {
     if pass_grids(@map).has(drawn.grid)
         and is_usable(@map, drawn.grid)
         and is_complete(@map, @drawn, drawn) {
-      @current is some(current) and is_usable(@map, current.grid) and is_as_good(current, drawn)
+      is_usable_and_as_good(@map, @current, drawn)
     }
   }
 
-pub spec fn is_as_good(one: Loop, other: Loop) -> Bool {
-  one.forecast > other.forecast
-    or (one.forecast == other.forecast and one.grid.stride <= other.grid.stride)
+// There's a usable loop that's newer than the other, or as new and with at least as many frames.
+pub spec fn is_usable_and_as_good(map: WeatherMap, current: Loop?, other: Loop) -> Bool {
+  current is some(one)
+    and is_usable(map, one.grid)
+    and (one.forecast > other.forecast
+      or (one.forecast == other.forecast
+        and loop_length(map, one.grid) >= loop_length(map, other.grid)))
 }
 
-// A usable loop only gives way to a usable one that's newer, or smoother and just as new.
+// A usable loop only gives way to a usable one that's newer, or as new and at least as smooth.
 pub spec fn keeps_usable_loop(before: Track, after: Track) -> Bool {
-  if before.usable_loop() is some(had) { after.usable_loop() is some(has) and is_as_good(has, had) }
+  if before.usable_loop() is some(had) { is_usable_and_as_good(after.map, after.current, had) }
 }
 
 // The frame counts for its own forecast, and for no other.
@@ -256,8 +260,10 @@ pub fn Track.add_frame(edit self, forecast: Forecast, frame: Int) {
   edit frames = @drawn.get_or_insert(forecast, Set())
   frames.add(frame)
   grid = best_grid(@map, frames) else return
+
+  // This is the best loop from its forecast's passes, so it wins a tie.
   candidate = Loop { forecast, grid }
-  if @current is some(current) and not is_better(@map, candidate, current) { return }
+  if @current is some(current) and is_better(@map, current, candidate) { return }
   @current = candidate
 }
 
@@ -268,14 +274,18 @@ fn best_grid(map: WeatherMap, frames: Set<Int>) -> Grid? {
   claim if frames.has(0) { result is not none }
   claim every grid in pass_grids(map) {
     if is_usable(map, grid) and covers(map, frames, grid) {
-      result is some(best) and is_usable(map, best) and best.stride <= grid.stride
+      result is some(best)
+        and is_usable(map, best)
+        and loop_length(map, best) >= loop_length(map, grid)
     }
   }
 
   finest = finest_grid(map, frames, pass_grids(map))
   prove every grid in pass_grids(map) {
     if is_usable(map, grid) and covers(map, frames, grid) {
-      finest is some(best) and is_usable(map, best)
+      finest is some(best)
+        and is_usable(map, best)
+        and loop_length(map, best) >= loop_length(map, grid)
     }
   } by {
     if finest is some(best) and is_usable(map, grid) and covers(map, frames, grid) {
@@ -309,16 +319,15 @@ fn has_loop(map: WeatherMap, frames: Set<Int>, grid: Grid) -> Bool {
   length > 0 and every place in 0..length { frames.has(grid.frame(place)) }
 }
 
-// Among usable loops, the newest is best. Until there's one, more frames are better than fewer. The
-// candidate is the best loop from its own forecast, so it wins a tie with another from there.
-fn is_better(map: WeatherMap, candidate: Loop, current: Loop) -> Bool {
-  extra_frames = loop_length(map, candidate.grid) - loop_length(map, current.grid)
-  match (is_usable(map, candidate.grid), is_usable(map, current.grid)) {
+// Of usable loops the newest is best, and then the longest. Failing those, it's the longest, and
+// then the newest.
+fn is_better(map: WeatherMap, one: Loop, other: Loop) -> Bool {
+  extra_frames = loop_length(map, one.grid) - loop_length(map, other.grid)
+  match (is_usable(map, one.grid), is_usable(map, other.grid)) {
     (true, false) => true
     (false, true) => false
-    (true, true) if candidate.forecast == current.forecast =>
-      candidate.grid.stride < current.grid.stride
+    (true, true) if one.forecast == other.forecast => extra_frames > 0
     (false, false) if extra_frames != 0 => extra_frames > 0
-    else => candidate.forecast >= current.forecast
+    else => one.forecast > other.forecast
   }
 }
