@@ -2,7 +2,7 @@
 //
 // A map is drawn in passes. The first has only its earliest key time, or frame 0 if it has none.
 // Each later one divides the stride, so it fills every gap evenly. A loop is made of a complete
-// pass and those before it.
+// pass and those before it, unless it's carried over from an earlier run, whose passes may differ.
 import ./forecasts { Forecast }
 import ./show { Positive, WeatherMap }
 
@@ -168,12 +168,15 @@ proof fn finer_is_usable(map: WeatherMap, coarse: Grid, fine: Grid) {
 pub type Track {
   pub readonly map: WeatherMap,
   pub readonly current: Loop? = none,
+  pub readonly carried: ProofOnly<List<Loop>> = proof_only([]),  // from an earlier run
   drawn: Map<Forecast, Set<Int>> = Map(),
 }
   // Every frame of the current loop has been drawn from that loop's forecast.
   claim if @current is some(current) { is_complete(@map, @drawn, current) }
-  // Without key times, it starts at the map's first frame.
-  claim if @map.key_times.is_empty() and @current is some(current) { current.grid.first == 0 }
+  // Without key times, it starts at the map's first frame, unless it was carried over.
+  claim if @map.key_times.is_empty() and @current is some(current) {
+    current.grid.first == 0 or @carried.has(current)
+  }
   // Key times never blank a map: its first frame gives it a loop, as it would without them.
   claim every forecast: Forecast {
     if @drawn.get(forecast) is some(frames) and frames.has(0) { @current is not none }
@@ -221,6 +224,7 @@ spec fn covers(map: WeatherMap, frames: Set<Int>, grid: Grid) -> Bool {
 pub fn Track.new(map: WeatherMap) -> Track {
   claim result.map == map
   claim every forecast: Forecast, frame: Int { not result.has_frame(forecast, frame) }
+  claim result.carried.is_empty()
 
   Track { map }
 }
@@ -253,7 +257,7 @@ pub fn Track.usable_loop(self) -> Loop? {
 
 pub fn Track.add_frame(edit self, forecast: Forecast, frame: Int) {
   require 0 <= frame < @map.frame_count()
-  claim @map == old @map
+  claim @map == old @map and @carried == old @carried
   claim adds_frame(old self, self, forecast, frame)
   claim keeps_usable_loop(old self, self)
 
@@ -265,6 +269,16 @@ pub fn Track.add_frame(edit self, forecast: Forecast, frame: Int) {
   candidate = Loop { forecast, grid }
   if @current is some(current) and is_better(@map, current, candidate) { return }
   @current = candidate
+}
+
+// Lets a loop from an earlier run compete with the passes, if all of its frames have been added.
+pub fn Track.carry_over(edit self, aired: Loop) {
+  frames = @drawn.get(aired.forecast) else return
+  if not has_loop(@map, frames, aired.grid) { return }
+
+  @carried = proof_only(@carried + [aired])
+  if @current is some(current) and not is_better(@map, aired, current) { return }
+  @current = aired
 }
 
 // Until a pass is usable, a longer loop that was drawn before the map had key times is better.

@@ -92,6 +92,38 @@ test "a tie between rough loops goes to the newer forecast, and then to the key 
   expect track.current == loop_of(12, 8)
 }
 
+test "a loop that's carried over airs until a usable one is newer, or as new and as long" {
+  var track = Track.new(hourly("rain", 9, 3))
+  track.add_frames(6, [1, 3, 5, 7])
+  track.carry_over(loop_of(6, 2, first: 1))
+  track.add_frames(0, [0, 1, 2, 3, 4, 5, 6, 7, 8])
+  track.add_frames(6, [0, 4, 8])
+  track.add_frames(12, [0, 8])
+  expect track.usable_loop() == loop_of(6, 2, first: 1)
+
+  (hour, stride) = each((6, 1), (12, 4))
+  track.add_frames(hour, if hour == 6 { [2, 6] } else { [4, 6] })
+  expect track.usable_loop() == loop_of(hour, stride)
+}
+
+test "a loop that's carried over loses a tie, even to a pass with a wider stride" {
+  var track = Track.new(hourly("rain", 9, each(2, 3)))
+  track.add_frames(6, [3, 7])
+  is_carried_first = each(true, false)
+  if is_carried_first { track.carry_over(loop_of(6, 4, first: 3)) }
+  track.add_frames(6, [0, 8])
+  if not is_carried_first { track.carry_over(loop_of(6, 4, first: 3)) }
+  expect track.current == loop_of(6, 8)
+}
+
+test "a loop isn't carried over without all of its frames" {
+  var track = Track.new(hourly("rain", 9, 3))
+  track.add_frames(6, [1, 3, 7])
+  track.add_frames(12, [5])
+  track.carry_over(loop_of(each(0, 6, 12), 2, first: 1))
+  expect track.current is none
+}
+
 type Hour = Int where 0 <= it <= 2
 type Count = Int where 1 <= it <= 6
 
@@ -162,14 +194,18 @@ fn model_passes(count: Int, keys: [Int]) -> List<List<Int>> {
   }
 }
 
-// Returns the forecast and frames of the loop that should air, and whether it's usable.
-fn model_loop(
-  count: Int,
-  min_frames: Int,
-  keys: [Int],
-  drawn: Set<(Int, Int)>,
-) -> (Forecast, List<Int>, Bool)? {
-  var usable: (Forecast, List<Int>, Bool)? = none, rough: (Forecast, List<Int>, Bool)? = none
+// A loop's forecast and frames, and whether it's usable.
+type Airing = (Forecast, List<Int>, Bool)
+
+fn Track.airing(self) -> Airing? {
+  shown = try @current
+  frames = Track.new(@map).missing_frames(shown.forecast, shown.grid)
+  (shown.forecast, frames, @usable_loop() is not none)
+}
+
+// Returns the best loop that the passes give.
+fn model_loop(count: Int, min_frames: Int, keys: [Int], drawn: Set<(Int, Int)>) -> Airing? {
+  var usable: Airing? = none, rough: Airing? = none
   var rough_length = 0
   passes = model_passes(count, []) + model_passes(count, keys)
   for hour in 0..=2 {
@@ -209,10 +245,57 @@ test "with any key times, the passes and the current loop are the model's" (
     for frame in passes[Int(number) % passes.size] {
       if not drawn.add((hour, frame)) { continue }
       track.add_frame(forecast_at(hour), frame)
-      expect model_loop(count, min_frames, keys, drawn) == track.current.map(shown => {
-        frames = blank.missing_frames(shown.forecast, shown.grid)
-        (shown.forecast, frames, track.usable_loop() is not none)
-      })
+      expect model_loop(count, min_frames, keys, drawn) == track.airing()
     }
+  }
+}
+
+fn Track.draw(edit self, hour: Int, frames: [Int], edit drawn: Set<(Int, Int)>) {
+  @add_frames(hour, frames.filter(frame => not drawn.has((hour, frame))))
+  drawn.extend(frames.map(frame => (hour, frame)))
+}
+
+// Returns which airs, of the best that the passes give and a loop that's carried over.
+fn model_winner(best: Airing?, carried: Airing) -> Airing {
+  var all: List<Airing> = [carried]
+  if best is some(pass) { all.insert(0, pass) }
+  usable = all.filter(one => one.2).sorted_by(one => (samples.midnight - one.0.issued, -one.1.size))
+  rough = all.sorted_by(one => (-one.1.size, samples.midnight - one.0.issued))
+  (usable + rough)[0]
+}
+
+test "a loop that's carried over competes as it does in the model, whenever the frames come" (
+  count: LongCount,
+  wanted: Count,
+  numbers: KeyNumbers,
+  aired: (Hour, Count, u8),
+  before: List<(Hour, u8)>,
+  after: List<(Hour, u8)>,
+) {
+  (aired_hour, stride, offset) = aired
+  first = Int(offset) % min(stride, count)
+  listed = List.filled_by(count, frame => frame).filter(frame => frame % stride == first)
+
+  // Most of the key times are on that loop, or it would seldom be usable.
+  keys = Set.of(numbers.map(number => {
+    if number % 4 == 3 { Int(number) % count } else { listed[Int(number) % listed.size] }
+  })).keys()
+
+  min_frames = min(wanted, count)
+  is_listed_usable = listed.size >= min_frames and keys.all(key => listed.has(key))
+  carried = (forecast_at(aired_hour), listed, is_listed_usable)
+
+  passes = model_passes(count, []) + model_passes(count, keys)
+  var track = Track.new(keyed(hourly("rain", count, min_frames), keys)), drawn = Set<(Int, Int)>()
+  track.draw(aired_hour, listed, edit drawn)
+  for (hour, number) in before {
+    track.draw(hour, passes[Int(number) % passes.size], edit drawn)
+  }
+
+  track.carry_over(loop_of(aired_hour, stride, first))
+  expect track.airing() == model_winner(model_loop(count, min_frames, keys, drawn), carried)
+  for (hour, number) in after {
+    track.draw(hour, passes[Int(number) % passes.size], edit drawn)
+    expect track.airing() == model_winner(model_loop(count, min_frames, keys, drawn), carried)
   }
 }
