@@ -93,6 +93,12 @@ pub fn relative_path(map_name: Str, forecast: Forecast, time: Moment) -> Text {
   "frames/{map_name}/{folder_name(forecast)}/{file_name(time)}"
 }
 
+// Returns the forecast whose frame of this map and time has this relative path.
+pub fn forecast_of(path: Str, map_name: Str, time: Moment) -> Forecast? {
+  below_map = try path.strip_prefix("frames/{map_name}/")
+  parse_folder_name(try below_map.strip_suffix("/{file_name(time)}"))
+}
+
 fn forecast_folder(out: Path, map_name: Str, forecast: Forecast) -> Path {
   "{out}/frames/{map_name}/{folder_name(forecast)}"
 }

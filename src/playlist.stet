@@ -233,6 +233,33 @@ pub fn Playlist.json_text(self) -> Text {
   json.pretty(json.encode(self))
 }
 
+// Returns the loop that's listed for this map, if it's still one that the map could have.
+pub fn Playlist.loop_for(self, map: WeatherMap) -> Loop? {
+  frames = try @maps.first_where(entry => entry.name == map.name)?.animation?.frames
+  opening = try frames.first()
+  forecast = try frame_store.forecast_of(opening.file, map.name, opening.time)
+  first = try map.frame_at(opening.time)
+
+  // A lone frame has no step, so any stride will do that leaves it alone.
+  stride = if frames.get(1) is some(second) {
+    (try map.frame_at(second.time)) - first
+  } else {
+    map.frame_count()
+  }
+
+  if stride <= first { return none }
+  listed = Loop { forecast, grid: Grid { first, stride } }
+  if is_listing_of(frames, map, listed) { listed } else { none }
+}
+
+// They have the loop's times and pictures, whatever their display times.
+fn is_listing_of(frames: [Frame], map: WeatherMap, shown: Loop) -> Bool {
+  frames.size == loops.loop_length(map, shown.grid) and every place, frame in frames {
+    frame.time == map.time_of(shown.grid.frame(place))
+      and frame.file == frame_store.relative_path(map.name, shown.forecast, frame.time)
+  }
+}
+
 // Describes a map in one line, for the presenter.
 pub fn Entry.summary(self, map: WeatherMap) -> Text {
   animation = @animation else return "{@name}: MISSING"

@@ -73,6 +73,58 @@ test "the longest holds leave each frame a millisecond" {
   expect list_frames(map, loop_of(0, 6)).map(frame => frame.display_ms) == [slot_ms]
 }
 
+// Rain's loop is at 19:00, 21:00, 23:00 and 01:00.
+fn aired() -> Playlist {
+  tracks = [Track.new(hourly("wind", 9, 3)), track_with([1, 3, 5, 7], keys: [3, 5])]
+  Playlist.of(tracks, airtime, true)
+}
+
+test "a map's loop is read back by its name" {
+  expect aired().loop_for(hourly("rain", 9, 3)) == loop_of(12, 2, first: 1)
+  expect aired().loop_for(hourly(each("wind", "snow"), 9, 3)) is none
+}
+
+test "a loop is read back only if it's among the map's times, and runs as far as they do" {
+  (from_hour, to_hour, step_minutes, grid) = each(
+    (19, 25, 60, some(Grid { stride: 2 })),
+    (19, 25, 120, some(Grid { stride: 1 })),
+    (18, 26, 30, some(Grid { first: 2, stride: 4 })),
+    (17, 26, 60, none),
+    (18, 27, 60, none),
+    (20, 26, 60, none),
+    (18, 24, 60, none),
+    (18, 26, 120, none),
+    (19, 25, 180, none),
+  )
+  from = midnight + 1h * from_hour
+  map = WeatherMap { ..hourly("rain", 9, 3), from, to: midnight + 1h * to_hour, step_minutes }
+  expect aired().loop_for(map)?.grid == grid
+}
+
+test "a loop of one frame is read back, wherever it is in the map" {
+  frame = each(0..9)
+  saved = Playlist.of([track_with([frame], keys: [frame])], airtime, true)
+  expect saved.loop_for(hourly("rain", 9, 3)) == loop_of(12, 9, first: frame)
+}
+
+test "frames that aren't a loop from one forecast aren't read back as one" {
+  var saved = aired()
+  edit animation = saved.maps[1].animation else panic("rain has a loop")
+  edit frames = animation.frames
+  place = each(0..4)
+  match each("removed", "repeated", "swapped", "mixed", "foreign", "emptied") {
+    "removed" => _ = frames.remove(place)
+    "repeated" => frames.insert(place, frames[place])
+    "swapped" => frames.swap(place, (place + 1) % 4)
+    "mixed" =>
+      frames[place].file = frame_store.relative_path("rain", forecast_at(6), frames[place].time)
+    "foreign" => frames[place].file = frames[place].file.replace("rain", "wind")
+    else => frames.clear()
+  }
+
+  expect saved.loop_for(hourly("rain", 9, 3)) is none
+}
+
 test hours {
   0    => "0m"
   59   => "59m"
