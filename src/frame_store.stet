@@ -4,7 +4,7 @@ import io
 import system { FileTime }
 import uuid
 import ./forecasts { Forecast }
-import ./loops { Track }
+import ./loops { Loop, Track }
 import ./show { WeatherMap }
 
 const png_start: [u8] = [0x89, 'P', 'N', 'G', '\r', '\n', 0x1a, '\n']
@@ -109,8 +109,8 @@ fn frame_path(out: Path, map_name: Str, forecast: Forecast, time: Moment) -> Pat
 
 // Returns the map's progress in earlier runs. Frames are named for their times, so they still count
 // if the map's span or step has been edited since. What can't be read counts as not drawn, and adds
-// a line to `problems`.
-pub fn recover(out: Path, map: WeatherMap, edit problems: List<LogLine>) -> Track {
+// a line to `problems`. `aired` is the map's loop in the last playlist.
+pub fn recover(out: Path, map: WeatherMap, aired: Loop?, edit problems: List<LogLine>) -> Track {
   // Nothing that's wrong with the stored frames stops a run.
   claim succeeds
 
@@ -125,6 +125,8 @@ pub fn recover(out: Path, map: WeatherMap, edit problems: List<LogLine>) -> Trac
   if not add_stored_frames(edit track, out, map).is_empty() {
     problems.append(add_stored_frames(edit track, out, map))
   }
+
+  if aired is some(last) { track.carry_over(last) }
 
   // The last run may have stopped between moving a frame and syncing its folder.
   if track.current is some(shown) {

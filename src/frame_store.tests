@@ -12,7 +12,7 @@ fn keep_bytes(bytes: [u8], map_name: Str, forecast: Forecast, time: Moment) {
 
 fn recovered(map: WeatherMap) -> Track {
   var problems = List<LogLine>()
-  recover("out", map, edit problems)
+  recover("out", map, none, edit problems)
 }
 
 test "a frame is kept where the playlist says it is" {
@@ -83,7 +83,7 @@ test "an error that passes costs no frame" {
   }
 
   var problems = List<LogLine>()
-  expect recover("out", map, edit problems).usable_loop() is not none and problems.is_empty()
+  expect recover("out", map, none, edit problems).usable_loop() is not none and problems.is_empty()
 }
 
 test "forecasts with odd names and times are recovered as themselves" {

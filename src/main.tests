@@ -182,6 +182,13 @@ test "stored frames are judged by the key times that the show has now" with scen
   })
 }
 
+// Leaves rain with a loop at 19:00, 21:00, 23:00 and 01:00, and with no key times.
+fn draw_and_remove_key_times() {
+  set_key_times(landfall)
+  expect run_command(command("--renderer good --in 90s")).exit_code == 0
+  set_key_times("")
+}
+
 test "a loop stays on the air after its key times are removed or moved" with scenarios {
   (key_times, exit_code) =
     each(("", 0), (`{"time": "2020-01-07T01:00:00Z"}`, 0), (`{"time": "2020-01-06T22:00:00Z"}`, 1))
@@ -195,6 +202,59 @@ test "a loop stays on the air after its key times are removed or moved" with sce
       expect run_command(command("--renderer good --in 0s")).exit_code == exit_code
       expect on_air() == "rain morning 4, wind morning 4" and stored_frames(0) == drawn
     }
+  })
+}
+
+test "a restart goes on without a playlist that's absent or can't be read" with scenarios {
+  harm = each("absent", "empty", "cut off", "other JSON", "no permission")
+  in_studio(() => {
+    draw_and_remove_key_times()
+    path = "out/playlist.json"
+    whole = read_file(path) else panic("the run saved it")
+    match harm {
+      "absent" => scenarios.remove_file(path)
+      "empty" => write_file(path, "")
+      "cut off" => write_file(path, whole[..whole.size / 2])
+      "other JSON" => write_file(path, two_maps)
+      else =>
+        scenarios.main_host().run_function(() => file_details.chmod("out/playlist.json", 0o200))
+    }
+
+    result = run_command(command("--renderer good --in 0s"))
+    expect result.exit_code == 1 and result.stdout.starts_with("rain: MISSING\nwind: 4 frames")
+    expect result.stderr.count("can't read the last playlist")
+      == if harm == "absent" { 0 } else { 1 }
+  })
+}
+
+test "a loop isn't carried over if one of its pictures is gone or damaged" with scenarios {
+  in_studio(() => {
+    draw_and_remove_key_times()
+    file = stored_frames(0)[each(0..4)]
+    if each(true, false) { scenarios.remove_file(file) } else { write_file(file, "damaged") }
+    expect run_command(command("--renderer good --in 0s")).exit_code == 1
+    expect on_air() == "rain missing, wind morning 4"
+  })
+}
+
+test "a loop that's carried over outlasts a signal or a power cut during the restart"
+    with scenarios {
+  (is_power_cut, stopped_after) = (each(true, false), 300ms * each(1..8))
+  in_studio(() => {
+    draw_and_remove_key_times()
+    scenarios.set_disk_fault(:slow(100ms))
+    process = start_command(command("--renderer good --in 1h"))
+    wait(stopped_after)
+    if is_power_cut {
+      scenarios.power_loss()
+    } else {
+      process.signal(:term)
+      expect process.wait_for_exit(5s) is not none
+    }
+
+    scenarios.set_disk_fault(:ok)
+    expect run_command(command("--renderer good --in 0s")).exit_code == 0
+    expect on_air() == "rain morning 4, wind morning 4"
   })
 }
 

@@ -7,7 +7,7 @@ import ./show { KeyTime, Positive, WeatherMap }
 
 pub data Playlist { airtime: Moment, is_final: Bool, maps: List<Entry> }
 
-pub Playlist is Json
+pub Playlist is Json { is_saved = true }
 
 pub data Entry { name: Text, slot_ms: Int, status: Status, animation: Animation? }
 

@@ -5,6 +5,7 @@ import cli
 import error
 import exec { any_argument }
 import io
+import json
 import system
 import tasks
 import zone
@@ -59,7 +60,8 @@ pub fn Worker.new(rundown: Show, setup: Setup) -> Worker {
   // After a signal the frames would otherwise seem unreadable, and the playlist would lose them.
   var problems = List<LogLine>()
   tracks = tasks.uncanceled(forever, () => {
-    rundown.maps.map(map => frame_store.recover(setup.out, map, edit problems))
+    last = recover_playlist(setup.out, edit problems)
+    rundown.maps.map(map => frame_store.recover(setup.out, map, last?.loop_for(map), edit problems))
   })
 
   for problem in problems { log.line(problem) }
@@ -330,7 +332,32 @@ fn save_playlist(out: Path, contents: Playlist) {
   claim before io.save(_, text, is_durable) { text == contents.json_text() and is_durable }
   claim if succeeds { io.save returned _ }
 
-  io.save("{out}/playlist.json", contents.json_text())
+  io.save(playlist_path(out), contents.json_text())
+}
+
+fn playlist_path(out: Path) -> Path { "{out}/playlist.json" }
+
+// Returns the last run's playlist. If that can't be read, it adds a line to `problems`.
+fn recover_playlist(out: Path, edit problems: List<LogLine>) -> Playlist? {
+  // Nothing that's wrong with it stops a run.
+  claim succeeds
+
+  // An error may pass, and this run will soon replace the playlist, so it gets a second look.
+  read_playlist(out) catch _ {
+    read_playlist(out) catch e {
+      problems.push("can't read the last playlist: {e}")
+      none
+    }
+  }
+}
+
+fn read_playlist(out: Path) -> Playlist? {
+  path = playlist_path(out)
+  stat = try io.stat(path)
+
+  // Reading a pipe could wait until after airtime.
+  if stat.kind is not :file { fail io.error(path, :not_file) }
+  json.decode<Playlist>(io.read(path))
 }
 
 fn Worker.warn_once(edit self, warning: LogLine) {
