@@ -328,8 +328,8 @@ fn Schedule.best_pass(self, request: Request) -> Pass? {
   }
 
   // A map gives way to a later one only if it has been put off, for a first loop when its own pass
-  // isn't one or has just failed, for a pass that can end in time when its own can't, or for a
-  // coarser pass.
+  // isn't one or has just failed, for a pass that can end in time when its own can't, for a new
+  // loop when its own pass only smooths, or for a coarser pass.
   claim every map in 0..@tracks.size {
     if @choose_pass(map, request) is some(other) {
       result is some(pass)
@@ -338,6 +338,7 @@ fn Schedule.best_pass(self, request: Request) -> Pass? {
           or (@is_first_loop(pass) and not @is_first_loop(other))
           or (@is_first_loop(pass) and @is_retry(other, request) and not @is_retry(pass, request))
           or (@is_late(other, request) and not @is_late(pass, request))
+          or (@is_new_loop(pass) and not @is_new_loop(other))
           or pass.level < other.level)
     }
   }
@@ -362,15 +363,16 @@ fn Schedule.best_pass(self, request: Request) -> Pass? {
 }
 
 // The lowest goes first. Of what hasn't been put off, that's a map's first usable loop, then one
-// that hasn't just failed, then passes that can end in time, then coarser passes, then earlier
-// maps. A pass that can't end in time adds nothing to its loop, but it's still better than standing
-// idle, since the estimate may be wrong.
-fn Schedule.rank(self, pass: Pass, request: Request) -> (Bool, Bool, Bool, Bool, Size, Size) {
+// that hasn't just failed, then passes that can end in time, then new loops, then coarser passes,
+// then earlier maps. A pass that can't end in time adds nothing to its loop, but it's still better
+// than standing idle, since the estimate may be wrong.
+fn Schedule.rank(self, pass: Pass, request: Request) -> (Bool, Bool, Bool, Bool, Bool, Size, Size) {
   (
     @is_put_off(pass, request),
     not @is_first_loop(pass),
     @is_retry(pass, request),
     @is_late(pass, request),
+    not @is_new_loop(pass),
     pass.level,
     pass.map,
   )
@@ -378,7 +380,7 @@ fn Schedule.rank(self, pass: Pass, request: Request) -> (Bool, Bool, Bool, Bool,
 
 // Only a new loop counts, so that a damaged forecast doesn't stop the old one being smoothed.
 fn Schedule.is_retry(self, pass: Pass, request: Request) -> Bool {
-  pass.level == 0 and @has_just_failed(pass.map, request)
+  @is_new_loop(pass) and @has_just_failed(pass.map, request)
 }
 
 // One failure may be bad luck, which mustn't keep a map off the air while others are polished.
@@ -389,6 +391,12 @@ fn Schedule.is_put_off(self, pass: Pass, request: Request) -> Bool {
 
 fn Schedule.is_first_loop(self, pass: Pass) -> Bool {
   pass.level == 0 and @tracks[pass.map].usable_loop() is none
+}
+
+// A usable loop that was carried over may lack frames of level 0, and drawing those only smooths
+// it.
+fn Schedule.is_new_loop(self, pass: Pass) -> Bool {
+  pass.level == 0 and @tracks[pass.map].usable_loop()?.forecast != pass.forecast
 }
 
 fn Schedule.is_late(self, pass: Pass, request: Request) -> Bool {

@@ -98,6 +98,36 @@ test "a map starts over only if there's time for a loop with all of its key time
   expect studio.draw(1, [0, 6]) == expected
 }
 
+// Returns a map of 9 frames, with a usable loop of the odd ones carried over from 06:00.
+fn carried(name: Str) -> Track {
+  var track = Track.new(hourly(name, 9, 3))
+  for frame in [1, 3, 5, 7] { track.add_frame(forecast_at(6), frame) }
+  track.carry_over(loop_of(6, 2, first: 1))
+  track
+}
+
+test "a loop that's carried over is smoothed by the usual passes, after other maps' first loops" {
+  var studio = Studio { schedule: Schedule.new([carried("a"), Track.new(hourly("b", 2, 2))], 1) }
+  expect studio.draw(8, [0, 6]) == "b6:0 b6:1 a6:0 a6:8 a6:4 a6:2 a6:6 idle"
+}
+
+test "smoothing a loop that's carried over waits while a later map starts over" {
+  var stale = Track.new(hourly("b", 3, 2))
+  for frame in [0, 2] { stale.add_frame(forecast_at(0), frame) }
+  var studio = Studio { schedule: Schedule.new([carried("a"), stale], 1) }
+  expect studio.draw(3, [0, 6]) == "b6:0 b6:2 a6:0"
+}
+
+test "a damaged forecast doesn't put off the smoothing of a loop that's carried over" {
+  var other = Track.new(hourly("b", 3, 2))
+  for frame in [0, 2] { other.add_frame(forecast_at(12), frame) }
+  var studio = Studio { schedule: Schedule.new([carried("a"), other], 1) }
+  expect studio.start(0, [6, 12]) == "a12:0"
+  studio.wait(10s)
+  studio.schedule.record_failure(0, studio.now)
+  expect studio.draw(1, [6, 12]) == "a6:0"
+}
+
 test "if only one map can start over, it's the earliest" {
   var studio = Studio([hourly("a", 5, 3), hourly("b", 5, 3)])
   _ = studio.draw(6, [0])
