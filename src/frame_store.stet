@@ -99,6 +99,17 @@ pub fn forecast_of(path: Str, map_name: Str, time: Moment) -> Forecast? {
   parse_folder_name(try below_map.strip_suffix("/{file_name(time)}"))
 }
 
+// A restart reads each path in the playlist back as the forecast that it was made for.
+pub proof fn relative_path_reads_back(map_name: Str, forecast: Forecast, time: Moment) {
+  require forecast.is_well_formed()
+  claim forecast_of(relative_path(map_name, forecast, time), map_name, time) == forecast
+  claim if relative_path(map_name, forecast, time) returns path {
+    forecast_of(path, map_name, time) returns _
+  }
+
+  folder_name_reads_back(forecast)
+}
+
 fn forecast_folder(out: Path, map_name: Str, forecast: Forecast) -> Path {
   "{out}/frames/{map_name}/{folder_name(forecast)}"
 }
@@ -118,6 +129,10 @@ pub fn recover(out: Path, map: WeatherMap, aired: Loop?, edit problems: List<Log
   claim before Track.add_frame(_, source, number) {
     check_picture(frame_path(out, map.name, source, map.time_of(number))) returned _
   }
+
+  // The last playlist's loop is carried over if all of its frames count, and no other loop is.
+  claim every carried in result.carried { aired == carried }
+  claim if aired is some(last) and result.has_all_frames(last) { result.carried.has(last) }
 
   var track = Track.new(map)
 

@@ -189,6 +189,11 @@ pub type Track {
       is_usable_and_as_good(@map, @current, drawn)
     }
   }
+  // Nor is one that was carried over. Even a rough one keeps the map from going blank.
+  claim every aired in @carried {
+    @current is not none
+      and if is_usable(@map, aired.grid) { is_usable_and_as_good(@map, @current, aired) }
+  }
 
 // There's a usable loop that's newer than the other, or as new and with at least as many frames.
 pub spec fn is_usable_and_as_good(map: WeatherMap, current: Loop?, other: Loop) -> Bool {
@@ -233,6 +238,10 @@ pub fn Track.has_frame(self, forecast: Forecast, frame: Int) -> Bool {
   @drawn.get(forecast) is some(frames) and frames.has(frame)
 }
 
+pub spec fn Track.has_all_frames(self, candidate: Loop) -> Bool {
+  is_complete(@map, @drawn, candidate)
+}
+
 // Returns the frames that a loop on this grid still lacks, in order.
 pub fn Track.missing_frames(self, forecast: Forecast, grid: Grid) -> List<Int> {
   claim every frame: Int {
@@ -273,6 +282,10 @@ pub fn Track.add_frame(edit self, forecast: Forecast, frame: Int) {
 
 // Lets a loop from an earlier run compete with the passes, if all of its frames have been added.
 pub fn Track.carry_over(edit self, aired: Loop) {
+  claim @map == old @map and identical(@drawn, old @drawn)
+  claim @carried == if @has_all_frames(aired) { old @carried + [aired] } else { old @carried }
+  claim keeps_usable_loop(old self, self)
+
   frames = @drawn.get(aired.forecast) else return
   if not has_loop(@map, frames, aired.grid) { return }
 

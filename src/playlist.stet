@@ -88,6 +88,10 @@ fn list_frames(map: WeatherMap, shown: Loop) -> List<Frame> {
       and frame.file == frame_store.relative_path(map.name, shown.forecast, frame.time)
   }
 
+  claim every frame in result {
+    frame_store.relative_path(map.name, shown.forecast, frame.time) returns _
+  }
+
   claim every a in result, b in result { 1 <= a.unheld_ms(map) <= b.unheld_ms(map) + 1 }
   claim every frame in result { frame.display_ms >= 1 }
   claim shows_key_times(result, map) == map.key_frames().all(frame => shown.grid.has(frame))
@@ -236,9 +240,26 @@ pub fn Playlist.json_text(self) -> Text {
 // Returns the loop that's listed for this map, if it's still one that the map could have.
 pub fn Playlist.loop_for(self, map: WeatherMap) -> Loop? {
   frames = try @maps.first_where(entry => entry.name == map.name)?.animation?.frames
-  opening = try frames.first()
-  forecast = try frame_store.forecast_of(opening.file, map.name, opening.time)
-  first = try map.frame_at(opening.time)
+  parse_frames(frames, map)
+}
+
+// Returns the loop that has just these times and pictures.
+fn parse_frames(frames: [Frame], map: WeatherMap) -> Loop? {
+  claim if result is some(found) {
+    has_times(frames, map, found.grid) and every frame in frames {
+      frame.file == frame_store.relative_path(map.name, found.forecast, frame.time)
+    }
+  }
+
+  grid = try parse_grid(frames, map)
+  forecast = try frame_store.forecast_of(frames[0].file, map.name, frames[0].time)
+  is_one_forecast =
+    frames.all(frame => frame.file == frame_store.relative_path(map.name, forecast, frame.time))
+  if is_one_forecast { Loop { forecast, grid } } else { none }
+}
+
+fn parse_grid(frames: [Frame], map: WeatherMap) -> Grid? {
+  first = try map.frame_at(try frames.first()?.time)
 
   // A lone frame has no step, so any stride will do that leaves it alone.
   stride = if frames.get(1) is some(second) {
@@ -248,16 +269,66 @@ pub fn Playlist.loop_for(self, map: WeatherMap) -> Loop? {
   }
 
   if stride <= first { return none }
-  listed = Loop { forecast, grid: Grid { first, stride } }
-  if is_listing_of(frames, map, listed) { listed } else { none }
+  grid = Grid { first, stride }
+  if has_times(frames, map, grid) { grid } else { none }
 }
 
-// They have the loop's times and pictures, whatever their display times.
-fn is_listing_of(frames: [Frame], map: WeatherMap, shown: Loop) -> Bool {
-  frames.size == loops.loop_length(map, shown.grid) and every place, frame in frames {
-    frame.time == map.time_of(shown.grid.frame(place))
+// They're evenly spaced on this grid, and run as far both ways as the map allows.
+fn has_times(frames: [Frame], map: WeatherMap, grid: Grid) -> Bool {
+  0 < frames.size == loops.loop_length(map, grid)
+    and every place, frame in frames { frame.time == map.time_of(grid.frame(place)) }
+}
+
+// Whatever is done to a map's key times, min_frames or slot, its loop reads back from the playlist.
+pub proof fn loop_reads_back(
+  saved: Playlist,
+  track: Track,
+  shown: Loop,
+  airtime: Moment,
+  edited: WeatherMap,
+) {
+  require track.current == shown, shown.forecast.is_well_formed()
+  require saved.maps.first_where(entry => entry.name == edited.name) == Entry.of(track, airtime)
+  require edited.from == track.map.from, edited.to == track.map.to
+  require edited.step_minutes == track.map.step_minutes
+  claim saved.loop_for(edited) is some(found)
+    and found.forecast == shown.forecast
+    and has_times(list_frames(track.map, shown), edited, found.grid)
+
+  frames = list_frames(track.map, shown)
+  prove Entry.of(track, airtime).animation?.frames == frames
+  prove edited.frame_count() == track.map.frame_count()
+  prove loops.loop_length(edited, shown.grid) == loops.loop_length(track.map, shown.grid)
+  prove has_times(frames, edited, shown.grid)
+  frames_read_back(frames, edited, shown)
+}
+
+proof fn frames_read_back(frames: [Frame], map: WeatherMap, shown: Loop) {
+  require shown.forecast.is_well_formed(), has_times(frames, map, shown.grid)
+  require every frame in frames {
+    frame_store.relative_path(map.name, shown.forecast, frame.time) returns _
       and frame.file == frame_store.relative_path(map.name, shown.forecast, frame.time)
   }
+
+  claim parse_frames(frames, map) is some(found)
+    and found.forecast == shown.forecast
+    and has_times(frames, map, found.grid)
+
+  frame_store.relative_path_reads_back(map.name, shown.forecast, frames[0].time)
+  grid_reads_back(frames, map, shown.grid)
+  prove parse_grid(frames, map) is not none
+  prove frames[0].file == frame_store.relative_path(map.name, shown.forecast, frames[0].time)
+  prove frame_store.forecast_of(frames[0].file, map.name, frames[0].time) == shown.forecast
+}
+
+proof fn grid_reads_back(frames: [Frame], map: WeatherMap, grid: Grid) {
+  require has_times(frames, map, grid)
+  claim parse_grid(frames, map) is not none
+
+  show.time_reads_back(map, grid.frame(0))
+  if frames.size > 1 { show.time_reads_back(map, grid.frame(1)) }
+  prove map.frame_at(frames[0].time) == grid.first
+  prove if frames.size > 1 { map.frame_at(frames[1].time) == grid.first + grid.stride }
 }
 
 // Describes a map in one line, for the presenter.

@@ -71,6 +71,11 @@ pub fn WeatherMap.frame_at(self, time: Moment) -> Int? {
   count_frames(@from, time, @step_minutes) - 1
 }
 
+pub proof fn time_reads_back(map: WeatherMap, frame: Int) {
+  require 0 <= frame < map.frame_count()
+  claim map.frame_at(map.time_of(frame)) == frame
+}
+
 // Returns the frames that show the key times, in the same order.
 pub fn WeatherMap.key_frames(self) -> List<Size> {
   claim result.size == @key_times.size
