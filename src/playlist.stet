@@ -210,6 +210,8 @@ fn Entry.of(track: Track, airtime: Moment) -> Entry {
     else return Entry { name: map.name, slot_ms: map.slot_ms, status: :missing, animation: none }
 
   frames = list_frames(map, shown)
+  prove every place in 0..frames.size { track.has_frame(shown.forecast, shown.grid.frame(place)) }
+
   animation = Animation {
     forecast: shown.forecast.file_name,
     issued: shown.forecast.issued,
