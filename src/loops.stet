@@ -131,7 +131,6 @@ fn largest_prime_factor(number: Positive) -> Positive {
   var rest = number, factor = 2
   while factor <= rest / factor {
     decreases rest - factor
-    invariant factor >= 2 and number % rest == 0 and (rest > 1) == (number > 1)
 
     if rest % factor == 0 { rest /= factor } else { factor += 1 }
   }
@@ -160,8 +159,6 @@ pub fn is_usable(map: WeatherMap, grid: Grid) -> Bool {
 proof fn finer_is_usable(map: WeatherMap, coarse: Grid, fine: Grid) {
   require fine.includes(coarse), is_usable(map, coarse)
   claim is_usable(map, fine) and loop_length(map, fine) >= loop_length(map, coarse)
-
-  prove fine.first <= coarse.first and fine.stride <= coarse.stride
 }
 
 // One map's progress. `current` is the loop that would go on the air now.

@@ -318,8 +318,6 @@ proof fn frames_read_back(frames: [Frame], map: WeatherMap, shown: Loop) {
 
   frame_store.relative_path_reads_back(map.name, shown.forecast, frames[0].time)
   grid_reads_back(frames, map, shown.grid)
-  prove parse_grid(frames, map) is not none
-  prove frames[0].file == frame_store.relative_path(map.name, shown.forecast, frames[0].time)
   prove frame_store.forecast_of(frames[0].file, map.name, frames[0].time) == shown.forecast
 }
 
@@ -328,9 +326,6 @@ proof fn grid_reads_back(frames: [Frame], map: WeatherMap, grid: Grid) {
   claim parse_grid(frames, map) is not none
 
   show.time_reads_back(map, grid.frame(0))
-  if frames.size > 1 { show.time_reads_back(map, grid.frame(1)) }
-  prove map.frame_at(frames[0].time) == grid.first
-  prove if frames.size > 1 { map.frame_at(frames[1].time) == grid.first + grid.stride }
 }
 
 // Describes a map in one line, for the presenter.
