@@ -35,3 +35,13 @@ wait $worker || [ $? = 143 ]
 [ "$(grep -c '961 frames 15m apart' summary)" = 4 ]
 [ "$(grep -c '"file": "frames/map./20200128T2300Z' out/playlist.json)" = 3844 ]
 grep -qx 'map3: a usable loop takes 961 of 961 frames' log
+
+# With every other frame gone, the first map's only long loop is the one through a key time. It's
+# carried over when that key time is removed.
+rm out/frames/map0/*/*[03]0Z.png
+air() { "$PROGRAM" "$1" --forecasts in --out out --renderer ./render --in 0s > summary 2> log; }
+sed 's/"name": "map0",/& "key_times": [{"time": "2020-01-29T00:15:00Z"}],/' show.json > keyed.json
+air keyed.json
+air show.json
+grep -q '^map0: 480 frames 30m apart' summary
+[ "$(grep -c '961 frames 15m apart' summary)" = 3 ]
