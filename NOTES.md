@@ -1,9 +1,9 @@
 # Notes
 
 ## Open questions about the spec
-- **Should a loop that was drawn for other key times still air?** For now, a loop is one of the passes
-  that the map has today, or would have without key times. So changing or removing key times can leave
-  a map rough or missing until more is drawn, even if its old loop shows all of the new ones.
+- **Should a loop be remembered once it has left the playlist?** For now it isn't. So if one run leaves
+  a map out of the show, or can't carry its loop over, undoing that edit brings the loop back only if
+  it's one of the map's passes. Its frames are still stored.
 
 ## Rules that must always hold
 1. A loop never mixes frames from different forecasts, nor a forecast with its correction, whatever
@@ -20,7 +20,10 @@
 8. A forecast that's still growing, or a stored frame that can't be read, never stops the work on the
    rest.
 9. A loop that's called usable has `min_frames` frames and shows every one of its map's key times.
-10. Giving a map its first key time never blanks it.
+10. Editing key times never blanks a map.
+11. A loop that's still usable after such an edit gives way only to a usable one that's newer, or as new
+    and at least as smooth.
+12. Rules 1 to 3 hold for a loop that's carried over from the last playlist too.
 
 ## Other rules that a user would notice
 - A fresh, usable loop beats a stale, smooth one, so a late forecast can turn a smooth loop into a
@@ -30,6 +33,10 @@
   the frames that are stored.
 - Meanwhile the playlist has its longest rough loop, which may be one that the map would have without
   key times. A tie goes to the newer forecast, and then to the passes through the earliest key time.
+- A loop of one frame has no step, so it's carried over wherever it is among the map's times.
+- Drawing from the forecast of a usable loop that's carried over counts as smoothing it, even in passes
+  that are coarser than that loop.
+- A last playlist that can't be read in two tries gets a line in the log. An absent one doesn't.
 - A loop that becomes usable from a partial download, before its file is seen to change, stays on the
   air. It can't be smoothed until the download ends.
 - A map whose first loop can't be ready in time gives way to a later one whose first loop can.
@@ -58,8 +65,8 @@
 - Finished frames are never deleted, since a player may still be reading an earlier playlist. They're
   reused by the map's name, so use a new `--out` folder after changing how a map looks.
 - A restart draws a stored picture again if it isn't a whole PNG, or can't be read in two tries. A loop
-  that needs it is no longer usable meanwhile. It doesn't mend or move a folder that it can't use, so
-  frames that belong there fail until someone does.
+  that needs it is no longer usable meanwhile, and isn't carried over. It doesn't mend or move a folder
+  that it can't use, so frames that belong there fail until someone does.
 - If a restart can't sync a loop that it finds, it logs that, and the loop still airs.
 - A forecast that was issued after airtime, as on a rerun for a past show, has a negative age.
 - Only one run at a time may use an `--out` folder, with at most 1,000 renderers.

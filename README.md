@@ -41,9 +41,18 @@ them. Two that are one step apart, or three with gaps of 6 and 7 steps, need eve
 before it's usable, and again for each newer forecast. Meanwhile other maps aren't smoothed. A run
 begins by logging the cost for each map with key times, as in `rain: a usable loop takes 5 of 13 frames`.
 
-Stored frames still count after you edit key times or holds, and giving a map its first key time never
-blanks it. But changing or removing key times changes the map's passes, which can leave it rough or
-missing until more is drawn.
+**Editing key times never blanks a map.** A new run on the same folder *carries over* the loop that
+the map last had in the playlist, whatever key times it was drawn for. So even a map without key times
+may air a loop that doesn't start at `from`.
+
+- It's judged by the show as it now is, holds included, and competes like any other loop. Of usable
+  loops the newest airs, and then the longest. Failing those, the longest rough one airs, and then the
+  newest. The loop that's carried over loses any tie that's left.
+- It counts only if all of its frames can be read, are still times of the map, and run as far both ways
+  as the map allows. So it's dropped if you move `from` or `to` past one of its frames, or far enough
+  out to make room for another.
+- If the playlist is absent or can't be read, nothing is carried over. Stored frames still count toward
+  the map's passes, but those change with its key times, so it may be rough or missing for a while.
 
 **Forecasts** are files in the `--forecasts` folder, named for when they were issued, in UTC, as in
 `20270106T1200Z.grib2`. They may arrive at any time, and a new one is used at once. If a file is then
@@ -116,9 +125,9 @@ schedule alone, and the scripts in test/ use real renderers.
   one tick of its clock can look like one. If that clock is set back, or the whole folder is swapped for
   one that was filled earlier, a correction can look older than what it replaces.
 
-**The playlist**
+**The playlist,** whether or not a loop was carried over
 - Proved: a loop's frames are evenly spaced by the stated step, as far both ways as the map allows.
-  Without key times, it starts at its map's first time.
+  Without key times, it starts at its map's first time, unless it was carried over.
 - Proved: its display times add up exactly to its slot. Each is its own key time's hold, if any, plus a
   share of at least 1 ms, and the shares differ by at most 1 ms.
 - Proved: it's called usable if, and only if, it lists `min_frames` frames and every key time.
@@ -137,11 +146,15 @@ schedule alone, and the scripts in test/ use real renderers.
 
 **Keeping a usable loop**
 - Proved: within a run, a usable loop gives way only to a usable one that's newer, or from the same
-  forecast and smoother. Of the usable loops whose passes are complete, a map has the newest, at its
-  smoothest. Assigning a frame or failing one changes no loop.
-- Proved: no error in reading a map's stored frames ends a restart.
-- Only tested: which rough loop is chosen, that a restart finds and keeps the frames that can be read,
-  and keeping the loops through a power cut or a failing disk.
+  forecast and at least as smooth. No usable loop whose passes are complete is newer than the map's, or
+  as new and smoother. Assigning a frame or failing one changes no loop.
+- Proved: whatever is done to a map's key times, the loop in its entry of the playlist reads back with
+  the same forecast and times. If a restart finds all of that loop's frames, the map isn't blank, and if
+  the loop is still usable, the map has a usable one that's newer, or as new and at least as smooth.
+- Proved: no error in reading the last playlist or a map's stored frames ends a restart.
+- Only tested: which rough loop is chosen, who wins a tie, that a restart reads the last playlist's file
+  and hands each map its loop, that it finds and keeps the frames that can be read, and keeping the
+  loops through a power cut or a failing disk.
 
 **The order of work**
 - Proved: a renderer that could draw a map's first usable loop gets a frame of some map's first usable
@@ -153,8 +166,8 @@ schedule alone, and the scripts in test/ use real renderers.
 - Proved: for a first loop, a renderer passes over a newer forecast among the newest five only if it
   has failed on that one, or more of the older loop is stored.
 - Proved: a map's next pass gives way to a later map's only if that is a first loop and it isn't or has
-  just failed, is expected to end in time and it isn't, or is fewer passes beyond usable, or if it has
-  been put off.
+  just failed, is expected to end in time and it isn't, is a new loop and it isn't, or is fewer passes
+  beyond the first usable one, or if it has been put off.
 - Proved: a map with a usable loop never goes back to an older forecast. It starts over only if the
   new loop is expected to be usable in time, or if this renderer has nothing to add to the old one. It
   passes over none of the newest five forecasts that's expected to be in time, except after a failure.
@@ -176,5 +189,6 @@ schedule alone, and the scripts in test/ use real renderers.
   error again for writing without waiting, it falls back on ordinary writes, which do wait for their
   reader.
 
-**Checked at run time:** the show file, and that each picture begins and ends as a PNG does, both
-when it's stored and when a restart finds it.
+**Checked at run time:** the show file, that each picture begins and ends as a PNG does, both when
+it's stored and when a restart finds it, and that the frames in the last playlist are evenly spaced,
+from one forecast, and run as far as the map allows.
