@@ -1,9 +1,10 @@
 # Notes
 
 ## Open questions about the spec
-- **Should a loop be remembered once it has left the playlist?** For now it isn't. So if one run leaves
-  a map out of the show, or can't carry its loop over, undoing that edit brings the loop back only if
-  it's one of the map's passes. Its frames are still stored.
+- **Should `--keep` clear a loop that's still on the air?** The ticket clears every frame of an old
+  forecast, but rules 4 and 5 say that a usable loop stays and that the playlist's frames are complete.
+  For now those win: the pictures that the final playlist lists stay, however old, and aren't counted.
+  That forecast's other pictures go.
 
 ## Rules that must always hold
 1. A loop never mixes frames from different forecasts, nor a forecast with its correction, whatever
@@ -24,6 +25,9 @@
 11. A loop that's still usable after such an edit gives way only to a usable one that's newer, or as new
     and at least as smooth.
 12. Rules 1 to 3 hold for a loop that's carried over from the last playlist too.
+13. Clearing deletes only stored frames and their emptied folders, and nothing outside the output folder.
+14. No frame is cleared if its forecast is young enough to keep.
+15. The printed count is the number of pictures that were deleted.
 
 ## Other rules that a user would notice
 - A fresh, usable loop beats a stale, smooth one, so a late forecast can turn a smooth loop into a
@@ -34,6 +38,8 @@
 - Meanwhile the playlist has its longest rough loop, which may be one that the map would have without
   key times. A tie goes to the newer forecast, and then to the passes through the earliest key time.
 - A loop of one frame has no step, so it's carried over wherever it is among the map's times.
+- A loop isn't remembered once it has left the playlist. If one run leaves a map out of the show, or
+  can't carry its loop over, undoing that edit brings the loop back only if it's one of the map's passes.
 - Drawing from the forecast of a usable loop that's carried over counts as smoothing it, even in passes
   that are coarser than that loop.
 - A last playlist that can't be read in two tries gets a line in the log. An absent one doesn't.
@@ -62,8 +68,15 @@
 - Links, folders, names that have two extensions, end in .part or .tmp or aren't UTF-8, and forecasts
   dated in the future are ignored, with one line in the log. Hidden files are ignored silently.
 - While the forecast folder doesn't answer, the work waits for it, until the deadline or a signal.
-- Finished frames are never deleted, since a player may still be reading an earlier playlist. They're
-  reused by the map's name, so use a new `--out` folder after changing how a map looks.
+- Finished frames are deleted only by `--keep`, which doesn't wait for a player that's still reading an
+  earlier playlist. They're reused by the map's name, so use a new `--out` folder after changing how a
+  map looks.
+- For `--keep`, a stored frame is a plain file at `frames/MAP/FORECAST/TIME.png`, with all three names
+  as this program would write them. Its forecast's age isn't rounded to minutes.
+- Clearing removes a forecast's folder, a map's or `frames` itself only if it has just emptied it. One
+  that was empty already stays. One that can't be read or removed is named in the log.
+- A signal that comes after the deadline but before clearing begins also means that nothing is cleared.
+  One that comes during clearing stops it, and the summary counts what had been deleted.
 - A restart draws a stored picture again if it isn't a whole PNG, or can't be read in two tries. A loop
   that needs it is no longer usable meanwhile, and isn't carried over. It doesn't mend or move a folder
   that it can't use, so frames that belong there fail until someone does.
