@@ -22,12 +22,12 @@ pub BadFrame is Shown {
 }
 
 // The name has all that tells one forecast from another, so no two share a folder.
-fn folder_name(forecast: Forecast) -> Text {
+pub fn folder_name(forecast: Forecast) -> Text {
   name = "{forecast.file_name}@{forecast.modified}@{forecast.size}"
   if forecast.changed == forecasts.unknown_time { name } else { "{name}_{forecast.changed}" }
 }
 
-fn parse_folder_name(name: Str) -> Forecast? {
+pub fn parse_folder_name(name: Str) -> Forecast? {
   claim if result is some(forecast) { forecast.is_well_formed() and folder_name(forecast) == name }
 
   (rest, some(ending)) = name.cut_last('@') else return none
@@ -78,7 +78,7 @@ proof fn file_time_reads_back(time: FileTime) {
 
 fn file_name(time: Moment) -> Text { "{forecasts.stamp(time)}.png" }
 
-fn parse_file_name(name: Str) -> Moment? { forecasts.parse_stamp(try name.strip_suffix(".png")) }
+pub fn parse_file_name(name: Str) -> Moment? { forecasts.parse_stamp(try name.strip_suffix(".png")) }
 
 // A restart reads each picture's name back as the time that it shows, so no two times share a name.
 pub proof fn file_name_reads_back(time: Moment) {

@@ -7,7 +7,7 @@ pub type Positive = Int where it >= 1
 pub type MapName = Text
   where is_map_name(it), "must be lower-case letters, digits, - and _, and can't begin with -"
 
-fn is_map_name(name: Str) -> Bool {
+pub fn is_map_name(name: Str) -> Bool {
   not name.is_empty()
     and not name.starts_with("-")
     and name.bytes.all(byte => byte is 'a'..='z' | '0'..='9' | '-' | '_')

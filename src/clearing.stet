@@ -1,0 +1,96 @@
+// Clears out the stored frames of old forecasts. It works through an io.Folder, which follows no
+// link and can't leave the output folder.
+import io
+import ./forecasts { Forecast }
+import ./frame_store
+import ./playlist { Playlist }
+import ./show
+
+type Sweep {
+  out: io.Folder,
+  airtime: Moment,
+  keep: Duration,
+  aired: Set<Text>,  // the paths of the playlist's pictures
+}
+
+// Deletes the frames whose forecast is older than `keep` at airtime, and returns how many that was.
+// Those that `final` lists stay, since they're about to air. What goes wrong is passed to `report`.
+pub fn clear_old_frames(out: Path, final: Playlist, keep: Duration, report: fn(LogLine)) -> Int {
+  sweep = Sweep.new(out, final, keep) catch e {
+    report("can't clear old frames: {e}")
+    return 0
+  }
+
+  var cleared = 0
+  for name in sweep.list_names("frames", report) {
+    if show.is_map_name(name) { cleared += sweep.clear_map(name, report) }
+  }
+
+  if cleared > 0 { sweep.remove_if_empty("frames", report) }
+  cleared
+}
+
+fn Sweep.new(out: Path, final: Playlist, keep: Duration) -> Sweep {
+  var aired = Set<Text>()
+  for entry in final.maps {
+    animation = entry.animation else continue
+    for frame in animation.frames { aired.add(frame.file) }
+  }
+
+  Sweep { out: io.Folder.open_to_edit(out), airtime: final.airtime, keep, aired }
+}
+
+fn Sweep.is_old(self, forecast: Forecast) -> Bool { @airtime - forecast.issued > @keep }
+
+fn Sweep.clear_map(self, map_name: Str, report: fn(LogLine)) -> Int {
+  folder = "frames/{map_name}"
+  var cleared = 0
+  for name in @list_names(folder, report) {
+    forecast = frame_store.parse_folder_name(name) else continue
+    if @is_old(forecast) { cleared += @clear_forecast(map_name, forecast, report) }
+  }
+
+  if cleared > 0 { @remove_if_empty(folder, report) }
+  cleared
+}
+
+fn Sweep.clear_forecast(self, map_name: Str, forecast: Forecast, report: fn(LogLine)) -> Int {
+  folder = "frames/{map_name}/{frame_store.folder_name(forecast)}"
+  var cleared = 0
+  for name in @list_names(folder, report) {
+    time = frame_store.parse_file_name(name) else continue
+    is_deleted = @delete_picture(map_name, forecast, time) catch e {
+      report("can't clear an old frame: {e}")
+      continue
+    }
+
+    if is_deleted { cleared += 1 }
+  }
+
+  if cleared > 0 { @remove_if_empty(folder, report) }
+  cleared
+}
+
+// Returns false if the picture is on the air, or if what has its name isn't a plain file.
+fn Sweep.delete_picture(self, map_name: Str, forecast: Forecast, time: Moment) -> Bool {
+  path = frame_store.relative_path(map_name, forecast, time)
+  if @aired.has(path) or @out.stat(path)?.kind != :file { return false }
+
+  // If a power cut brings it back, the next run clears it.
+  @out.remove(path, durable: false)
+  true
+}
+
+// A link or a file that's named like a folder of frames has none in it.
+fn Sweep.list_names(self, folder: Str, report: fn(LogLine)) -> List<Text> {
+  @out.list_names(folder) catch e {
+    if e.reason is not :missing | :not_folder | :link { report("can't look for old frames: {e}") }
+    []
+  }
+}
+
+fn Sweep.remove_if_empty(self, folder: Str, report: fn(LogLine)) {
+  _ = @out.remove_folder_if_empty(folder, durable: false) catch e {
+    report("can't remove a folder of old frames: {e}")
+  }
+}
