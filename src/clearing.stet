@@ -67,7 +67,11 @@ fn Sweep.clear_forecast(self, map_name: Str, forecast: Forecast, report: fn(LogL
     if is_deleted { cleared += 1 }
   }
 
-  if cleared > 0 { @remove_if_empty(folder, report) }
+  if cleared > 0 {
+    @out.sync(folder) catch e { report("can't sync a folder of old frames: {e}") }
+    @remove_if_empty(folder, report)
+  }
+
   cleared
 }
 
@@ -76,8 +80,7 @@ fn Sweep.delete_picture(self, map_name: Str, forecast: Forecast, time: Moment) -
   path = frame_store.relative_path(map_name, forecast, time)
   if @aired.has(path) or @out.stat(path)?.kind != :file { return false }
 
-  // If a power cut brings it back, the next run clears it.
-  @out.remove(path, durable: false)
+  @out.remove(path, durable: false)  // Its folder is synced once, after the last picture.
   true
 }
 
@@ -90,7 +93,7 @@ fn Sweep.list_names(self, folder: Str, report: fn(LogLine)) -> List<Text> {
 }
 
 fn Sweep.remove_if_empty(self, folder: Str, report: fn(LogLine)) {
-  _ = @out.remove_folder_if_empty(folder, durable: false) catch e {
+  _ = @out.remove_folder_if_empty(folder) catch e {
     report("can't remove a folder of old frames: {e}")
   }
 }

@@ -78,7 +78,9 @@ proof fn file_time_reads_back(time: FileTime) {
 
 fn file_name(time: Moment) -> Text { "{forecasts.stamp(time)}.png" }
 
-pub fn parse_file_name(name: Str) -> Moment? { forecasts.parse_stamp(try name.strip_suffix(".png")) }
+pub fn parse_file_name(name: Str) -> Moment? {
+  forecasts.parse_stamp(try name.strip_suffix(".png"))
+}
 
 // A restart reads each picture's name back as the time that it shows, so no two times share a name.
 pub proof fn file_name_reads_back(time: Moment) {

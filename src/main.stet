@@ -3,10 +3,13 @@ import cli
 import cores
 import io
 import sockets
+import tasks
 import unix { Process }
+import ./clearing
 import ./forecasts
 import ./frame_store
 import ./outlet { Outlet }
+import ./playlist { Playlist }
 import ./schedule { Schedule }
 import ./show { Show }
 import ./worker { Setup, Worker }
@@ -33,7 +36,9 @@ data Options {
   airtime: Moment?,  // when the show begins, as in 2027-01-06T18:30:00Z
   airtime_in: Duration?,  // or how long from now that is, as in 20m
   margin: Margin = 5s,  // how long before airtime to stop and deliver
-  frame_timeout: Timeout = 2m,  // how long a renderer may take over one frame
+  frame_timeout: Period = 2m,  // how long a renderer may take over one frame
+  // at the end, delete the frames of forecasts older than this at airtime, as in 24h
+  keep: Period?,
 } where (airtime is none) != (airtime_in is none), "give either --airtime or --in"
 
 Options is cli.Cli {
@@ -45,11 +50,12 @@ Options is cli.Cli {
   airtime_in as "--in DURATION"
   margin as "--margin DURATION"
   frame_timeout as "--frame-timeout DURATION"
+  keep as "--keep DURATION"
 }
 
 type RendererCount = Int where 1 <= it <= 1000
 type Margin = Duration where it >= 0s, "can't be negative"
-type Timeout = Duration where it > 0s, "must be more than 0s"
+type Period = Duration where it > 0s, "must be more than 0s"
 
 fn Options.setup(self, now: Moment) -> Setup {
   airtime = @airtime else (now + (@airtime_in else panic("Options has one or the other")))
@@ -106,24 +112,36 @@ fn run(options: Options) -> u8 {
   studio.work_until_deadline()
 
   // This runs after a signal too. The playlist comes first, since a renderer may be slow to stop.
-  as_cleanup(() => {
-    var summary = Outlet.open(:output)
-    exit_code = deliver(rundown, edit studio, edit summary)
+  var summary = Outlet.open(:output)
+  delivered = as_cleanup(() => {
+    saved = deliver(rundown, edit studio, edit summary)
     studio.stop_renderers()
+    saved
+  })
+
+  if options.keep is some(keep) and delivered is some(final) and not tasks.is_canceled() {
+    cleared = clearing.clear_old_frames(setup.out, final, keep, line => studio.log.line(line))
+    summary.write("cleared {cleared.with_noun("old frame", "old frames")}\n")
+  }
+
+  as_cleanup(() => {
     studio.log.drain(reader_patience)
     summary.drain(reader_patience)
-    exit_code
   })
+
+  maps = delivered?.maps else return cannot_deliver
+  if maps.all(entry => entry.status is :usable) { all_usable } else { some_unusable }
 }
 
-fn deliver(rundown: Show, edit studio: Worker, edit summary: Outlet) -> u8 {
+// Returns the final playlist, or none if it couldn't be saved.
+fn deliver(rundown: Show, edit studio: Worker, edit summary: Outlet) -> Playlist? {
   final = studio.deliver() catch e {
     studio.log.line("weather-loops: can't save the final playlist: {e}")
-    return cannot_deliver
+    return none
   }
 
   for place, entry in final.maps { summary.write("{entry.summary(rundown.maps[place])}\n") }
-  if final.maps.all(entry => entry.status is :usable) { all_usable } else { some_unusable }
+  final
 }
 
 fn main() -> u8 {
