@@ -1,6 +1,7 @@
 // Clears out the stored frames of old forecasts. It works through an io.Folder, which follows no
 // link and can't leave the output folder.
 import io
+import tasks
 import ./forecasts { Forecast }
 import ./frame_store
 import ./playlist { Playlist }
@@ -15,6 +16,7 @@ type Sweep {
 
 // Deletes the frames whose forecast is older than `keep` at airtime, and returns how many that was.
 // Those that `final` lists stay, since they're about to air. What goes wrong is passed to `report`.
+// A signal stops it early.
 pub fn clear_old_frames(out: Path, final: Playlist, keep: Duration, report: fn(LogLine)) -> Int {
   sweep = Sweep.new(out, final, keep) catch e {
     report("can't clear old frames: {e}")
@@ -58,6 +60,7 @@ fn Sweep.clear_forecast(self, map_name: Str, forecast: Forecast, report: fn(LogL
   folder = "frames/{map_name}/{frame_store.folder_name(forecast)}"
   var cleared = 0
   for name in @list_names(folder, report) {
+    if not tasks.yield_now() { break }
     time = frame_store.parse_file_name(name) else continue
     is_deleted = @delete_picture(map_name, forecast, time) catch e {
       report("can't clear an old frame: {e}")
@@ -68,7 +71,7 @@ fn Sweep.clear_forecast(self, map_name: Str, forecast: Forecast, report: fn(LogL
   }
 
   if cleared > 0 {
-    @out.sync(folder) catch e { report("can't sync a folder of old frames: {e}") }
+    as_cleanup(() => @out.sync(folder)) catch e { report("can't sync a folder of old frames: {e}") }
     @remove_if_empty(folder, report)
   }
 
@@ -84,16 +87,18 @@ fn Sweep.delete_picture(self, map_name: Str, forecast: Forecast, time: Moment) -
   true
 }
 
-// A link or a file that's named like a folder of frames has none in it.
+// Returns no names for a link or a file that's named like a folder of frames, or after a signal.
 fn Sweep.list_names(self, folder: Str, report: fn(LogLine)) -> List<Text> {
   @out.list_names(folder) catch e {
-    if e.reason is not :missing | :not_folder | :link { report("can't look for old frames: {e}") }
+    if e.reason is :missing | :not_folder | :link | :canceled { return [] }
+    report("can't look for old frames: {e}")
     []
   }
 }
 
+// This works after a signal too, since a later run leaves a folder that it finds empty.
 fn Sweep.remove_if_empty(self, folder: Str, report: fn(LogLine)) {
-  _ = @out.remove_folder_if_empty(folder) catch e {
+  _ = as_cleanup(() => @out.remove_folder_if_empty(folder)) catch e {
     report("can't remove a folder of old frames: {e}")
   }
 }

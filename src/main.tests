@@ -885,10 +885,10 @@ test "whatever happens in an evening, loops are kept and the playlist is on time
 }
 
 // Stores pictures from an old forecast, for a map that isn't in the show, and returns their paths.
-fn store_hail(count: Int) -> List<Text> {
+fn store_hail(count: Int, day: Int = 1) -> List<Text> {
   List.filled_by(count, hour => {
     shown_time = samples.midnight + 1h * hour
-    path = "out/frames/hail/20200101T0000Z.txt@0@2_0/{forecasts.stamp(shown_time)}.png"
+    path = "out/frames/hail/2020010{day}T0000Z.txt@0@2_0/{forecasts.stamp(shown_time)}.png"
     write_file(path, picture("hail"))
     path
   })
@@ -947,6 +947,24 @@ test "a run that a signal stops clears nothing, even if its deadline had passed"
     process.signal(each(:int, :term, :hup))
     expect process.wait_for_exit(5s) is not none and saved_playlist()?.is_final == true
     expect process.stdout().lines().size == 2 and count_gone(hail) == 0
+  })
+}
+
+test "a signal during clearing stops it, and what had gone is counted" with scenarios {
+  gone_before = each(2, 4)
+  in_studio(() => {
+    hail = [1, 2, 3, 4].flat_map(day => store_hail(2, day))
+    scenarios.set_disk_fault(:slow(200ms))
+    process = start_command(command("--renderer good --in 0s --keep 24h"))
+    while count_gone(hail) < gone_before { wait(100ms) }
+    process.signal(:term)
+    expect process.wait_for_exit(2s) == 143 and count_gone(hail) == gone_before
+    expect process.stdout().ends_with("\ncleared {gone_before} old frames\n")
+    expect process.stderr() == ""
+
+    // No emptied folder was left behind.
+    _ = run_command(command("--renderer good --in 0s --keep 24h"))
+    expect not scenarios.main_host().edit_disk(disk => disk.is_folder("out/frames"))
   })
 }
 
