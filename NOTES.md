@@ -73,6 +73,9 @@
   map looks.
 - For `--keep`, a stored frame is a plain file at `frames/MAP/FORECAST/TIME.png`, with all three names
   as this program would write them. Its forecast's age isn't rounded to minutes.
+- A picture that the final playlist reaches through a link stays too. If the disk won't say where one of
+  the playlist's paths leads, that's logged and nothing is cleared.
+- A count of 1,000 or more is printed with commas, as a map's frames are.
 - Clearing removes a forecast's folder, a map's or `frames` itself only if it has just emptied it. One
   that was empty already stays. One that can't be read or removed is named in the log.
 - A signal that comes after the deadline but before clearing begins also means that nothing is cleared.

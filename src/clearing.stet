@@ -33,13 +33,26 @@ pub fn clear_old_frames(out: Path, final: Playlist, keep: Duration, report: fn(L
 }
 
 fn Sweep.new(out: Path, final: Playlist, keep: Duration) -> Sweep {
+  aired = list_aired(out, final)
+  Sweep { out: io.Folder.open_to_edit(out), airtime: final.airtime, keep, aired }
+}
+
+// The playlist may reach a picture through a link, as when a map is renamed and its folder is
+// linked to the old one. So this returns each picture's real path too.
+fn list_aired(out: Path, final: Playlist) -> Set<Text> {
+  real_out = "{io.real_path(out).trim_suffix("/")}/"
   var aired = Set<Text>()
   for entry in final.maps {
     animation = entry.animation else continue
-    for frame in animation.frames { aired.add(frame.file) }
+    for frame in animation.frames {
+      aired.add(frame.file)
+      path = out.inside(frame.file) else panic("a frame's path is relative to the output folder")
+      real = io.real_path(path) catch io.Error { reason: :missing, .. } { continue }
+      if real.strip_prefix(real_out) is some(relative) { aired.add(relative) }
+    }
   }
 
-  Sweep { out: io.Folder.open_to_edit(out), airtime: final.airtime, keep, aired }
+  aired
 }
 
 fn Sweep.is_old(self, forecast: Forecast) -> Bool { @airtime - forecast.issued > @keep }

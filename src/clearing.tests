@@ -100,6 +100,29 @@ test "the playlist's pictures stay, even in a rough loop, and the rest of their 
   expect Fs.files.keys().sorted() == [paths[0], paths[2], paths[3]]
 }
 
+test "a picture that the playlist reaches through a link stays" {
+  var track = Track.new(hourly("rain", 1, 1))
+  track.add_frame(forecast_at(0), 0)
+  listed = "out/{frame_store.relative_path("rain", forecast_at(0), airtime)}"
+  (map_name, forecast, depth) = each(("snow", forecast_at(0), 3), ("rain", forecast_at(6), 4))
+  real = store(map_name, forecast)
+  _ = store(map_name, forecast, 1)
+  file_details.make_symlink(
+    system.any_path("/here/{above(real, depth)}"),
+    system.any_path(above(listed, depth)),
+  )
+
+  expect clear(6h, [track]) == (1, [])
+  expect io.read(system.any_path(listed)) == picture("wet")
+}
+
+test "a picture that has gone from the playlist's folder doesn't stop the clearing" {
+  var track = Track.new(hourly("rain", 1, 1))
+  track.add_frame(forecast_at(12), 0)
+  _ = store("rain", forecast_at(0))
+  expect clear(6h, [track]) == (1, [])
+}
+
 test "what can't be deleted or read is named, and the rest still goes" {
   stuck = store("hail", forecast_at(0))
   _ = store("rain", forecast_at(0))
