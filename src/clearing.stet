@@ -4,7 +4,7 @@ import io
 import tasks
 import ./forecasts { Forecast }
 import ./frame_store
-import ./playlist { Playlist }
+import ./playlist { Entry, Playlist }
 import ./show
 
 type Sweep {
@@ -18,6 +18,30 @@ type Sweep {
 // Those that `final` lists stay, since they're about to air. What goes wrong is passed to `report`.
 // A signal stops it early.
 pub fn clear_old_frames(out: Path, final: Playlist, keep: Duration, report: fn(LogLine)) -> Int {
+  // These are its only ways to change the disk, and all of them work below the output folder.
+  claim never uses files except [
+    files.read,
+    io.Folder.open_to_edit,
+    io.Folder.sync,
+    io.Folder.remove_folder_if_empty,
+    Sweep.delete_picture,
+  ]
+
+  claim before io.Folder.open_to_edit(opened) { opened == out }
+
+  // A picture goes only if it's a map's, and the forecast that its folder is named for is too old.
+  claim before Sweep.delete_picture(_, map_name, forecast, _) {
+    show.is_map_name(map_name)
+      and forecast.is_well_formed()
+      and final.airtime.micros() - forecast.issued.micros() > keep.micros()
+  }
+
+  // Nothing that's about to air is deleted.
+  claim before io.Folder.remove(_, path, _) { not is_listed(final, path) }
+
+  // The count is of the pictures that were deleted.
+  claim result == Sweep.delete_picture.calls.count(call => call.result == true)
+
   sweep = Sweep.new(out, final, keep) catch e {
     report("can't clear old frames: {e}")
     return 0
@@ -32,6 +56,20 @@ pub fn clear_old_frames(out: Path, final: Playlist, keep: Duration, report: fn(L
   cleared
 }
 
+spec fn is_listed(final: Playlist, path: Str) -> Bool {
+  any entry in final.maps {
+    entry.animation is some(animation) and any frame in animation.frames { frame.file == path }
+  }
+}
+
+spec fn has_all_frames(paths: Set<Text>, entries: [Entry]) -> Bool {
+  every entry in entries {
+    if entry.animation is some(animation) {
+      every frame in animation.frames { paths.has(frame.file) }
+    }
+  }
+}
+
 fn Sweep.new(out: Path, final: Playlist, keep: Duration) -> Sweep {
   aired = list_aired(out, final)
   Sweep { out: io.Folder.open_to_edit(out), airtime: final.airtime, keep, aired }
@@ -40,6 +78,8 @@ fn Sweep.new(out: Path, final: Playlist, keep: Duration) -> Sweep {
 // The playlist may reach a picture through a link, as when a map is renamed and its folder is
 // linked to the old one. So this returns each picture's real path too.
 fn list_aired(out: Path, final: Playlist) -> Set<Text> {
+  claim if succeeds { has_all_frames(result, final.maps) }
+
   real_out = "{io.real_path(out).trim_suffix("/")}/"
   var aired = Set<Text>()
   for entry in final.maps {
@@ -93,6 +133,17 @@ fn Sweep.clear_forecast(self, map_name: Str, forecast: Forecast, report: fn(LogL
 
 // Returns false if the picture is on the air, or if what has its name isn't a plain file.
 fn Sweep.delete_picture(self, map_name: Str, forecast: Forecast, time: Moment) -> Bool {
+  claim never uses files except [files.read, io.Folder.remove]
+  claim before io.Folder.remove(_, removed, _) {
+    removed == frame_store.relative_path(map_name, forecast, time)
+      and not @aired.has(removed)
+      and last io.Folder.stat(_, removed) returned found
+      and found?.kind == :file
+  }
+
+  claim io.Folder.remove.calls.size <= 1
+  claim (succeeds and result) == io.Folder.remove returned _
+
   path = frame_store.relative_path(map_name, forecast, time)
   if @aired.has(path) or @out.stat(path)?.kind != :file { return false }
 

@@ -86,6 +86,11 @@ fn run(options: Options) -> u8 {
   claim before Worker.stop_renderers(_) { Worker.deliver called }
   claim before Outlet.drain(_, _) { Worker.deliver called }
 
+  // Frames are cleared only as --keep asks, and by the final playlist once that's saved.
+  claim before clearing.clear_old_frames(out, final, keep, _) {
+    out == options.out.path() and options.keep == keep and Worker.deliver returned final
+  }
+
   if not has_room_for(options.renderers) {
     needed = open_files_for(options.renderers)
     return io.report(
