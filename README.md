@@ -92,6 +92,20 @@ final playlist couldn't be saved. It's 101 if the summary was lost, as to a full
 a signal stopped ends by that signal once it has delivered. A new run on the same folder carries on
 from the frames there. Whatever it can't read among them counts as not drawn, and is named in the log.
 
+## Clearing out old frames
+
+Frames pile up in the `--out` folder unless you give `--keep`, as in `--keep 24h`. Then, once the final
+playlist is saved, the run deletes the stored frames of each forecast that's more than that old at
+airtime, going by its issue time. The summary ends with a line such as `cleared 9 old frames`.
+
+- **The pictures that the final playlist lists stay, however old they are,** so a late forecast never
+  costs you a loop. They go in a later run, once they've left the playlist.
+- It covers every map in the folder, whether or not it's in the show, and pictures that are damaged or
+  outside their map's times. Folders that this leaves empty go too.
+- Anything else in the folder stays, and links are neither followed nor deleted.
+- A picture that can't be deleted is named in the log and isn't counted. The exit code is the same.
+- A run whose work a signal stopped, or that couldn't save its final playlist, clears nothing.
+
 ## What gets drawn next
 
 1. Every map gets a usable loop, earliest first.
@@ -177,6 +191,17 @@ schedule alone, and the scripts in test/ use real renderers.
   a second try, how long later pauses last and work is put off, that a first loop sticks with its
   forecast, and the order of frames within a pass. So is that a coarser pass, or one that's in time,
   does go ahead of an earlier map's.
+
+**Clearing**
+- Proved: frames are cleared only with `--keep`, in the `--out` folder, and after the final playlist is
+  saved. A file is deleted only if it has a stored frame's path, was just seen to be a plain file, and
+  its forecast is more than `--keep` old at airtime. No path that the playlist lists is deleted. Nothing
+  else is removed but empty folders.
+- Proved: the count is the number of those deletions that succeeded.
+- Only tested: that every old frame is found, which empty folders go, that no link is followed, that a
+  picture which the playlist reaches through a link stays, what a signal does, the log and the printed
+  line.
+- Not checked: what another program does to a picture in the instant between the look and the deletion.
 
 **The deadline**
 - Proved: once the work stops, it tries to save the final playlist before it waits for any renderer
