@@ -5,6 +5,9 @@
   forecast, but rules 4 and 5 say that a usable loop stays and that the playlist's frames are complete.
   For now those win: the pictures that the final playlist lists stay, however old, and aren't counted.
   That forecast's other pictures go.
+- **Should `--keep` spare an old loop that this run couldn't read?** For now it doesn't, since the ticket
+  covers every stored picture. So if a restart fails twice to read a loop, and its forecast is too old
+  to keep, it's cleared and won't come back when the disk recovers.
 
 ## Rules that must always hold
 1. A loop never mixes frames from different forecasts, nor a forecast with its correction, whatever
