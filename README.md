@@ -133,11 +133,13 @@ schedule alone, and the scripts in test/ use real renderers.
   and each picture's name as its time. A restart counts a frame only after checking the picture in
   that frame's own place.
 - Only tested: the wording of the renderer's command line, that the playlist's relative paths lead to
-  the stored pictures, that a correction counts as newer than what it replaces, and that a file that's
-  still changing is left alone.
-- Not checked: what a picture shows. The file system's change times are trusted, so two writes within
-  one tick of its clock can look like one. If that clock is set back, or the whole folder is swapped for
-  one that was filled earlier, a correction can look older than what it replaces.
+  the stored pictures, and that a file that's still changing is left alone. So is what *newer* means in
+  the rules below: issued later, or a correction of the same issue.
+- Not checked: what a picture shows, or that it's still there once a run has stored or found it. One
+  that's deleted or damaged during the run is still listed, with no warning.
+- The file system's change times are trusted, so two writes within one tick of its clock can look like
+  one. If that clock is set back, or the whole folder is swapped for one that was filled earlier, a
+  correction can look older than what it replaces.
 
 **The playlist,** whether or not a loop was carried over
 - Proved: a loop's frames are evenly spaced by the stated step, as far both ways as the map allows.
@@ -155,7 +157,7 @@ schedule alone, and the scripts in test/ use real renderers.
 - Proved: a map's first pass is its earliest key time alone, or its first time if it has none. Each
   later pass is finer and has all the frames of those before, and the last has every frame. Without key
   times, each halves the step.
-- Proved: once a map's first frame is recorded it has a loop, whatever its key times.
+- Proved: once a map's frame at `from` is recorded, the map has a loop, whatever its key times.
 - Only tested: which steps a map with key times takes.
 
 **Keeping a usable loop**
@@ -171,45 +173,62 @@ schedule alone, and the scripts in test/ use real renderers.
   loops through a power cut or a failing disk.
 
 **The order of work**
-- Proved: a renderer that could draw a map's first usable loop gets a frame of some map's first usable
-  loop, even after one failure on that map. That leaves out a map whose first loop is all under way,
-  that this renderer is pausing on, or that it has put off after two or more failures in a row. The
-  pause after its first failure in a row on a map and forecast is over in a second.
+
+These rules are proved of the choice that's made when a free renderer asks for a frame. A map's *first
+loop* is its first usable one. After a failure, a renderer *pauses* on that map and forecast. It may
+also *put off* that map's new loop for a while, which means that it lets all other work go first.
+
+- Proved: a renderer that could draw a map's first loop works on some map's first loop, even after one
+  failure on that map. A map doesn't count if its first loop is all under way, or if this renderer is
+  pausing on it, or has put it off after two or more failures in a row.
+- Proved: the pause after a first failure in a row is over in a second.
 - Proved: no frame is assigned that's already drawn, or is being drawn and isn't overdue. No frame is
   with more than two renderers at once.
 - Proved: for a first loop, a renderer passes over a newer forecast among the newest five only if it
   has failed on that one, or more of the older loop is stored.
-- Proved: a map's next pass gives way to a later map's only if that is a first loop and it isn't or has
-  just failed, is expected to end in time and it isn't, is a new loop and it isn't, or is fewer passes
-  beyond the first usable one, or if it has been put off.
+- Proved: a later map goes ahead of an earlier one only for one of these reasons:
+  - The renderer has put the earlier map off.
+  - The later map's pass is for a first loop, and the earlier one's isn't or has just failed.
+  - The later map's pass is expected to end in time, and the earlier one's isn't.
+  - The later map's pass is for a new loop, and the earlier one's only smooths a loop.
+  - The later map is fewer passes beyond its first usable pass.
 - Proved: a map with a usable loop never goes back to an older forecast. It starts over only if the
   new loop is expected to be usable in time, or if this renderer has nothing to add to the old one. It
   passes over none of the newest five forecasts that's expected to be in time, except after a failure.
 - Proved: once a map has been timed, work is expected to end in time if the free renderer could do it
   alone, and isn't if all the renderers together couldn't.
+- Only tested: that every free renderer does ask, and that the choice is given the forecasts that have
+  arrived and the true time left.
 - Only tested: the estimate between those bounds, how frames are timed, when one is overdue, stopping
   a second try, how long later pauses last and work is put off, that a first loop sticks with its
   forecast, and the order of frames within a pass. So is that a coarser pass, or one that's in time,
   does go ahead of an earlier map's.
 
 **Clearing**
-- Proved: frames are cleared only with `--keep`, in the `--out` folder, and after the final playlist is
-  saved. A file is deleted only if it has a stored frame's path, was just seen to be a plain file, and
-  its forecast is more than `--keep` old at airtime. No path that the playlist lists is deleted. Nothing
-  else is removed but empty folders.
+- Proved: clearing happens only with `--keep`, in the `--out` folder, and after the final playlist is
+  saved.
+- Proved: it deletes a file only if that has a stored frame's path, was just seen to be a plain file, and
+  its forecast is more than `--keep` old at airtime. It deletes no path that the playlist lists, and
+  removes nothing else but empty folders.
 - Proved: the count is the number of those deletions that succeeded.
 - Only tested: that every old frame is found, which empty folders go, that no link is followed, that a
   picture which the playlist reaches through a link stays, what a signal does, the log and the printed
   line.
+- Only tested: that nothing else in a run deletes a stored frame. With or without `--keep`, every run
+  removes `.unfinished-frames`, the folder in `--out` that the renderers draw into.
 - Not checked: what another program does to a picture in the instant between the look and the deletion.
 
 **The deadline**
 - Proved: once the work stops, it tries to save the final playlist before it waits for any renderer
-  to end, or for the log to be read. While it works, it prints only through src/outlet.stet.
+  to end, or for the log to be read. While it works, it prints only through one writer. That this
+  writer doesn't wait for a reader is only tested.
 - Only tested: that it's on time with renderers that fail, hang or flood the log, with a log that
   nobody reads, with a slow disk, with a forecast folder that stops answering, and with as many
   renderers as the limit on open files allows.
-- It can still be late if the disk that holds `--out`, the log or the renderer hangs, or takes longer
+- It can be late if it's started close to airtime on a folder with many frames, since it first checks
+  every stored picture of the show's maps. That took 2 to 8 seconds for 100,000. If it's still checking 5
+  seconds after a signal, it ends without saving a playlist.
+- It can also be late if the disk that holds `--out`, the log or the renderer hangs, or takes longer
   than `--margin` to store one frame and two playlists. And if the system won't let it open standard
   error again for writing without waiting, it falls back on ordinary writes, which do wait for their
   reader.
