@@ -66,3 +66,50 @@ I saw each of these. They follow the rules as written, or fall in a gap, but the
 - **A link that leads out of the `--out` folder is refused.** Moving `frames`, or one map's folder,
   elsewhere and linking to it makes those maps `MISSING`. If `playlist.json` is such a link, the run
   exits with 3 at its deadline. Both are logged, but README.md doesn't warn of them.
+
+## 2027-01-07, at 4992ba5
+
+The code hasn't changed since the review above, so its findings stand. I tried the built program where
+that one didn't:
+- The order of work, with a brief outage, a slow first frame, a stalled frame and renderers of unequal speed.
+- What a renderer inherits, helpers that it detaches, renderers that ignore SIGTERM, and one that's found
+  by PATH or through a link.
+- Signals sent twice, a terminal that's closed or paused, SIGSTOP, and a log that's closed, full or in
+  the same file as the summary.
+- A show from a pipe, odd times and huge numbers in a show, `--out` inside `--forecasts`, and a link to
+  the forecast folder that's changed during a run.
+- 1,000 renderers on 12 maps of 289 frames, and a folder of 26,280 forecasts, which cost 0.16 s a frame.
+
+I found one bug.
+
+### Bug
+
+**4. After a one-second outage, a newer forecast is never drawn, though there's ample time.**
+- Input: one map of 289 frames with `min_frames` 19, a noon forecast, and a renderer that runs
+  `[ -e down ] && exit 1; sleep 1` and then writes its picture. Run with
+  `--renderers 8 --in 20s --margin 0s`. After 5.5 s, create `down` and rename an 18:00 forecast into the
+  folder. Remove `down` a second later. Each renderer fails once on each forecast, and never again.
+- Right: the 18:00 forecast airs. A map starts over if "the times of recent frames say that the new loop
+  can be usable by the deadline" (README.md), and a first failure costs a pause of a second (NOTES.md).
+  Frames took 1 s, so the new loop needed 3 s of the 13 s that were left.
+- Did: never tried the new forecast again. All 8 renderers spent those 13 s smoothing the noon loop,
+  without a failure. It delivered 73 frames from noon and exited with 0, in three tries out of three.
+- Without the outage, it delivers 73 frames from 18:00. It does so too if that forecast arrives a second
+  after the outage has ended, which leaves less time for it.
+
+### For the owner to decide
+
+I saw each of these. They follow the rules as written, but they could cost a broadcast.
+
+- **A slow first frame can cost the opening map its place.** Four maps needed 7 frames each, at 0.4 s a
+  frame, with time for three maps. When the run's first frame took 4 s more, as from a cold start, and
+  the run was 4 s longer, the first map ended `TOO ROUGH` and the three later ones were usable.
+- **Slow renderers add little beside a fast one,** which draws their frames again as overdue. In 40 s, one
+  that takes 0.5 s stored 78 frames, and four that take 5 s stored 28. All five together stored 85. With
+  one at 0.2 s, adding three at 2.5 s gained nothing.
+- **One failure can air the older forecast.** With two forecasts and time for one loop, the only renderer
+  failed once, at once, on the first frame. It then drew the whole loop from the forecast 6 hours older.
+- **A renderer that has recovered can sit out the rest of the run.** With `--frame-timeout 3s --in 23s`,
+  the only one hung three times. It then stood idle for the last 8 s, and the map ended `MISSING`.
+- **A mistyped `--renderer` isn't refused at the start,** as a mistyped forecast folder is. The run logs
+  each failure, and ends at its deadline with its maps `MISSING`.
