@@ -41,7 +41,7 @@ fn habit_of(program: Str, is_first: Bool, frame: Str) -> Str {
   if frame.starts_with(target) { habit } else { "good" }
 }
 
-// Takes 10 s over a frame.
+// Takes 10 s over a frame, and then fails if there's a file named outage.
 fn render(program: Str) -> u8 {
   [map, source, shown_time, out, number] = Env.args() else panic("a renderer gets five arguments")
   habit = habit_of(program, number.to_int() == 1, "{map}-{shown_time[11..13]}")
@@ -61,7 +61,7 @@ fn render(program: Str) -> u8 {
     io.read_text("{source}") catch _ { return 1 }
   }
 
-  if weather == "damaged" { return 1 }
+  if weather == "damaged" or (io.exists("outage") catch _ { false }) { return 1 }
   bytes = picture("{map} {weather} {time.parse(shown_time) else panic("it's RFC 3339")}")
   io.save(
     "{out}",
@@ -737,6 +737,37 @@ test "whatever can't be read among one map's frames is logged, and the work goes
 
     _ = run_command(command("--renderer good --in 150s"))
     expect on_air().ends_with("wind morning 7")
+  })
+}
+
+type Harm = deleted | emptied | all_deleted
+
+fn Harm.befall(self, file: Str) {
+  match self {
+    :deleted => scenarios.remove_file(file)
+    :emptied => write_file(file, "")
+    :all_deleted => scenarios.main_host().run_function(() => io.remove_tree("out/frames"))
+  }
+}
+
+test "a picture that's lost during a run is logged, leaves the playlist and is drawn again"
+    with scenarios {
+  harm = each(Harm.all)
+  in_studio(() => {
+    process = start_command(command("--renderer good --renderers 2 --in 200s"))
+    wait(90s)
+    file = stored_frames(0)[1]
+    harm.befall(file)
+    wait(3s)
+    expect process.stderr().count(file) == 1
+    expect on_air()
+      == if harm is :all_deleted {
+        "rain missing, wind missing"
+      } else {
+        "rain morning 5, wind morning 7"
+      }
+
+    expect process.wait_for_exit(200s) == 0 and on_air() == "rain morning 9, wind morning 7"
   })
 }
 
