@@ -120,6 +120,19 @@ fn frame_path(out: Path, map_name: Str, forecast: Forecast, time: Moment) -> Pat
   "{forecast_folder(out, map_name, forecast)}/{file_name(time)}"
 }
 
+// Each picture of the map's loop has been looked at, in its own place, and was whole.
+pub spec fn was_seen_whole(out: Path, track: Track) -> Bool {
+  if track.current is some(shown) {
+    every frame in 0..track.map.frame_count() {
+      if shown.grid.has(frame) {
+        check_picture(
+          frame_path(out, track.map.name, shown.forecast, track.map.time_of(frame))
+        ) returned _
+      }
+    }
+  }
+}
+
 // Returns the map's progress in earlier runs. Frames are named for their times, so they still count
 // if the map's span or step has been edited since. What can't be read counts as not drawn, and adds
 // a line to `problems`. `aired` is the map's loop in the last playlist.

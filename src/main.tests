@@ -771,6 +771,83 @@ test "a picture that's lost during a run is logged, leaves the playlist and is d
   })
 }
 
+// Returns the paths of rain's stored pictures, whole or not.
+fn rain_files() -> List<Text> {
+  paths = scenarios.main_host().edit_disk(disk => disk.files.keys())
+  paths.filter(path => path.starts_with("out/frames/rain/")).sorted()
+}
+
+// A slow model of the best loop that rain's whole pictures make, described as `on_air` would.
+fn best_whole_loop(map: WeatherMap, forecast_count: Int) -> Text {
+  contents = rain_files().filter_map(path => read_file_bytes(path))
+  var usable: Text? = none, rough = "rain missing", rough_length = 0
+  for version in 0..forecast_count {
+    for stride in [16, 8, 4, 2, 1] {
+      frames =
+        List.filled_by(map.frame_count(), frame => frame).filter(frame => frame % stride == 0)
+      if frames.all(frame => contents.has(picture("rain v{version} {map.time_of(frame)}"))) {
+        description = "rain v{version} {frames.size}"
+        if frames.size >= map.min_frames { usable = description }
+        if frames.size >= rough_length { (rough, rough_length) = (description, frames.size) }
+      }
+    }
+  }
+
+  usable else rough
+}
+
+// The number picks a picture, counting back from the newest forecast's last.
+data Loss { harm: Harm, number: u8 }
+
+fn Loss.befall(self) {
+  files = rain_files().reversed()
+  if not files.is_empty() { @harm.befall(files[Int(@number) % files.size]) }
+}
+
+type Losses = List<Loss> where it.size <= 5
+type Runs = List<FramesDrawn> where 1 <= it.size <= 3
+
+test "whichever pictures are lost, and however late, what airs is the best that the rest make" (
+  count: FrameCount,
+  wanted: MinFrames,
+  runs: Runs,
+  losses: Losses,
+  last_loss: Loss,
+  is_signaled: Bool,
+) with scenarios {
+  map = samples.hourly("rain", count, min(wanted, count))
+  in_studio(() => {
+    write_file("show.json", json.encode(Show { maps: [map] }))
+    scenarios.remove_file("in/{morning}")
+    for version, frames_drawn in runs {
+      write_file("in/20200106T1{version}00Z.grib2", "v{version}")
+      _ = run_command(command("--renderer good --margin 0s --in {10 * frames_drawn + 5}s"))
+    }
+
+    // This run draws two more frames, and then its renderer goes down.
+    deadline = Clock.now() + 45.5s
+    process = start_command(command("--renderer good --margin 0s --airtime {deadline}"))
+    wait(25s)
+    write_file("outage", "")
+    for loss in losses {
+      loss.befall()
+      wait(3s)
+      expect on_air() == best_whole_loop(map, runs.size)
+    }
+
+    wait(deadline - Clock.now() - 100ms)
+    last_loss.befall()
+    if is_signaled { process.signal(:term) }
+    exit_code = process.wait_for_exit(2s)
+    expect on_air() == best_whole_loop(map, runs.size) and saved_playlist()?.is_final == true
+
+    entry = saved_playlist()?.maps[0] else panic("it has been delivered")
+    is_usable = entry.animation is some(animation) and is_usable_for(map, animation)
+    expect process.stdout() == "{entry.summary(map)}\n"
+    expect exit_code == if is_signaled { 143 } else if is_usable { 0 } else { 1 }
+  })
+}
+
 test "a second run can't use the same folder" with scenarios {
   in_studio(() => {
     first = start_command(command("--renderer good --in 200s"))

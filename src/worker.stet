@@ -132,6 +132,9 @@ pub fn Worker.deliver(self) -> Playlist {
       and save_playlist(@setup.out, result) returned _
   }
 
+  // Every picture that it lists was seen to be whole during this call, so after the work stopped.
+  claim every track in @schedule.tracks { frame_store.was_seen_whole(@setup.out, track) }
+
   final = Playlist.of(@schedule.tracks, @setup.airtime, is_final: true)
   save_playlist(@setup.out, final)
   final
