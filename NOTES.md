@@ -15,8 +15,9 @@
 2. A loop's frames are evenly spaced in time, with or without key times.
 3. A loop's display times, holds included, add up exactly to its slot.
 4. I never lose a usable loop: it stays until a newer one is usable. Loops are judged by the show as it
-   now is.
-5. The playlist is there by airtime, whatever the renderers do, and every frame in it is complete.
+   now is, and a damaged one isn't usable.
+5. The playlist is there by airtime, whatever the renderers do, and every frame in it is complete. Every
+   picture that the final one lists was seen to be whole after the work stopped.
 6. No renderer polishes a map when it could be drawing another's first usable loop, and among equals
    the map that's shown earliest goes first. But a map that keeps failing can't crowd out the others.
 7. One failure never makes a map's first loop wait for another map's polish, beyond the pause of a
@@ -41,7 +42,8 @@
 - Meanwhile the playlist has its longest rough loop, which may be one that the map would have without
   key times. A tie goes to the newer forecast, and then to the passes through the earliest key time.
 - A loop of one frame has no step, so it's carried over wherever it is among the map's times.
-- A loop isn't remembered once it has left the playlist. If one run leaves a map out of the show, or
+- A loop that's carried over competes for the rest of that run, whenever all of its pictures are whole.
+- A later run doesn't remember a loop that has left the playlist. If one run leaves a map out of the show, or
   can't carry its loop over, undoing that edit brings the loop back only if it's one of the map's passes.
 - Drawing from the forecast of a usable loop that's carried over counts as smoothing it, even in passes
   that are coarser than that loop.
@@ -70,7 +72,11 @@
   any other forecast with the same issue time.
 - Links, folders, names that have two extensions, end in .part or .tmp or aren't UTF-8, and forecasts
   dated in the future are ignored, with one line in the log. Hidden files are ignored silently.
-- While the forecast folder doesn't answer, the work waits for it, until the deadline or a signal.
+- While the forecast folder doesn't answer, the work waits for it, until the deadline or a signal. So
+  does the look for lost pictures.
+- A picture that can't be read in two tries is lost, like one that's gone. A lost picture counts again
+  if it's back and whole before the run ends.
+- A picture that's lost from a loop that isn't on the air may not be noticed until that loop would air.
 - Finished frames are deleted only by `--keep`, which doesn't wait for a player that's still reading an
   earlier playlist. They're reused by the map's name, so use a new `--out` folder after changing how a
   map looks.

@@ -72,7 +72,7 @@ it well below the length of the run.
 
 ## What you get
 
-`playlist.json`, in the `--out` folder, is replaced whenever a loop improves, and has
+`playlist.json`, in the `--out` folder, is replaced whenever a loop changes, and has
 `"is_final": true` at the end. Each of its `maps` has a `name`, a `slot_ms` and a `status`: `usable`,
 `rough` (too few frames, or a key time is lacking) or `missing`. Unless it's missing, it has an
 `animation`:
@@ -91,6 +91,12 @@ The exit code is 0 if every map is usable, 1 if one isn't, 2 if the run couldn't
 final playlist couldn't be saved. It's 101 if the summary was lost, as to a full disk, and a run that
 a signal stopped ends by that signal once it has delivered. A new run on the same folder carries on
 from the frames there. Whatever it can't read among them counts as not drawn, and is named in the log.
+
+**If a listed picture is deleted or damaged during a run,** its path is logged and it counts as not
+drawn, so it can be drawn again. Meanwhile the map has the best loop that its whole pictures make, even
+if that's older, rough or missing. The pictures are checked before a loop is listed, every second or two
+after that, and once more when the work has stopped. So a loss at the last moment counts in the final
+playlist, the summary and the exit code.
 
 ## Clearing out old frames
 
@@ -135,8 +141,7 @@ schedule alone, and the scripts in test/ use real renderers.
 - Only tested: the wording of the renderer's command line, that the playlist's relative paths lead to
   the stored pictures, and that a file that's still changing is left alone. So is what *newer* means in
   the rules below: issued later, or a correction of the same issue.
-- Not checked: what a picture shows, or that it's still there once a run has stored or found it. One
-  that's deleted or damaged during the run is still listed, with no warning.
+- Not checked: what a picture shows.
 - The file system's change times are trusted, so two writes within one tick of its clock can look like
   one. If that clock is set back, or the whole folder is swapped for one that was filled earlier, a
   correction can look older than what it replaces.
@@ -153,6 +158,15 @@ schedule alone, and the scripts in test/ use real renderers.
 - Only tested: which frames get the odd milliseconds, the printed summary, the logged cost of key times
   and the exit code.
 
+**Lost pictures**
+- Proved: every picture that the final playlist lists passed a check, in its own place, after the work
+  stopped.
+- Proved: a frame stops counting only if its own picture has failed a check, and that changes the map's
+  loop only if the loop needs that frame.
+- Only tested: the check itself, that a loss during the work is logged and noticed within 3 seconds, and
+  that a loop is checked before an earlier playlist lists it.
+- Not checked: what happens to a picture after that last look.
+
 **Passes**
 - Proved: a map's first pass is its earliest key time alone, or its first time if it has none. Each
   later pass is finer and has all the frames of those before, and the last has every frame. Without key
@@ -162,11 +176,11 @@ schedule alone, and the scripts in test/ use real renderers.
 
 **Keeping a usable loop**
 - Proved: within a run, a usable loop gives way only to a usable one that's newer, or from the same
-  forecast and at least as smooth. No usable loop whose passes are complete is newer than the map's, or
+  forecast and at least as smooth, unless it loses a picture. No usable loop whose passes are complete is newer than the map's, or
   as new and smoother. Assigning a frame or failing one changes no loop.
 - Proved: whatever is done to a map's key times, the loop in its entry of the playlist reads back with
-  the same forecast and times. If a restart finds all of that loop's frames, the map isn't blank, and if
-  the loop is still usable, the map has a usable one that's newer, or as new and at least as smooth.
+  the same forecast and times. If a restart finds all of that loop's frames, then while they count the
+  map isn't blank, and if the loop is still usable, the map has a usable one that's newer, or as new and at least as smooth.
 - Proved: no error in reading the last playlist or a map's stored frames ends a restart.
 - Only tested: which rough loop is chosen, who wins a tie, that a restart reads the last playlist's file
   and hands each map its loop, that it finds and keeps the frames that can be read, and keeping the
@@ -233,6 +247,6 @@ also *put off* that map's new loop for a while, which means that it lets all oth
   error again for writing without waiting, it falls back on ordinary writes, which do wait for their
   reader.
 
-**Checked at run time:** the show file, that each picture begins and ends as a PNG does, both when
-it's stored and when a restart finds it, and that the frames in the last playlist are evenly spaced,
+**Checked at run time:** the show file, that each picture begins and ends as a PNG does, when it's
+stored, when a restart finds it and while it's listed, and that the frames in the last playlist are evenly spaced,
 from one forecast, and run as far as the map allows.

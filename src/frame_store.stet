@@ -123,14 +123,14 @@ fn frame_path(out: Path, map_name: Str, forecast: Forecast, time: Moment) -> Pat
 // Each picture of the map's loop has been looked at, in its own place, and was whole.
 pub spec fn was_seen_whole(out: Path, track: Track) -> Bool {
   if track.current is some(shown) {
-    every frame in 0..track.map.frame_count() {
-      if shown.grid.has(frame) {
-        check_picture(
-          frame_path(out, track.map.name, shown.forecast, track.map.time_of(frame))
-        ) returned _
-      }
+    every place in 0..loops.loop_length(track.map, shown.grid) {
+      has_passed_check(out, track.map, shown.forecast, shown.grid.frame(place))
     }
   }
+}
+
+spec fn has_passed_check(out: Path, map: WeatherMap, forecast: Forecast, frame: Int) -> Bool {
+  check_picture(frame_path(out, map.name, forecast, map.time_of(frame))) returned _
 }
 
 // Returns the map's progress in earlier runs. Frames are named for their times, so they still count
@@ -187,21 +187,82 @@ fn add_stored_frames(edit track: Track, out: Path, map: WeatherMap) -> List<LogL
       time = parse_file_name(name) else continue
       frame = map.frame_at(time) else continue
       if track.has_frame(forecast, frame) { continue }
-      picture = frame_path(out, map.name, forecast, time)
-      check_picture(picture) catch e {
-        problems.push(match e {
-          io.Error(cause) => "can't read a stored frame: {cause}"
-          BadFrame(_) => "can't read a stored frame: {picture}: it isn't a whole PNG"
-        })
-
-        continue
+      match find_fault(frame_path(out, map.name, forecast, time)) {
+        some(fault) => problems.push(fault)
+        none => track.add_frame(forecast, frame)
       }
-
-      track.add_frame(forecast, frame)
     }
   }
 
   problems
+}
+
+// Looks again at the pictures of the map's loop, and of each loop that has to take its place. One
+// that isn't whole counts as not drawn, and adds a line to `problems`.
+pub fn recheck(out: Path, edit track: Track, edit problems: List<LogLine>) {
+  claim was_seen_whole(out, track)
+  claim track.map == old track.map and loops.keeps_usable_loop(old track, track)
+
+  // A frame is lost only if its own picture has failed a check, and counts again only if it passes.
+  claim before Track.lose_frame(_, source, number) {
+    check_picture(
+      frame_path(out, old track.map.name, source, (old track.map).time_of(number))
+    ) failed _
+  }
+
+  claim before Track.add_frame(_, source, number) {
+    has_passed_check(out, old track.map, source, number)
+  }
+
+  // A disk that has failed for a while mustn't cost a loop for good.
+  map = track.map
+  for (forecast, frame) in track.lost.keys() {
+    check_picture(frame_path(out, map.name, forecast, map.time_of(frame))) catch _ { continue }
+    track.add_frame(forecast, frame)
+  }
+
+  // Taking all of a forecast's frames covers its coarser loops too, and the pass that's under way.
+  var checked = Set<Forecast>()
+  while track.current?.forecast is some(forecast) and checked.add(forecast) {
+    invariant every source in checked, number in 0..map.frame_count() {
+      if track.has_frame(source, number) { has_passed_check(out, map, source, number) }
+    }
+
+    for frame in 0..map.frame_count() {
+      invariant every source in checked, number in 0..map.frame_count() {
+        if track.has_frame(source, number) and (source != forecast or number < frame) {
+          has_passed_check(out, map, source, number)
+        }
+      }
+
+      if not track.has_frame(forecast, frame) { continue }
+      fault = find_fault(frame_path(out, map.name, forecast, map.time_of(frame))) else continue
+      problems.push(fault)
+      track.lose_frame(forecast, frame)
+    }
+  }
+}
+
+// Returns a line for the log, unless the stored picture is whole.
+fn find_fault(picture: Path) -> LogLine? {
+  claim if result is none {
+    check_picture(picture) returned _
+  } else {
+    check_picture(picture) failed _
+  }
+
+  // An error may pass, and shouldn't cost a usable loop, so it gets a second look.
+  check_picture(picture) catch _ {
+    check_picture(picture) catch e {
+      return match e {
+        io.Error(cause) => "can't read a stored frame: {cause}"
+        BadFrame(:absent) => "can't read a stored frame: {picture}: it's gone"
+        BadFrame(:not_whole) => "can't read a stored frame: {picture}: it isn't a whole PNG"
+      }
+    }
+  }
+
+  none
 }
 
 // A link isn't followed, since it could lead to another forecast's pictures.

@@ -100,3 +100,12 @@ test "forecasts with odd names and times are recovered as themselves" {
   expect recovered(map).current?.forecast == forecast
   expect Fs.files.has("out/{relative_path("rain", forecast, map.from)}")
 }
+
+test "an error that passes costs no frame when a loop is looked at again" {
+  map = hourly("rain", 1, 1)
+  keep_bytes(picture("wet"), "rain", forecast_at(6), map.from)
+  var track = recovered(map), problems = List<LogLine>()
+  Disk.read_at.answer_next(:failed(:other))
+  recheck("out", edit track, edit problems)
+  expect track.usable_loop() is not none and problems.is_empty()
+}

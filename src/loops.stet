@@ -165,7 +165,9 @@ proof fn finer_is_usable(map: WeatherMap, coarse: Grid, fine: Grid) {
 pub type Track {
   pub readonly map: WeatherMap,
   pub readonly current: Loop? = none,
-  pub readonly carried: ProofOnly<List<Loop>> = proof_only([]),  // from an earlier run
+  pub readonly carried: List<Loop> = [],  // from an earlier run
+  pub readonly lost: Set<(Forecast, Int)> = Set(),  // frames that were drawn, and no longer count
+  pub readonly damaged: ProofOnly<List<Loop>> = proof_only([]),  // each lost a frame while current
   drawn: Map<Forecast, Set<Int>> = Map(),
 }
   // Every frame of the current loop has been drawn from that loop's forecast.
@@ -188,9 +190,14 @@ pub type Track {
   }
   // Nor is one that was carried over. Even a rough one keeps the map from going blank.
   claim every aired in @carried {
-    @current is not none
-      and if is_usable(@map, aired.grid) { is_usable_and_as_good(@map, @current, aired) }
+    if is_complete(@map, @drawn, aired) { stands_in_for(@map, @current, aired) }
   }
+
+// There's a loop, and if the other is usable, it's usable and as good.
+spec fn stands_in_for(map: WeatherMap, current: Loop?, other: Loop) -> Bool {
+  current is not none
+    and if is_usable(map, other.grid) { is_usable_and_as_good(map, current, other) }
+}
 
 // There's a usable loop that's newer than the other, or as new and with at least as many frames.
 pub spec fn is_usable_and_as_good(map: WeatherMap, current: Loop?, other: Loop) -> Bool {
@@ -201,9 +208,14 @@ pub spec fn is_usable_and_as_good(map: WeatherMap, current: Loop?, other: Loop) 
         and loop_length(map, one.grid) >= loop_length(map, other.grid)))
 }
 
-// A usable loop only gives way to a usable one that's newer, or as new and at least as smooth.
+// A usable loop only gives way to a usable one that's newer, or as new and at least as smooth,
+// unless the current loop has lost a frame meanwhile.
 pub spec fn keeps_usable_loop(before: Track, after: Track) -> Bool {
-  if before.usable_loop() is some(had) { is_usable_and_as_good(after.map, after.current, had) }
+  after.damaged.size > before.damaged.size
+    or (after.damaged.size == before.damaged.size
+      and if before.usable_loop() is some(had) {
+        is_usable_and_as_good(after.map, after.current, had)
+      })
 }
 
 // The frame counts for its own forecast, and for no other.
@@ -263,32 +275,123 @@ pub fn Track.usable_loop(self) -> Loop? {
 
 pub fn Track.add_frame(edit self, forecast: Forecast, frame: Int) {
   require 0 <= frame < @map.frame_count()
-  claim @map == old @map and @carried == old @carried
+  claim @map == old @map and @carried == old @carried and @damaged == old @damaged
   claim adds_frame(old self, self, forecast, frame)
   claim keeps_usable_loop(old self, self)
 
+  @lost.swap_remove((forecast, frame))
   edit frames = @drawn.get_or_insert(forecast, Set())
   frames.add(frame)
-  grid = best_grid(@map, frames) else return
+  @current = best_with_passes(@map, @current, forecast, frames)
+  @current = best_with_carried(@map, @current, @carried, @drawn)
+}
 
-  // This is the best loop from its forecast's passes, so it wins a tie.
-  candidate = Loop { forecast, grid }
-  if @current is some(current) and is_better(@map, current, candidate) { return }
-  @current = candidate
+// Counts a frame as not drawn. If the current loop needs it, the best of the rest takes its place.
+pub fn Track.lose_frame(edit self, forecast: Forecast, frame: Int) {
+  claim @map == old @map and @carried == old @carried
+  claim every other: Forecast, number: Int {
+    @has_frame(other, number)
+      == ((old self).has_frame(other, number) and (other != forecast or number != frame))
+  }
+
+  claim if old @current is some(had) and had.forecast == forecast and had.grid.has(frame) {
+    @damaged == old @damaged + [had]
+  } else {
+    @damaged == old @damaged and @current == old @current
+  }
+
+  @lost.add((forecast, frame))
+  if edit @drawn.get(forecast) is some(frames) { frames.swap_remove(frame) }
+  shown = @current else return
+  if shown.forecast != forecast or not shown.grid.has(frame) { return }
+
+  @damaged = proof_only(@damaged + [shown])
+  var best: Loop? = none
+  for source, frames in @drawn {
+    invariant if best is some(won) {
+      is_complete(@map, @drawn, won) and if @map.key_times.is_empty() { won.grid.first == 0 }
+    }
+
+    invariant every other, had in @drawn {
+      if had.has(0) and not _rest.has(other) { best is not none }
+    }
+
+    invariant every drawn: Loop {
+      if pass_grids(@map).has(drawn.grid)
+          and is_usable(@map, drawn.grid)
+          and is_complete(@map, @drawn, drawn)
+          and not _rest.has(drawn.forecast) {
+        is_usable_and_as_good(@map, best, drawn)
+      }
+    }
+
+    best = best_with_passes(@map, best, source, frames)
+  }
+
+  @current = best_with_carried(@map, best, @carried, @drawn)
 }
 
 // Lets a loop from an earlier run compete with the passes, if all of its frames have been added.
 pub fn Track.carry_over(edit self, aired: Loop) {
-  claim @map == old @map and identical(@drawn, old @drawn)
+  claim @map == old @map and identical(@drawn, old @drawn) and @damaged == old @damaged
   claim @carried == if @has_all_frames(aired) { old @carried + [aired] } else { old @carried }
   claim keeps_usable_loop(old self, self)
 
   frames = @drawn.get(aired.forecast) else return
   if not has_loop(@map, frames, aired.grid) { return }
 
-  @carried = proof_only(@carried + [aired])
-  if @current is some(current) and not is_better(@map, aired, current) { return }
-  @current = aired
+  @carried.push(aired)
+  @current = best_with_carried(@map, @current, @carried, @drawn)
+}
+
+// Lets the best loop from this forecast's passes compete with `best`. It wins a tie.
+fn best_with_passes(map: WeatherMap, best: Loop?, forecast: Forecast, frames: Set<Int>) -> Loop? {
+  claim result == best
+    or (result is some(won)
+      and won.forecast == forecast
+      and covers(map, frames, won.grid)
+      and if map.key_times.is_empty() { won.grid.first == 0 })
+  claim if best is some(had) { stands_in_for(map, result, had) }
+  claim if frames.has(0) { result is not none }
+  claim every grid in pass_grids(map) {
+    if is_usable(map, grid) and covers(map, frames, grid) {
+      is_usable_and_as_good(map, result, Loop { forecast, grid })
+    }
+  }
+
+  candidate = Loop { forecast, grid: best_grid(map, frames) else return best }
+  if best is some(other) and is_better(map, other, candidate) { other } else { candidate }
+}
+
+// Lets each loop that was carried over compete with `best`, if it's complete. It loses a tie.
+fn best_with_carried(
+  map: WeatherMap,
+  best: Loop?,
+  carried: [Loop],
+  drawn: Map<Forecast, Set<Int>>,
+) -> Loop? {
+  claim result == best
+    or (result is some(won) and carried.has(won) and is_complete(map, drawn, won))
+  claim if best is some(had) { stands_in_for(map, result, had) }
+  claim every aired in carried {
+    if is_complete(map, drawn, aired) { stands_in_for(map, result, aired) }
+  }
+
+  var winner = best
+  for place, aired in carried {
+    invariant winner == best
+      or (winner is some(won) and carried.has(won) and is_complete(map, drawn, won))
+    invariant if best is some(had) { stands_in_for(map, winner, had) }
+    invariant every earlier in carried[..place] {
+      if is_complete(map, drawn, earlier) { stands_in_for(map, winner, earlier) }
+    }
+
+    frames = drawn.get(aired.forecast) else continue
+    if winner is some(other) and not is_better(map, aired, other) { continue }
+    if has_loop(map, frames, aired.grid) { winner = aired }
+  }
+
+  winner
 }
 
 // Until a pass is usable, a longer loop that was drawn before the map had key times is better.

@@ -299,3 +299,35 @@ test "a loop that's carried over competes as it does in the model, whenever the 
     expect track.airing() == model_winner(model_loop(count, min_frames, keys, drawn), carried)
   }
 }
+
+test "as frames are lost and drawn again, the current loop is still the model's" (
+  count: LongCount,
+  wanted: Count,
+  numbers: KeyNumbers,
+  aired: (Hour, Count, u8),
+  changes: List<(Hour, u8, Bool)>,
+) {
+  (aired_hour, stride, offset) = aired
+  first = Int(offset) % min(stride, count)
+  listed = List.filled_by(count, frame => frame).filter(frame => frame % stride == first)
+  keys = Set.of(numbers.map(number => listed[Int(number) % listed.size])).keys()
+  min_frames = min(wanted, count)
+  carried = (forecast_at(aired_hour), listed, listed.size >= min_frames)
+
+  passes = model_passes(count, []) + model_passes(count, keys)
+  var track = Track.new(keyed(hourly("rain", count, min_frames), keys)), drawn = Set<(Int, Int)>()
+  track.draw(aired_hour, listed, edit drawn)
+  track.carry_over(loop_of(aired_hour, stride, first))
+  for (hour, number, is_lost) in changes {
+    if is_lost {
+      track.lose_frame(forecast_at(hour), Int(number) % count)
+      drawn.swap_remove((hour, Int(number) % count))
+    } else {
+      track.draw(hour, passes[Int(number) % passes.size], edit drawn)
+    }
+
+    best = model_loop(count, min_frames, keys, drawn)
+    is_whole = listed.all(frame => drawn.has((aired_hour, frame)))
+    expect track.airing() == if is_whole { model_winner(best, carried) } else { best }
+  }
+}

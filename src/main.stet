@@ -8,6 +8,7 @@ import unix { Process }
 import ./clearing
 import ./forecasts
 import ./frame_store
+import ./loops { Track }
 import ./outlet { Outlet }
 import ./playlist { Playlist }
 import ./schedule { Schedule }
@@ -17,6 +18,7 @@ import ./worker { Setup, Worker }
 // Frames are stored and counted only by the functions whose claims say when they may be.
 claim never uses frame_store.keep except [Worker.keep_frame]
 claim never uses Schedule.finish except [Worker.collect]
+claim never uses Track.lose_frame except [frame_store.recheck]
 
 const all_usable: u8 = 0
 const some_unusable: u8 = 1
@@ -140,11 +142,14 @@ fn run(options: Options) -> u8 {
 
 // Returns the final playlist, or none if it couldn't be saved.
 fn deliver(rundown: Show, edit studio: Worker, edit summary: Outlet) -> Playlist? {
-  final = studio.deliver() catch e {
-    studio.log.line("weather-loops: can't save the final playlist: {e}")
-    return none
+  var problems = List<LogLine>()
+  saved: Playlist? = studio.deliver(edit problems) catch e {
+    problems.push("weather-loops: can't save the final playlist: {e}")
+    none
   }
 
+  for problem in problems { studio.log.line(problem) }
+  final = try saved
   for place, entry in final.maps { summary.write("{entry.summary(rundown.maps[place])}\n") }
   final
 }

@@ -771,6 +771,34 @@ test "a picture that's lost during a run is logged, leaves the playlist and is d
   })
 }
 
+test "a new loop that has lost a picture doesn't replace the old one, even for a moment"
+    with scenarios {
+  in_studio(() => {
+    expect run_command(command("--renderer good --in 80s")).exit_code == 0
+    write_file("in/{noon}", "noon")
+    process = start_command(command("--renderer good --in 50s"))
+    wait(15s)
+    scenarios.remove_file(rain_files().last() else panic("noon's first frame is stored"))
+    while process.wait_for_exit(100ms) is none { expect not on_air().starts_with("rain missing") }
+    expect on_air() == "rain noon 3, wind morning 4"
+    expect process.stderr().count("rain: 3 frames") == 2
+  })
+}
+
+test "loops come back with their pictures, though they can't be drawn again" with scenarios {
+  in_studio(() => {
+    expect run_command(command("--renderer good --in 80s")).exit_code == 0
+    process = start_command(command("--renderer broken --in 1m"))
+    wait(5s)
+    scenarios.main_host().run_function(() => io.rename("out/frames", "elsewhere"))
+    wait(5s)
+    expect on_air() == "rain missing, wind missing"
+    scenarios.main_host().run_function(() => io.rename("elsewhere", "out/frames"))
+    expect process.wait_for_exit(1m) == 0 and on_air() == "rain morning 3, wind morning 4"
+    expect process.stderr().count("it's gone") == 7
+  })
+}
+
 // Returns the paths of rain's stored pictures, whole or not.
 fn rain_files() -> List<Text> {
   paths = scenarios.main_host().edit_disk(disk => disk.files.keys())

@@ -49,7 +49,7 @@ pub type Schedule {
       (first.time_limit is none) != (second.time_limit is none)
     }
   }
-  // Nothing that happens to a schedule loses a usable loop.
+  // Nothing that happens to a schedule loses a usable loop, but the loss of one of its pictures.
   claim every method { keeps_usable_loops(old @tracks, @tracks) }
 
 pub spec fn is_in_show(job: Job, tracks: [Track]) -> Bool {
@@ -233,6 +233,18 @@ pub fn Schedule.finish(edit self, renderer: Size, now: MonotonicTime) {
   took = now - started
   edit average = @frame_times.get_or_insert(job.map, took)
   average = (average * 3 + took) / 4
+}
+
+// Takes in what a look at the disk has shown about a map's frames.
+pub fn Schedule.revise(edit self, map: Size, take track: Track) {
+  proved require map < @tracks.size and track.map == @tracks[map].map
+  proved require loops.keeps_usable_loop(@tracks[map], track)
+  claim identical(self, Schedule { ..old self, tracks: @tracks })
+  claim every place, before in old @tracks {
+    identical(@tracks[place], if place == map { old track } else { before })
+  }
+
+  @tracks[map] = track
 }
 
 // Records that the renderer didn't deliver its frame. The pause grows with the time that repeated

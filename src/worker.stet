@@ -1,5 +1,5 @@
-// The event loop. It keeps every renderer busy, watches for forecasts and saves the playlist, until
-// the deadline.
+// The event loop. It keeps every renderer busy, watches for forecasts and lost pictures, and saves
+// the playlist, until the deadline.
 import children
 import cli
 import error
@@ -19,6 +19,10 @@ import ./show { Show, WeatherMap }
 
 // With nothing else to wake it, the loop looks this often for forecasts and for work to retry.
 const poll_interval = 1s
+
+// The pictures on the air are looked at again at the first poll that's this long after the last
+// look.
+const recheck_interval = 1s
 
 // How long a renderer has between SIGTERM and SIGKILL.
 const grace = 1s
@@ -41,10 +45,11 @@ pub type Worker {
   watch: Watch = Watch.new(),
   forecasts: List<Forecast> = [],  // those that may be drawn from
   saved_loops: List<Loop?> = [],   // what the playlist on disk has
+  next_recheck: MonotonicTime = MonotonicTime.distant_past(),
   pub log: Outlet,
   warnings: Set<Text> = Set(),
 }
-  // Nothing that happens in a run loses a usable loop.
+  // Nothing that happens in a run loses a usable loop, but the loss of one of its pictures.
   claim every method {
     schedule.keeps_usable_loops(old @schedule.tracks, @schedule.tracks)
   }
@@ -88,6 +93,7 @@ pub fn Worker.work_until_deadline(edit self) {
 
   while @has_time() {
     @look_for_forecasts()
+    @look_for_losses()
     @start_renderers()
     @save_progress()
     @log.flush()
@@ -120,8 +126,9 @@ fn Worker.attend_to_renderers(edit self) {
   }
 }
 
-// Saves the final playlist, and returns it.
-pub fn Worker.deliver(self) -> Playlist {
+// Saves the final playlist, and returns it. Each picture that turns out to be lost adds a line to
+// `problems`.
+pub fn Worker.deliver(edit self, edit problems: List<LogLine>) -> Playlist {
   // It waits for no renderer, and no reader.
   claim never uses programs
   claim never uses network.io
@@ -134,6 +141,14 @@ pub fn Worker.deliver(self) -> Playlist {
 
   // Every picture that it lists was seen to be whole during this call, so after the work stopped.
   claim every track in @schedule.tracks { frame_store.was_seen_whole(@setup.out, track) }
+
+  for place in 0..@schedule.tracks.size {
+    invariant every done in 0..place {
+      frame_store.was_seen_whole(@setup.out, @schedule.tracks[done])
+    }
+
+    @recheck(place, edit problems)
+  }
 
   final = Playlist.of(@schedule.tracks, @setup.airtime, is_final: true)
   save_playlist(@setup.out, final)
@@ -174,6 +189,30 @@ fn Worker.look_for_forecasts(edit self) {
   }
 
   @forecasts = settled
+}
+
+// Checks each loop before the playlist lists it, and from time to time afterward.
+fn Worker.look_for_losses(edit self) {
+  is_due = Clock.monotonic() >= @next_recheck
+  var problems = List<LogLine>()
+  for place in 0..@schedule.tracks.size {
+    if not @is_saved(place) or (is_due and @has_time()) { @recheck(place, edit problems) }
+  }
+
+  for problem in problems { @log.line(problem) }
+  if is_due { @next_recheck = Clock.monotonic() + recheck_interval }
+}
+
+fn Worker.is_saved(self, place: Size) -> Bool {
+  @saved_loops.get(place) == some(@schedule.tracks[place].current)
+}
+
+fn Worker.recheck(edit self, place: Size, edit problems: List<LogLine>) {
+  var track = @schedule.tracks[place]
+
+  // After a signal the pictures would otherwise seem unreadable.
+  tasks.uncanceled(forever, () => frame_store.recheck(@setup.out, edit track, edit problems))
+  @schedule.revise(place, track)
 }
 
 fn Worker.start_renderers(edit self) {
@@ -310,7 +349,7 @@ fn Worker.report_failure(edit self, renderer: Size, job: Job, reason: LogLine) {
   }
 }
 
-// Saves the playlist whenever a loop has improved, so that there's one to air even if this program
+// Saves the playlist whenever a loop has changed, so that there's one to air even if this program
 // is killed.
 fn Worker.save_progress(edit self) {
   claim before save_playlist(_, saved) {
@@ -323,7 +362,7 @@ fn Worker.save_progress(edit self) {
   draft = Playlist.of(@schedule.tracks, @setup.airtime, is_final: false)
   save_playlist(@setup.out, draft) catch e { return @warn_once("can't save the playlist yet: {e}") }
   for place, entry in draft.maps {
-    if entry.status is :usable and @saved_loops.get(place) != some(current_loops[place]) {
+    if entry.status is :usable and not @is_saved(place) {
       @log.line("{system.unquoted_line(entry.summary(@schedule.tracks[place].map))}")
     }
   }
