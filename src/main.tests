@@ -876,6 +876,25 @@ test "whichever pictures are lost, and however late, what airs is the best that 
   })
 }
 
+test "an old forecast's frames don't delay a restart, however slow they are to read"
+    with scenarios {
+  is_signaled = each(false, true)
+  in_studio(() => {
+    expect run_command(command("--renderer good --in 80s")).exit_code == 0
+    old_folder = stored_frames(0)[0].cut_last('/').0
+    write_file("in/{noon}", "noon")
+    expect run_command(command("--renderer good --in 80s")).exit_code == 0
+    scenarios.remove_file("out/playlist.json")
+
+    scenarios.set_disk_fault(:stalled(old_folder), optional: true)
+    process = start_command(command("--renderer good --in {if is_signaled { "1h" } else { "6s" }}"))
+    wait(500ms)
+    if is_signaled { process.signal(:term) }
+    _ = process.wait_for_exit(2s)
+    expect on_air() == "rain noon 3, wind noon 4" and saved_playlist()?.is_final == true
+  })
+}
+
 test "a second run can't use the same folder" with scenarios {
   in_studio(() => {
     first = start_command(command("--renderer good --in 200s"))
