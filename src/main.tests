@@ -805,20 +805,26 @@ fn rain_files() -> List<Text> {
   paths.filter(path => path.starts_with("out/frames/rain/")).sorted()
 }
 
+// Returns the length of the longest loop that has only such frames, or 0 if there's none.
+fn longest_loop(map: WeatherMap, is_there: fn(Int) -> Bool) -> Int {
+  for stride in [1, 2, 4, 8, 16] {
+    frames = List.filled_by(map.frame_count(), frame => frame).filter(frame => frame % stride == 0)
+    if frames.all(frame => is_there(frame)) { return frames.size }
+  }
+
+  0
+}
+
 // A slow model of the best loop that rain's whole pictures make, described as `on_air` would.
 fn best_whole_loop(map: WeatherMap, forecast_count: Int) -> Text {
   contents = rain_files().filter_map(path => read_file_bytes(path))
-  var usable: Text? = none, rough = "rain missing", rough_length = 0
+  var usable: Text? = none, rough = "rain missing", rough_length = 1
   for version in 0..forecast_count {
-    for stride in [16, 8, 4, 2, 1] {
-      frames =
-        List.filled_by(map.frame_count(), frame => frame).filter(frame => frame % stride == 0)
-      if frames.all(frame => contents.has(picture("rain v{version} {map.time_of(frame)}"))) {
-        description = "rain v{version} {frames.size}"
-        if frames.size >= map.min_frames { usable = description }
-        if frames.size >= rough_length { (rough, rough_length) = (description, frames.size) }
-      }
-    }
+    length =
+      longest_loop(map, frame => contents.has(picture("rain v{version} {map.time_of(frame)}")))
+    description = "rain v{version} {length}"
+    if length >= map.min_frames { usable = description }
+    if length >= rough_length { (rough, rough_length) = (description, length) }
   }
 
   usable else rough
@@ -892,6 +898,53 @@ test "an old forecast's frames don't delay a restart, however slow they are to r
     if is_signaled { process.signal(:term) }
     _ = process.wait_for_exit(2s)
     expect on_air() == "rain noon 3, wind noon 4" and saved_playlist()?.is_final == true
+  })
+}
+
+// One forecast's stored frames. The numbers pick those that are absent, and those that are damaged.
+data Stored { absent: KeyNumbers, damaged: KeyNumbers }
+
+type StoredForecasts = List<Stored> where 2 <= it.size <= 6
+
+fn picks(numbers: [u8], map: WeatherMap, frame: Int) -> Bool {
+  numbers.any(number => Int(number) % map.frame_count() == frame)
+}
+
+test "a restart airs the best stored loop, and waits for nothing that couldn't affect it" (
+  count: FrameCount,
+  wanted: FrameCount,
+  archive: StoredForecasts,
+  slow_number: u8,
+) with scenarios {
+  map = samples.hourly("rain", count, min(wanted, count))
+  in_studio(() => {
+    write_file("show.json", json.encode(Show { maps: [map] }))
+    var needless = List<Text>(), longest_newer = 0
+    for version, stored in reverse archive {
+      folder = "out/frames/rain/20200106T1{version}00Z.grib2@0@2_0"
+      if longest_newer >= map.min_frames { needless.push(folder) }
+
+      // The pictures don't matter either if they'd be no use even if all of them were whole.
+      is_of_use = longest_loop(map, frame => not picks(stored.absent, map, frame)) > longest_newer
+      for frame in 0..count {
+        if picks(stored.absent, map, frame) { continue }
+        path = "{folder}/{forecasts.stamp(map.time_of(frame))}.png"
+        whole = picture("rain v{version} {map.time_of(frame)}")
+        write_file(path, if picks(stored.damaged, map, frame) { whole[1..] } else { whole[..] })
+        if not is_of_use { needless.push(path) }
+      }
+
+      length = longest_loop(map, frame => not picks(stored.absent + stored.damaged, map, frame))
+      longest_newer = max(longest_newer, length)
+    }
+
+    expected = best_whole_loop(map, archive.size)
+    if not needless.is_empty() {
+      scenarios.set_disk_fault(:stalled(needless[Int(slow_number) % needless.size]), optional: true)
+    }
+
+    _ = start_command(command("--renderer good --in 6s")).wait_for_exit(2s)
+    expect on_air() == expected and saved_playlist()?.is_final == true
   })
 }
 
