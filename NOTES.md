@@ -32,6 +32,7 @@
 13. Clearing deletes only stored frames and their emptied folders, and nothing outside the output folder.
 14. No frame is cleared if its forecast is young enough to keep.
 15. The printed count is the number of pictures that were deleted.
+16. Old forecasts' frames never make the playlist late when every map has a newer usable loop.
 
 ## Other rules that a user would notice
 - A fresh, usable loop beats a stale, smooth one, so a late forecast can turn a smooth loop into a
@@ -92,6 +93,8 @@
 - A restart draws a stored picture again if it isn't a whole PNG, or can't be read in two tries. A loop
   that needs it is no longer usable meanwhile, and isn't carried over. It doesn't mend or move a folder
   that it can't use, so frames that belong there fail until someone does.
+- Frames that a restart had no need to read are read later in the run, if the map has to fall back on
+  them or may be drawn from their forecast.
 - If a restart can't sync a loop that it finds, it logs that, and the loop still airs.
 - A forecast that was issued after airtime, as on a rerun for a past show, has a negative age.
 - Only one run at a time may use an `--out` folder, with at most 1,000 renderers.

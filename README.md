@@ -90,7 +90,8 @@ It ends with any key times that the loop lacks, as in `, lacks 2027-01-06T03:00:
 The exit code is 0 if every map is usable, 1 if one isn't, 2 if the run couldn't start and 3 if the
 final playlist couldn't be saved. It's 101 if the summary was lost, as to a full disk, and a run that
 a signal stopped ends by that signal once it has delivered. A new run on the same folder carries on
-from the frames there. Whatever it can't read among them counts as not drawn, and is named in the log.
+from the frames there, and reads only those that could affect what airs. Whatever it can't read among
+them counts as not drawn, and is named in the log.
 
 **If a listed picture is deleted or damaged during a run,** its path is logged and it counts as not
 drawn, so it can be drawn again. Meanwhile the map has the best loop that its whole pictures make, even
@@ -239,9 +240,15 @@ also *put off* that map's new loop for a while, which means that it lets all oth
 - Only tested: that it's on time with renderers that fail, hang or flood the log, with a log that
   nobody reads, with a slow disk, with a forecast folder that stops answering, and with as many
   renderers as the limit on open files allows.
-- It can be late if it's started close to airtime on a folder with many frames, since it first checks
-  every stored picture of the show's maps. That took 2 to 8 seconds for 100,000. If it's still checking 5
-  seconds after a signal, it ends without saving a playlist.
+- Proved: in looking for stored frames, it doesn't open a forecast's folder while the map has a usable
+  loop from a newer one.
+- Only tested: that it checks a forecast's pictures only if they could give the map a better loop, or it
+  may draw from that forecast, and that what airs is the same as if it had checked them all.
+- It can be late if checking the pictures takes longer than `--margin`. It checks those that air as it
+  starts, and again once the work stops. For a dozen maps of 289 frames that took under half a second in
+  all. A map with no usable loop adds the time to list each of its forecasts' folders, and damaged
+  pictures can make it check one forecast after another, at 2 to 8 seconds for 100,000 pictures. If it's
+  still checking 5 seconds after a signal, it ends without saving the final playlist.
 - It can also be late if the disk that holds `--out`, the log or the renderer hangs, or takes longer
   than `--margin` to store one frame and two playlists. And if the system won't let it open standard
   error again for writing without waiting, it falls back on ordinary writes, which do wait for their

@@ -133,73 +133,159 @@ spec fn has_passed_check(out: Path, map: WeatherMap, forecast: Forecast, frame: 
   check_picture(frame_path(out, map.name, forecast, map.time_of(frame))) returned _
 }
 
-// Returns the map's progress in earlier runs. Frames are named for their times, so they still count
-// if the map's span or step has been edited since. What can't be read counts as not drawn, and adds
-// a line to `problems`. `aired` is the map's loop in the last playlist.
-pub fn recover(out: Path, map: WeatherMap, aired: Loop?, edit problems: List<LogLine>) -> Track {
+// What earlier runs stored for one map, and this run hasn't yet had a reason to read. Reading all
+// of it could take until after airtime.
+pub type Archive {
+  unread: Set<Forecast>,
+  aired: Loop?,  // the map's loop in the last playlist
+}
+
+// Returns the map's best loop from earlier runs, and the rest of what they stored. Frames are named
+// for their times, so they still count if the map's span or step has been edited since. What can't
+// be read counts as not drawn, and adds a line to `problems`.
+pub fn recover(
+  out: Path,
+  map: WeatherMap,
+  aired: Loop?,
+  edit problems: List<LogLine>,
+) -> (Track, Archive) {
   // Nothing that's wrong with the stored frames stops a run.
   claim succeeds
+  claim carries_over(result.0, aired)
 
-  // A frame counts only if there's a whole picture in the place where `keep` would have put it.
-  claim before Track.add_frame(_, source, number) {
-    check_picture(frame_path(out, map.name, source, map.time_of(number))) returned _
+  folders = list_stored(() => io.list_names("{out}/frames/{map.name}"), edit problems) else []
+  var archive = Archive {
+    unread: Set.of(folders.filter_map(name => parse_folder_name(name))),
+    aired,
   }
-
-  // The last playlist's loop is carried over if all of its frames count, and no other loop is.
-  claim every carried in result.carried { aired == carried }
-  claim if aired is some(last) and result.has_all_frames(last) { result.carried.has(last) }
 
   var track = Track.new(map)
+  archive.find_best_loop(out, edit track, edit problems)
+  (track, archive)
+}
 
-  // An error may pass, and shouldn't cost a usable loop, so what can't be read gets a second look.
-  if not add_stored_frames(edit track, out, map).is_empty() {
-    problems.append(add_stored_frames(edit track, out, map))
+// The last playlist's loop is carried over if all of its frames count, and no other loop is.
+spec fn carries_over(track: Track, aired: Loop?) -> Bool {
+  (every carried in track.carried { aired == carried })
+    and if aired is some(last) and track.has_all_frames(last) { track.carried.has(last) }
+}
+
+// Reads each forecast, from the newest back, whose pictures would give the map a better loop if
+// they were whole.
+fn Archive.find_best_loop(edit self, out: Path, edit track: Track, edit problems: List<LogLine>) {
+  claim if carries_over(old track, @aired) { carries_over(track, @aired) }
+
+  for forecast in reverse @unread.keys().sorted() {
+    invariant if carries_over(old track, @aired) { carries_over(track, @aired) }
+
+    if track.has_newer_loop(forecast) { return }
+    frames = @list_frames(out, track, forecast, edit problems)
+    if track.would_gain(forecast, frames, @aired) {
+      @add_frames(out, edit track, forecast, frames, edit problems)
+    }
+  }
+}
+
+// Returns whether the map might be drawn from this forecast, and has frames of it that are unread.
+pub fn Archive.is_wanted(self, track: Track, forecast: Forecast) -> Bool {
+  @unread.has(forecast) and not track.has_newer_loop(forecast)
+}
+
+// Reads a forecast's frames, so that they aren't drawn again.
+pub fn Archive.read(
+  edit self,
+  out: Path,
+  edit track: Track,
+  forecast: Forecast,
+  edit problems: List<LogLine>,
+) {
+  proved require @is_wanted(track, forecast)
+
+  frames = @list_frames(out, track, forecast, edit problems)
+  @add_frames(out, edit track, forecast, frames, edit problems)
+}
+
+// Returns the map's frames that have a name in the forecast's folder.
+fn Archive.list_frames(
+  edit self,
+  out: Path,
+  track: Track,
+  forecast: Forecast,
+  edit problems: List<LogLine>,
+) -> Set<Int> {
+  // A forecast's folder isn't even opened while the map has a newer usable loop.
+  proved require not track.has_newer_loop(forecast)
+
+  folder = forecast_folder(out, track.map.name, forecast)
+  names = list_stored(() => list_pictures(folder), edit problems) else {
+    @unread.swap_remove(forecast)
+    return Set()
   }
 
-  if aired is some(last) { track.carry_over(last) }
+  Set.of(names.filter_map(name => track.map.frame_at(try parse_file_name(name))))
+}
+
+fn Archive.add_frames(
+  edit self,
+  out: Path,
+  edit track: Track,
+  forecast: Forecast,
+  frames: Set<Int>,
+  edit problems: List<LogLine>,
+) {
+  // A frame counts only if there's a whole picture in the place where `keep` would have put it.
+  claim before Track.add_frame(_, source, number) {
+    has_passed_check(out, old track.map, source, number)
+  }
+
+  claim track.map == old track.map and loops.keeps_usable_loop(old track, track)
+  claim if carries_over(old track, @aired) { carries_over(track, @aired) }
+
+  @unread.swap_remove(forecast)
+  map = track.map
+  for frame in frames {
+    invariant loops.keeps_usable_loop(old track, track)
+    invariant every other: Loop {
+      if other.forecast != forecast {
+        track.has_all_frames(other) == (old track).has_all_frames(other)
+      }
+    }
+
+    match find_fault(frame_path(out, map.name, forecast, map.time_of(frame))) {
+      some(fault) => problems.push(fault)
+      none => track.add_frame(forecast, frame)
+    }
+  }
+
+  if @aired is some(last) and last.forecast == forecast { track.carry_over(last) }
 
   // The last run may have stopped between moving a frame and syncing its folder.
-  if track.current is some(shown) {
-    io.sync(forecast_folder(out, map.name, shown.forecast)) catch e {
+  if track.current?.forecast == forecast {
+    io.sync(forecast_folder(out, map.name, forecast)) catch e {
       problems.push("can't sync stored frames: {e}")
     }
   }
-
-  track
 }
 
-// Returns a line for each picture or folder that can't be read.
-fn add_stored_frames(edit track: Track, out: Path, map: WeatherMap) -> List<LogLine> {
-  map_folder: Path = "{out}/frames/{map.name}"
-  folders = io.list_names(map_folder) catch e {
-    return if e.reason is :missing { [] } else { ["can't read stored frames: {e}"] }
-  }
-
-  var problems = List<LogLine>()
-  for folder in folders {
-    forecast = parse_folder_name(folder) else continue
-    names = list_pictures("{map_folder}/{folder}") catch e {
+// Returns a folder's names. If it's there but can't be read, it returns none, and adds a line to
+// `problems`.
+fn list_stored(
+  list: fn() -> List<Text> fails io.Error,
+  edit problems: List<LogLine>,
+) -> List<Text>? {
+  // An error may pass, and shouldn't cost a usable loop, so it gets a second look.
+  list() catch _ {
+    list() catch e {
+      if e.reason is :missing { return [] }
       problems.push("can't read stored frames: {e}")
-      continue
-    }
-
-    for name in names {
-      time = parse_file_name(name) else continue
-      frame = map.frame_at(time) else continue
-      if track.has_frame(forecast, frame) { continue }
-      match find_fault(frame_path(out, map.name, forecast, time)) {
-        some(fault) => problems.push(fault)
-        none => track.add_frame(forecast, frame)
-      }
+      return none
     }
   }
-
-  problems
 }
 
 // Looks again at the pictures of the map's loop, and of each loop that has to take its place. One
 // that isn't whole counts as not drawn, and adds a line to `problems`.
-pub fn recheck(out: Path, edit track: Track, edit problems: List<LogLine>) {
+pub fn recheck(out: Path, edit track: Track, edit archive: Archive, edit problems: List<LogLine>) {
   claim was_seen_whole(out, track)
   claim track.map == old track.map and loops.keeps_usable_loop(old track, track)
 
@@ -228,6 +314,7 @@ pub fn recheck(out: Path, edit track: Track, edit problems: List<LogLine>) {
       if track.has_frame(source, number) { has_passed_check(out, map, source, number) }
     }
 
+    shown = track.current
     for frame in 0..map.frame_count() {
       invariant every source in checked, number in 0..map.frame_count() {
         if track.has_frame(source, number) and (source != forecast or number < frame) {
@@ -240,6 +327,8 @@ pub fn recheck(out: Path, edit track: Track, edit problems: List<LogLine>) {
       problems.push(fault)
       track.lose_frame(forecast, frame)
     }
+
+    if track.current != shown { archive.find_best_loop(out, edit track, edit problems) }
   }
 }
 
@@ -267,7 +356,8 @@ fn find_fault(picture: Path) -> LogLine? {
 
 // A link isn't followed, since it could lead to another forecast's pictures.
 fn list_pictures(folder: Path) -> List<Text> {
-  if io.stat_no_follow(folder)?.kind != :folder { fail io.error(folder, :not_folder) }
+  stat = io.stat_no_follow(folder) else fail io.error(folder, :missing)
+  if stat.kind is not :folder { fail io.error(folder, :not_folder) }
   io.list_names(folder)
 }
 

@@ -12,7 +12,7 @@ fn keep_bytes(bytes: [u8], map_name: Str, forecast: Forecast, time: Moment) {
 
 fn recovered(map: WeatherMap) -> Track {
   var problems = List<LogLine>()
-  recover("out", map, none, edit problems)
+  recover("out", map, none, edit problems).0
 }
 
 test "a frame is kept where the playlist says it is" {
@@ -46,8 +46,10 @@ test "frames are recovered by their forecast and time, and strays are left out" 
   keep_bytes(picture("calm"), "wind", forecast_at(6), map.from + 1h)
   for stray in ["notes.txt", "copy/20270106T1900Z.png"] { Fs.files["out/frames/rain/{stray}"] = [] }
 
-  track = recovered(map)
+  var problems = List<LogLine>()
+  var (track, archive) = recover("out", map, none, edit problems)
   expect track.current == loop_of(6, 2)
+  archive.read("out", edit track, forecast_at(12), edit problems)
   expect track.has_frame(forecast_at(12), 1)
 }
 
@@ -83,7 +85,8 @@ test "an error that passes costs no frame" {
   }
 
   var problems = List<LogLine>()
-  expect recover("out", map, none, edit problems).usable_loop() is not none and problems.is_empty()
+  expect recover("out", map, none, edit problems).0.usable_loop() is not none
+    and problems.is_empty()
 }
 
 test "forecasts with odd names and times are recovered as themselves" {
@@ -104,8 +107,9 @@ test "forecasts with odd names and times are recovered as themselves" {
 test "an error that passes costs no frame when a loop is looked at again" {
   map = hourly("rain", 1, 1)
   keep_bytes(picture("wet"), "rain", forecast_at(6), map.from)
-  var track = recovered(map), problems = List<LogLine>()
+  var problems = List<LogLine>()
+  var (track, archive) = recover("out", map, none, edit problems)
   Disk.read_at.answer_next(:failed(:other))
-  recheck("out", edit track, edit problems)
+  recheck("out", edit track, edit archive, edit problems)
   expect track.usable_loop() is not none and problems.is_empty()
 }

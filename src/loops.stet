@@ -273,6 +273,19 @@ pub fn Track.usable_loop(self) -> Loop? {
   if @current is some(current) and is_usable(@map, current.grid) { current } else { none }
 }
 
+// Nothing from such a forecast could air.
+pub fn Track.has_newer_loop(self, forecast: Forecast) -> Bool {
+  @usable_loop() is some(shown) and shown.forecast > forecast
+}
+
+// Returns whether these frames would make a better loop than the current one, either as passes or
+// by carrying over `aired`.
+pub fn Track.would_gain(self, forecast: Forecast, frames: Set<Int>, aired: Loop?) -> Bool {
+  best = best_with_passes(@map, @current, forecast, frames)
+  last = aired else return best != @current
+  best_with_carried(@map, best, [last], Map.of_pairs([(forecast, frames)])) != @current
+}
+
 pub fn Track.add_frame(edit self, forecast: Forecast, frame: Int) {
   require 0 <= frame < @map.frame_count()
   claim @map == old @map and @carried == old @carried and @damaged == old @damaged

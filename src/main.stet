@@ -18,6 +18,13 @@ import ./worker { Setup, Worker }
 // Frames are stored and counted only by the functions whose claims say when they may be.
 claim never uses frame_store.keep except [Worker.keep_frame]
 claim never uses Schedule.finish except [Worker.collect]
+
+claim never uses Track.add_frame except [
+  Schedule.finish,
+  frame_store.Archive.add_frames,
+  frame_store.recheck,
+]
+
 claim never uses Track.lose_frame except [frame_store.recheck]
 
 const all_usable: u8 = 0

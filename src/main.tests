@@ -901,6 +901,38 @@ test "an old forecast's frames don't delay a restart, however slow they are to r
   })
 }
 
+test "a restart draws only the rest of a new loop, even if what's stored makes no loop yet"
+    with scenarios {
+  in_studio(() => {
+    expect run_command(command("--renderer good --in 80s")).exit_code == 0
+    write_file("in/{noon}", "noon")
+    _ = start_command(command("--renderer good --in 10m"))
+    wait(25s)
+    scenarios.power_loss()
+    scenarios.remove_file(rain_files().reversed()[1])
+
+    expect run_command(command("--renderer good --in 30s")).exit_code == 0
+    expect on_air() == "rain noon 3, wind morning 4"
+  })
+}
+
+test "the last playlist's loop is there to fall back on, though a newer one aired at first"
+    with scenarios {
+  in_studio(() => {
+    draw_and_remove_key_times()
+    last = read_file("out/playlist.json") else panic("the run saved it")
+    write_file("in/{noon}", "noon")
+    expect run_command(command("--renderer good --in 40s")).exit_code == 0
+    write_file("out/playlist.json", last)
+
+    process = start_command(command("--renderer broken --in 1m"))
+    wait(5s)
+    expect on_air() == "rain noon 3, wind morning 4"
+    scenarios.remove_file(stored_frames(0)[1])
+    expect process.wait_for_exit(1m) == 0 and on_air() == "rain morning 4, wind morning 4"
+  })
+}
+
 // One forecast's stored frames. The numbers pick those that are absent, and those that are damaged.
 data Stored { absent: KeyNumbers, damaged: KeyNumbers }
 
@@ -922,6 +954,7 @@ test "a restart airs the best stored loop, and waits for nothing that couldn't a
     var needless = List<Text>(), longest_newer = 0
     for version, stored in reverse archive {
       folder = "out/frames/rain/20200106T1{version}00Z.grib2@0@2_0"
+      write_file("{folder}/notes.txt", "so that the folder is there even with no frames")
       if longest_newer >= map.min_frames { needless.push(folder) }
 
       // The pictures don't matter either if they'd be no use even if all of them were whole.

@@ -14,7 +14,10 @@ pub data Job { map: Size, forecast: Forecast, frame: Int }
 // A free renderer's request for work, with the forecasts that there are to draw from, oldest first.
 pub data Request { renderer: Size, forecasts: [Forecast], now: MonotonicTime, time_left: Duration }
 
-fn Request.recent(self) -> [Forecast] { @forecasts.last_items(forecasts_to_try) }
+fn Request.recent(self) -> [Forecast] { recent(@forecasts) }
+
+// Returns the forecasts that a map may start on, out of all that there are, oldest first.
+pub fn recent(all: [Forecast]) -> [Forecast] { all.last_items(forecasts_to_try) }
 
 data Drawing {
   job: Job,

@@ -10,7 +10,7 @@ import system
 import tasks
 import zone
 import ./forecasts { Forecast, Watch }
-import ./frame_store
+import ./frame_store { Archive }
 import ./loops { Loop }
 import ./outlet { Outlet }
 import ./playlist { Playlist }
@@ -40,6 +40,7 @@ pub data Setup {
 pub type Worker {
   setup: Setup,
   schedule: Schedule,
+  archives: List<Archive>,                 // by map
   processes: children.Children<Size>,      // by renderer
   scratch_files: Map<Size, Path> = Map(),  // by renderer
   watch: Watch = Watch.new(),
@@ -64,14 +65,15 @@ pub fn Worker.new(rundown: Show, setup: Setup) -> Worker {
 
   // After a signal the frames would otherwise seem unreadable, and the playlist would lose them.
   var problems = List<LogLine>()
-  tracks = tasks.uncanceled(forever, () => {
+  recovered = tasks.uncanceled(forever, () => {
     last = recover_playlist(setup.out, edit problems)
     rundown.maps.map(map => frame_store.recover(setup.out, map, last?.loop_for(map), edit problems))
   })
 
   for problem in problems { log.line(problem) }
   Worker {
-    schedule: Schedule.new(tracks, setup.renderer_count),
+    schedule: Schedule.new(recovered.map(((track, _)) => track), setup.renderer_count),
+    archives: recovered.map(((_, archive)) => archive),
     processes: children.Children<Size>.new(max_queued_bytes: 0),
     log,
     setup,
@@ -94,6 +96,7 @@ pub fn Worker.work_until_deadline(edit self) {
   while @has_time() {
     @look_for_forecasts()
     @look_for_losses()
+    @look_for_stored_frames()
     @start_renderers()
     @save_progress()
     @log.flush()
@@ -211,8 +214,30 @@ fn Worker.recheck(edit self, place: Size, edit problems: List<LogLine>) {
   var track = @schedule.tracks[place]
 
   // After a signal the pictures would otherwise seem unreadable.
-  tasks.uncanceled(forever, () => frame_store.recheck(@setup.out, edit track, edit problems))
+  tasks.uncanceled(
+    forever,
+    () => frame_store.recheck(@setup.out, edit track, edit @archives[place], edit problems),
+  )
   @schedule.revise(place, track)
+}
+
+// Finds what earlier runs drew from the forecasts that a map may now be drawn from.
+fn Worker.look_for_stored_frames(edit self) {
+  for place in 0..@archives.size {
+    for forecast in schedule.recent(@forecasts) {
+      if not (@archives[place].is_wanted(@schedule.tracks[place], forecast) and @has_time()) {
+        continue
+      }
+
+      var track = @schedule.tracks[place], problems = List<LogLine>()
+      tasks.uncanceled(
+        forever,
+        () => @archives[place].read(@setup.out, edit track, forecast, edit problems),
+      )
+      @schedule.revise(place, track)
+      for problem in problems { @log.line(problem) }
+    }
+  }
 }
 
 fn Worker.start_renderers(edit self) {

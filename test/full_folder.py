@@ -57,3 +57,22 @@ with start("10m") as worker:
     worker.terminate()
     assert worker.wait(10) == -15
 assert on_air() == (True, [(FORECASTS[0], 289)] * 12)
+
+# While it runs, every map loses the first picture of its loop, and falls back on the forecast before.
+with start("10m") as worker:
+    try:
+        while on_air()[0]:
+            time.sleep(0.1)
+        for number in range(12):
+            (folder(number, 0) / NAMES[0]).unlink()
+        time.sleep(3)
+        assert on_air() == (False, [(FORECASTS[1], 289)] * 12)
+    finally:
+        worker.terminate()
+
+# With the maps three days longer, no stored loop is usable, and each has one frame at most.
+write_show("2020-01-11T18:00:00Z")
+with start("6s") as worker:
+    assert worker.wait(6) == 1
+assert on_air() == (True, [(FORECASTS[1], 1)] * 12)
+assert FORECASTS[30] not in Path("log").read_text()
