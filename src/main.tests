@@ -558,6 +558,22 @@ test "a faulty renderer doesn't lead a good one to an older forecast" with scena
   })
 }
 
+test "a forecast that arrives during a brief outage airs, if the renderers together have time"
+    with scenarios {
+  in_studio(() => {
+    write_file("show.json", json.encode(Show { maps: [samples.hourly("rain", 289, 19)] }))
+    process = start_command(command("--renderer good --renderers 8 --in 170s --margin 0s"))
+    wait(35s)
+    write_file("in/{noon}", "noon")
+    wait(10s)
+    write_file("outage", "")
+    wait(10s)
+    scenarios.remove_file("outage")
+    expect process.wait_for_exit(2m) == 0 and on_air().starts_with("rain noon")
+    expect process.stderr().count("didn't draw") == 8
+  })
+}
+
 test "a map that can't be drawn from any forecast doesn't keep the next off the air"
     with scenarios {
   habit = each("fails-after-10", "stuck")
