@@ -574,6 +574,17 @@ test "a forecast that arrives during a brief outage airs, if the renderers toget
   })
 }
 
+test "a forecast that always fails doesn't stop many renderers from smoothing the old loop"
+    with scenarios {
+  in_studio(() => {
+    write_file("show.json", json.encode(Show { maps: [samples.hourly("rain", 289, 19)] }))
+    process = start_command(command("--renderer good --renderers 8 --in 170s --margin 0s"))
+    wait(35s)
+    write_file("in/{noon}", "damaged")
+    expect process.wait_for_exit(3m) == 0 and on_air() == "rain morning 73"
+  })
+}
+
 test "a map that can't be drawn from any forecast doesn't keep the next off the air"
     with scenarios {
   habit = each("fails-after-10", "stuck")

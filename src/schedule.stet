@@ -433,6 +433,17 @@ fn Schedule.fits(self, map: Size, forecast: Forecast, count: Size, request: Requ
     if result { work <= @renderer_count * left } else { work > left }
   }
 
+  // Whatever has failed before, it counts on every renderer if all of them are ready.
+  claim if @frame_times.get(map) is some(usual)
+      and 0s <= usual
+      and 0s <= request.time_left < forever
+      and request.renderer < @renderer_count
+      and @are_all_ready(map, forecast, request)
+      and (count + @renderer_count - 1) * usual.micros()
+        <= @renderer_count * request.time_left.micros() {
+    result
+  }
+
   frame_time = @frame_times.get(map) else return true
   var busy_for: List<Duration> = [0s]  // This is the renderer that's asking.
   for renderer in 0..@renderer_count {
@@ -460,6 +471,13 @@ fn Schedule.fits(self, map: Size, forecast: Forecast, count: Size, request: Requ
   }
 
   true
+}
+
+// No renderer is busy, or is pausing on this map and forecast.
+spec fn Schedule.are_all_ready(self, map: Size, forecast: Forecast, request: Request) -> Bool {
+  @running.is_empty() and every renderer in 0..@renderer_count {
+    not @is_paused(map, forecast, Request { ..request, renderer })
+  }
 }
 
 // Returns none if there's no telling when the renderer will be free.

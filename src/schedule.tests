@@ -338,6 +338,44 @@ test "a second after one failure, a first loop waits only for other first loops"
   }
 }
 
+// Gives every renderer a frame, and has them all finish in 10 s.
+fn Studio.draw_together(edit self, hours: [Int]) {
+  for renderer in 0..@schedule.renderer_count { _ = @start(renderer, hours) }
+  @wait(10s)
+  for renderer in @schedule.running.keys() { @schedule.finish(renderer, @now) }
+}
+
+type RendererCount = Int where 1 <= it <= 8
+type MinFrames = Int where 1 <= it <= 19
+
+test "once the waits after any failures are over, a newer loop airs if there's just time for it" (
+  renderers: RendererCount,
+  min_frames: MinFrames,
+  failures: List<(u8, FailureSeconds)>,
+) {
+  map = hourly("a", 289, min_frames)
+  var studio = Studio([map, hourly("b", 289, 1)], renderers)
+  studio.time_left = 1000h
+  while studio.schedule.tracks.any(track => track.usable_loop() is none) {
+    studio.draw_together([0])
+  }
+
+  for _ in 0..2 { studio.draw_together([0]) }
+
+  for (number, seconds) in failures {
+    renderer = Int(number) % renderers
+    is_idle = studio.start(renderer, [0, 6]) == "idle"
+    studio.wait(1s * seconds)
+    if not is_idle { studio.schedule.record_failure(renderer, studio.now) }
+  }
+
+  studio.wait(100h)
+  rounds = loops.loop_length(map, first_usable_grid(map)).ceil_div(renderers)
+  studio.time_left = 10s * rounds
+  for _ in 0..rounds { studio.draw_together([0, 6]) }
+  expect studio.schedule.tracks[0].usable_loop()?.forecast == forecast_at(6)
+}
+
 type FrameCount = Int where 1 <= it <= 9
 
 test "one hung renderer never costs a loop, however little is left to draw" (
