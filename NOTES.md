@@ -1,13 +1,10 @@
 # Notes
 
 ## Open questions about the spec
-- **Should `--keep` clear a loop that's still on the air?** The ticket clears every frame of an old
-  forecast, but rules 4 and 5 say that a usable loop stays and that the playlist's frames are complete.
-  For now those win: the pictures that the final playlist lists stay, however old, and aren't counted.
-  That forecast's other pictures go.
-- **Should `--keep` spare an old loop that this run couldn't read?** For now it doesn't, since the ticket
-  covers every stored picture. So if a restart fails twice to read a loop, and its forecast is too old
-  to keep, it's cleared and won't come back when the disk recovers.
+- **Should a first loop go back to the newer forecast after one failure?** Rule 17 says so, but the
+  reviews' case "One failure can air the older forecast" is to stay as it is. For now that case wins. A
+  map with no usable loop turns to an older forecast after a failure, finishes that loop, and only then
+  starts over. So with time for just one loop, the older one airs.
 
 ## Rules that must always hold
 1. A loop never mixes frames from different forecasts, nor a forecast with its correction, whatever
@@ -33,6 +30,8 @@
 14. No frame is cleared if its forecast is young enough to keep.
 15. The printed count is the number of pictures that were deleted.
 16. Old forecasts' frames never make the playlist late when every map has a newer usable loop.
+17. Once the wait after it is over, a passing failure never stops a newer forecast that there's time to
+    draw. For a map's first loop, see the open question.
 
 ## Other rules that a user would notice
 - A fresh, usable loop beats a stale, smooth one, so a late forecast can turn a smooth loop into a
@@ -58,7 +57,9 @@
   deadline has passed, it delivers at once from the frames that it finds.
 - A renderer that fails leaves that map and forecast alone for a second, and for longer after each
   failure in a row. Others may take the frame at once. No frame is ever given up on.
-- Meanwhile that renderer may draw the map from an older forecast, among the newest five. In choosing
+- The estimate of what can be ready in time leaves a renderer out while it's pausing on that map and
+  forecast, or is overdue, and counts it again afterward.
+- During a pause, that renderer may draw the map from an older forecast, among the newest five. In choosing
   the closest forecast, it counts each of its failures as one more frame to draw.
 - It also lets all other work go ahead of a new loop for that map, for as long as the failure took,
   times the number of its failures in a row on that map. But after the first, if the map has no usable
@@ -81,6 +82,8 @@
 - Finished frames are deleted only by `--keep`, which doesn't wait for a player that's still reading an
   earlier playlist. They're reused by the map's name, so use a new `--out` folder after changing how a
   map looks.
+- `--keep` doesn't spare an old loop that this run couldn't read, so that won't come back when the disk
+  recovers.
 - For `--keep`, a stored frame is a plain file at `frames/MAP/FORECAST/TIME.png`, with all three names
   as this program would write them. Its forecast's age isn't rounded to minutes.
 - A picture that the final playlist reaches through a link stays too. If the disk won't say where one of

@@ -211,9 +211,12 @@ also *put off* that map's new loop for a while, which means that it lets all oth
   new loop is expected to be usable in time, or if this renderer has nothing to add to the old one. It
   passes over none of the newest five forecasts that's expected to be in time, except after a failure.
 - Proved: once a map has been timed, work is expected to end in time if the free renderer could do it
-  alone, and isn't if all the renderers together couldn't.
+  alone, and isn't if all the renderers together couldn't. If none of them is busy or pausing on that
+  work, it's in time if together they could do it with a frame's time to spare, whatever has failed
+  before.
 - Only tested: that every free renderer does ask, and that the choice is given the forecasts that have
   arrived and the true time left.
+- Only tested: that a forecast which always fails leaves time to smooth the old loop.
 - Only tested: the estimate between those bounds, how frames are timed, when one is overdue, stopping
   a second try, how long later pauses last and work is put off, that a first loop sticks with its
   forecast, and the order of frames within a pass. So is that a coarser pass, or one that's in time,

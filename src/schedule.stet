@@ -448,9 +448,13 @@ fn Schedule.fits(self, map: Size, forecast: Forecast, count: Size, request: Requ
   var busy_for: List<Duration> = [0s]  // This is the renderer that's asking.
   for renderer in 0..@renderer_count {
     invariant busy_for.size <= renderer + if request.renderer < renderer { 0 } else { 1 }
+    invariant if @are_all_ready(map, forecast, request) {
+      busy_for.size == renderer + (if request.renderer < renderer { 0 } else { 1 })
+        and every time in busy_for { time == 0s }
+    }
 
     if renderer == request.renderer { continue }
-    if @setbacks.has(Assignment { renderer, map, forecast }) { continue }
+    if @is_paused(map, forecast, Request { ..request, renderer }) { continue }
     if @busy_for(renderer, request.now) is some(time) { busy_for.push(time) }
   }
 
@@ -465,9 +469,36 @@ fn Schedule.fits(self, map: Size, forecast: Forecast, count: Size, request: Requ
       placed * frame_time.micros() <= busy_for.sum(time => min(time, request.time_left).micros())
     }
 
+    invariant if is_ordinary and @are_all_ready(map, forecast, request) {
+      placed * frame_time.micros() == busy_for.sum(time => min(time, request.time_left).micros())
+        and every time in busy_for { time <= request.time_left }
+    }
+
     first_free = busy_for.find_min_by(time => time) else panic("one renderer is asking")
+
+    // The renderer that's free first has no more than an even share of the work so far.
+    prove if is_ordinary and @are_all_ready(map, forecast, request) {
+      busy_for[first_free].micros() * busy_for.size <= placed * frame_time.micros()
+    } by {
+      sum_bounds(
+        busy_for,
+        time => min(time, request.time_left).micros(),
+        busy_for[first_free].micros(),
+        request.time_left.micros(),
+      )
+    }
+
     busy_for[first_free] += frame_time
     if busy_for[first_free] > request.time_left { return false }
+  }
+
+  proof if is_ordinary {
+    sum_bounds(
+      busy_for,
+      time => min(time, request.time_left).micros(),
+      0,
+      request.time_left.micros(),
+    )
   }
 
   true
