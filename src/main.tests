@@ -53,6 +53,7 @@ fn render(program: Str) -> u8 {
   }
 
   is_stuck = habit == "stuck" or (habit == "stuck-once" and is_first_try())
+  if habit == "cold" and is_first_try() { _ = tasks.sleep(100s) }
   if tasks.sleep(if is_stuck { 24h } else { 10s }) is not :woke { return 1 }
 
   weather = if habit == "blind" {
@@ -582,6 +583,16 @@ test "a forecast that always fails doesn't stop many renderers from smoothing th
     wait(35s)
     write_file("in/{noon}", "damaged")
     expect process.wait_for_exit(3m) == 0 and on_air() == "rain morning 73"
+  })
+}
+
+test "a slow first frame doesn't cost the opening map its loop" with scenarios {
+  maps = ["rain", "wind", "snow", "hail"].map(name => samples.hourly(name, 7, 7))
+  in_studio(() => {
+    // The first frame takes 100 s more, and after that there's time for three maps.
+    write_file("show.json", json.encode(Show { maps }))
+    expect run_command(command("--renderer cold --in 315s --margin 0s")).exit_code == 1
+    expect on_air() == "rain morning 7, wind morning 7, snow morning 7, hail missing"
   })
 }
 

@@ -38,3 +38,19 @@ END
   run --airtime 2020-01-05T18:00:00Z
   [ "$(cat summary)" = "rain: 19 frames 4h apart (100% smooth), forecast 6h old" ]
 )
+
+# The run's first frame is slow. There's time for one of the two loops.
+(
+  mkdir -p cold/in
+  cd cold
+  echo 1 > in/20200105T1200Z.txt
+  echo 'mkdir warm 2>/dev/null && sleep 2.5; sleep 0.4' | script rain
+  echo 'sleep 0.4' | script wind
+  show "$(map rain 06T00 60 7), $(map wind 06T00 60 7)"
+  code=0
+  run --in 7s --margin 0s || code=$?
+  [ $code = 1 ]
+  show "$(map rain 06T00 60 7)"
+  run --airtime 2020-01-05T18:00:00Z
+  [ "$(cat summary)" = "rain: 7 frames 1h apart (100% smooth), forecast 6h old" ]
+)
