@@ -376,6 +376,38 @@ test "once the waits after any failures are over, a newer loop airs if there's j
   expect studio.schedule.tracks[0].usable_loop()?.forecast == forecast_at(6)
 }
 
+// One renderer's try at a frame, while the others are idle.
+data Turn { renderer: Renderer, seconds_left: u8, seconds: FailureSeconds, is_failure: Bool }
+
+// Returns the frame that each turn gets, if each renderer's first finished frame takes this much
+// longer.
+fn choices(turns: [Turn], warm_up: Duration) -> List<Text> {
+  var studio = Studio(["a", "b", "c"].map(name => hourly(name, 9, 5)), renderers: 3)
+  var warm = Set<Size>(), chosen = List<Text>()
+  for number, turn in turns {
+    studio.wait(100h)
+    studio.time_left = 1s * Int(turn.seconds_left)
+    chosen.push(studio.start(turn.renderer, List.filled_by(1 + number / 18, hour => hour)))
+    if studio.schedule.job_of(turn.renderer) is none { continue }
+    studio.wait(1s * turn.seconds)
+    if turn.is_failure {
+      studio.schedule.record_failure(turn.renderer, studio.now)
+    } else {
+      if warm.add(turn.renderer) { studio.wait(warm_up) }
+      studio.schedule.finish(turn.renderer, studio.now)
+    }
+  }
+
+  chosen
+}
+
+test "how long each renderer's first frame takes never changes what's drawn next" (
+  turns: List<Turn>,
+  warm_up_seconds: u16,
+) {
+  expect choices(turns, 1s * Int(warm_up_seconds)) == choices(turns, 0s)
+}
+
 type FrameCount = Int where 1 <= it <= 9
 
 test "one hung renderer never costs a loop, however little is left to draw" (
