@@ -51,7 +51,8 @@
 - A loop that becomes usable from a partial download, before its file is seen to change, stays on the
   air. It can't be smoothed until the download ends.
 - A map whose first loop can't be ready in time gives way to a later one whose first loop can.
-- A map that hasn't been timed in this run is assumed to fit in the time left.
+- A map that hasn't been timed in this run, other than by renderers' first frames, is assumed to fit in
+  the time left. A frame that fails or is dropped isn't a renderer's first.
 - Work that isn't expected to end in time is still tried when there's nothing better to do.
 - A run lasts until its deadline even if every frame is drawn, since a forecast may yet arrive. If the
   deadline has passed, it delivers at once from the frames that it finds.

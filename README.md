@@ -121,6 +121,12 @@ airtime, going by its issue time. The summary ends with a line such as `cleared 
 3. The gaps are filled, one pass at a time, taking the maps in order. A pass that can't end in time
    gives way to one that can.
 
+**Timing is a guess.** The first frame that each renderer finishes in a run isn't used in judging what
+can be ready in time, since a cold start may have slowed it. It still counts toward when a frame is
+overdue. So until a later frame of a map has been timed, its work is assumed to fit, and may be begun in
+vain. And any other slow frame does count: a renderer that takes two frames to warm up, or starts cold
+on each map, can still make a map give way to a later one.
+
 Each pass halves the step between frames. With key times, that stops at the widest step that shows them
 all, and each later step is the one before divided by its largest prime factor. So key times that are
 120 steps apart give …, 240, 120, 24, 8, 4, 2, 1.
@@ -216,6 +222,7 @@ also *put off* that map's new loop for a while, which means that it lets all oth
   before.
 - Only tested: that every free renderer does ask, and that the choice is given the forecasts that have
   arrived and the true time left.
+- Proved: a renderer's first finished frame leaves the frame times that this estimate uses unchanged.
 - Only tested: that a forecast which always fails leaves time to smooth the old loop.
 - Only tested: the estimate between those bounds, how frames are timed, when one is overdue, stopping
   a second try, how long later pauses last and work is put off, that a first loop sticks with its

@@ -132,7 +132,7 @@ test "with enough time, every frame is drawn" with scenarios {
 test "the deadline leaves whole passes" with scenarios {
   (seconds, exit_code, expected) = each(
     (0, 1, "rain missing, wind missing"),
-    (30, 1, "rain morning 1, wind morning 1"),  // Rain can't be usable in time, so wind is tried.
+    (30, 1, "rain morning 2, wind missing"),
     (40, 1, "rain morning 3, wind missing"),
     (60, 1, "rain morning 3, wind morning 2"),
     (80, 0, "rain morning 3, wind morning 4"),
@@ -141,6 +141,15 @@ test "the deadline leaves whole passes" with scenarios {
   in_studio(() => {
     expect run_command(command("--renderer good --in {seconds}s")).exit_code == exit_code
     expect on_air() == expected and saved_playlist()?.is_final == true
+  })
+}
+
+test "a map that can't be usable in time gives way, once a second frame has shown that"
+    with scenarios {
+  in_studio(() => {
+    write_file("show.json", two_maps.replace("\"min_frames\": 3", "\"min_frames\": 5"))
+    expect run_command(command("--renderer good --in 40s")).exit_code == 1
+    expect on_air() == "rain morning 2, wind morning 1"
   })
 }
 

@@ -37,6 +37,9 @@ pub type Schedule {
   renderer_count: Size,
   running: Map<Size, Drawing> = Map(),       // by renderer
   frame_times: Map<Size, Duration> = Map(),  // how long a frame has been taking, by map
+  // The same without each renderer's first frame, which may have been slowed by a cold start.
+  warm_frame_times: Map<Size, Duration> = Map(),
+  warm_renderers: Set<Size> = Set(),
   setbacks: Map<Assignment, Setback> = Map(),
   map_setbacks: Map<(Size, Size), Setback> = Map(),  // by renderer and map, whatever the forecast
 }
@@ -224,7 +227,11 @@ pub fn Schedule.finish(edit self, renderer: Size, now: MonotonicTime) {
   claim (old self).job_of(renderer) is some(job)
     and sets_failures(old self, self, renderer, job.map, 0)
 
+  // A renderer's first frame isn't used in judging what can be ready in time.
+  claim (old @warm_renderers).has(renderer) or identical(@warm_frame_times, old @warm_frame_times)
+
   Drawing { job, started, .. } = @running.swap_remove(renderer) else panic("the renderer is busy")
+  is_first = @warm_renderers.add(renderer)
   @setbacks.swap_remove(Assignment { renderer, map: job.map, forecast: job.forecast })
   @map_setbacks.swap_remove((renderer, job.map))
 
@@ -232,9 +239,13 @@ pub fn Schedule.finish(edit self, renderer: Size, now: MonotonicTime) {
   if @tracks[job.map].has_frame(job.forecast, job.frame) { return }
   @tracks[job.map].add_frame(job.forecast, job.frame)
 
-  // A moving average follows renderers that slow down or speed up.
-  took = now - started
-  edit average = @frame_times.get_or_insert(job.map, took)
+  record_time(edit @frame_times, job.map, now - started)
+  if not is_first { record_time(edit @warm_frame_times, job.map, now - started) }
+}
+
+// A moving average follows renderers that slow down or speed up.
+fn record_time(edit averages: Map<Size, Duration>, map: Size, took: Duration) {
+  edit average = averages.get_or_insert(map, took)
   average = (average * 3 + took) / 4
 }
 
@@ -421,10 +432,10 @@ fn Schedule.is_late(self, pass: Pass, request: Request) -> Bool {
 // Estimates whether this many of a map's frames can be drawn in the time that's left, if each goes
 // to the renderer that's free first. A map that has never been timed gets the benefit of the doubt.
 fn Schedule.fits(self, map: Size, forecast: Forecast, count: Size, request: Request) -> Bool {
-  claim if count == 0 or not @frame_times.has(map) { result }
+  claim if count == 0 or not @warm_frame_times.has(map) { result }
 
   // It says yes if this renderer has time for them alone, and no if all of them together haven't.
-  claim if @frame_times.get(map) is some(usual)
+  claim if @warm_frame_times.get(map) is some(usual)
       and 0s <= usual
       and 0s <= request.time_left < forever
       and request.renderer < @renderer_count {
@@ -434,7 +445,7 @@ fn Schedule.fits(self, map: Size, forecast: Forecast, count: Size, request: Requ
   }
 
   // Whatever has failed before, it counts on every renderer if all of them are ready.
-  claim if @frame_times.get(map) is some(usual)
+  claim if @warm_frame_times.get(map) is some(usual)
       and 0s <= usual
       and 0s <= request.time_left < forever
       and request.renderer < @renderer_count
@@ -444,7 +455,7 @@ fn Schedule.fits(self, map: Size, forecast: Forecast, count: Size, request: Requ
     result
   }
 
-  frame_time = @frame_times.get(map) else return true
+  frame_time = @warm_frame_times.get(map) else return true
   var busy_for: List<Duration> = [0s]  // This is the renderer that's asking.
   for renderer in 0..@renderer_count {
     invariant busy_for.size <= renderer + if request.renderer < renderer { 0 } else { 1 }
@@ -515,7 +526,7 @@ spec fn Schedule.are_all_ready(self, map: Size, forecast: Forecast, request: Req
 fn Schedule.busy_for(self, renderer: Size, now: MonotonicTime) -> Duration? {
   drawing = @running.get(renderer) else return 0s
   if @is_overdue(drawing, now) { return none }
-  frame_time = @frame_times.get(drawing.job.map) else return 0s
+  frame_time = @warm_frame_times.get(drawing.job.map) else return 0s
   max(drawing.started + frame_time - now, 0s)
 }
 

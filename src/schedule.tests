@@ -223,6 +223,17 @@ test "an overdue frame is given to another renderer, and may then be finished tw
   expect studio.schedule.frame_times[0] == 10s
 }
 
+test "a renderer's first frame is behind it, even if another drew that frame meanwhile" {
+  var studio = Studio([hourly("a", 2, 2), hourly("b", 9, 2)], renderers: 2)
+  expect studio.start(1, [6]) == "a6:0" and studio.draw(5, [6]).ends_with("a6:0")
+  studio.schedule.finish(1, studio.now)
+
+  expect studio.start(1, [6]).starts_with("b")
+  studio.wait(2s)
+  studio.schedule.finish(1, studio.now)
+  expect studio.schedule.warm_frame_times[1] == 8s
+}
+
 test "a second try gets as long as the first has had, and there's no third until it ends" {
   var studio = Studio([hourly("a", 2, 2)], renderers: 3)
   expect studio.start(2, [6]) == "a6:0" and studio.draw(1, [6]) == "a6:1"
