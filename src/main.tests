@@ -1,4 +1,5 @@
 // These tests run the real main on a simulated machine, with simulated renderers.
+import exec
 import file_details
 import io
 import json
@@ -337,6 +338,21 @@ test "a mistake in the command or its files is refused at once" with scenarios {
   in_studio(() => {
     result = run_command(arguments)
     expect result.exit_code == 2 and result.stderr.contains(message) and on_air() == "no playlist"
+  })
+}
+
+test "a renderer that isn't there is refused, unless the deadline has passed" with scenarios {
+  in_studio(() => {
+    expect run_command(command("--renderer good --in 80s")).exit_code == 0
+    last = read_file("out/playlist.json")
+    Exec.only_scripts = true
+
+    result = run_command(command("--renderer typo --in 6s"))
+    expect result.exit_code == 2
+      and result.stdout == ""
+      and result.stderr.contains("--renderer typo")
+    expect read_file("out/playlist.json") == last
+    expect run_command(command("--renderer typo --in 5s")).exit_code == 0
   })
 }
 
