@@ -101,6 +101,8 @@
   them or may be drawn from their forecast.
 - If a restart can't sync a loop that it finds, it logs that, and the loop still airs.
 - A forecast that was issued after airtime, as on a rerun for a past show, has a negative age.
+- A renderer is inside `--out` if its path goes through that folder, as by a link or PATH. If the look
+  for it times out or meets a failing disk, the run goes ahead.
 - Only one run at a time may use an `--out` folder, with at most 1,000 renderers.
 - A run doesn't start unless the hard limit on open files is at least 64, plus 4 for each renderer.
 - Processes that a renderer leaves behind are killed. Its errors go to the log, and its output is dropped.

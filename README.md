@@ -70,6 +70,11 @@ exit with 0. Up to `--renderers` copies run at once, and NUMBER, from 1, says wh
 that a script can choose a machine by it. Only `--frame-timeout` stops a first try at a frame, so keep
 it well below the length of the run.
 
+A renderer that's absent, isn't executable or is inside `--out` is refused at the start, with exit code
+2, and the last playlist stays as it was. A run whose deadline has already passed needs none. The check
+doesn't run the program, so a script whose `#!` line is absent or wrong gets past it. That fails its
+frames, as does a renderer that goes missing during a run.
+
 ## What you get
 
 `playlist.json`, in the `--out` folder, is replaced whenever a loop changes, and has
@@ -263,6 +268,8 @@ also *put off* that map's new loop for a while, which means that it lets all oth
   than `--margin` to store one frame and two playlists. And if the system won't let it open standard
   error again for writing without waiting, it falls back on ordinary writes, which do wait for their
   reader.
+
+**Only tested:** that a renderer which can't be run is refused.
 
 **Checked at run time:** the show file, that each picture begins and ends as a PNG does, when it's
 stored, when a restart finds it and while it's listed, and that the frames in the last playlist are evenly spaced,

@@ -1,6 +1,7 @@
 // weather-loops SHOW --forecasts FOLDER --out FOLDER --renderer PROGRAM --airtime TIME
 import cli
 import cores
+import exec
 import io
 import sockets
 import tasks
@@ -88,6 +89,29 @@ fn has_room_for(renderer_count: Size) -> Bool {
 // Each renderer takes four: its pipe, and those for watching it and what it starts.
 fn open_files_for(renderer_count: Size) -> Int { 64 + 4 * renderer_count }
 
+// Returns none if the renderer can be run, or if there's no telling just now.
+fn why_cannot_run(renderer: cli.Setting, out: Path) -> LogLine? {
+  exec.check_exists("{renderer.setting()}") catch e {
+    return match e {
+      :missing | :not_folder | :invalid => "{e}"
+      :denied => why_denied(renderer, out)
+      else => none
+    }
+  }
+
+  none
+}
+
+// The limits deny a program that this one could write to, in the same way as the system denies a
+// file that isn't executable.
+fn why_denied(renderer: cli.Setting, out: Path) -> LogLine {
+  // The limits don't let it look along PATH, or follow a link out of the output folder.
+  either: LogLine = "it isn't executable, or it's inside --out"
+  if not renderer.text().has('/') { return either }
+  is_inside = io.is_within("{renderer.setting()}", out) catch _ { return either }
+  if is_inside { "it's inside --out" } else { "it isn't executable" }
+}
+
 // Fails only before the work has begun.
 fn run(options: Options) -> u8 {
   // Once the work has stopped, the playlist comes before any wait for a renderer or a reader.
@@ -116,6 +140,14 @@ fn run(options: Options) -> u8 {
   // A mistyped folder should be reported now, and not by an empty playlist at airtime. One that
   // doesn't answer may yet come back.
   _ = forecasts.list(setup.forecast_folder, Clock.now(), patience: 1s) catch cores.Interrupted(_) {}
+
+  // So should a renderer that can't be run, unless there's no time to draw anyway.
+  if Clock.now() < setup.deadline and why_cannot_run(options.renderer, setup.out) is some(reason) {
+    return io.report(
+      cannot_start,
+      "weather-loops: can't run --renderer {options.renderer.text()}: {reason}",
+    )
+  }
 
   io.make_folders(setup.out)
   _lock = io.lock("{setup.out}/", 0s) catch io.Error { reason: :busy, .. } {
