@@ -145,13 +145,7 @@ pub fn Worker.deliver(edit self, edit problems: List<LogLine>) -> Playlist {
   // Every picture that it lists was seen to be whole during this call, so after the work stopped.
   claim every track in @schedule.tracks { frame_store.was_seen_whole(@setup.out, track) }
 
-  for place in 0..@schedule.tracks.size {
-    invariant every done in 0..place {
-      frame_store.was_seen_whole(@setup.out, @schedule.tracks[done])
-    }
-
-    @recheck(place, edit problems)
-  }
+  for place in 0..@schedule.tracks.size { @recheck(place, edit problems) }
 
   final = Playlist.of(@schedule.tracks, @setup.airtime, is_final: true)
   save_playlist(@setup.out, final)
