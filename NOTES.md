@@ -43,8 +43,9 @@
   key times. A tie goes to the newer forecast, and then to the passes through the earliest key time.
 - A loop of one frame has no step, so it's carried over wherever it is among the map's times.
 - A loop that's carried over competes for the rest of that run, whenever all of its pictures are whole.
-- A later run doesn't remember a loop that has left the playlist. If one run leaves a map out of the show, or
-  can't carry its loop over, undoing that edit brings the loop back only if it's one of the map's passes.
+- A later run doesn't remember a loop that has left the playlist. If one run leaves a map out of the
+  show, or can't carry its loop over, undoing that edit brings the loop back only if it's one of the
+  map's passes.
 - Drawing from the forecast of a usable loop that's carried over counts as smoothing it, even in passes
   that are coarser than that loop.
 - A last playlist that can't be read in two tries gets a line in the log. An absent one doesn't.
@@ -60,8 +61,8 @@
   failure in a row. Others may take the frame at once. No frame is ever given up on.
 - The estimate of what can be ready in time leaves a renderer out while it's pausing on that map and
   forecast, or is overdue, and counts it again afterward.
-- During a pause, that renderer may draw the map from an older forecast, among the newest five. In choosing
-  the closest forecast, it counts each of its failures as one more frame to draw.
+- During a pause, that renderer may draw the map from an older forecast, among the newest five. In
+  choosing the closest forecast, it counts each of its failures as one more frame to draw.
 - It also lets all other work go ahead of a new loop for that map, for as long as the failure took,
   times the number of its failures in a row on that map. But after the first, if the map has no usable
   loop, only other maps' first loops go ahead.

@@ -173,10 +173,11 @@ schedule alone, and the scripts in test/ use real renderers.
 **Lost pictures**
 - Proved: every picture that the final playlist lists passed a check, in its own place, after the work
   stopped.
-- Proved: a frame stops counting only if its own picture has failed a check, and that changes the map's
+- Proved: a frame is marked as lost only if its own picture has failed a check, and that changes the map's
   loop only if the loop needs that frame.
 - Only tested: the check itself, that a loss during the work is logged and noticed within 3 seconds, and
-  that a loop is checked before an earlier playlist lists it.
+  that a loop is checked before an earlier playlist lists it. The 3 seconds are for a dozen maps of 289
+  frames, and a slow disk can stretch them.
 - Not checked: what happens to a picture after that last look.
 
 **Passes**
@@ -221,7 +222,7 @@ also *put off* that map's new loop for a while, which means that it lets all oth
 - Proved: a map with a usable loop never goes back to an older forecast. It starts over only if the
   new loop is expected to be usable in time, or if this renderer has nothing to add to the old one. It
   passes over none of the newest five forecasts that's expected to be in time, except after a failure.
-- Proved: once a map has been timed, work is expected to end in time if the free renderer could do it
+- Proved: once the estimate has a frame time for a map, work is expected to end in time if the free renderer could do it
   alone, and isn't if all the renderers together couldn't. If none of them is busy or pausing on that
   work, it's in time if together they could do it with a frame's time to spare, whatever has failed
   before.
@@ -255,7 +256,7 @@ also *put off* that map's new loop for a while, which means that it lets all oth
 - Only tested: that it's on time with renderers that fail, hang or flood the log, with a log that
   nobody reads, with a slow disk, with a forecast folder that stops answering, and with as many
   renderers as the limit on open files allows.
-- Proved: in looking for stored frames, it doesn't open a forecast's folder while the map has a usable
+- Proved: in looking for stored frames, it doesn't list a forecast's folder while the map has a usable
   loop from a newer one.
 - Only tested: that it checks a forecast's pictures only if they could give the map a better loop, or it
   may draw from that forecast, and that what airs is the same as if it had checked them all.

@@ -200,6 +200,7 @@ pub fn Archive.read(
   edit problems: List<LogLine>,
 ) {
   proved require @is_wanted(track, forecast)
+  claim track.map == old track.map and loops.keeps_usable_loop(old track, track)
 
   frames = @list_frames(out, track, forecast, edit problems)
   @add_frames(out, edit track, forecast, frames, edit problems)
@@ -213,8 +214,8 @@ fn Archive.list_frames(
   forecast: Forecast,
   edit problems: List<LogLine>,
 ) -> Set<Int> {
-  // A forecast's folder isn't even opened while the map has a newer usable loop.
-  proved require not track.has_newer_loop(forecast)
+  // A forecast's folder isn't even listed while the map has a newer usable loop.
+  proved require if track.usable_loop() is some(shown) { shown.forecast <= forecast }
 
   folder = forecast_folder(out, track.map.name, forecast)
   names = list_stored(() => list_pictures(folder), edit problems) else {

@@ -16,8 +16,9 @@ import ./schedule { Schedule }
 import ./show { Show }
 import ./worker { Setup, Worker }
 
-// Frames are stored and counted only by the functions whose claims say when they may be.
+// Frames are stored, listed and counted only by the functions whose claims say when they may be.
 claim never uses frame_store.keep except [Worker.keep_frame]
+claim never uses frame_store.list_pictures except [frame_store.Archive.list_frames]
 claim never uses Schedule.finish except [Worker.collect]
 
 claim never uses Track.add_frame except [

@@ -217,21 +217,20 @@ fn Worker.recheck(edit self, place: Size, edit problems: List<LogLine>) {
 
 // Finds what earlier runs drew from the forecasts that a map may now be drawn from.
 fn Worker.look_for_stored_frames(edit self) {
-  for place in 0..@archives.size {
-    for forecast in schedule.recent(@forecasts) {
-      if not (@archives[place].is_wanted(@schedule.tracks[place], forecast) and @has_time()) {
-        continue
-      }
-
-      var track = @schedule.tracks[place], problems = List<LogLine>()
-      tasks.uncanceled(
-        forever,
-        () => @archives[place].read(@setup.out, edit track, forecast, edit problems),
-      )
-      @schedule.revise(place, track)
-      for problem in problems { @log.line(problem) }
-    }
+  for forecast in copy schedule.recent(@forecasts) {
+    for place in 0..@archives.size { @read_stored_frames(place, forecast) }
   }
+}
+
+fn Worker.read_stored_frames(edit self, place: Size, forecast: Forecast) {
+  if not (@archives[place].is_wanted(@schedule.tracks[place], forecast) and @has_time()) { return }
+  var track = @schedule.tracks[place], problems = List<LogLine>()
+  tasks.uncanceled(
+    forever,
+    () => @archives[place].read(@setup.out, edit track, forecast, edit problems),
+  )
+  @schedule.revise(place, track)
+  for problem in problems { @log.line(problem) }
 }
 
 fn Worker.start_renderers(edit self) {
