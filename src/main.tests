@@ -42,7 +42,7 @@ fn habit_of(program: Str, is_first: Bool, frame: Str) -> Str {
   if frame.starts_with(target) { habit } else { "good" }
 }
 
-// Takes 10 s over a frame, and then fails if there's a file named outage.
+// Takes 10 s over a frame unless it's quick, and then fails if there's a file named outage.
 fn render(program: Str) -> u8 {
   [map, source, shown_time, out, number] = Env.args() else panic("a renderer gets five arguments")
   habit = habit_of(program, number.to_int() == 1, "{map}-{shown_time[11..13]}")
@@ -55,7 +55,8 @@ fn render(program: Str) -> u8 {
 
   is_stuck = habit == "stuck" or (habit == "stuck-once" and is_first_try())
   if habit == "cold" and is_first_try() { _ = tasks.sleep(100s) }
-  if tasks.sleep(if is_stuck { 24h } else { 10s }) is not :woke { return 1 }
+  frame_time = if habit == "quick" { 1s } else { 10s }
+  if tasks.sleep(if is_stuck { 24h } else { frame_time }) is not :woke { return 1 }
 
   weather = if habit == "blind" {
     habit
@@ -1081,7 +1082,7 @@ test "whatever fails during a replacement, a usable loop stays on the air" with 
     write_file("show.json", one_map)
     expect run_command(command("--renderer good --renderers 2 --in 30s")).exit_code == 0
     write_file("in/{noon}", "noon")
-    result = simulate(() => run_command(command("--renderer good --renderers 2 --in 30s")))
+    result = simulate(() => run_command(command("--renderer quick --renderers 2 --in 9s")))
 
     // The one exception is a loop that the disk won't read, which counts as not drawn.
     expect on_air() is "rain morning 3" | "rain noon 2" | "rain noon 3"
