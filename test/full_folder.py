@@ -1,11 +1,11 @@
 #!/usr/bin/env python3
 """Restarts the built program, $PROGRAM, on a dozen maps that are complete from 56 forecasts."""
-import json
-import os
 import subprocess
 import time
 from datetime import datetime, timedelta
 from pathlib import Path
+
+from helpers import PICTURE, command, read_playlist, write_show
 
 START = datetime(2020, 1, 5, 18)
 NAMES = [f"{START + timedelta(minutes=15 * n):%Y%m%dT%H%MZ}.png" for n in range(289)]
@@ -16,32 +16,30 @@ def folder(number, age):
     return Path(f"out/frames/map{number}/{FORECASTS[age]}@0@2_0")
 
 
-def write_show(to):
+def end_maps_at(to):
     span = {"from": f"{START.isoformat()}Z", "to": to, "step_minutes": 15}
-    maps = [{"name": f"map{n}", **span, "min_frames": 19, "slot_ms": 10000} for n in range(12)]
-    Path("show.json").write_text(json.dumps({"maps": maps}))
+    write_show([{"name": f"map{n}", **span, "min_frames": 19, "slot_ms": 10000} for n in range(12)])
 
 
 def start(airtime_in):
-    return subprocess.Popen([os.environ["PROGRAM"], "show.json", "--forecasts", "in", "--out", "out",
-                             "--renderer", "false", "--in", airtime_in],
+    return subprocess.Popen(command("out", "false", "--in", airtime_in),
                             stdout=subprocess.DEVNULL, stderr=open("log", "w"))
 
 
 def on_air():
     """Returns whether the playlist is final, and each map's forecast and number of frames."""
-    playlist = json.loads(Path("out/playlist.json").read_text())
+    playlist = read_playlist("out")
     loops = [entry["animation"] for entry in playlist["maps"]]
     return playlist["is_final"], [(loop["forecast"], len(loop["frames"])) for loop in loops]
 
 
 Path("in").mkdir()
-write_show("2020-01-08T18:00:00Z")
+end_maps_at("2020-01-08T18:00:00Z")
 for number in range(12):
     for age in range(56):
         folder(number, age).mkdir(parents=True)
         for name in NAMES:
-            (folder(number, age) / name).write_bytes(b"\x89PNG\r\n\x1a\n\0\0\0\0IEND\xaeB`\x82")
+            (folder(number, age) / name).write_bytes(PICTURE)
 
 # These pictures are in the system's cache, so this one is there to show whether they were read.
 (folder(0, 30) / NAMES[1]).write_bytes(b"")
@@ -71,7 +69,7 @@ with start("10m") as worker:
         worker.terminate()
 
 # With the maps three days longer, no stored loop is usable, and each has one frame at most.
-write_show("2020-01-11T18:00:00Z")
+end_maps_at("2020-01-11T18:00:00Z")
 with start("6s") as worker:
     assert worker.wait(6) == 1
 assert on_air() == (True, [(FORECASTS[1], 1)] * 12)

@@ -1,7 +1,7 @@
 #!/bin/sh
 # Draws ten days at 15-minute steps for four maps, beside a month of hourly forecasts. Every time
 # of the last map is a key time.
-set -eu
+. "$(dirname "$0")/helpers.sh"
 
 mkdir in
 python3 - <<'END'
@@ -15,8 +15,8 @@ json.dump({"maps": maps}, open("show.json", "w"))
 for day in range(1, 29):
     for hour in range(24):
         open(f"in/202001{day:02}T{hour:02}00Z.grib2", "w").close()
-open("frame.png", "wb").write(b"\x89PNG\r\n\x1a\n\0\0\0\0IEND\xaeB`\x82")
 END
+printf "$PICTURE" "" > frame.png
 printf '#!/bin/sh\nexec cp frame.png "$4"\n' > render
 chmod +x render
 
@@ -39,9 +39,11 @@ grep -qx 'map3: a usable loop takes 961 of 961 frames' log
 # With every other frame gone, the first map's only long loop is the one through a key time. It's
 # carried over when that key time is removed.
 rm out/frames/map0/*/*[03]0Z.png
-air() { "$PROGRAM" "$1" --forecasts in --out out --renderer ./render --in 0s > summary 2> log; }
-sed 's/"name": "map0",/& "key_times": [{"time": "2020-01-29T00:15:00Z"}],/' show.json > keyed.json
-air keyed.json
-air show.json
+renderer=./render
+mv show.json plain.json
+sed 's/"name": "map0",/& "key_times": [{"time": "2020-01-29T00:15:00Z"}],/' plain.json > show.json
+run 0 --in 0s
+mv plain.json show.json
+run 0 --in 0s
 grep -q '^map0: 480 frames 30m apart' summary
 [ "$(grep -c '961 frames 15m apart' summary)" = 3 ]

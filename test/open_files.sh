@@ -1,13 +1,10 @@
 #!/bin/sh
 # Runs the built program, $PROGRAM, with renderers that hang and a low limit on open files.
-set -eu
+. "$(dirname "$0")/helpers.sh"
 
 mkdir in
 touch in/20200106T0600Z.grib2
-cat > show.json <<'END'
-{"maps": [{"name": "rain", "from": "2020-01-06T00:00:00Z", "to": "2020-01-16T00:00:00Z",
-  "step_minutes": 60, "min_frames": 3, "slot_ms": 8000}]}
-END
+show "$(slot_ms=8000 map rain 15T18 3)"
 printf '#!/bin/sh\nexec sleep 60\n' > render
 chmod +x render
 

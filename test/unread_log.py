@@ -1,6 +1,5 @@
 #!/usr/bin/env python3
 """Runs the built program, $PROGRAM, with a noisy renderer, and a log that isn't being read."""
-import json
 import os
 import re
 import subprocess
@@ -8,14 +7,16 @@ import time
 from contextlib import contextmanager
 from pathlib import Path
 
+from helpers import PICTURE, command, read_playlist, write_show
+
 PATIENCE = 30  # seconds, which only a run that's stuck would need
 
 rain = {"name": "rain", "from": "2020-01-06T18:00:00Z", "to": "2020-01-07T02:00:00Z",
         "step_minutes": 60, "min_frames": 3, "slot_ms": 8000}
-Path("show.json").write_text(json.dumps({"maps": [rain]}))
+write_show([rain])
 Path("in").mkdir()
 Path("in/20200106T0600Z.grib2").touch()
-Path("frame.png").write_bytes(b"\x89PNG\r\n\x1a\n\0\0\0\0IEND\xaeB`\x82")
+Path("frame.png").write_bytes(PICTURE)
 
 # Renderer 1 works, though it grumbles. Renderer 2 first runs $NOISE.
 Path("render").write_text("""#!/bin/sh
@@ -28,9 +29,8 @@ Path("render").chmod(0o755)
 
 @contextmanager
 def run(out, noise, airtime_in, **streams):
-    command = [os.environ["PROGRAM"], "show.json", "--forecasts", "in", "--out", out,
-               "--renderer", "./render", "--renderers", "2", "--in", airtime_in]
-    with subprocess.Popen(command, env={**os.environ, "NOISE": noise}, **streams) as worker:
+    arguments = command(out, "./render", "--renderers", "2", "--in", airtime_in)
+    with subprocess.Popen(arguments, env={**os.environ, "NOISE": noise}, **streams) as worker:
         try:
             yield worker
         finally:
@@ -38,7 +38,7 @@ def run(out, noise, airtime_in, **streams):
 
 
 def is_final(out):
-    return json.loads(Path(out, "playlist.json").read_text())["is_final"]
+    return read_playlist(out)["is_final"]
 
 
 def wait_until_smooth(out):
