@@ -1,5 +1,5 @@
 #!/bin/sh
-# Runs the built program, $PROGRAM, while its pictures are deleted or emptied.
+# A picture that's deleted, emptied or out of reach is logged, and counts as not drawn.
 . "$(dirname "$0")/helpers.sh"
 
 # Starts a case in which rain's loop is complete before wind's frame is begun.
@@ -33,4 +33,15 @@ rain = json.load(open("out/playlist.json"))["maps"][0]
 assert rain["status"] == "rough"
 assert [frame["time"][11:16] for frame in rain["animation"]["frames"]] == ["18:00", "20:00", "22:00"]
 END
+)
+
+# A file is where the map's folder should be.
+(
+  begin unreadable
+  show "$(map rain 05T22 2)"
+  mkdir -p out/frames
+  echo 'not a folder' > out/frames/rain
+  air 1
+  summary_is "rain: MISSING"
+  grep -q out/frames/rain log
 )

@@ -1,5 +1,5 @@
 #!/bin/sh
-# Runs the built program, $PROGRAM, with renderers whose past is a poor guide to what they can do.
+# An outage, a cold start or one hang doesn't cost a loop that there's time to draw.
 . "$(dirname "$0")/helpers.sh"
 
 # Noon's forecast arrives once dawn's loop is usable. Each renderer fails its first try at it.
@@ -27,4 +27,14 @@
   show "$(map rain 06T00 7)"
   air 0
   summary_is "rain: 7 frames 1h apart (100% smooth), forecast 6h old"
+)
+
+# Only the very first try at wind hangs, and rain has more to smooth than there's time for.
+(
+  begin one-hang
+  show "$(slot_ms=5000 map rain 11T02 2)" "$(slot_ms=5000 map wind 05T20 2)"
+  script rain 'sleep 0.1'
+  script wind 'if [ ! -e tried ]; then : > tried; sleep 60; fi'
+  draw 0 7500ms --frame-timeout 4s
+  grep -q wind: log
 )

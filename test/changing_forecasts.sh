@@ -1,5 +1,6 @@
 #!/bin/sh
-# Runs the built program, $PROGRAM, on a real file system, with forecasts that change under it.
+# A correction is never mixed with the forecast that it replaces, and a forecast that's still growing
+# doesn't stop the work on another.
 . "$(dirname "$0")/helpers.sh"
 
 slot_ms=5000
@@ -29,16 +30,6 @@ slot_ms=5000
   summary_is "rain: 5 frames 1h apart (100% smooth), forecast 6h old"
 )
 
-# Only the very first try at wind hangs, and rain has more to smooth than there's time for.
-(
-  begin one-hang
-  show "$(map rain 11T02 2)" "$(map wind 05T20 2)"
-  script rain 'sleep 0.1'
-  script wind 'if [ ! -e tried ]; then : > tried; sleep 60; fi'
-  draw 0 7500ms --frame-timeout 4s
-  grep -q wind: log
-)
-
 # The noon forecast grows during every frame.
 (
   begin download
@@ -48,15 +39,4 @@ slot_ms=5000
   draw 0 5s
   air 0
   summary_is "rain: 5 frames 1h apart (100% smooth), forecast 12h old"
-)
-
-# A file is where the map's folder should be.
-(
-  begin unreadable
-  show "$(map rain 05T22 2)"
-  mkdir -p out/frames
-  echo 'not a folder' > out/frames/rain
-  air 1
-  summary_is "rain: MISSING"
-  grep -q out/frames/rain log
 )

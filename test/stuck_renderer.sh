@@ -1,5 +1,6 @@
 #!/bin/sh
-# Runs the built program, $PROGRAM, on the demo with real renderers, in an empty folder.
+# A renderer that never ends doesn't stop the demo's loops from airing, being replaced or being
+# delivered, and none of its processes outlives the run.
 set -eu
 
 demo=$(dirname "$0")/../demo
