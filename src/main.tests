@@ -6,9 +6,9 @@ import json
 import sim
 import system { FileTime }
 import tasks
-import time
 import server/scenarios { read_file, read_file_bytes, run_command, start_command, wait, write_file }
 import ./playlist { Animation, Playlist }
+import ./runs/renderer { render }
 import ./samples { picture }
 import ./show { KeyTime, Show, WeatherMap }
 
@@ -31,56 +31,6 @@ const one_map = `
 // Each file holds a word that the renderers copy into every frame that they draw from it.
 const morning = "20200106T0600Z.grib2"
 const noon = "20200106T1200Z.grib2"
-
-// The program's name says how it misbehaves. If that ends in -first, only renderer 1 does. If it
-// ends in -on-MAP or -on-MAP-HOUR, they all do, on that map or that one frame.
-fn habit_of(program: Str, is_first: Bool, frame: Str) -> Str {
-  (habit, some(target)) = program.cut_text("-on-") else {
-    return if is_first { program.trim_suffix("-first") } else { program }
-  }
-
-  if frame.starts_with(target) { habit } else { "good" }
-}
-
-// Takes 10 s over a frame unless it's quick, and then fails if there's a file named outage.
-fn render(program: Str) -> u8 {
-  [map, source, shown_time, out, number] = Env.args() else panic("a renderer gets five arguments")
-  habit = habit_of(program, number.to_int() == 1, "{map}-{shown_time[11..13]}")
-  if habit == "broken" { return io.report(1, "out of ink") }
-  if habit == "silent" { return 0 }
-  if habit.strip_prefix("fails-after-")?.to_int() is some(seconds) {
-    _ = tasks.sleep(1s * seconds)
-    return 1
-  }
-
-  is_stuck = habit == "stuck" or (habit == "stuck-once" and is_first_try())
-  if habit == "cold" and is_first_try() { _ = tasks.sleep(100s) }
-  frame_time = if habit == "quick" { 1s } else { 10s }
-  if tasks.sleep(if is_stuck { 24h } else { frame_time }) is not :woke { return 1 }
-
-  weather = if habit == "blind" {
-    habit
-  } else {
-    io.read_text("{source}") catch _ { return 1 }
-  }
-
-  if weather == "damaged" or (io.exists("outage") catch _ { false }) { return 1 }
-  bytes = picture("{map} {weather} {time.parse(shown_time) else panic("it's RFC 3339")}")
-  io.save(
-    "{out}",
-    if habit == "cut-off" { bytes[..24] } else { bytes[..] },
-    durable: false,
-  ) catch _ {
-    return 1
-  }
-
-  0
-}
-
-fn is_first_try() -> Bool {
-  io.save_new("tried", "") catch _ { return false }
-  true
-}
 
 fn in_studio(scene: fn()) {
   files: [(Str, [u8])] = [("show.json", two_maps), ("in/{morning}", "morning")]
