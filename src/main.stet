@@ -194,7 +194,7 @@ fn deliver(rundown: Show, edit studio: Worker, edit summary: Outlet) -> Playlist
   final
 }
 
-fn main() -> u8 {
+pub fn main() -> u8 {
   options = cli.read<Options>("weather-loops") catch e { return cli.report(e) }
 
   // A signal brings the deadline forward to now.

@@ -1,76 +1,20 @@
 // These tests run the real main on a simulated machine, with simulated renderers.
-import exec
 import file_details
 import io
 import json
 import sim
 import system { FileTime }
-import tasks
 import server/scenarios { read_file, read_file_bytes, run_command, start_command, wait, write_file }
-import ./playlist { Animation, Playlist }
-import ./runs/renderer { render }
+import ./forecasts
 import ./samples { picture }
 import ./show { KeyTime, Show, WeatherMap }
-
-const two_maps = `
-  {"maps": [
-    {"name": "rain", "from": "2020-01-06T18:00:00Z", "to": "2020-01-07T02:00:00Z",
-      "step_minutes": 60, "min_frames": 3, "slot_ms": 8000},
-    {"name": "wind", "from": "2020-01-06T18:00:00Z", "to": "2020-01-06T21:00:00Z",
-      "step_minutes": 30, "min_frames": 4, "slot_ms": 5001}
-  ]}
-  `
-
-const one_map = `
-  {"maps": [
-    {"name": "rain", "from": "2020-01-06T18:00:00Z", "to": "2020-01-06T20:00:00Z",
-      "step_minutes": 60, "min_frames": 2, "slot_ms": 1000}
-  ]}
-  `
-
-// Each file holds a word that the renderers copy into every frame that they draw from it.
-const morning = "20200106T0600Z.grib2"
-const noon = "20200106T1200Z.grib2"
-
-fn in_studio(scene: fn()) {
-  files: [(Str, [u8])] = [("show.json", two_maps), ("in/{morning}", "morning")]
-  scenarios.run(main, autostart: false, files: files, other_programs: render, scene)
+import ./runs/models {
+  FrameCount, FramePicks, FramesDrawn, MinFrames, Seconds, best_whole_loop, is_usable_for,
+  longest_loop,
 }
-
-fn command(options: Str) -> Text { "show.json --forecasts in --out out {options}" }
-
-// Checks the saved playlist against the pictures themselves, and describes each loop by its map,
-// its weather and its number of frames.
-fn on_air() -> Text {
-  saved = saved_playlist() else return "no playlist"
-  saved.maps.map(entry => check_loop(entry)).join(", ")
-}
-
-fn saved_playlist() -> Playlist? {
-  json.try_decode<Playlist>(try read_file("out/playlist.json"))
-    else panic("the playlist is damaged")
-}
-
-// Returns the paths of the pictures that the playlist has for this map.
-fn stored_frames(map: Size) -> List<Text> {
-  saved = saved_playlist() else panic("there's no playlist")
-  (saved.maps[map].animation?.frames else []).map(frame => "out/{frame.file}")
-}
-
-fn check_loop(entry: playlist.Entry) -> Text {
-  frames = entry.animation?.frames else return "{entry.name} missing"
-  expect frames.sum(frame => frame.display_ms) == entry.slot_ms
-
-  first = read_file_bytes("out/{frames[0].file}") else panic("the first frame isn't there")
-  weather = first.split(' ').list()[1].utf8_lossy()
-  for place, frame in frames {
-    expect read_file_bytes("out/{frame.file}") == picture("{entry.name} {weather} {frame.time}")
-    if place > 0 {
-      expect frame.time - frames[place - 1].time == frames[1].time - frames[0].time
-    }
-  }
-
-  "{entry.name} {weather} {frames.size}"
+import ./runs/studio {
+  command, draw_and_remove_key_times, in_studio, landfall, morning, noon, on_air, one_map,
+  rain_files, saved_playlist, set_key_times, stored_frames, two_maps,
 }
 
 test "with enough time, every frame is drawn" with scenarios {
@@ -105,14 +49,6 @@ test "a map that can't be usable in time gives way, once a second frame has show
   })
 }
 
-// Gives rain these key times.
-fn set_key_times(key_times: Str) {
-  write_file("show.json", two_maps.replace("8000", "8000, \"key_times\": [{key_times}]"))
-}
-
-const landfall =
-  `{"time": "2020-01-06T23:00:00Z", "hold_ms": 2000}, {"time": "2020-01-06T21:00:00Z"}`
-
 test "the log begins with what key times cost, and the exit code goes by them" with scenarios {
   (seconds, exit_code, expected) =
     each((80, 1, "rain morning 4, wind morning 2"), (90, 0, "rain morning 4, wind morning 4"))
@@ -142,13 +78,6 @@ test "stored frames are judged by the key times that the show has now" with scen
     expect run_command(command("--renderer good --in 50s")).exit_code == 0
     expect on_air() == "rain morning 4, wind morning 4"
   })
-}
-
-// Leaves rain with a loop at 19:00, 21:00, 23:00 and 01:00, and with no key times.
-fn draw_and_remove_key_times() {
-  set_key_times(landfall)
-  expect run_command(command("--renderer good --in 90s")).exit_code == 0
-  set_key_times("")
 }
 
 test "a loop stays on the air after its key times are removed or moved" with scenarios {
@@ -220,25 +149,15 @@ test "a loop that's carried over outlasts a signal or a power cut during the res
   })
 }
 
-type FrameCount = Int where 1 <= it <= 13
-type MinFrames = Int where 1 <= it <= 4
-type FramesDrawn = Int where 0 <= it <= 8
-type KeyNumbers = List<u8> where it.size <= 3
-
 // A run after an edit. Each number picks a key time, and is also its hold.
-data Edit { key_numbers: KeyNumbers, has_new_forecast: Bool, frames_drawn: FramesDrawn }
+data Edit { key_picks: FramePicks, has_new_forecast: Bool, frames_drawn: FramesDrawn }
 
 type Edits = List<Edit> where 2 <= it.size <= 5
 
 fn Edit.applied_to(self, map: WeatherMap) -> WeatherMap {
-  holds = Map.of(@key_numbers, number => (Int(number) % map.frame_count(), Int(number)))
+  holds = Map.of(@key_picks, number => (Int(number) % map.frame_count(), Int(number)))
   key_times = holds.map((frame, hold_ms) => KeyTime { time: map.time_of(frame), hold_ms })
   WeatherMap { ..map, key_times }
-}
-
-fn is_usable_for(map: WeatherMap, animation: Animation) -> Bool {
-  animation.frames.size >= map.min_frames
-    and map.key_times.all(key => animation.frames.any(frame => frame.time == key.time))
 }
 
 // Runs a show of one map, and checks that what airs is no worse than what the playlist had.
@@ -813,37 +732,6 @@ test "loops come back with their pictures, though they can't be drawn again" wit
   })
 }
 
-// Returns the paths of rain's stored pictures, whole or not.
-fn rain_files() -> List<Text> {
-  paths = scenarios.main_host().edit_disk(disk => disk.files.keys())
-  paths.filter(path => path.starts_with("out/frames/rain/")).sorted()
-}
-
-// Returns the length of the longest loop that has only such frames, or 0 if there's none.
-fn longest_loop(map: WeatherMap, is_there: fn(Int) -> Bool) -> Int {
-  for stride in [1, 2, 4, 8, 16] {
-    frames = List.filled_by(map.frame_count(), frame => frame).filter(frame => frame % stride == 0)
-    if frames.all(frame => is_there(frame)) { return frames.size }
-  }
-
-  0
-}
-
-// A slow model of the best loop that rain's whole pictures make, described as `on_air` would.
-fn best_whole_loop(map: WeatherMap, forecast_count: Int) -> Text {
-  contents = rain_files().filter_map(path => read_file_bytes(path))
-  var usable: Text? = none, rough = "rain missing", rough_length = 1
-  for version in 0..forecast_count {
-    length =
-      longest_loop(map, frame => contents.has(picture("rain v{version} {map.time_of(frame)}")))
-    description = "rain v{version} {length}"
-    if length >= map.min_frames { usable = description }
-    if length >= rough_length { (rough, rough_length) = (description, length) }
-  }
-
-  usable else rough
-}
-
 // The number picks a picture, counting back from the newest forecast's last.
 data Loss { harm: Harm, number: u8 }
 
@@ -948,7 +836,7 @@ test "the last playlist's loop is there to fall back on, though a newer one aire
 }
 
 // One forecast's stored frames. The numbers pick those that are absent, and those that are damaged.
-data Stored { absent: KeyNumbers, damaged: KeyNumbers }
+data Stored { absent: FramePicks, damaged: FramePicks }
 
 type StoredForecasts = List<Stored> where 2 <= it.size <= 6
 
@@ -1078,7 +966,6 @@ test "setting the clock forward brings the deadline with it" with scenarios {
 }
 
 type Issue = morning | noon
-type Seconds = Int where 0 <= it <= 40
 
 type Happening =
   | seconds_pass(Seconds)
