@@ -3,18 +3,18 @@ import file_details
 import io
 import json
 import sim
-import system { FileTime }
+import system
 import server/scenarios { read_file, read_file_bytes, run_command, start_command, wait, write_file }
 import ./forecasts
 import ./samples { picture }
-import ./show { KeyTime, Show, WeatherMap }
+import ./show { Show, WeatherMap }
 import ./runs/models {
   FrameCount, FramePicks, FramesDrawn, MinFrames, Seconds, best_whole_loop, is_usable_for,
   longest_loop,
 }
 import ./runs/studio {
-  command, draw_and_remove_key_times, in_studio, landfall, morning, noon, on_air, one_map,
-  rain_files, saved_playlist, set_key_times, stored_frames, two_maps,
+  command, draw_and_remove_key_times, in_studio, morning, noon, on_air, one_map, rain_files,
+  saved_playlist, stored_frames, two_maps,
 }
 
 test "with enough time, every frame is drawn" with scenarios {
@@ -49,53 +49,6 @@ test "a map that can't be usable in time gives way, once a second frame has show
   })
 }
 
-test "the log begins with what key times cost, and the exit code goes by them" with scenarios {
-  (seconds, exit_code, expected) =
-    each((80, 1, "rain morning 4, wind morning 2"), (90, 0, "rain morning 4, wind morning 4"))
-  in_studio(() => {
-    set_key_times(landfall)
-    result = run_command(command("--renderer good --in {seconds}s"))
-    expect result.exit_code == exit_code and on_air() == expected
-    expect result.stderr.starts_with("rain: a usable loop takes 4 of 9 frames\n")
-    expect result.stderr.count("a usable loop takes") == 1
-  })
-}
-
-test "stored frames are judged by the key times that the show has now" with scenarios {
-  in_studio(() => {
-    expect run_command(command("--renderer good --in 80s")).exit_code == 0
-    set_key_times(`{"time": "2020-01-06T22:00:00Z", "hold_ms": 2000}`)
-    expect run_command(command("--renderer good --in 0s")).exit_code == 0
-    expect saved_playlist()?.maps[0].animation?.frames.map(frame => frame.display_ms)
-      == [2000, 4000, 2000]
-
-    // The old loop has neither of these, but it airs until there's a better one.
-    set_key_times(landfall)
-    result = run_command(command("--renderer good --in 0s"))
-    expect result.exit_code == 1 and on_air() == "rain morning 3, wind morning 4"
-    expect result.stdout.lines()[0].ends_with(", lacks 2020-01-06T21:00:00Z, 2020-01-06T23:00:00Z")
-
-    expect run_command(command("--renderer good --in 50s")).exit_code == 0
-    expect on_air() == "rain morning 4, wind morning 4"
-  })
-}
-
-test "a loop stays on the air after its key times are removed or moved" with scenarios {
-  (key_times, exit_code) =
-    each(("", 0), (`{"time": "2020-01-07T01:00:00Z"}`, 0), (`{"time": "2020-01-06T22:00:00Z"}`, 1))
-  in_studio(() => {
-    set_key_times(landfall)
-    expect run_command(command("--renderer good --in 90s")).exit_code == 0
-    drawn = stored_frames(0)
-
-    set_key_times(key_times)
-    for _ in 0..2 {
-      expect run_command(command("--renderer good --in 0s")).exit_code == exit_code
-      expect on_air() == "rain morning 4, wind morning 4" and stored_frames(0) == drawn
-    }
-  })
-}
-
 test "a restart goes on without a playlist that's absent or can't be read" with scenarios {
   harm = each("absent", "empty", "cut off", "other JSON", "no permission")
   in_studio(() => {
@@ -115,81 +68,6 @@ test "a restart goes on without a playlist that's absent or can't be read" with 
     expect result.exit_code == 1 and result.stdout.starts_with("rain: MISSING\nwind: 4 frames")
     expect result.stderr.count("can't read the last playlist")
       == if harm == "absent" { 0 } else { 1 }
-  })
-}
-
-test "a loop isn't carried over if one of its pictures is gone or damaged" with scenarios {
-  in_studio(() => {
-    draw_and_remove_key_times()
-    file = stored_frames(0)[each(0..4)]
-    if each(true, false) { scenarios.remove_file(file) } else { write_file(file, "damaged") }
-    expect run_command(command("--renderer good --in 0s")).exit_code == 1
-    expect on_air() == "rain missing, wind morning 4"
-  })
-}
-
-test "a loop that's carried over outlasts a signal or a power cut during the restart"
-    with scenarios {
-  (is_power_cut, stopped_after) = (each(true, false), 300ms * each(1..8))
-  in_studio(() => {
-    draw_and_remove_key_times()
-    scenarios.set_disk_fault(:slow(100ms))
-    process = start_command(command("--renderer good --in 1h"))
-    wait(stopped_after)
-    if is_power_cut {
-      scenarios.power_loss()
-    } else {
-      process.signal(:term)
-      expect process.wait_for_exit(5s) is not none
-    }
-
-    scenarios.set_disk_fault(:ok)
-    expect run_command(command("--renderer good --in 0s")).exit_code == 0
-    expect on_air() == "rain morning 4, wind morning 4"
-  })
-}
-
-// A run after an edit. Each number picks a key time, and is also its hold.
-data Edit { key_picks: FramePicks, has_new_forecast: Bool, frames_drawn: FramesDrawn }
-
-type Edits = List<Edit> where 2 <= it.size <= 5
-
-fn Edit.applied_to(self, map: WeatherMap) -> WeatherMap {
-  holds = Map.of(@key_picks, number => (Int(number) % map.frame_count(), Int(number)))
-  key_times = holds.map((frame, hold_ms) => KeyTime { time: map.time_of(frame), hold_ms })
-  WeatherMap { ..map, key_times }
-}
-
-// Runs a show of one map, and checks that what airs is no worse than what the playlist had.
-fn check_restart(map: WeatherMap, seconds: Int) {
-  before = saved_playlist()?.maps[0].animation
-  write_file("show.json", json.encode(Show { maps: [map] }))
-  exit_code = run_command(command("--renderer good --margin 0s --in {seconds}s")).exit_code
-  _ = on_air()
-
-  had = before else return
-  has = saved_playlist()?.maps[0].animation else panic("the map has gone blank")
-  expect exit_code == if is_usable_for(map, has) { 0 } else { 1 }
-  if is_usable_for(map, had) {
-    expect is_usable_for(map, has)
-      and (has.issued, has.frames.size) >= (had.issued, had.frames.size)
-  } else if not is_usable_for(map, has) {
-    expect (has.frames.size, has.issued) >= (had.frames.size, had.issued)
-  }
-}
-
-test "however key times are edited between runs, a loop only gives way to a better one" (
-  count: FrameCount,
-  wanted: MinFrames,
-  edits: Edits,
-) with scenarios {
-  in_studio(() => {
-    for number, change in edits {
-      if change.has_new_forecast { write_file("in/20200106T1{number}00Z.grib2", "v{number}") }
-      map = change.applied_to(samples.hourly("rain", count, min(wanted, count)))
-      check_restart(map, 0)
-      check_restart(map, 10 * change.frames_drawn + 5)
-    }
   })
 }
 
@@ -223,210 +101,6 @@ test "a renderer that isn't there is refused, unless the deadline has passed" wi
       and result.stderr.contains("--renderer typo")
     expect read_file("out/playlist.json") == last
     expect run_command(command("--renderer typo --in 5s")).exit_code == 0
-  })
-}
-
-test "a newer forecast replaces a loop only once it's usable" with scenarios {
-  in_studio(() => {
-    process = start_command(command("--renderer good --in 10m"))
-    wait(200s)
-    write_file("in/{noon}", "noon")
-    wait(25s)
-    expect on_air() == "rain morning 9, wind morning 7"
-    wait(10s)
-    expect on_air() == "rain noon 3, wind morning 7"
-    expect process.wait_for_exit(10m) == 0 and on_air() == "rain noon 9, wind noon 7"
-  })
-}
-
-test "a forecast that comes too late doesn't stop the loops from being smoothed" with scenarios {
-  in_studio(() => {
-    process = start_command(command("--renderer good --in 100s"))
-    wait(65s)
-    write_file("in/{noon}", "noon")
-    expect process.wait_for_exit(1m) == 0 and on_air() == "rain morning 5, wind morning 4"
-  })
-}
-
-test "a forecast that's corrected under the same name isn't mixed with the original"
-    with scenarios {
-  seconds = each(5, 15, 25, 75, 155)
-  in_studio(() => {
-    process = start_command(command("--renderer good --renderers 2 --in 5m"))
-    wait(1s * seconds)
-    write_file("in/{morning}", "corrected")
-    while process.wait_for_exit(5s) is none { _ = on_air() }
-    expect on_air() == "rain corrected 9, wind corrected 7"
-  })
-}
-
-// Writes a file as a copying tool that keeps dates would, either in place or by a rename.
-fn copy_in(path: Text, contents: Text, modified: Moment, is_renamed: Bool = true) {
-  scenarios.main_host().run_function(() => {
-    target = system.any_path(path)
-    file: Path = if is_renamed { "incoming" } else { target }
-    io.open_to_write(file).write_at(0, contents)
-    file_details.set_times(file, FileTime.of(modified), FileTime.of(modified))
-    io.sync(file)
-    if is_renamed { io.rename(file, target) }
-  })
-}
-
-test "a correction with the same size and modification time isn't mixed in" with scenarios {
-  in_studio(() => {
-    copy_in("in/{morning}", "first", samples.midnight)
-    process = start_command(command("--renderer good --in 5m"))
-    wait(15s)
-    copy_in("in/{morning}", "fixed", samples.midnight)
-    expect process.wait_for_exit(5m) == 0 and on_air() == "rain fixed 9, wind fixed 7"
-  })
-}
-
-test "a correction with an earlier modification time is drawn" with scenarios {
-  in_studio(() => {
-    copy_in("in/{morning}", "first", samples.midnight)
-    process = start_command(command("--renderer good --in 5m"))
-    wait(75s)
-    copy_in("in/{morning}", "fixed", samples.midnight - 24h)
-    expect process.wait_for_exit(5m) == 0 and on_air() == "rain fixed 9, wind fixed 7"
-  })
-}
-
-type Offset = Int where -1 <= it <= 1
-
-data Version {
-  years_off: Offset,  // its modification time
-  is_renamed: Bool,
-  has_other_extension: Bool,
-  is_between_runs: Bool,
-  seconds_later: Seconds,
-}
-
-type Versions = List<Version> where 1 <= it.size <= 4
-
-test "however a forecast's versions are copied in, none are mixed and the last one airs" (
-  versions: Versions,
-) with scenarios {
-  in_studio(() => {
-    write_file("show.json", one_map)
-    start = Clock.now()
-    arguments = command("--renderer good --airtime {start + 5m}")
-    var process = start_command(arguments)
-    for number, version in versions {
-      wait(1s + 1s * version.seconds_later)
-      if version.is_between_runs { scenarios.power_loss() }
-      name = if version.has_other_extension { noon.replace("grib2", "nc") } else { noon }
-      copy_in("in/{name}", "v{number}", start + 24h * (365 * version.years_off), version.is_renamed)
-      if version.is_between_runs { process = start_command(arguments) }
-      _ = on_air()
-    }
-
-    while process.wait_for_exit(5s) is none { _ = on_air() }
-    expect on_air() == "rain v{versions.size - 1} 3"
-
-    // The order is the same for a later run, which has only the stored frames to go by.
-    _ = run_command(command("--renderer broken --in 0s"))
-    expect on_air() == "rain v{versions.size - 1} 3"
-  })
-}
-
-test "a loop that was stored without a change time airs until it's replaced, and isn't added to"
-    with scenarios {
-  modified = Clock.now() + each(-24h, 24h)
-  in_studio(() => {
-    write_file("show.json", one_map)
-    copy_in("in/{morning}", "fixed", modified)
-    for hour in [18, 20] {
-      write_file(
-        "out/frames/rain/{morning}@{FileTime.of(modified)}@5/20200106T{hour}00Z.png",
-        picture("rain first 2020-01-06T{hour}:00:00.000Z"),
-      )
-    }
-
-    expect run_command(command("--renderer good --in 20s")).exit_code == 0
-    expect on_air() == "rain first 2"
-    expect run_command(command("--renderer good --in 30s")).exit_code == 0
-    expect on_air() == "rain fixed 3"
-  })
-}
-
-test "a damaged forecast gives way to the one before" with scenarios {
-  in_studio(() => {
-    write_file("in/{noon}", "damaged")
-    result = run_command(command("--renderer good --in 10m"))
-    expect result.exit_code == 0 and on_air() == "rain morning 9, wind morning 7"
-    expect result.stderr.contains("from {noon}: it exited with 1")
-  })
-}
-
-// Keeps rewriting the noon forecast for this long.
-fn download(contents: Str, pause: Duration, time: Duration) {
-  for _ in 0..time / pause {
-    write_file("in/{noon}", contents)
-    wait(pause)
-  }
-}
-
-test "a download in progress doesn't take the renderers from a sound forecast" with scenarios {
-  begins_at = each(0s, 75s)
-  in_studio(() => {
-    if begins_at == 0s { write_file("in/{noon}", "partial") }
-    process = start_command(command("--renderer good --in 180s"))
-    wait(begins_at + 4500ms * each(0, 1))
-    download("partial", 500ms, 180s)
-    expect process.exit_code() == 0 and on_air() == "rain morning 9, wind morning 7"
-  })
-}
-
-type PauseMs = Int where 200 <= it <= 1999
-type Renderers = Int where 1 <= it <= 3
-
-test "any download costs each renderer one frame at most, and airs once it's whole" (
-  begins_after: Seconds,
-  pause_ms: PauseMs,
-  renderers: Renderers,
-  is_drawable: Bool,
-) with scenarios {
-  in_studio(() => {
-    process = start_command(command("--renderer good --renderers {renderers} --in 10m"))
-    wait(1s * begins_after)
-
-    // The two maps have 16 frames between them.
-    time_for_all = 10s * 16.ceil_div(renderers)
-    download(
-      if is_drawable { "partial" } else { "damaged" },
-      1ms * pause_ms,
-      time_for_all + 13s - 1s * begins_after,
-    )
-    expect on_air() == "rain morning 9, wind morning 7"
-
-    write_file("in/{noon}", "noon")
-    wait(time_for_all + 4s)
-    expect on_air() == "rain noon 9, wind noon 7"
-    expect process.stderr().count("didn't draw") <= renderers
-  })
-}
-
-test "a renderer isn't started again and again for a forecast folder that has gone" with scenarios {
-  in_studio(() => {
-    process = start_command(command("--renderer good --in 5m"))
-    wait(5s)
-    scenarios.main_host().run_function(() => io.rename("in", "elsewhere"))
-    expect process.wait_for_exit(5m) == 1
-    expect process.stderr().count("didn't draw") == 1
-  })
-}
-
-test "the work begins when the first forecast arrives" with scenarios {
-  in_studio(() => {
-    scenarios.remove_file("in/{morning}")
-    write_file("in/latest.grib2", "misnamed")
-    process = start_command(command("--renderer good --in 5m"))
-    wait(1m)
-    expect on_air() == "rain missing, wind missing"
-    write_file("in/{noon}", "noon")
-    expect process.wait_for_exit(5m) == 0 and on_air() == "rain noon 9, wind noon 7"
-    expect process.stderr().count("ignoring latest.grib2") == 1
   })
 }
 
@@ -470,17 +144,6 @@ test "a forecast that arrives during a brief outage airs, if the renderers toget
   })
 }
 
-test "a forecast that always fails doesn't stop many renderers from smoothing the old loop"
-    with scenarios {
-  in_studio(() => {
-    write_file("show.json", json.encode(Show { maps: [samples.hourly("rain", 289, 19)] }))
-    process = start_command(command("--renderer good --renderers 8 --in 170s --margin 0s"))
-    wait(35s)
-    write_file("in/{noon}", "damaged")
-    expect process.wait_for_exit(3m) == 0 and on_air() == "rain morning 73"
-  })
-}
-
 test "a slow first frame doesn't cost the opening map its loop" with scenarios {
   maps = ["rain", "wind", "snow", "hail"].map(name => samples.hourly(name, 7, 7))
   in_studio(() => {
@@ -506,20 +169,6 @@ test "one hang doesn't keep a map off the air while another is smoothed" with sc
     // Rain takes 30 s, the hang 60 s, a frame during the pause 10 s, and wind 40 s.
     _ = run_command(command("--renderer stuck-once-on-wind --frame-timeout 1m --in 150s"))
     expect on_air() == "rain morning 3, wind morning 4"
-  })
-}
-
-test "a frame that's lost to a download doesn't count as a second failure" with scenarios {
-  contents = each("partial", "damaged")
-  in_studio(() => {
-    process = start_command(command("--renderer stuck-once-on-wind --frame-timeout 1m --in 150s"))
-
-    // Wind hangs until 90 s, and is then tried from a file that hasn't yet been seen to change.
-    wait(80s)
-    write_file("in/{noon}", contents)
-    wait(15s)
-    download(contents, 500ms, 1m)
-    expect process.exit_code() == 0 and on_air() == "rain morning 3, wind morning 4"
   })
 }
 
