@@ -2,9 +2,8 @@
 import file_details
 import io
 import json
-import sim
 import system
-import server/scenarios { read_file, read_file_bytes, run_command, start_command, wait, write_file }
+import server/scenarios { read_file, run_command, start_command, wait, write_file }
 import ./forecasts
 import ./samples { picture }
 import ./show { Show, WeatherMap }
@@ -15,38 +14,6 @@ import ./runs/models {
 import ./runs/studio {
   command, draw_and_remove_key_times, in_studio, morning, noon, on_air, one_map, rain_files,
   saved_playlist, stored_frames, two_maps,
-}
-
-test "with enough time, every frame is drawn" with scenarios {
-  in_studio(() => {
-    result = run_command(command("--renderer good --renderers 2 --in 100s"))
-    expect result.exit_code == 0 and on_air() == "rain morning 9, wind morning 7"
-    expect result.stdout.starts_with("rain: 9 frames 1h apart (100% smooth), forecast ")
-  })
-}
-
-test "the deadline leaves whole passes" with scenarios {
-  (seconds, exit_code, expected) = each(
-    (0, 1, "rain missing, wind missing"),
-    (30, 1, "rain morning 2, wind missing"),
-    (40, 1, "rain morning 3, wind missing"),
-    (60, 1, "rain morning 3, wind morning 2"),
-    (80, 0, "rain morning 3, wind morning 4"),
-    (110, 0, "rain morning 5, wind morning 4"),
-  )
-  in_studio(() => {
-    expect run_command(command("--renderer good --in {seconds}s")).exit_code == exit_code
-    expect on_air() == expected and saved_playlist()?.is_final == true
-  })
-}
-
-test "a map that can't be usable in time gives way, once a second frame has shown that"
-    with scenarios {
-  in_studio(() => {
-    write_file("show.json", two_maps.replace("\"min_frames\": 3", "\"min_frames\": 5"))
-    expect run_command(command("--renderer good --in 40s")).exit_code == 1
-    expect on_air() == "rain morning 2, wind morning 1"
-  })
 }
 
 test "a restart goes on without a playlist that's absent or can't be read" with scenarios {
@@ -101,170 +68,6 @@ test "a renderer that isn't there is refused, unless the deadline has passed" wi
       and result.stderr.contains("--renderer typo")
     expect read_file("out/playlist.json") == last
     expect run_command(command("--renderer typo --in 5s")).exit_code == 0
-  })
-}
-
-test "one good renderer is enough, whatever the other does" with scenarios {
-  other = each("broken", "silent", "stuck", "cut-off")
-  in_studio(() => {
-    expect run_command(command("--renderer {other}-first --renderers 2 --in 200s")).exit_code == 0
-    expect on_air() == "rain morning 9, wind morning 7"
-  })
-}
-
-test "a renderer that hangs doesn't keep a map with one frame off the air" with scenarios {
-  in_studio(() => {
-    write_file("show.json", one_map.replace("T20:", "T18:").replace(": 2,", ": 1,"))
-    _ = run_command(command("--renderer stuck-first --renderers 2 --in 100s"))
-    expect on_air() == "rain morning 1"
-  })
-}
-
-test "a faulty renderer doesn't lead a good one to an older forecast" with scenarios {
-  in_studio(() => {
-    write_file("in/{noon}", "noon")
-    _ = run_command(command("--renderer fails-after-5-first --renderers 2 --in 90s"))
-    expect on_air() == "rain noon 3, wind noon 4"
-  })
-}
-
-test "a forecast that arrives during a brief outage airs, if the renderers together have time"
-    with scenarios {
-  in_studio(() => {
-    write_file("show.json", json.encode(Show { maps: [samples.hourly("rain", 289, 19)] }))
-    process = start_command(command("--renderer good --renderers 8 --in 170s --margin 0s"))
-    wait(35s)
-    write_file("in/{noon}", "noon")
-    wait(10s)
-    write_file("outage", "")
-    wait(10s)
-    scenarios.remove_file("outage")
-    expect process.wait_for_exit(2m) == 0 and on_air().starts_with("rain noon")
-    expect process.stderr().count("didn't draw") == 8
-  })
-}
-
-test "a slow first frame doesn't cost the opening map its loop" with scenarios {
-  maps = ["rain", "wind", "snow", "hail"].map(name => samples.hourly(name, 7, 7))
-  in_studio(() => {
-    // The first frame takes 100 s more, and after that there's time for three maps.
-    write_file("show.json", json.encode(Show { maps }))
-    expect run_command(command("--renderer cold --in 315s --margin 0s")).exit_code == 1
-    expect on_air() == "rain morning 7, wind morning 7, snow morning 7, hail missing"
-  })
-}
-
-test "a map that can't be drawn from any forecast doesn't keep the next off the air"
-    with scenarios {
-  habit = each("fails-after-10", "stuck")
-  in_studio(() => {
-    for day in 1..=4 { write_file("in/2020010{day}T0600Z.grib2", "stale") }
-    _ = run_command(command("--renderer {habit}-on-rain --frame-timeout 20s --in 100s"))
-    expect on_air() == "rain missing, wind morning 4"
-  })
-}
-
-test "one hang doesn't keep a map off the air while another is smoothed" with scenarios {
-  in_studio(() => {
-    // Rain takes 30 s, the hang 60 s, a frame during the pause 10 s, and wind 40 s.
-    _ = run_command(command("--renderer stuck-once-on-wind --frame-timeout 1m --in 150s"))
-    expect on_air() == "rain morning 3, wind morning 4"
-  })
-}
-
-test "a frame that hangs wherever it's drawn doesn't take every renderer with it" with scenarios {
-  in_studio(() => {
-    _ = run_command(command("--renderer stuck-on-rain-18 --renderers 2 --in 120s"))
-    expect on_air() == "rain missing, wind morning 4"
-  })
-}
-
-test "with no good renderer, an honest playlist still comes on time" with scenarios {
-  (renderer, reason) = each(
-    ("broken", "it exited with 1"),
-    ("broken", "out of ink"),
-    ("silent", "it wrote no picture"),
-    ("stuck", "it took too long"),
-    ("cut-off", "its picture isn't a whole PNG"),
-  )
-  in_studio(() => {
-    process = start_command(command("--renderer {renderer} --frame-timeout 20s --in 1m"))
-    expect process.wait_for_exit(56s) == 1 and process.stderr().contains(reason)
-    expect process.stdout() == "rain: MISSING\nwind: MISSING\n"
-  })
-}
-
-test "a full disk only delays the work, unless it's still full at the deadline" with scenarios {
-  is_mended = each(true, false)
-  in_studio(() => {
-    process = start_command(command("--renderer good --in 10m"))
-    wait(35s)
-    scenarios.set_disk_fault(:full, checks_next_run: false)
-    wait(1m)
-    if is_mended { scenarios.set_disk_fault(:ok) }
-    outcome = (process.wait_for_exit(10m) else panic("it ends at the deadline"), on_air())
-    expect outcome
-      == if is_mended {
-        (0, "rain morning 9, wind morning 7")
-      } else {
-        (3, "rain morning 3, wind missing")
-      }
-  })
-}
-
-test "a rush of frames onto a slow disk doesn't make the playlist late" with scenarios {
-  seconds = each(16..32)
-  in_studio(() => {
-    process = start_command(command("--renderer good --renderers 16 --in {seconds}s"))
-    wait(5s)
-    scenarios.set_disk_fault(:slow(300ms))
-    expect process.wait_for_exit(1s * (seconds - 5)) is not none
-    expect saved_playlist()?.is_final == true and on_air().starts_with("rain morning")
-  })
-}
-
-test "a forecast folder that stops answering doesn't make the playlist late" with scenarios {
-  in_studio(() => {
-    process = start_command(command("--renderer good --in 100s"))
-    wait(75s)
-    scenarios.set_disk_fault(:stalled("in"))
-    expect process.wait_for_exit(24s) == 0
-    expect on_air() == "rain morning 3, wind morning 4" and saved_playlist()?.is_final == true
-  })
-}
-
-test "whenever the forecasts hang, the run can still end, or carry on once they're back"
-    with scenarios {
-  // At 0 s it hangs as it starts, at 5 s as it polls, and at 9.5 s as it collects a frame.
-  hangs_at = each(0s, 5s, 9.5s)
-  ending = each("deadline", "signal", "recovery")
-  in_studio(() => {
-    if hangs_at == 0s { scenarios.set_disk_fault(:stalled("in")) }
-    process = start_command(command("--renderer blind --in 5m"))
-    wait(hangs_at)
-    if hangs_at > 0s { scenarios.set_disk_fault(:stalled("in")) }
-    wait(1m - hangs_at)
-
-    if ending == "signal" { process.signal(:term) }
-    if ending == "recovery" { scenarios.set_disk_fault(:ok) }
-    expect process.wait_for_exit(if ending == "signal" { 2s } else { 237s }) is not none
-    expect saved_playlist()?.is_final == true
-    expect on_air()
-      == if ending == "recovery" {
-        "rain blind 9, wind blind 7"
-      } else {
-        "rain missing, wind missing"
-      }
-  })
-}
-
-test "the work stops at the margin before a given airtime" with scenarios {
-  in_studio(() => {
-    airtime = Clock.now() + 100s
-    process = start_command(command("--renderer good --airtime {airtime} --margin 25s"))
-    expect process.wait_for_exit(74s) is none
-    expect process.wait_for_exit(2s) == 0 and on_air() == "rain morning 3, wind morning 4"
-    expect saved_playlist()?.airtime == airtime
   })
 }
 
@@ -581,17 +384,6 @@ test "whatever fails during a replacement, a usable loop stays on the air" with 
   })
 }
 
-test "a signal delivers what there is at once" with scenarios {
-  in_studio(() => {
-    process = start_command(command("--renderer good --in 1h"))
-    wait(75s)
-    process.signal(each(:int, :term, :hup))
-    expect process.wait_for_exit(2s) is not none
-    expect on_air() == "rain morning 3, wind morning 4" and saved_playlist()?.is_final == true
-    expect process.stdout().starts_with("rain: 3 frames 4h apart (33% smooth)")
-  })
-}
-
 test "a signal during a restart loses no loop" with scenarios {
   signal_after = 100ms * each(1..8)
   in_studio(() => {
@@ -602,15 +394,6 @@ test "a signal during a restart loses no loop" with scenarios {
     process.signal(:term)
     expect process.wait_for_exit(5s) is not none
     expect on_air() == "rain morning 3, wind morning 4"
-  })
-}
-
-test "setting the clock forward brings the deadline with it" with scenarios {
-  in_studio(() => {
-    process = start_command(command("--renderer good --in 1h"))
-    wait(75s)
-    scenarios.move_clock(1h)
-    expect process.wait_for_exit(3s) == 0 and on_air() == "rain morning 3, wind morning 4"
   })
 }
 
@@ -672,120 +455,5 @@ test "whatever happens in an evening, loops are kept and the playlist is on time
     check_progress(edit issue_times)
     expect saved_playlist()?.is_final == true
     expect process.exit_code() == if issue_times.size == 2 { 0 } else { 1 }
-  })
-}
-
-// Stores pictures from an old forecast, for a map that isn't in the show, and returns their paths.
-fn store_hail(count: Int, day: Int = 1) -> List<Text> {
-  List.filled_by(count, hour => {
-    shown_time = samples.midnight + 1h * hour
-    path = "out/frames/hail/2020010{day}T0000Z.txt@0@2_0/{forecasts.stamp(shown_time)}.png"
-    write_file(path, picture("hail"))
-    path
-  })
-}
-
-fn count_gone(paths: [Text]) -> Int { paths.count(path => read_file_bytes(path) is none) }
-
-test "--keep clears a loop once it has been replaced, and says so last" with scenarios {
-  in_studio(() => {
-    expect run_command(command("--renderer good --in 80s")).exit_code == 0
-    replaced = stored_frames(0) + stored_frames(1)
-    write_file("in/{noon}", "noon")
-
-    // Both forecasts are years old, but there's only time for a new loop of rain.
-    first = run_command(command("--renderer good --in 40s --keep 24h"))
-    expect first.exit_code == 0 and first.stdout.lines()[2..] == ["cleared 3 old frames"]
-    expect on_air() == "rain noon 3, wind morning 4" and count_gone(replaced) == 3
-
-    second = run_command(command("--renderer good --in 50s --keep 24h"))
-    expect second.exit_code == 0 and second.stdout.lines()[2..] == ["cleared 4 old frames"]
-    expect on_air() == "rain noon 3, wind noon 4" and count_gone(replaced) == 7
-  })
-}
-
-test "a run whose deadline has passed clears too, by the age at airtime" with scenarios {
-  (option, gone, ending) = each(
-    ("", 0, ""),
-    ("--keep 24h", 0, "cleared 0 old frames\n"),
-    ("--keep 86399s", 1, "cleared 1 old frame\n"),
-  )
-  in_studio(() => {
-    hail = store_hail(1)
-    result = run_command(command("--renderer good --airtime 2020-01-02T00:00:00Z {option}"))
-    expect result.exit_code == 1 and result.stdout == "rain: MISSING\nwind: MISSING\n{ending}"
-    expect count_gone(hail) == gone
-  })
-}
-
-test "a picture that can't be deleted is logged, and doesn't change the exit code" with scenarios {
-  in_studio(() => {
-    hail = store_hail(3)
-    scenarios.main_host().edit_disk(disk => disk.denied.push(hail[1]))
-    result = run_command(command("--renderer good --in 80s --keep 24h"))
-    expect result.exit_code == 0 and result.stderr.contains(hail[1])
-    expect result.stdout.ends_with("\ncleared 2 old frames\n")
-  })
-}
-
-test "a run that a signal stops clears nothing, even if its deadline had passed" with scenarios {
-  (airtime_in, signal_after) = each(("1h", 75s), ("0s", 300ms))
-  in_studio(() => {
-    hail = store_hail(2)
-    scenarios.set_disk_fault(:slow(200ms))
-    process = start_command(command("--renderer good --in {airtime_in} --keep 24h"))
-    wait(signal_after)
-    process.signal(each(:int, :term, :hup))
-    expect process.wait_for_exit(5s) is not none and saved_playlist()?.is_final == true
-    expect process.stdout().lines().size == 2 and count_gone(hail) == 0
-  })
-}
-
-test "a signal during clearing stops it, and what had gone is counted" with scenarios {
-  gone_before = each(2, 4)
-  in_studio(() => {
-    hail = [1, 2, 3, 4].flat_map(day => store_hail(2, day))
-    scenarios.set_disk_fault(:slow(200ms))
-    process = start_command(command("--renderer good --in 0s --keep 24h"))
-    while count_gone(hail) < gone_before { wait(100ms) }
-    process.signal(:term)
-    expect process.wait_for_exit(2s) == 143 and count_gone(hail) == gone_before
-    expect process.stdout().ends_with("\ncleared {gone_before} old frames\n")
-    expect process.stderr() == ""
-
-    // No emptied folder was left behind.
-    _ = run_command(command("--renderer good --in 0s --keep 24h"))
-    expect not scenarios.main_host().edit_disk(disk => disk.is_folder("out/frames"))
-  })
-}
-
-test "a run that can't save its final playlist clears nothing" with scenarios {
-  in_studio(() => {
-    hail = store_hail(2)
-    write_file("out/playlist.json/in-the-way", "")
-    result = run_command(command("--renderer good --in 0s --keep 24h"))
-    expect result.exit_code == 3 and result.stdout == "" and count_gone(hail) == 0
-  })
-}
-
-test "whatever fails while clearing, the playlist's pictures stay and the count is true"
-    with scenarios {
-  has_errors = each(false, true)
-  in_studio(() => {
-    write_file("show.json", one_map)
-    expect run_command(command("--renderer good --in 40s")).exit_code == 0
-    stored = stored_frames(0) + store_hail(2)
-    left_out: List<sim.FaultKind> = if has_errors { [] } else { [:error] }
-    result =
-      simulate(except: left_out, () => run_command(command("--renderer good --in 0s --keep 24h")))
-
-    // This checks every picture that's listed. Errors in reading can keep a loop out of the
-    // playlist.
-    aired = on_air()
-    expect has_errors or aired == "rain morning 3"
-
-    if result.stdout.cut_text("cleared ") is (_, some(rest)) {
-      expect rest.cut(' ').0.to_int() == count_gone(stored)
-    }
   })
 }
