@@ -3,7 +3,7 @@
 import io
 import tasks
 import ./forecasts { Forecast }
-import ./frame_store
+import ./layout
 import ./playlist { Entry, Playlist }
 import ./show
 
@@ -48,11 +48,11 @@ pub fn clear_old_frames(out: Path, final: Playlist, keep: Duration, report: fn(L
   }
 
   var cleared = 0
-  for name in sweep.list_names("frames", report) {
+  for name in sweep.list_names(layout.frames_folder, report) {
     if show.is_map_name(name) { cleared += sweep.clear_map(name, report) }
   }
 
-  if cleared > 0 { sweep.remove_if_empty("frames", report) }
+  if cleared > 0 { sweep.remove_if_empty(layout.frames_folder, report) }
   cleared
 }
 
@@ -98,10 +98,10 @@ fn list_aired(out: Path, final: Playlist) -> Set<Text> {
 fn Sweep.is_old(self, forecast: Forecast) -> Bool { @airtime - forecast.issued > @keep }
 
 fn Sweep.clear_map(self, map_name: Str, report: fn(LogLine)) -> Int {
-  folder = "frames/{map_name}"
+  folder = layout.relative_map_folder(map_name)
   var cleared = 0
   for name in @list_names(folder, report) {
-    forecast = frame_store.parse_folder_name(name) else continue
+    forecast = layout.parse_folder_name(name) else continue
     if @is_old(forecast) { cleared += @clear_forecast(map_name, forecast, report) }
   }
 
@@ -110,11 +110,11 @@ fn Sweep.clear_map(self, map_name: Str, report: fn(LogLine)) -> Int {
 }
 
 fn Sweep.clear_forecast(self, map_name: Str, forecast: Forecast, report: fn(LogLine)) -> Int {
-  folder = "frames/{map_name}/{frame_store.folder_name(forecast)}"
+  folder = layout.relative_forecast_folder(map_name, forecast)
   var cleared = 0
   for name in @list_names(folder, report) {
     if not tasks.yield_now() { break }
-    time = frame_store.parse_file_name(name) else continue
+    time = layout.parse_file_name(name) else continue
     is_deleted = @delete_picture(map_name, forecast, time) catch e {
       report("can't clear an old frame: {e}")
       continue
@@ -135,7 +135,7 @@ fn Sweep.clear_forecast(self, map_name: Str, forecast: Forecast, report: fn(LogL
 fn Sweep.delete_picture(self, map_name: Str, forecast: Forecast, time: Moment) -> Bool {
   claim never uses files except [files.read, io.Folder.remove]
   claim before io.Folder.remove(_, removed, _) {
-    removed == frame_store.relative_path(map_name, forecast, time)
+    removed == layout.relative_path(map_name, forecast, time)
       and not @aired.has(removed)
       and last io.Folder.stat(_, removed) returned found
       and found?.kind == :file
@@ -144,7 +144,7 @@ fn Sweep.delete_picture(self, map_name: Str, forecast: Forecast, time: Moment) -
   claim io.Folder.remove.calls.size <= 1
   claim (succeeds and result) == io.Folder.remove returned _
 
-  path = frame_store.relative_path(map_name, forecast, time)
+  path = layout.relative_path(map_name, forecast, time)
   if @aired.has(path) or @out.stat(path)?.kind != :file { return false }
 
   @out.remove(path, durable: false)  // Its folder is synced once, after the last picture.

@@ -9,7 +9,7 @@ const airtime = midnight + 18h
 
 // Stores the frame for this many hours after airtime, and returns its path.
 fn store(map_name: Str, forecast: Forecast, hour: Int = 0) -> Text {
-  path = "out/{frame_store.relative_path(map_name, forecast, airtime + 1h * hour)}"
+  path = "out/{layout.relative_path(map_name, forecast, airtime + 1h * hour)}"
   Fs.files[path] = picture("wet")
   path
 }
@@ -103,7 +103,7 @@ test "the playlist's pictures stay, even in a rough loop, and the rest of their 
 test "a picture that the playlist reaches through a link stays" {
   var track = Track.new(hourly("rain", 1, 1))
   track.add_frame(forecast_at(0), 0)
-  listed = "out/{frame_store.relative_path("rain", forecast_at(0), airtime)}"
+  listed = "out/{layout.relative_path("rain", forecast_at(0), airtime)}"
   (map_name, forecast, depth) = each(("snow", forecast_at(0), 3), ("rain", forecast_at(6), 4))
   real = store(map_name, forecast)
   _ = store(map_name, forecast, 1)

@@ -1,9 +1,9 @@
-// Finished frames are kept in the output folder, as frames/MAP/FORECAST/TIME.png.
+// Stores finished frames in the output folder, and reads them back.
 // A renderer draws into a scratch file, which is moved there only once it's known to be whole.
 import io
-import system { FileTime }
 import uuid
 import ./forecasts { Forecast }
+import ./layout
 import ./loops { Loop, Track }
 import ./show { WeatherMap }
 
@@ -21,105 +21,6 @@ pub BadFrame is Shown {
   }
 }
 
-// The name has all that tells one forecast from another, so no two share a folder.
-pub fn folder_name(forecast: Forecast) -> Text {
-  name = "{forecast.file_name}@{forecast.modified}@{forecast.size}"
-  if forecast.changed == forecasts.unknown_time { name } else { "{name}_{forecast.changed}" }
-}
-
-pub fn parse_folder_name(name: Str) -> Forecast? {
-  claim if result is some(forecast) { forecast.is_well_formed() and folder_name(forecast) == name }
-
-  (rest, some(ending)) = name.cut_last('@') else return none
-  (size, changed) = ending.cut('_')
-  (source, some(modified)) = rest.cut_last('@') else return none
-  forecast = Forecast {
-    issued: try forecasts.issue_time(source),
-    changed: if changed is some(text) { try parse_file_time(text) } else { forecasts.unknown_time },
-    modified: try parse_file_time(modified),
-    size: try size.to_int(),
-    file_name: source,
-  }
-
-  if folder_name(forecast) == name { forecast } else { none }
-}
-
-// This does the job of FileTime.read, which doesn't claim to accept all that a FileTime prints.
-fn parse_file_time(text: Str) -> FileTime? {
-  nanos = i128.parse(text) catch _ { return none }
-  seconds = try Int.of(nanos.floor_div(1_000_000_000))
-  FileTime.from_seconds(seconds, Int(nanos.floor_mod(1_000_000_000)))
-}
-
-// A restart reads each folder back as the forecast that it was named for.
-pub proof fn folder_name_reads_back(forecast: Forecast) {
-  require forecast.is_well_formed()
-  claim parse_folder_name(folder_name(forecast)) == forecast
-  claim if folder_name(forecast) returns name { parse_folder_name(name) returns _ }
-
-  file_time_reads_back(forecast.modified)
-  file_time_reads_back(forecast.changed)
-}
-
-// No two forecasts share a folder.
-pub proof fn folders_differ(one: Forecast, other: Forecast) {
-  require one.is_well_formed(), other.is_well_formed(), one != other
-  claim folder_name(one) != folder_name(other)
-
-  folder_name_reads_back(one)
-  folder_name_reads_back(other)
-}
-
-proof fn file_time_reads_back(time: FileTime) {
-  require 0 <= time.subsecond_nanos < 1_000_000_000
-  claim parse_file_time(time.text()) == time
-  claim not time.text().has('@')
-}
-
-fn file_name(time: Moment) -> Text { "{forecasts.stamp(time)}.png" }
-
-pub fn parse_file_name(name: Str) -> Moment? {
-  forecasts.parse_stamp(try name.strip_suffix(".png"))
-}
-
-// A restart reads each picture's name back as the time that it shows, so no two times share a name.
-pub proof fn file_name_reads_back(time: Moment) {
-  require forecasts.fits_stamp(time)
-  claim parse_file_name(file_name(time)) == time
-
-  forecasts.stamp_reads_back(time)
-}
-
-// Returns where a frame is, relative to the output folder.
-pub fn relative_path(map_name: Str, forecast: Forecast, time: Moment) -> Text {
-  "frames/{map_name}/{folder_name(forecast)}/{file_name(time)}"
-}
-
-// Returns the forecast whose frame of this map and time has this relative path.
-pub fn forecast_of(path: Str, map_name: Str, time: Moment) -> Forecast? {
-  below_map = try path.strip_prefix("frames/{map_name}/")
-  parse_folder_name(try below_map.strip_suffix("/{file_name(time)}"))
-}
-
-// A restart reads each path in the playlist back as the forecast that it was made for.
-pub proof fn relative_path_reads_back(map_name: Str, forecast: Forecast, time: Moment) {
-  require forecast.is_well_formed()
-  claim forecast_of(relative_path(map_name, forecast, time), map_name, time) == forecast
-  claim if relative_path(map_name, forecast, time) returns path {
-    forecast_of(path, map_name, time) returns _
-  }
-
-  folder_name_reads_back(forecast)
-}
-
-fn forecast_folder(out: Path, map_name: Str, forecast: Forecast) -> Path {
-  "{out}/frames/{map_name}/{folder_name(forecast)}"
-}
-
-fn frame_path(out: Path, map_name: Str, forecast: Forecast, time: Moment) -> Path {
-  "{forecast_folder(out, map_name, forecast)}/{file_name(time)}"
-}
-
 // Each picture of the map's loop has been looked at, in its own place, and was whole.
 pub spec fn was_seen_whole(out: Path, track: Track) -> Bool {
   if track.current is some(shown) {
@@ -130,7 +31,7 @@ pub spec fn was_seen_whole(out: Path, track: Track) -> Bool {
 }
 
 spec fn has_passed_check(out: Path, map: WeatherMap, forecast: Forecast, frame: Int) -> Bool {
-  check_picture(frame_path(out, map.name, forecast, map.time_of(frame))) returned _
+  check_picture(layout.frame_path(out, map.name, forecast, map.time_of(frame))) returned _
 }
 
 // What earlier runs stored for one map, and this run hasn't yet had a reason to read. Reading all
@@ -153,9 +54,10 @@ pub fn recover(
   claim succeeds
   claim carries_over(result.0, aired)
 
-  folders = list_stored(() => io.list_names("{out}/frames/{map.name}"), edit problems) else []
+  folders =
+    list_stored(() => io.list_names(layout.map_folder(out, map.name)), edit problems) else []
   var archive = Archive {
-    unread: Set.of(folders.filter_map(name => parse_folder_name(name))),
+    unread: Set.of(folders.filter_map(name => layout.parse_folder_name(name))),
     aired,
   }
 
@@ -217,13 +119,13 @@ fn Archive.list_frames(
   // A forecast's folder isn't even listed while the map has a newer usable loop.
   proved require if track.usable_loop() is some(shown) { shown.forecast <= forecast }
 
-  folder = forecast_folder(out, track.map.name, forecast)
+  folder = layout.forecast_folder(out, track.map.name, forecast)
   names = list_stored(() => list_pictures(folder), edit problems) else {
     @unread.swap_remove(forecast)
     return Set()
   }
 
-  Set.of(names.filter_map(name => track.map.frame_at(try parse_file_name(name))))
+  Set.of(names.filter_map(name => track.map.frame_at(try layout.parse_file_name(name))))
 }
 
 fn Archive.add_frames(
@@ -252,7 +154,7 @@ fn Archive.add_frames(
       }
     }
 
-    match find_fault(frame_path(out, map.name, forecast, map.time_of(frame))) {
+    match find_fault(layout.frame_path(out, map.name, forecast, map.time_of(frame))) {
       some(fault) => problems.push(fault)
       none => track.add_frame(forecast, frame)
     }
@@ -262,7 +164,7 @@ fn Archive.add_frames(
 
   // The last run may have stopped between moving a frame and syncing its folder.
   if track.current?.forecast == forecast {
-    io.sync(forecast_folder(out, map.name, forecast)) catch e {
+    io.sync(layout.forecast_folder(out, map.name, forecast)) catch e {
       problems.push("can't sync stored frames: {e}")
     }
   }
@@ -293,7 +195,7 @@ pub fn recheck(out: Path, edit track: Track, edit archive: Archive, edit problem
   // A frame is lost only if its own picture has failed a check, and counts again only if it passes.
   claim before Track.lose_frame(_, source, number) {
     check_picture(
-      frame_path(out, old track.map.name, source, (old track.map).time_of(number))
+      layout.frame_path(out, old track.map.name, source, (old track.map).time_of(number))
     ) failed _
   }
 
@@ -304,7 +206,10 @@ pub fn recheck(out: Path, edit track: Track, edit archive: Archive, edit problem
   // A disk that has failed for a while mustn't cost a loop for good.
   map = track.map
   for (forecast, frame) in track.lost.keys() {
-    check_picture(frame_path(out, map.name, forecast, map.time_of(frame))) catch _ { continue }
+    check_picture(layout.frame_path(out, map.name, forecast, map.time_of(frame))) catch _ {
+      continue
+    }
+
     track.add_frame(forecast, frame)
   }
 
@@ -324,7 +229,8 @@ pub fn recheck(out: Path, edit track: Track, edit archive: Archive, edit problem
       }
 
       if not track.has_frame(forecast, frame) { continue }
-      fault = find_fault(frame_path(out, map.name, forecast, map.time_of(frame))) else continue
+      fault =
+        find_fault(layout.frame_path(out, map.name, forecast, map.time_of(frame))) else continue
       problems.push(fault)
       track.lose_frame(forecast, frame)
     }
@@ -379,15 +285,15 @@ pub fn keep(out: Path, scratch: Path, map_name: Str, forecast: Forecast, time: M
   claim before io.rename(from, to, is_durable) {
     from == scratch
       and check_picture(from) returned _
-      and to == frame_path(out, map_name, forecast, time)
+      and to == layout.frame_path(out, map_name, forecast, time)
       and is_durable
   }
 
   claim if succeeds { io.rename returned _ }
 
   check_picture(scratch)
-  io.make_folders(forecast_folder(out, map_name, forecast))
-  io.rename(scratch, frame_path(out, map_name, forecast, time))
+  io.make_folders(layout.forecast_folder(out, map_name, forecast))
+  io.rename(scratch, layout.frame_path(out, map_name, forecast, time))
 }
 
 // Looks only at the two ends, which is enough to catch an error page or a transfer that was cut

@@ -1,5 +1,5 @@
 import clock { FakeRandom }
-import system { Disks, FakeDisk }
+import system { Disks, FakeDisk, FileTime }
 import ./samples { forecast_at, hourly, loop_of, midnight, picture }
 
 with Fs, Disk, Disks, FileInfo, FileControl = FakeDisk.new(), Random = FakeRandom.new()
@@ -17,7 +17,7 @@ fn recovered(map: WeatherMap) -> Track {
 
 test "a frame is kept where the playlist says it is" {
   keep_bytes(picture("wet"), "rain", forecast_at(6), midnight)
-  expect Fs.files["out/{relative_path("rain", forecast_at(6), midnight)}"] == picture("wet")
+  expect Fs.files["out/{layout.relative_path("rain", forecast_at(6), midnight)}"] == picture("wet")
 }
 
 test "a picture that's missing, cut off or not a PNG is refused" {
@@ -61,7 +61,7 @@ test "a loop that's recovered survives a power cut, even if its run never synced
 
   track = recovered(map)
   Disk.restart(0)
-  stored = Fs.files.get("out/{relative_path("rain", forecast_at(6), map.from)}")
+  stored = Fs.files.get("out/{layout.relative_path("rain", forecast_at(6), map.from)}")
   if track.current is not none { expect stored == picture("wet") }
 }
 
@@ -71,7 +71,7 @@ test "a picture that was damaged between runs isn't recovered" {
     keep_bytes(picture("wet"), "rain", forecast_at(6), map.time_of(frame))
   }
 
-  Fs.files["out/{relative_path("rain", forecast_at(6), map.time_of(1))}"] = []
+  Fs.files["out/{layout.relative_path("rain", forecast_at(6), map.time_of(1))}"] = []
   expect recovered(map).current == loop_of(6, 2)
 }
 
@@ -101,7 +101,7 @@ test "forecasts with odd names and times are recovered as themselves" {
   map = hourly("rain", 1, 1)
   keep_bytes(picture("wet"), "rain", forecast, map.from)
   expect recovered(map).current?.forecast == forecast
-  expect Fs.files.has("out/{relative_path("rain", forecast, map.from)}")
+  expect Fs.files.has("out/{layout.relative_path("rain", forecast, map.from)}")
 }
 
 test "an error that passes costs no frame when a loop is looked at again" {

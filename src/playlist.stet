@@ -1,7 +1,7 @@
 // The playlist, which tells the player what to show and the presenter how good it is.
 import json { Json }
 import zone
-import ./frame_store
+import ./layout
 import ./loops { Grid, Loop, Track }
 import ./show { KeyTime, Positive, WeatherMap }
 
@@ -85,11 +85,11 @@ fn list_frames(map: WeatherMap, shown: Loop) -> List<Frame> {
   claim result.sum(frame => frame.display_ms) == map.slot_ms
   claim every place, frame in result {
     frame.time == map.time_of(shown.grid.frame(place))
-      and frame.file == frame_store.relative_path(map.name, shown.forecast, frame.time)
+      and frame.file == layout.relative_path(map.name, shown.forecast, frame.time)
   }
 
   claim every frame in result {
-    frame_store.relative_path(map.name, shown.forecast, frame.time) returns _
+    layout.relative_path(map.name, shown.forecast, frame.time) returns _
   }
 
   claim every a in result, b in result { 1 <= a.unheld_ms(map) <= b.unheld_ms(map) + 1 }
@@ -110,7 +110,7 @@ fn list_frames(map: WeatherMap, shown: Loop) -> List<Frame> {
     }
 
     time = map.time_of(shown.grid.frame(place))
-    file = frame_store.relative_path(map.name, shown.forecast, time)
+    file = layout.relative_path(map.name, shown.forecast, time)
     display_ms = share_ms(shared_ms, length, place) + holds[place]
     frames.push(Frame { file, time, display_ms })
   }
@@ -201,7 +201,7 @@ fn Entry.of(track: Track, airtime: Moment) -> Entry {
     animation.forecast == shown.forecast.file_name and every place, frame in animation.frames {
       track.has_frame(shown.forecast, shown.grid.frame(place))
         and frame.time == track.map.time_of(shown.grid.frame(place))
-        and frame.file == frame_store.relative_path(track.map.name, shown.forecast, frame.time)
+        and frame.file == layout.relative_path(track.map.name, shown.forecast, frame.time)
     }
   }
 
@@ -249,14 +249,14 @@ pub fn Playlist.loop_for(self, map: WeatherMap) -> Loop? {
 fn parse_frames(frames: [Frame], map: WeatherMap) -> Loop? {
   claim if result is some(found) {
     has_times(frames, map, found.grid) and every frame in frames {
-      frame.file == frame_store.relative_path(map.name, found.forecast, frame.time)
+      frame.file == layout.relative_path(map.name, found.forecast, frame.time)
     }
   }
 
   grid = try parse_grid(frames, map)
-  forecast = try frame_store.forecast_of(frames[0].file, map.name, frames[0].time)
+  forecast = try layout.forecast_of(frames[0].file, map.name, frames[0].time)
   is_one_forecast =
-    frames.all(frame => frame.file == frame_store.relative_path(map.name, forecast, frame.time))
+    frames.all(frame => frame.file == layout.relative_path(map.name, forecast, frame.time))
   if is_one_forecast { Loop { forecast, grid } } else { none }
 }
 
@@ -308,17 +308,17 @@ pub proof fn loop_reads_back(
 proof fn frames_read_back(frames: [Frame], map: WeatherMap, shown: Loop) {
   require shown.forecast.is_well_formed(), has_times(frames, map, shown.grid)
   require every frame in frames {
-    frame_store.relative_path(map.name, shown.forecast, frame.time) returns _
-      and frame.file == frame_store.relative_path(map.name, shown.forecast, frame.time)
+    layout.relative_path(map.name, shown.forecast, frame.time) returns _
+      and frame.file == layout.relative_path(map.name, shown.forecast, frame.time)
   }
 
   claim parse_frames(frames, map) is some(found)
     and found.forecast == shown.forecast
     and has_times(frames, map, found.grid)
 
-  frame_store.relative_path_reads_back(map.name, shown.forecast, frames[0].time)
+  layout.relative_path_reads_back(map.name, shown.forecast, frames[0].time)
   grid_reads_back(frames, map, shown.grid)
-  prove frame_store.forecast_of(frames[0].file, map.name, frames[0].time) == shown.forecast
+  prove layout.forecast_of(frames[0].file, map.name, frames[0].time) == shown.forecast
 }
 
 proof fn grid_reads_back(frames: [Frame], map: WeatherMap, grid: Grid) {

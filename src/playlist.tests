@@ -116,8 +116,7 @@ test "frames that aren't a loop from one forecast aren't read back as one" {
     "removed" => _ = frames.remove(place)
     "repeated" => frames.insert(place, frames[place])
     "swapped" => frames.swap(place, (place + 1) % 4)
-    "mixed" =>
-      frames[place].file = frame_store.relative_path("rain", forecast_at(6), frames[place].time)
+    "mixed" => frames[place].file = layout.relative_path("rain", forecast_at(6), frames[place].time)
     "foreign" => frames[place].file = frames[place].file.replace("rain", "wind")
     else => frames.clear()
   }
