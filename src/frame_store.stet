@@ -136,7 +136,7 @@ fn Archive.add_frames(
   frames: Set<Int>,
   edit problems: List<LogLine>,
 ) {
-  // A frame counts only if there's a whole picture in the place where `keep` would have put it.
+  // A frame counts only if there's a whole picture in the place where `store` would have put it.
   claim before Track.add_frame(_, source, number) {
     has_passed_check(out, old track.map, source, number)
   }
@@ -281,7 +281,7 @@ pub fn new_scratch_file(out: Path) -> Path {
 }
 
 // Moves a renderer's picture to its place, where it survives a power cut.
-pub fn keep(out: Path, scratch: Path, map_name: Str, forecast: Forecast, time: Moment) {
+pub fn store(out: Path, scratch: Path, map_name: Str, forecast: Forecast, time: Moment) {
   claim before io.rename(from, to, is_durable) {
     from == scratch
       and check_picture(from) returned _

@@ -4,10 +4,10 @@ import ./samples { forecast_at, hourly, loop_of, midnight, picture }
 
 with Fs, Disk, Disks, FileInfo, FileControl = FakeDisk.new(), Random = FakeRandom.new()
 
-fn keep_bytes(bytes: [u8], map_name: Str, forecast: Forecast, time: Moment) {
+fn store_bytes(bytes: [u8], map_name: Str, forecast: Forecast, time: Moment) {
   scratch = new_scratch_file("out")
   io.save(scratch, bytes)
-  keep("out", scratch, map_name, forecast, time)
+  store("out", scratch, map_name, forecast, time)
 }
 
 fn recovered(map: WeatherMap) -> Track {
@@ -15,13 +15,13 @@ fn recovered(map: WeatherMap) -> Track {
   recover("out", map, none, edit problems).0
 }
 
-test "a frame is kept where the playlist says it is" {
-  keep_bytes(picture("wet"), "rain", forecast_at(6), midnight)
+test "a frame is stored where the playlist says it is" {
+  store_bytes(picture("wet"), "rain", forecast_at(6), midnight)
   expect Fs.files["out/{layout.relative_path("rain", forecast_at(6), midnight)}"] == picture("wet")
 }
 
 test "a picture that's missing, cut off or not a PNG is refused" {
-  expect keep(
+  expect store(
     "out",
     new_scratch_file("out"),
     "rain",
@@ -31,7 +31,7 @@ test "a picture that's missing, cut off or not a PNG is refused" {
 
   whole = picture("wet")
   bytes = if each(true, false) { whole[..each(0..whole.size)] } else { whole[1..] }
-  expect keep_bytes(bytes, "rain", forecast_at(6), midnight) fails BadFrame.not_whole
+  expect store_bytes(bytes, "rain", forecast_at(6), midnight) fails BadFrame.not_whole
   clear_scratch("out")
   expect Fs.files.is_empty()
 }
@@ -39,11 +39,11 @@ test "a picture that's missing, cut off or not a PNG is refused" {
 test "frames are recovered by their forecast and time, and strays are left out" {
   map = hourly("rain", 3, 2)
   for time in [map.from, map.to, map.to + 1h, map.from + 30m] {
-    keep_bytes(picture("wet"), "rain", forecast_at(6), time)
+    store_bytes(picture("wet"), "rain", forecast_at(6), time)
   }
 
-  keep_bytes(picture("wet"), "rain", forecast_at(12), map.from + 1h)
-  keep_bytes(picture("calm"), "wind", forecast_at(6), map.from + 1h)
+  store_bytes(picture("wet"), "rain", forecast_at(12), map.from + 1h)
+  store_bytes(picture("calm"), "wind", forecast_at(6), map.from + 1h)
   for stray in ["notes.txt", "copy/20270106T1900Z.png"] { Fs.files["out/frames/rain/{stray}"] = [] }
 
   var problems = List<LogLine>()
@@ -56,7 +56,7 @@ test "frames are recovered by their forecast and time, and strays are left out" 
 test "a loop that's recovered survives a power cut, even if its run never synced it" {
   map = hourly("rain", 1, 1)
   Fs.syncs_before_failure = each(0..12)
-  keep_bytes(picture("wet"), "rain", forecast_at(6), map.from) catch _ {}
+  store_bytes(picture("wet"), "rain", forecast_at(6), map.from) catch _ {}
   Fs.syncs_before_failure = none
 
   track = recovered(map)
@@ -68,7 +68,7 @@ test "a loop that's recovered survives a power cut, even if its run never synced
 test "a picture that was damaged between runs isn't recovered" {
   map = hourly("rain", 3, 2)
   for frame in 0..3 {
-    keep_bytes(picture("wet"), "rain", forecast_at(6), map.time_of(frame))
+    store_bytes(picture("wet"), "rain", forecast_at(6), map.time_of(frame))
   }
 
   Fs.files["out/{layout.relative_path("rain", forecast_at(6), map.time_of(1))}"] = []
@@ -77,7 +77,7 @@ test "a picture that was damaged between runs isn't recovered" {
 
 test "an error that passes costs no frame" {
   map = hourly("rain", 1, 1)
-  keep_bytes(picture("wet"), "rain", forecast_at(6), map.from)
+  store_bytes(picture("wet"), "rain", forecast_at(6), map.from)
   if each(true, false) {
     Disk.read_at.answer_next(:failed(:other))
   } else {
@@ -99,14 +99,14 @@ test "forecasts with odd names and times are recovered as themselves" {
   }
 
   map = hourly("rain", 1, 1)
-  keep_bytes(picture("wet"), "rain", forecast, map.from)
+  store_bytes(picture("wet"), "rain", forecast, map.from)
   expect recovered(map).current?.forecast == forecast
   expect Fs.files.has("out/{layout.relative_path("rain", forecast, map.from)}")
 }
 
 test "an error that passes costs no frame when a loop is looked at again" {
   map = hourly("rain", 1, 1)
-  keep_bytes(picture("wet"), "rain", forecast_at(6), map.from)
+  store_bytes(picture("wet"), "rain", forecast_at(6), map.from)
   var problems = List<LogLine>()
   var (track, archive) = recover("out", map, none, edit problems)
   Disk.read_at.answer_next(:failed(:other))

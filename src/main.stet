@@ -17,7 +17,7 @@ import ./show { Show }
 import ./worker { Setup, Worker }
 
 // Frames are stored, listed and counted only by the functions whose claims say when they may be.
-claim never uses frame_store.keep except [Worker.keep_frame]
+claim never uses frame_store.store except [Worker.store_frame]
 claim never uses frame_store.list_pictures except [frame_store.Archive.list_frames]
 claim never uses Schedule.finish except [Worker.collect]
 

@@ -301,12 +301,12 @@ fn Worker.collect(edit self, renderer: Size, status: exec.ExitStatus) {
     finished == renderer
       and plan.job_of(renderer) is some(assigned)
       and (old @scratch_files).get(renderer) is some(file)
-      and Worker.keep_frame(_, assigned, file, status) returned _
+      and Worker.store_frame(_, assigned, file, status) returned _
   }
 
   job = @schedule.job_of(renderer) else panic("a running renderer has a job")
   scratch = @scratch_files.swap_remove(renderer) else panic("a running renderer has a file")
-  @keep_frame(job, scratch, status) catch e {
+  @store_frame(job, scratch, status) catch e {
     @report_failure(renderer, job, "{e}")
     io.remove(scratch, durable: false) catch left { @warn_once("can't remove a bad frame: {left}") }
     return
@@ -315,10 +315,10 @@ fn Worker.collect(edit self, renderer: Size, status: exec.ExitStatus) {
   @schedule.finish(renderer, Clock.monotonic())
 }
 
-fn Worker.keep_frame(self, job: Job, scratch: Path, status: exec.ExitStatus) {
+fn Worker.store_frame(self, job: Job, scratch: Path, status: exec.ExitStatus) {
   // A picture is filed under its job's map, forecast and time, and only if that forecast is still
   // the same.
-  claim before frame_store.keep(out, file, map_name, source, time) {
+  claim before frame_store.store(out, file, map_name, source, time) {
     status is :exited(0)
       and out == @setup.out
       and file == scratch
@@ -326,7 +326,7 @@ fn Worker.keep_frame(self, job: Job, scratch: Path, status: exec.ExitStatus) {
       and Forecast.is_unchanged(source, @setup.forecast_folder, _) returned true
   }
 
-  claim if succeeds { frame_store.keep returned _ }
+  claim if succeeds { frame_store.store returned _ }
 
   if why_failed(status) is some(reason) { fail error.other(reason) }
 
@@ -336,7 +336,7 @@ fn Worker.keep_frame(self, job: Job, scratch: Path, status: exec.ExitStatus) {
   }
 
   map = @schedule.tracks[job.map].map
-  frame_store.keep(@setup.out, scratch, map.name, job.forecast, map.time_of(job.frame))
+  frame_store.store(@setup.out, scratch, map.name, job.forecast, map.time_of(job.frame))
 }
 
 fn why_failed(status: exec.ExitStatus) -> LogLine? {
