@@ -5,6 +5,7 @@ import uuid
 import ./forecasts { Forecast }
 import ./layout
 import ./loops { Loop, Track }
+import ./retry { with_second_look }
 import ./show { WeatherMap }
 
 const png_start: [u8] = [0x89, 'P', 'N', 'G', '\r', '\n', 0x1a, '\n']
@@ -176,13 +177,10 @@ fn list_stored(
   list: fn() -> List<Text> fails io.Error,
   edit problems: List<LogLine>,
 ) -> List<Text>? {
-  // An error may pass, and shouldn't cost a usable loop, so it gets a second look.
-  list() catch _ {
-    list() catch e {
-      if e.reason is :missing { return [] }
-      problems.push("can't read stored frames: {e}")
-      return none
-    }
+  with_second_look(list) catch e {
+    if e.reason is :missing { return [] }
+    problems.push("can't read stored frames: {e}")
+    return none
   }
 }
 
@@ -247,14 +245,11 @@ fn find_fault(picture: Path) -> LogLine? {
     check_picture(picture) failed _
   }
 
-  // An error may pass, and shouldn't cost a usable loop, so it gets a second look.
-  check_picture(picture) catch _ {
-    check_picture(picture) catch e {
-      return match e {
-        io.Error(cause) => "can't read a stored frame: {cause}"
-        BadFrame(:absent) => "can't read a stored frame: {picture}: it's gone"
-        BadFrame(:not_whole) => "can't read a stored frame: {picture}: it isn't a whole PNG"
-      }
+  with_second_look(() => check_picture(picture)) catch e {
+    return match e {
+      io.Error(cause) => "can't read a stored frame: {cause}"
+      BadFrame(:absent) => "can't read a stored frame: {picture}: it's gone"
+      BadFrame(:not_whole) => "can't read a stored frame: {picture}: it isn't a whole PNG"
     }
   }
 

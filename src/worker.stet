@@ -14,6 +14,7 @@ import ./frame_store { Archive }
 import ./loops { Loop }
 import ./outlet { Outlet }
 import ./playlist { Playlist }
+import ./retry { with_second_look }
 import ./schedule { Job, Request, Schedule }
 import ./show { Show, WeatherMap }
 
@@ -402,12 +403,9 @@ fn recover_playlist(out: Path, edit problems: List<LogLine>) -> Playlist? {
   // Nothing that's wrong with it stops a run.
   claim succeeds
 
-  // An error may pass, and this run will soon replace the playlist, so it gets a second look.
-  read_playlist(out) catch _ {
-    read_playlist(out) catch e {
-      problems.push("can't read the last playlist: {e}")
-      none
-    }
+  with_second_look(() => read_playlist(out)) catch e {
+    problems.push("can't read the last playlist: {e}")
+    none
   }
 }
 
