@@ -3,7 +3,7 @@
 import system { FileTime }
 import ./forecasts { Forecast }
 
-pub const frames_folder: Literal = "frames"
+pub const frames_folder = "frames"
 
 // The playlist and clearing name these places by text that's relative to the output folder.
 pub fn relative_map_folder(map_name: Str) -> Text { "{frames_folder}/{map_name}" }
@@ -17,8 +17,8 @@ pub fn relative_path(map_name: Str, forecast: Forecast, time: Moment) -> Text {
 }
 
 // These are the same places as Paths. They aren't made from the text above, since a Path that's
-// made a name at a time is stricter about where a link may lead.
-pub fn map_folder(out: Path, map_name: Str) -> Path { "{out}/{frames_folder}/{map_name}" }
+// made a name at a time is stricter about where a link may lead, and `stet check` can trace it.
+pub fn map_folder(out: Path, map_name: Str) -> Path { "{out}/frames/{map_name}" }
 
 pub fn forecast_folder(out: Path, map_name: Str, forecast: Forecast) -> Path {
   "{map_folder(out, map_name)}/{folder_name(forecast)}"
