@@ -1,12 +1,10 @@
-// Stores finished frames in the output folder, and reads them back.
+// Stores finished frames in the output folder, and checks that a stored one is still whole.
 // A renderer draws into a scratch file, which is moved there only once it's known to be whole.
 import io
 import uuid
 import ./forecasts { Forecast }
 import ./layout
-import ./loops { Loop, Track }
 import ./retry { with_second_look }
-import ./show { WeatherMap }
 
 const png_start: [u8] = [0x89, 'P', 'N', 'G', '\r', '\n', 0x1a, '\n']
 const png_end: [u8] = [0, 0, 0, 0, 'I', 'E', 'N', 'D', 0xae, 0x42, 0x60, 0x82]
@@ -20,247 +18,6 @@ pub BadFrame is Shown {
       :not_whole => "its picture isn't a whole PNG"
     }
   }
-}
-
-// Each picture of the map's loop has been looked at, in its own place, and was whole.
-pub spec fn was_seen_whole(out: Path, track: Track) -> Bool {
-  if track.current is some(shown) {
-    every place in 0..loops.loop_length(track.map, shown.grid) {
-      has_passed_check(out, track.map, shown.forecast, shown.grid.frame(place))
-    }
-  }
-}
-
-spec fn has_passed_check(out: Path, map: WeatherMap, forecast: Forecast, frame: Int) -> Bool {
-  check_picture(layout.frame_path(out, map.name, forecast, map.time_of(frame))) returned _
-}
-
-// What earlier runs stored for one map, and this run hasn't yet had a reason to read. Reading all
-// of it could take until after airtime.
-pub type Archive {
-  unread: Set<Forecast>,
-  aired: Loop?,  // the map's loop in the last playlist
-}
-
-// Returns the map's best loop from earlier runs, and the rest of what they stored. Frames are named
-// for their times, so they still count if the map's span or step has been edited since. What can't
-// be read counts as not drawn, and adds a line to `problems`.
-pub fn recover(
-  out: Path,
-  map: WeatherMap,
-  aired: Loop?,
-  edit problems: List<LogLine>,
-) -> (Track, Archive) {
-  // Nothing that's wrong with the stored frames stops a run.
-  claim succeeds
-  claim carries_over(result.0, aired)
-
-  folders =
-    list_stored(() => io.list_names(layout.map_folder(out, map.name)), edit problems) else []
-  var archive = Archive {
-    unread: Set.of(folders.filter_map(name => layout.parse_folder_name(name))),
-    aired,
-  }
-
-  var track = Track.new(map)
-  archive.find_best_loop(out, edit track, edit problems)
-  (track, archive)
-}
-
-// The last playlist's loop is carried over if all of its frames count, and no other loop is.
-spec fn carries_over(track: Track, aired: Loop?) -> Bool {
-  (every carried in track.carried { aired == carried })
-    and if aired is some(last) and track.has_all_frames(last) { track.carried.has(last) }
-}
-
-// Reads each forecast, from the newest back, whose pictures would give the map a better loop if
-// they were whole.
-fn Archive.find_best_loop(edit self, out: Path, edit track: Track, edit problems: List<LogLine>) {
-  claim if carries_over(old track, @aired) { carries_over(track, @aired) }
-
-  for forecast in reverse @unread.keys().sorted() {
-    invariant if carries_over(old track, @aired) { carries_over(track, @aired) }
-
-    if track.has_newer_loop(forecast) { return }
-    frames = @list_frames(out, track, forecast, edit problems)
-    if track.would_gain(forecast, frames, @aired) {
-      @add_frames(out, edit track, forecast, frames, edit problems)
-    }
-  }
-}
-
-// Returns whether the map might be drawn from this forecast, and has frames of it that are unread.
-pub fn Archive.is_wanted(self, track: Track, forecast: Forecast) -> Bool {
-  @unread.has(forecast) and not track.has_newer_loop(forecast)
-}
-
-// Reads a forecast's frames, so that they aren't drawn again.
-pub fn Archive.read(
-  edit self,
-  out: Path,
-  edit track: Track,
-  forecast: Forecast,
-  edit problems: List<LogLine>,
-) {
-  proved require @is_wanted(track, forecast)
-  claim track.map == old track.map and loops.keeps_usable_loop(old track, track)
-
-  frames = @list_frames(out, track, forecast, edit problems)
-  @add_frames(out, edit track, forecast, frames, edit problems)
-}
-
-// Returns the map's frames that have a name in the forecast's folder.
-fn Archive.list_frames(
-  edit self,
-  out: Path,
-  track: Track,
-  forecast: Forecast,
-  edit problems: List<LogLine>,
-) -> Set<Int> {
-  // A forecast's folder isn't even listed while the map has a newer usable loop.
-  proved require if track.usable_loop() is some(shown) { shown.forecast <= forecast }
-
-  folder = layout.forecast_folder(out, track.map.name, forecast)
-  names = list_stored(() => list_pictures(folder), edit problems) else {
-    @unread.swap_remove(forecast)
-    return Set()
-  }
-
-  Set.of(names.filter_map(name => track.map.frame_at(try layout.parse_file_name(name))))
-}
-
-fn Archive.add_frames(
-  edit self,
-  out: Path,
-  edit track: Track,
-  forecast: Forecast,
-  frames: Set<Int>,
-  edit problems: List<LogLine>,
-) {
-  // A frame counts only if there's a whole picture in the place where `store` would have put it.
-  claim before Track.add_frame(_, source, number) {
-    has_passed_check(out, old track.map, source, number)
-  }
-
-  claim track.map == old track.map and loops.keeps_usable_loop(old track, track)
-  claim if carries_over(old track, @aired) { carries_over(track, @aired) }
-
-  @unread.swap_remove(forecast)
-  map = track.map
-  for frame in frames {
-    invariant loops.keeps_usable_loop(old track, track)
-    invariant every other: Loop {
-      if other.forecast != forecast {
-        track.has_all_frames(other) == (old track).has_all_frames(other)
-      }
-    }
-
-    match find_fault(layout.frame_path(out, map.name, forecast, map.time_of(frame))) {
-      some(fault) => problems.push(fault)
-      none => track.add_frame(forecast, frame)
-    }
-  }
-
-  if @aired is some(last) and last.forecast == forecast { track.carry_over(last) }
-
-  // The last run may have stopped between moving a frame and syncing its folder.
-  if track.current?.forecast == forecast {
-    io.sync(layout.forecast_folder(out, map.name, forecast)) catch e {
-      problems.push("can't sync stored frames: {e}")
-    }
-  }
-}
-
-// Returns a folder's names. If it's there but can't be read, it returns none, and adds a line to
-// `problems`.
-fn list_stored(
-  list: fn() -> List<Text> fails io.Error,
-  edit problems: List<LogLine>,
-) -> List<Text>? {
-  with_second_look(list) catch e {
-    if e.reason is :missing { return [] }
-    problems.push("can't read stored frames: {e}")
-    return none
-  }
-}
-
-// Looks again at the pictures of the map's loop, and of each loop that has to take its place. One
-// that isn't whole counts as not drawn, and adds a line to `problems`.
-pub fn recheck(out: Path, edit track: Track, edit archive: Archive, edit problems: List<LogLine>) {
-  claim was_seen_whole(out, track)
-  claim track.map == old track.map and loops.keeps_usable_loop(old track, track)
-
-  // A frame is lost only if its own picture has failed a check, and counts again only if it passes.
-  claim before Track.lose_frame(_, source, number) {
-    check_picture(
-      layout.frame_path(out, old track.map.name, source, (old track.map).time_of(number))
-    ) failed _
-  }
-
-  claim before Track.add_frame(_, source, number) {
-    has_passed_check(out, old track.map, source, number)
-  }
-
-  // A disk that has failed for a while mustn't cost a loop for good.
-  map = track.map
-  for (forecast, frame) in track.lost.keys() {
-    check_picture(layout.frame_path(out, map.name, forecast, map.time_of(frame))) catch _ {
-      continue
-    }
-
-    track.add_frame(forecast, frame)
-  }
-
-  // Taking all of a forecast's frames covers its coarser loops too, and the pass that's under way.
-  var checked = Set<Forecast>()
-  while track.current?.forecast is some(forecast) and checked.add(forecast) {
-    invariant every source in checked, number in 0..map.frame_count() {
-      if track.has_frame(source, number) { has_passed_check(out, map, source, number) }
-    }
-
-    shown = track.current
-    for frame in 0..map.frame_count() {
-      invariant every source in checked, number in 0..map.frame_count() {
-        if track.has_frame(source, number) and (source != forecast or number < frame) {
-          has_passed_check(out, map, source, number)
-        }
-      }
-
-      if not track.has_frame(forecast, frame) { continue }
-      fault =
-        find_fault(layout.frame_path(out, map.name, forecast, map.time_of(frame))) else continue
-      problems.push(fault)
-      track.lose_frame(forecast, frame)
-    }
-
-    if track.current != shown { archive.find_best_loop(out, edit track, edit problems) }
-  }
-}
-
-// Returns a line for the log, unless the stored picture is whole.
-fn find_fault(picture: Path) -> LogLine? {
-  claim if result is none {
-    check_picture(picture) returned _
-  } else {
-    check_picture(picture) failed _
-  }
-
-  with_second_look(() => check_picture(picture)) catch e {
-    return match e {
-      io.Error(cause) => "can't read a stored frame: {cause}"
-      BadFrame(:absent) => "can't read a stored frame: {picture}: it's gone"
-      BadFrame(:not_whole) => "can't read a stored frame: {picture}: it isn't a whole PNG"
-    }
-  }
-
-  none
-}
-
-// A link isn't followed, since it could lead to another forecast's pictures.
-fn list_pictures(folder: Path) -> List<Text> {
-  stat = io.stat_no_follow(folder) else fail io.error(folder, :missing)
-  if stat.kind is not :folder { fail io.error(folder, :not_folder) }
-  io.list_names(folder)
 }
 
 fn scratch_folder(out: Path) -> Path { "{out}/.unfinished-frames" }
@@ -293,7 +50,7 @@ pub fn store(out: Path, scratch: Path, map_name: Str, forecast: Forecast, time: 
 
 // Looks only at the two ends, which is enough to catch an error page or a transfer that was cut
 // off.
-fn check_picture(path: Path) {
+pub fn check_picture(path: Path) {
   stat = io.stat_no_follow(path) else fail BadFrame.absent
   if stat.kind is not :file or stat.size < png_start.size + png_end.size { fail BadFrame.not_whole }
 
@@ -301,4 +58,30 @@ fn check_picture(path: Path) {
   start = file.read_exact(0, png_start.size) else fail BadFrame.not_whole
   end = file.read_exact(stat.size - png_end.size, png_end.size) else fail BadFrame.not_whole
   if start != png_start or end != png_end { fail BadFrame.not_whole }
+}
+
+// Returns a line for the log, unless the stored picture is whole.
+pub fn find_fault(picture: Path) -> LogLine? {
+  claim if result is none {
+    check_picture(picture) returned _
+  } else {
+    check_picture(picture) failed _
+  }
+
+  with_second_look(() => check_picture(picture)) catch e {
+    return match e {
+      io.Error(cause) => "can't read a stored frame: {cause}"
+      BadFrame(:absent) => "can't read a stored frame: {picture}: it's gone"
+      BadFrame(:not_whole) => "can't read a stored frame: {picture}: it isn't a whole PNG"
+    }
+  }
+
+  none
+}
+
+// A link isn't followed, since it could lead to another forecast's pictures.
+pub fn list_pictures(folder: Path) -> List<Text> {
+  stat = io.stat_no_follow(folder) else fail io.error(folder, :missing)
+  if stat.kind is not :folder { fail io.error(folder, :not_folder) }
+  io.list_names(folder)
 }

@@ -6,6 +6,7 @@ import io
 import sockets
 import tasks
 import unix { Process }
+import ./archive
 import ./clearing
 import ./forecasts
 import ./frame_store
@@ -18,16 +19,16 @@ import ./worker { Setup, Worker }
 
 // Frames are stored, listed and counted only by the functions whose claims say when they may be.
 claim never uses frame_store.store except [Worker.store_frame]
-claim never uses frame_store.list_pictures except [frame_store.Archive.list_frames]
+claim never uses frame_store.list_pictures except [archive.Archive.list_frames]
 claim never uses Schedule.finish except [Worker.collect]
 
 claim never uses Track.add_frame except [
   Schedule.finish,
-  frame_store.Archive.add_frames,
-  frame_store.recheck,
+  archive.Archive.add_frames,
+  archive.recheck,
 ]
 
-claim never uses Track.lose_frame except [frame_store.recheck]
+claim never uses Track.lose_frame except [archive.recheck]
 
 const all_usable: u8 = 0
 const some_unusable: u8 = 1

@@ -9,8 +9,9 @@ import json
 import system
 import tasks
 import zone
+import ./archive { Archive }
 import ./forecasts { Forecast, Watch }
-import ./frame_store { Archive }
+import ./frame_store
 import ./loops { Loop }
 import ./outlet { Outlet }
 import ./playlist { Playlist }
@@ -68,13 +69,13 @@ pub fn Worker.new(rundown: Show, setup: Setup) -> Worker {
   var problems = List<LogLine>()
   recovered = tasks.uncanceled(forever, () => {
     last = recover_playlist(setup.out, edit problems)
-    rundown.maps.map(map => frame_store.recover(setup.out, map, last?.loop_for(map), edit problems))
+    rundown.maps.map(map => archive.recover(setup.out, map, last?.loop_for(map), edit problems))
   })
 
   for problem in problems { log.line(problem) }
   Worker {
     schedule: Schedule.new(recovered.map(((track, _)) => track), setup.renderer_count),
-    archives: recovered.map(((_, archive)) => archive),
+    archives: recovered.map(((_, unread)) => unread),
     processes: children.Children<Size>.new(max_queued_bytes: 0),
     log,
     setup,
@@ -144,7 +145,7 @@ pub fn Worker.deliver(edit self, edit problems: List<LogLine>) -> Playlist {
   }
 
   // Every picture that it lists was seen to be whole during this call, so after the work stopped.
-  claim every track in @schedule.tracks { frame_store.was_seen_whole(@setup.out, track) }
+  claim every track in @schedule.tracks { archive.was_seen_whole(@setup.out, track) }
 
   for place in 0..@schedule.tracks.size { @recheck(place, edit problems) }
 
@@ -211,7 +212,7 @@ fn Worker.recheck(edit self, place: Size, edit problems: List<LogLine>) {
   // After a signal the pictures would otherwise seem unreadable.
   tasks.uncanceled(
     forever,
-    () => frame_store.recheck(@setup.out, edit track, edit @archives[place], edit problems),
+    () => archive.recheck(@setup.out, edit track, edit @archives[place], edit problems),
   )
   @schedule.revise(place, track)
 }
