@@ -55,8 +55,8 @@ pub fn recover(
 
 // The last playlist's loop is carried over if all of its frames count, and no other loop is.
 spec fn carries_over(track: Track, aired: Loop?) -> Bool {
-  (every carried in track.carried { aired == carried })
-    and if aired is some(last) and track.has_all_frames(last) { track.carried.has(last) }
+  (track.carried is none or track.carried == aired)
+    and if aired is some(last) and track.has_all_frames(last) { track.carried == last }
 }
 
 // Reads each forecast, from the newest back, whose pictures would give the map a better loop if

@@ -165,7 +165,7 @@ proof fn finer_is_usable(map: WeatherMap, coarse: Grid, fine: Grid) {
 pub type Track {
   pub readonly map: WeatherMap,
   pub readonly current: Loop? = none,
-  pub readonly carried: List<Loop> = [],  // from an earlier run
+  pub readonly carried: Loop? = none,  // the last playlist's loop, if it has been carried over
   pub readonly lost: Set<(Forecast, Int)> = Set(),  // frames that were drawn, and no longer count
   pub readonly damaged: ProofOnly<List<Loop>> = proof_only([]),  // each lost a frame while current
   drawn: Map<Forecast, Set<Int>> = Map(),
@@ -174,7 +174,7 @@ pub type Track {
   claim if @current is some(current) { is_complete(@map, @drawn, current) }
   // Without key times, it starts at the map's first frame, unless it was carried over.
   claim if @map.key_times.is_empty() and @current is some(current) {
-    current.grid.first == 0 or @carried.has(current)
+    current.grid.first == 0 or @carried == current
   }
   // Key times never blank a map: its first frame gives it a loop, as it would without them.
   claim every forecast: Forecast {
@@ -189,8 +189,8 @@ pub type Track {
     }
   }
   // Nor is one that was carried over. Even a rough one keeps the map from going blank.
-  claim every aired in @carried {
-    if is_complete(@map, @drawn, aired) { stands_in_for(@map, @current, aired) }
+  claim if @carried is some(carried) and is_complete(@map, @drawn, carried) {
+    stands_in_for(@map, @current, carried)
   }
 
 // There's a loop, and if the other is usable, it's usable and as good.
@@ -238,7 +238,7 @@ spec fn covers(map: WeatherMap, frames: Set<Int>, grid: Grid) -> Bool {
 pub fn Track.new(map: WeatherMap) -> Track {
   claim result.map == map
   claim every forecast: Forecast, frame: Int { not result.has_frame(forecast, frame) }
-  claim result.carried.is_empty()
+  claim result.carried is none
 
   Track { map }
 }
@@ -279,11 +279,14 @@ pub fn Track.has_newer_loop(self, forecast: Forecast) -> Bool {
 }
 
 // Returns whether these frames would make a better loop than the current one, either as passes or
-// by carrying over `aired`.
-pub fn Track.would_gain(self, forecast: Forecast, frames: Set<Int>, aired: Loop?) -> Bool {
-  best = best_with_passes(@map, @current, forecast, frames)
-  last = aired else return best != @current
-  best_with_carried(@map, best, [last], Map.of_pairs([(forecast, frames)])) != @current
+// by carrying over `previous`, the map's loop in the last playlist.
+pub fn Track.would_gain(self, forecast: Forecast, frames: Set<Int>, previous: Loop?) -> Bool {
+  var best = best_with_passes(@map, @current, forecast, frames)
+  if previous is some(last) and last.forecast == forecast {
+    best = best_with_loop(@map, best, last, frames)
+  }
+
+  best != @current
 }
 
 pub fn Track.add_frame(edit self, forecast: Forecast, frame: Int) {
@@ -344,17 +347,23 @@ pub fn Track.lose_frame(edit self, forecast: Forecast, frame: Int) {
   @current = best_with_carried(@map, best, @carried, @drawn)
 }
 
-// Lets a loop from an earlier run compete with the passes, if all of its frames have been added.
-pub fn Track.carry_over(edit self, aired: Loop) {
+// Lets the last playlist's loop compete with the passes, if all of its frames have been added. That
+// playlist has one loop for each map, so a run never carries over a second.
+pub fn Track.carry_over(edit self, previous: Loop) {
   claim @map == old @map and identical(@drawn, old @drawn) and @damaged == old @damaged
-  claim @carried == if @has_all_frames(aired) { old @carried + [aired] } else { old @carried }
+  claim if old @carried is none and @has_all_frames(previous) {
+    @carried == previous
+  } else {
+    @carried == old @carried
+  }
+
   claim keeps_usable_loop(old self, self)
 
-  frames = @drawn.get(aired.forecast) else return
-  if not has_loop(@map, frames, aired.grid) { return }
+  frames = @drawn.get(previous.forecast) else return
+  if @carried is not none or not has_loop(@map, frames, previous.grid) { return }
 
-  @carried.push(aired)
-  @current = best_with_carried(@map, @current, @carried, @drawn)
+  @carried = previous
+  @current = best_with_loop(@map, @current, previous, frames)
 }
 
 // Lets the best loop from this forecast's passes compete with `best`. It wins a tie.
@@ -376,35 +385,27 @@ fn best_with_passes(map: WeatherMap, best: Loop?, forecast: Forecast, frames: Se
   if best is some(other) and is_better(map, other, candidate) { other } else { candidate }
 }
 
-// Lets each loop that was carried over compete with `best`, if it's complete. It loses a tie.
+// Lets the loop that was carried over compete with `best`, if there is one.
 fn best_with_carried(
   map: WeatherMap,
   best: Loop?,
-  carried: [Loop],
+  carried: Loop?,
   drawn: Map<Forecast, Set<Int>>,
 ) -> Loop? {
-  claim result == best
-    or (result is some(won) and carried.has(won) and is_complete(map, drawn, won))
+  claim result == best or (result is some(won) and carried == won and is_complete(map, drawn, won))
   claim if best is some(had) { stands_in_for(map, result, had) }
-  claim every aired in carried {
-    if is_complete(map, drawn, aired) { stands_in_for(map, result, aired) }
+  claim if carried is some(candidate) and is_complete(map, drawn, candidate) {
+    stands_in_for(map, result, candidate)
   }
 
-  var winner = best
-  for place, aired in carried {
-    invariant winner == best
-      or (winner is some(won) and carried.has(won) and is_complete(map, drawn, won))
-    invariant if best is some(had) { stands_in_for(map, winner, had) }
-    invariant every earlier in carried[..place] {
-      if is_complete(map, drawn, earlier) { stands_in_for(map, winner, earlier) }
-    }
+  candidate = carried else return best
+  best_with_loop(map, best, candidate, drawn.get(candidate.forecast) else return best)
+}
 
-    frames = drawn.get(aired.forecast) else continue
-    if winner is some(other) and not is_better(map, aired, other) { continue }
-    if has_loop(map, frames, aired.grid) { winner = aired }
-  }
-
-  winner
+// Lets the candidate compete with `best`, if these frames complete it. It loses a tie.
+fn best_with_loop(map: WeatherMap, best: Loop?, candidate: Loop, frames: Set<Int>) -> Loop? {
+  if best is some(other) and not is_better(map, candidate, other) { return best }
+  if has_loop(map, frames, candidate.grid) { candidate } else { best }
 }
 
 // Until a pass is usable, a longer loop that was drawn before the map had key times is better.

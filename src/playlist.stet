@@ -148,7 +148,7 @@ fn Entry.of(track: Track, airtime: Moment) -> Entry {
   // Without key times, the loop starts at the map's first time, unless it was carried over.
   claim if result.animation is some(animation) and track.map.key_times.is_empty() {
     animation.frames.first()?.time == track.map.from
-      or (track.current is some(shown) and track.carried.has(shown))
+      or (track.current is some(shown) and track.carried == shown)
   }
 
   // The loop is within the map, and another step either way would take it outside.
