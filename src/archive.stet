@@ -25,7 +25,7 @@ spec fn has_passed_check(out: Path, map: WeatherMap, forecast: Forecast, frame: 
 // of it could take until after airtime.
 pub type Archive {
   unread: Set<Forecast>,
-  aired: Loop?,  // the map's loop in the last playlist
+  previous: Loop?,  // the map's loop in the last playlist
 }
 
 // Returns the map's best loop from earlier runs, and the rest of what they stored. Frames are named
@@ -34,18 +34,18 @@ pub type Archive {
 pub fn recover(
   out: Path,
   map: WeatherMap,
-  aired: Loop?,
+  previous: Loop?,
   edit problems: List<LogLine>,
 ) -> (Track, Archive) {
   // Nothing that's wrong with the stored frames stops a run.
   claim succeeds
-  claim carries_over(result.0, aired)
+  claim carries_over(result.0, previous)
 
   folders =
     list_stored(() => io.list_names(layout.map_folder(out, map.name)), edit problems) else []
   var archive = Archive {
     unread: Set.of(folders.filter_map(name => layout.parse_folder_name(name))),
-    aired,
+    previous,
   }
 
   var track = Track.new(map)
@@ -54,22 +54,22 @@ pub fn recover(
 }
 
 // The last playlist's loop is carried over if all of its frames count, and no other loop is.
-spec fn carries_over(track: Track, aired: Loop?) -> Bool {
-  (track.carried is none or track.carried == aired)
-    and if aired is some(last) and track.has_all_frames(last) { track.carried == last }
+spec fn carries_over(track: Track, previous: Loop?) -> Bool {
+  (track.carried is none or track.carried == previous)
+    and if previous is some(last) and track.has_all_frames(last) { track.carried == last }
 }
 
 // Reads each forecast, from the newest back, whose pictures would give the map a better loop if
 // they were whole.
 fn Archive.find_best_loop(edit self, out: Path, edit track: Track, edit problems: List<LogLine>) {
-  claim if carries_over(old track, @aired) { carries_over(track, @aired) }
+  claim if carries_over(old track, @previous) { carries_over(track, @previous) }
 
   for forecast in reverse @unread.keys().sorted() {
-    invariant if carries_over(old track, @aired) { carries_over(track, @aired) }
+    invariant if carries_over(old track, @previous) { carries_over(track, @previous) }
 
     if track.has_newer_loop(forecast) { return }
     frames = @list_frames(out, track, forecast, edit problems)
-    if track.would_gain(forecast, frames, @aired) {
+    if track.would_gain(forecast, frames, @previous) {
       @add_frames(out, edit track, forecast, frames, edit problems)
     }
   }
@@ -129,7 +129,7 @@ fn Archive.add_frames(
   }
 
   claim track.map == old track.map and loops.keeps_usable_loop(old track, track)
-  claim if carries_over(old track, @aired) { carries_over(track, @aired) }
+  claim if carries_over(old track, @previous) { carries_over(track, @previous) }
 
   @unread.swap_remove(forecast)
   map = track.map
@@ -147,7 +147,7 @@ fn Archive.add_frames(
     }
   }
 
-  if @aired is some(last) and last.forecast == forecast { track.carry_over(last) }
+  if @previous is some(last) and last.forecast == forecast { track.carry_over(last) }
 
   // The last run may have stopped between moving a frame and syncing its folder.
   if track.current?.forecast == forecast {
@@ -189,7 +189,7 @@ pub fn recheck(out: Path, edit track: Track, edit archive: Archive, edit problem
 
   // A disk that has failed for a while mustn't cost a loop for good.
   map = track.map
-  for (forecast, frame) in track.lost.keys() {
+  for (forecast, frame) in track.lost_frames.keys() {
     check_picture(frame_path(out, map.name, forecast, map.time_of(frame))) catch _ { continue }
     track.add_frame(forecast, frame)
   }

@@ -11,7 +11,7 @@ type Sweep {
   out: io.Folder,
   airtime: Moment,
   keep: Duration,
-  aired: Set<Text>,  // the paths of the playlist's pictures
+  listed: Set<Text>,  // the paths of the final playlist's pictures
 }
 
 // Deletes the frames whose forecast is older than `keep` at airtime, and returns how many that was.
@@ -71,28 +71,28 @@ spec fn has_all_frames(paths: Set<Text>, entries: [Entry]) -> Bool {
 }
 
 fn Sweep.new(out: Path, final: Playlist, keep: Duration) -> Sweep {
-  aired = list_aired(out, final)
-  Sweep { out: io.Folder.open_to_edit(out), airtime: final.airtime, keep, aired }
+  listed = listed_paths(out, final)
+  Sweep { out: io.Folder.open_to_edit(out), airtime: final.airtime, keep, listed }
 }
 
 // The playlist may reach a picture through a link, as when a map is renamed and its folder is
 // linked to the old one. So this returns each picture's real path too.
-fn list_aired(out: Path, final: Playlist) -> Set<Text> {
+fn listed_paths(out: Path, final: Playlist) -> Set<Text> {
   claim if succeeds { has_all_frames(result, final.maps) }
 
   real_out = "{io.real_path(out).trim_suffix("/")}/"
-  var aired = Set<Text>()
+  var listed = Set<Text>()
   for entry in final.maps {
     animation = entry.animation else continue
     for frame in animation.frames {
-      aired.add(frame.file)
+      listed.add(frame.file)
       path = out.inside(frame.file) else panic("a frame's path is relative to the output folder")
       real = io.real_path(path) catch io.Error { reason: :missing, .. } { continue }
-      if real.strip_prefix(real_out) is some(relative) { aired.add(relative) }
+      if real.strip_prefix(real_out) is some(relative) { listed.add(relative) }
     }
   }
 
-  aired
+  listed
 }
 
 fn Sweep.is_old(self, forecast: Forecast) -> Bool { @airtime - forecast.issued > @keep }
@@ -136,7 +136,7 @@ fn Sweep.delete_picture(self, map_name: Str, forecast: Forecast, time: Moment) -
   claim never uses files except [files.read, io.Folder.remove]
   claim before io.Folder.remove(_, removed, _) {
     removed == layout.relative_path(map_name, forecast, time)
-      and not @aired.has(removed)
+      and not @listed.has(removed)
       and last io.Folder.stat(_, removed) returned found
       and found?.kind == :file
   }
@@ -145,7 +145,7 @@ fn Sweep.delete_picture(self, map_name: Str, forecast: Forecast, time: Moment) -
   claim (succeeds and result) == io.Folder.remove returned _
 
   path = layout.relative_path(map_name, forecast, time)
-  if @aired.has(path) or @out.stat(path)?.kind != :file { return false }
+  if @listed.has(path) or @out.stat(path)?.kind != :file { return false }
 
   @out.remove(path, durable: false)  // Its folder is synced once, after the last picture.
   true

@@ -166,9 +166,11 @@ pub type Track {
   pub readonly map: WeatherMap,
   pub readonly current: Loop? = none,
   pub readonly carried: Loop? = none,  // the last playlist's loop, if it has been carried over
-  pub readonly lost: Set<(Forecast, Int)> = Set(),  // frames that were drawn, and no longer count
-  pub readonly damaged: ProofOnly<List<Loop>> = proof_only([]),  // each lost a frame while current
   drawn: Map<Forecast, Set<Int>> = Map(),
+  // Frames that were drawn and have since failed a check. They count again if they come back whole.
+  pub readonly lost_frames: Set<(Forecast, Int)> = Set(),
+  // For proofs only: a loop is added each time that it loses a frame while it's the current one.
+  pub readonly broken_loops: ProofOnly<List<Loop>> = proof_only([]),
 }
   // Every frame of the current loop has been drawn from that loop's forecast.
   claim if @current is some(current) { is_complete(@map, @drawn, current) }
@@ -209,10 +211,12 @@ pub spec fn is_usable_and_as_good(map: WeatherMap, current: Loop?, other: Loop) 
 }
 
 // A usable loop only gives way to a usable one that's newer, or as new and at least as smooth,
-// unless the current loop has lost a frame meanwhile.
+// unless the current loop has lost a frame meanwhile. Comparing the two tracks' frames wouldn't
+// show that, since the frame may have been drawn again. But `broken_loops` only grows, so its size
+// does.
 pub spec fn keeps_usable_loop(before: Track, after: Track) -> Bool {
-  after.damaged.size > before.damaged.size
-    or (after.damaged.size == before.damaged.size
+  after.broken_loops.size > before.broken_loops.size
+    or (after.broken_loops.size == before.broken_loops.size
       and if before.usable_loop() is some(had) {
         is_usable_and_as_good(after.map, after.current, had)
       })
@@ -291,11 +295,11 @@ pub fn Track.would_gain(self, forecast: Forecast, frames: Set<Int>, previous: Lo
 
 pub fn Track.add_frame(edit self, forecast: Forecast, frame: Int) {
   require 0 <= frame < @map.frame_count()
-  claim @map == old @map and @carried == old @carried and @damaged == old @damaged
+  claim @map == old @map and @carried == old @carried and @broken_loops == old @broken_loops
   claim adds_frame(old self, self, forecast, frame)
   claim keeps_usable_loop(old self, self)
 
-  @lost.swap_remove((forecast, frame))
+  @lost_frames.swap_remove((forecast, frame))
   edit frames = @drawn.get_or_insert(forecast, Set())
   frames.add(frame)
   @current = best_with_passes(@map, @current, forecast, frames)
@@ -311,17 +315,17 @@ pub fn Track.lose_frame(edit self, forecast: Forecast, frame: Int) {
   }
 
   claim if old @current is some(had) and had.forecast == forecast and had.grid.has(frame) {
-    @damaged == old @damaged + [had]
+    @broken_loops == old @broken_loops + [had]
   } else {
-    @damaged == old @damaged and @current == old @current
+    @broken_loops == old @broken_loops and @current == old @current
   }
 
-  @lost.add((forecast, frame))
+  @lost_frames.add((forecast, frame))
   if edit @drawn.get(forecast) is some(frames) { frames.swap_remove(frame) }
   shown = @current else return
   if shown.forecast != forecast or not shown.grid.has(frame) { return }
 
-  @damaged = proof_only(@damaged + [shown])
+  @broken_loops = proof_only(@broken_loops + [shown])
   var best: Loop? = none
   for source, frames in @drawn {
     invariant if best is some(won) {
@@ -350,7 +354,7 @@ pub fn Track.lose_frame(edit self, forecast: Forecast, frame: Int) {
 // Lets the last playlist's loop compete with the passes, if all of its frames have been added. That
 // playlist has one loop for each map, so a run never carries over a second.
 pub fn Track.carry_over(edit self, previous: Loop) {
-  claim @map == old @map and identical(@drawn, old @drawn) and @damaged == old @damaged
+  claim @map == old @map and identical(@drawn, old @drawn) and @broken_loops == old @broken_loops
   claim if old @carried is none and @has_all_frames(previous) {
     @carried == previous
   } else {
