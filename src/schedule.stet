@@ -3,6 +3,7 @@
 import ./forecasts { Forecast }
 import ./loops { Grid, Loop, Track, every_frame }
 import ./show { WeatherMap }
+import ./timing { Timing }
 
 // A map starts on only the newest few forecasts. Otherwise a brief outage, in which every frame
 // fails, would race back through a whole archive and draw a loop from last month.
@@ -35,11 +36,8 @@ data Setback { failures_in_a_row: Size, retry_at: MonotonicTime }
 pub type Schedule {
   pub readonly tracks: List<Track>,
   renderer_count: Size,
-  running: Map<Size, Drawing> = Map(),       // by renderer
-  frame_times: Map<Size, Duration> = Map(),  // how long a frame has been taking, by map
-  // The same without each renderer's first frame, which may have been slowed by a cold start.
-  warm_frame_times: Map<Size, Duration> = Map(),
-  warm_renderers: Set<Size> = Set(),
+  running: Map<Size, Drawing> = Map(),  // by renderer
+  timing: Timing = Timing.new(),
   setbacks: Map<Assignment, Setback> = Map(),
   map_setbacks: Map<(Size, Size), Setback> = Map(),  // by renderer and map, whatever the forecast
 }
@@ -228,25 +226,17 @@ pub fn Schedule.finish(edit self, renderer: Size, now: MonotonicTime) {
     and sets_failures(old self, self, renderer, job.map, 0)
 
   // A renderer's first frame isn't used in judging what can be ready in time.
-  claim (old @warm_renderers).has(renderer) or identical(@warm_frame_times, old @warm_frame_times)
+  claim (old @timing.warm_renderers).has(renderer)
+    or identical(@timing.warm_times, old @timing.warm_times)
 
   Drawing { job, started, .. } = @running.swap_remove(renderer) else panic("the renderer is busy")
-  is_first = @warm_renderers.add(renderer)
   @setbacks.swap_remove(Assignment { renderer, map: job.map, forecast: job.forecast })
   @map_setbacks.swap_remove((renderer, job.map))
 
   // An overdue frame that another renderer has drawn meanwhile says nothing about the usual time.
-  if @tracks[job.map].has_frame(job.forecast, job.frame) { return }
+  if @tracks[job.map].has_frame(job.forecast, job.frame) { return @timing.mark_warm(renderer) }
   @tracks[job.map].add_frame(job.forecast, job.frame)
-
-  record_time(edit @frame_times, job.map, now - started)
-  if not is_first { record_time(edit @warm_frame_times, job.map, now - started) }
-}
-
-// A moving average follows renderers that slow down or speed up.
-fn record_time(edit averages: Map<Size, Duration>, map: Size, took: Duration) {
-  edit average = averages.get_or_insert(map, took)
-  average = (average * 3 + took) / 4
+  @timing.record(renderer, job.map, now - started)
 }
 
 // Takes in what a look at the disk has shown about a map's frames.
@@ -332,7 +322,7 @@ fn Schedule.is_overdue(self, drawing: Drawing, now: MonotonicTime) -> Bool {
   taken = now - drawing.started
 
   // With no timing to go by, it leaves a second try as much time as the first has had.
-  usual = @frame_times.get(drawing.job.map) else return taken > drawing.time_left / 2
+  usual = @timing.usual_times.get(drawing.job.map) else return taken > drawing.time_left / 2
   taken > usual * 3 + 1s
 }
 
@@ -432,10 +422,10 @@ fn Schedule.is_late(self, pass: Pass, request: Request) -> Bool {
 // Estimates whether this many of a map's frames can be drawn in the time that's left, if each goes
 // to the renderer that's free first. A map that has never been timed gets the benefit of the doubt.
 fn Schedule.fits(self, map: Size, forecast: Forecast, count: Size, request: Request) -> Bool {
-  claim if count == 0 or not @warm_frame_times.has(map) { result }
+  claim if count == 0 or not @timing.warm_times.has(map) { result }
 
   // It says yes if this renderer has time for them alone, and no if all of them together haven't.
-  claim if @warm_frame_times.get(map) is some(usual)
+  claim if @timing.warm_times.get(map) is some(usual)
       and 0s <= usual
       and 0s <= request.time_left < forever
       and request.renderer < @renderer_count {
@@ -445,7 +435,7 @@ fn Schedule.fits(self, map: Size, forecast: Forecast, count: Size, request: Requ
   }
 
   // Whatever has failed before, it counts on every renderer if all of them are ready.
-  claim if @warm_frame_times.get(map) is some(usual)
+  claim if @timing.warm_times.get(map) is some(usual)
       and 0s <= usual
       and 0s <= request.time_left < forever
       and request.renderer < @renderer_count
@@ -455,7 +445,7 @@ fn Schedule.fits(self, map: Size, forecast: Forecast, count: Size, request: Requ
     result
   }
 
-  frame_time = @warm_frame_times.get(map) else return true
+  frame_time = @timing.warm_times.get(map) else return true
   var busy_for: List<Duration> = [0s]  // This is the renderer that's asking.
   for renderer in 0..@renderer_count {
     invariant busy_for.size <= renderer + if request.renderer < renderer { 0 } else { 1 }
@@ -526,7 +516,7 @@ spec fn Schedule.are_all_ready(self, map: Size, forecast: Forecast, request: Req
 fn Schedule.busy_for(self, renderer: Size, now: MonotonicTime) -> Duration? {
   drawing = @running.get(renderer) else return 0s
   if @is_overdue(drawing, now) { return none }
-  frame_time = @warm_frame_times.get(drawing.job.map) else return 0s
+  frame_time = @timing.warm_times.get(drawing.job.map) else return 0s
   max(drawing.started + frame_time - now, 0s)
 }
 

@@ -220,7 +220,7 @@ test "an overdue frame is given to another renderer, and may then be finished tw
   expect studio.draw(5, [6]) == "a6:1 idle idle idle a6:0"
   studio.schedule.finish(1, studio.now)
   expect studio.schedule.tracks[0].usable_loop() is not none
-  expect studio.schedule.frame_times[0] == 10s
+  expect studio.schedule.timing.usual_times[0] == 10s
 }
 
 test "a renderer's first frame is behind it, even if another drew that frame meanwhile" {
@@ -231,7 +231,7 @@ test "a renderer's first frame is behind it, even if another drew that frame mea
   expect studio.start(1, [6]).starts_with("b")
   studio.wait(2s)
   studio.schedule.finish(1, studio.now)
-  expect studio.schedule.warm_frame_times[1] == 8s
+  expect studio.schedule.timing.warm_times[1] == 8s
 }
 
 test "a second try gets as long as the first has had, and there's no third until it ends" {
