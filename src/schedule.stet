@@ -1,5 +1,6 @@
 // Decides which frame a free renderer draws next. There's no standing plan: each choice is made
 // afresh from what has been drawn and what's being drawn.
+import ./failures { Failures }
 import ./forecasts { Forecast }
 import ./loops { Grid, Loop, Track, every_frame }
 import ./show { WeatherMap }
@@ -27,19 +28,12 @@ data Drawing {
   time_limit: Duration?,  // for a second try, since it may be the frame itself that hangs
 }
 
-// A renderer that fails leaves that map and forecast alone for a while, and others may take the
-// frame at once. That one rule copes with a broken renderer, a damaged forecast and a brief outage,
-// without having to know which it is.
-data Assignment { renderer: Size, map: Size, forecast: Forecast }
-data Setback { failures_in_a_row: Size, retry_at: MonotonicTime }
-
 pub type Schedule {
   pub readonly tracks: List<Track>,
   renderer_count: Size,
   running: Map<Size, Drawing> = Map(),  // by renderer
   timing: Timing = Timing.new(),
-  setbacks: Map<Assignment, Setback> = Map(),
-  map_setbacks: Map<(Size, Size), Setback> = Map(),  // by renderer and map, whatever the forecast
+  failures: Failures = Failures.new(),
 }
   // Each frame that's being drawn belongs to one of the maps.
   claim every _, drawing in @running { is_in_show(drawing.job, @tracks) }
@@ -75,15 +69,15 @@ spec fn changes_job(before: Schedule, after: Schedule, renderer: Size, job: Job?
 
 // This renderer now has this many failures in a row on this map, and no other count has changed.
 spec fn sets_failures(
-  before: Schedule,
-  after: Schedule,
+  before: Failures,
+  after: Failures,
   renderer: Size,
   map: Size,
   count: Int,
 ) -> Bool {
   every who: Size, place: Size {
-    after.failures_on_map(who, place)
-      == if who == renderer and place == map { count } else { before.failures_on_map(who, place) }
+    after.count_on_map(who, place)
+      == if who == renderer and place == map { count } else { before.count_on_map(who, place) }
   }
 }
 
@@ -130,7 +124,8 @@ spec fn Schedule.could_draw_first_loop(self, map: Size, request: Request) -> Boo
 }
 
 spec fn Schedule.keeps_failing(self, map: Size, request: Request) -> Bool {
-  @failures_on_map(request.renderer, map) > 1 and @has_just_failed(map, request)
+  @failures.count_on_map(request.renderer, map) > 1
+    and @failures.is_putting_off(request.renderer, map, request.now)
 }
 
 spec fn Schedule.is_for_first_loop(self, map: Size, frame: Int) -> Bool {
@@ -163,7 +158,7 @@ pub fn Schedule.assign(edit self, request: Request) -> Job? {
   require not @running.has(request.renderer), request.forecasts.is_sorted()
   claim identical(@tracks, old @tracks)
   claim changes_job(old self, self, request.renderer, result)
-  claim identical(@setbacks, old @setbacks) and identical(@map_setbacks, old @map_setbacks)
+  claim identical(@failures, old @failures)
   claim if result is some(job) { (old self).is_open(job, request.now) }
 
   // A renderer that could draw some map's first usable loop doesn't polish a map, or stand idle,
@@ -223,15 +218,14 @@ pub fn Schedule.finish(edit self, renderer: Size, now: MonotonicTime) {
   }
 
   claim (old self).job_of(renderer) is some(job)
-    and sets_failures(old self, self, renderer, job.map, 0)
+    and sets_failures(old @failures, @failures, renderer, job.map, 0)
 
   // A renderer's first frame isn't used in judging what can be ready in time.
   claim (old @timing.warm_renderers).has(renderer)
     or identical(@timing.warm_times, old @timing.warm_times)
 
   Drawing { job, started, .. } = @running.swap_remove(renderer) else panic("the renderer is busy")
-  @setbacks.swap_remove(Assignment { renderer, map: job.map, forecast: job.forecast })
-  @map_setbacks.swap_remove((renderer, job.map))
+  @failures.forget(renderer, job.map, job.forecast)
 
   // An overdue frame that another renderer has drawn meanwhile says nothing about the usual time.
   if @tracks[job.map].has_frame(job.forecast, job.frame) { return @timing.mark_warm(renderer) }
@@ -251,8 +245,7 @@ pub fn Schedule.revise(edit self, map: Size, take track: Track) {
   @tracks[map] = track
 }
 
-// Records that the renderer didn't deliver its frame. The pause grows with the time that repeated
-// failures waste, so that they can't crowd out the work that succeeds.
+// Records that the renderer didn't deliver its frame.
 pub fn Schedule.record_failure(edit self, renderer: Size, now: MonotonicTime) {
   claim identical(@tracks, old @tracks)
   claim changes_job(old self, self, renderer, none)
@@ -260,32 +253,24 @@ pub fn Schedule.record_failure(edit self, renderer: Size, now: MonotonicTime) {
   // One failure counts once.
   claim (old self).job_of(renderer) is some(job)
     and sets_failures(
-      old self,
-      self,
+      old @failures,
+      @failures,
       renderer,
       job.map,
-      (old self).failures_on_map(renderer, job.map) + 1,
+      (old @failures).count_on_map(renderer, job.map) + 1,
     )
 
   // The first pause is over in a second, however long the failure took.
   claim (old self).job_of(renderer) is some(job) and every later: Request {
     if later.renderer == renderer
         and later.now >= now + 1s
-        and not (old @setbacks).has(Assignment { renderer, map: job.map, forecast: job.forecast }) {
+        and not (old @failures).has_any(renderer, job.map, job.forecast) {
       not @is_paused(job.map, job.forecast, later)
     }
   }
 
   Drawing { job, started, .. } = @running.swap_remove(renderer) else panic("the renderer is busy")
-  assignment = Assignment { renderer, map: job.map, forecast: job.forecast }
-  wasted = now - started
-  earlier = @failures_on(assignment)
-  pause = 1s + (wasted + 1s) * earlier
-  @setbacks[assignment] = Setback { failures_in_a_row: earlier + 1, retry_at: now + pause }
-
-  failures_in_a_row = @failures_on_map(renderer, job.map) + 1
-  retry_at = now + wasted * failures_in_a_row
-  @map_setbacks[(renderer, job.map)] = Setback { failures_in_a_row, retry_at }
+  @failures.record(renderer, job.map, job.forecast, now - started, now)
 }
 
 // Frees the renderer, for a frame that was lost through no fault of its own or the map's.
@@ -296,23 +281,8 @@ pub fn Schedule.release(edit self, renderer: Size) {
   @running.swap_remove(renderer)
 }
 
-fn Schedule.failures_on(self, assignment: Assignment) -> Size {
-  @setbacks.get(assignment)?.failures_in_a_row else 0
-}
-
-fn Schedule.failures_on_map(self, renderer: Size, map: Size) -> Size {
-  @map_setbacks.get((renderer, map))?.failures_in_a_row else 0
-}
-
-// The map itself may be at fault, and then trying one forecast after another would take all of the
-// time. So for a while after a failure, the renderer lets some other work go first.
-fn Schedule.has_just_failed(self, map: Size, request: Request) -> Bool {
-  @map_setbacks.get((request.renderer, map)) is some(setback) and request.now < setback.retry_at
-}
-
 fn Schedule.is_paused(self, map: Size, forecast: Forecast, request: Request) -> Bool {
-  @setbacks.get(Assignment { renderer: request.renderer, map, forecast }) is some(setback)
-    and request.now < setback.retry_at
+  @failures.is_pausing(request.renderer, map, forecast, request.now)
 }
 
 // An overdue frame is offered to another renderer too, so that one that hangs can't hold up a loop.
@@ -396,13 +366,13 @@ fn Schedule.rank(self, pass: Pass, request: Request) -> (Bool, Bool, Bool, Bool,
 
 // Only a new loop counts, so that a damaged forecast doesn't stop the old one being smoothed.
 fn Schedule.is_retry(self, pass: Pass, request: Request) -> Bool {
-  @is_new_loop(pass) and @has_just_failed(pass.map, request)
+  @is_new_loop(pass) and @failures.is_putting_off(request.renderer, pass.map, request.now)
 }
 
 // One failure may be bad luck, which mustn't keep a map off the air while others are polished.
 fn Schedule.is_put_off(self, pass: Pass, request: Request) -> Bool {
   @is_retry(pass, request)
-    and (not @is_first_loop(pass) or @failures_on_map(request.renderer, pass.map) > 1)
+    and (not @is_first_loop(pass) or @failures.count_on_map(request.renderer, pass.map) > 1)
 }
 
 fn Schedule.is_first_loop(self, pass: Pass) -> Bool {
@@ -603,8 +573,7 @@ fn Schedule.closest_forecast(self, map: Size, request: Request) -> Forecast? {
   claim if result is some(closest) { @is_fair_first_choice(map, closest, request) }
 
   @forecasts_on_offer(map, request).min_by(forecast => {
-    @frames_lacking(map, forecast)
-      + @failures_on(Assignment { renderer: request.renderer, map, forecast })
+    @frames_lacking(map, forecast) + @failures.count_on(request.renderer, map, forecast)
   })
 }
 
@@ -614,7 +583,7 @@ spec fn Schedule.is_fair_first_choice(self, map: Size, chosen: Forecast, request
   if request.forecasts.is_sorted() {
     every forecast in request.recent() {
       forecast <= chosen
-        or @setbacks.has(Assignment { renderer: request.renderer, map, forecast })
+        or @failures.has_any(request.renderer, map, forecast)
         or @frames_lacking(map, chosen) < @frames_lacking(map, forecast)
     }
   }
