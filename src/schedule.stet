@@ -348,20 +348,31 @@ fn Schedule.best_pass(self, request: Request) -> Pass? {
   passes.min_by(pass => @rank(pass, request))
 }
 
-// The lowest goes first. Of what hasn't been put off, that's a map's first usable loop, then one
-// that hasn't just failed, then passes that can end in time, then new loops, then coarser passes,
-// then earlier maps. A pass that can't end in time adds nothing to its loop, but it's still better
-// than standing idle, since the estimate may be wrong.
-fn Schedule.rank(self, pass: Pass, request: Request) -> (Bool, Bool, Bool, Bool, Bool, Size, Size) {
-  (
-    @is_put_off(pass, request),
-    not @is_first_loop(pass),
-    @is_retry(pass, request),
-    @is_late(pass, request),
-    not @is_new_loop(pass),
-    pass.level,
-    pass.map,
-  )
+// The lowest goes first. The fields are compared in order, and false is lower than true.
+data Rank {
+  is_put_off: Bool,
+  is_beyond_first_loop: Bool,
+  is_retry: Bool,
+  // A pass that can't end in time adds nothing to its loop, but it's still better than standing
+  // idle, since the estimate may be wrong.
+  is_late: Bool,
+  only_smooths: Bool,
+  level: Size,
+  map: Size,
+}
+
+Rank is Ordered
+
+fn Schedule.rank(self, pass: Pass, request: Request) -> Rank {
+  Rank {
+    is_put_off: @is_put_off(pass, request),
+    is_beyond_first_loop: not @is_first_loop(pass),
+    is_retry: @is_retry(pass, request),
+    is_late: @is_late(pass, request),
+    only_smooths: not @is_new_loop(pass),
+    level: pass.level,
+    map: pass.map,
+  }
 }
 
 // Only a new loop counts, so that a damaged forecast doesn't stop the old one being smoothed.
