@@ -400,101 +400,64 @@ fn Schedule.is_late(self, pass: Pass, request: Request) -> Bool {
   not @fits(pass.map, pass.forecast, pass.frames.size, request)
 }
 
-// Estimates whether this many of a map's frames can be drawn in the time that's left, if each goes
-// to the renderer that's free first. A map that has never been timed gets the benefit of the doubt.
+// Estimates whether this many of a map's frames can be drawn in the time that's left. A map gets
+// the benefit of the doubt until one of its frames has been timed that wasn't its renderer's first.
 fn Schedule.fits(self, map: Size, forecast: Forecast, count: Size, request: Request) -> Bool {
   claim if count == 0 or not @timing.warm_times.has(map) { result }
-
-  // It says yes if this renderer has time for them alone, and no if all of them together haven't.
   claim if @timing.warm_times.get(map) is some(usual)
-      and 0s <= usual
-      and 0s <= request.time_left < forever
+      and timing.are_ordinary(usual, request.time_left)
       and request.renderer < @renderer_count {
     work = count * usual.micros()
     left = request.time_left.micros()
-    if result { work <= @renderer_count * left } else { work > left }
-  }
 
-  // Whatever has failed before, it counts on every renderer if all of them are ready.
-  claim if @timing.warm_times.get(map) is some(usual)
-      and 0s <= usual
-      and 0s <= request.time_left < forever
-      and request.renderer < @renderer_count
-      and @are_all_ready(map, forecast, request)
-      and (count + @renderer_count - 1) * usual.micros()
-        <= @renderer_count * request.time_left.micros() {
-    result
+    // It says yes if this renderer has time for them alone, and no if all of them together haven't.
+    (if result { work <= @renderer_count * left } else { work > left })
+      // Whatever has failed before, it counts on every renderer if all of them are ready.
+      and if @are_all_ready(map, forecast, request) {
+        result or (count + @renderer_count - 1) * usual.micros() > @renderer_count * left
+      }
   }
 
   frame_time = @timing.warm_times.get(map) else return true
-  var busy_for: List<Duration> = [0s]  // This is the renderer that's asking.
+  timing.can_draw(count, frame_time, @list_waits(map, forecast, request), request.time_left)
+}
+
+// Returns how soon each renderer that can be counted on will be free. The one that's asking is
+// first.
+fn Schedule.list_waits(self, map: Size, forecast: Forecast, request: Request) -> List<Duration> {
+  claim result.first() == 0s and every wait in result { wait >= 0s }
+  claim if request.renderer < @renderer_count {
+    result.size <= @renderer_count
+      and if @are_all_ready(map, forecast, request) {
+        result.size == @renderer_count and every wait in result { wait == 0s }
+      }
+  }
+
+  var waits: List<Duration> = [0s]
   for renderer in 0..@renderer_count {
-    invariant busy_for.size <= renderer + if request.renderer < renderer { 0 } else { 1 }
+    invariant waits.size <= renderer + if request.renderer < renderer { 0 } else { 1 }
     invariant if @are_all_ready(map, forecast, request) {
-      busy_for.size == renderer + (if request.renderer < renderer { 0 } else { 1 })
-        and every time in busy_for { time == 0s }
+      waits.size == renderer + (if request.renderer < renderer { 0 } else { 1 })
+        and every wait in waits { wait == 0s }
     }
 
     if renderer == request.renderer { continue }
-    if @is_paused(map, forecast, Request { ..request, renderer }) { continue }
-    if @busy_for(renderer, request.now) is some(time) { busy_for.push(time) }
+    if @failures.is_pausing(renderer, map, forecast, request.now) { continue }
+    if @time_until_free(renderer, request.now) is some(wait) { waits.push(wait) }
   }
 
-  spec is_ordinary = 0s <= frame_time and 0s <= request.time_left < forever
-  for placed in 0..count {
-    invariant if is_ordinary { busy_for[0].micros() <= placed * frame_time.micros() }
-    invariant if is_ordinary {
-      every time in busy_for { time >= 0s }
-    }
-
-    invariant if is_ordinary {
-      placed * frame_time.micros() <= busy_for.sum(time => min(time, request.time_left).micros())
-    }
-
-    invariant if is_ordinary and @are_all_ready(map, forecast, request) {
-      placed * frame_time.micros() == busy_for.sum(time => min(time, request.time_left).micros())
-        and every time in busy_for { time <= request.time_left }
-    }
-
-    first_free = busy_for.find_min_by(time => time) else panic("one renderer is asking")
-
-    // The renderer that's free first has no more than an even share of the work so far.
-    prove if is_ordinary and @are_all_ready(map, forecast, request) {
-      busy_for[first_free].micros() * busy_for.size <= placed * frame_time.micros()
-    } by {
-      sum_bounds(
-        busy_for,
-        time => min(time, request.time_left).micros(),
-        busy_for[first_free].micros(),
-        request.time_left.micros(),
-      )
-    }
-
-    busy_for[first_free] += frame_time
-    if busy_for[first_free] > request.time_left { return false }
-  }
-
-  proof if is_ordinary {
-    sum_bounds(
-      busy_for,
-      time => min(time, request.time_left).micros(),
-      0,
-      request.time_left.micros(),
-    )
-  }
-
-  true
+  waits
 }
 
 // No renderer is busy, or is pausing on this map and forecast.
 spec fn Schedule.are_all_ready(self, map: Size, forecast: Forecast, request: Request) -> Bool {
   @running.is_empty() and every renderer in 0..@renderer_count {
-    not @is_paused(map, forecast, Request { ..request, renderer })
+    not @failures.is_pausing(renderer, map, forecast, request.now)
   }
 }
 
 // Returns none if there's no telling when the renderer will be free.
-fn Schedule.busy_for(self, renderer: Size, now: MonotonicTime) -> Duration? {
+fn Schedule.time_until_free(self, renderer: Size, now: MonotonicTime) -> Duration? {
   drawing = @running.get(renderer) else return 0s
   if @is_overdue(drawing, now) { return none }
   frame_time = @timing.warm_times.get(drawing.job.map) else return 0s

@@ -247,7 +247,7 @@ test "a second try gets as long as the first has had, and there's no third until
   expect studio.start(0, [6]) == "a6:0" and studio.schedule.time_limit_of(0) == 80s
 }
 
-test "the estimate doesn't count on a renderer that has failed or is overdue" {
+test "the estimate doesn't count on a renderer while it's pausing or overdue" {
   var studio = Studio([hourly("a", 7, 4)], renderers: 2)
   _ = studio.draw(4, [0])
   if each(true, false) {
