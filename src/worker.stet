@@ -5,7 +5,6 @@ import cli
 import error
 import exec { any_argument }
 import io
-import json
 import system
 import tasks
 import zone
@@ -15,7 +14,7 @@ import ./frame_store
 import ./loops { Loop }
 import ./outlet { Outlet }
 import ./playlist { Playlist }
-import ./retry { with_second_look }
+import ./playlist_file
 import ./schedule { Job, Request, Schedule }
 import ./show { Show, WeatherMap }
 
@@ -68,7 +67,7 @@ pub fn Worker.new(rundown: Show, setup: Setup) -> Worker {
   // After a signal the frames would otherwise seem unreadable, and the playlist would lose them.
   var problems = List<LogLine>()
   recovered = tasks.uncanceled(forever, () => {
-    last = recover_playlist(setup.out, edit problems)
+    last = playlist_file.recover(setup.out, edit problems)
     rundown.maps.map(map => archive.recover(setup.out, map, last?.loop_for(map), edit problems))
   })
 
@@ -141,7 +140,7 @@ pub fn Worker.deliver(edit self, edit problems: List<LogLine>) -> Playlist {
   claim never uses Stdout
   claim if succeeds {
     result == Playlist.of(@schedule.tracks, @setup.airtime, true)
-      and save_playlist(@setup.out, result) returned _
+      and playlist_file.save(@setup.out, result) returned _
   }
 
   // Every picture that it lists was seen to be whole during this call, so after the work stopped.
@@ -150,7 +149,7 @@ pub fn Worker.deliver(edit self, edit problems: List<LogLine>) -> Playlist {
   for place in 0..@schedule.tracks.size { @recheck(place, edit problems) }
 
   final = Playlist.of(@schedule.tracks, @setup.airtime, is_final: true)
-  save_playlist(@setup.out, final)
+  playlist_file.save(@setup.out, final)
   final
 }
 
@@ -372,7 +371,7 @@ fn Worker.report_failure(edit self, renderer: Size, job: Job, reason: LogLine) {
 // Saves the playlist whenever a loop has changed, so that there's one to air even if this program
 // is killed.
 fn Worker.save_progress(edit self) {
-  claim before save_playlist(_, saved) {
+  claim before playlist_file.save(_, saved) {
     saved == Playlist.of(old @schedule.tracks, old @setup.airtime, false)
   }
 
@@ -380,7 +379,10 @@ fn Worker.save_progress(edit self) {
   if current_loops == @saved_loops { return }
 
   draft = Playlist.of(@schedule.tracks, @setup.airtime, is_final: false)
-  save_playlist(@setup.out, draft) catch e { return @warn_once("can't save the playlist yet: {e}") }
+  playlist_file.save(@setup.out, draft) catch e {
+    return @warn_once("can't save the playlist yet: {e}")
+  }
+
   for place, entry in draft.maps {
     if entry.status is :usable and not @is_saved(place) {
       @log.line("{system.unquoted_line(entry.summary(@schedule.tracks[place].map))}")
@@ -388,35 +390,6 @@ fn Worker.save_progress(edit self) {
   }
 
   @saved_loops = current_loops
-}
-
-fn save_playlist(out: Path, contents: Playlist) {
-  claim before io.save(_, text, is_durable) { text == contents.json_text() and is_durable }
-  claim if succeeds { io.save returned _ }
-
-  io.save(playlist_path(out), contents.json_text())
-}
-
-fn playlist_path(out: Path) -> Path { "{out}/playlist.json" }
-
-// Returns the last run's playlist. If that can't be read, it adds a line to `problems`.
-fn recover_playlist(out: Path, edit problems: List<LogLine>) -> Playlist? {
-  // Nothing that's wrong with it stops a run.
-  claim succeeds
-
-  with_second_look(() => read_playlist(out)) catch e {
-    problems.push("can't read the last playlist: {e}")
-    none
-  }
-}
-
-fn read_playlist(out: Path) -> Playlist? {
-  path = playlist_path(out)
-  stat = try io.stat(path)
-
-  // Reading a pipe could wait until after airtime.
-  if stat.kind is not :file { fail io.error(path, :not_file) }
-  json.decode<Playlist>(io.read(path))
 }
 
 fn Worker.warn_once(edit self, warning: LogLine) {
