@@ -21,36 +21,44 @@ spec fn has_passed_check(out: Path, map: WeatherMap, forecast: Forecast, frame: 
   check_picture(frame_path(out, map.name, forecast, map.time_of(frame))) returned _
 }
 
-// What earlier runs stored for one map, and this run hasn't yet had a reason to read. Reading all
-// of it could take until after airtime.
+// What earlier runs left, by map name.
 pub type Archive {
-  unread: Set<Forecast>,
-  previous: Loop?,  // the map's loop in the last playlist
+  // The forecasts whose frames this run hasn't yet had a reason to read. Reading all of them could
+  // take until after airtime.
+  unread: Map<Text, Set<Forecast>> = Map(),
+  previous_loops: Map<Text, Loop?> = Map(),  // from the last playlist
 }
 
-// Returns the map's best loop from earlier runs, and the rest of what they stored. Frames are named
-// for their times, so they still count if the map's span or step has been edited since. What can't
-// be read counts as not drawn, and adds a line to `problems`.
-pub fn recover(
+pub fn Archive.new() -> Archive { Archive {} }
+
+fn Archive.previous_loop(self, map: WeatherMap) -> Loop? { try @previous_loops.get(map.name) }
+
+fn Archive.mark_read(edit self, map: WeatherMap, forecast: Forecast) {
+  if edit @unread.get(map.name) is some(unread) { unread.swap_remove(forecast) }
+}
+
+// Returns a track with the map's best loop from earlier runs, and remembers the rest of what they
+// stored. `previous` is its loop in the last playlist. Frames are named for their times, so they
+// still count if the map's span or step has been edited since. What can't be read counts as not
+// drawn, and adds a line to `problems`.
+pub fn Archive.recover(
+  edit self,
   out: Path,
   map: WeatherMap,
   previous: Loop?,
   edit problems: List<LogLine>,
-) -> (Track, Archive) {
+) -> Track {
   // Nothing that's wrong with the stored frames stops a run.
   claim succeeds
-  claim carries_over(result.0, previous)
+  claim carries_over(result, previous)
 
-  folders =
-    list_stored(() => io.list_names(layout.map_folder(out, map.name)), edit problems) else []
-  var archive = Archive {
-    unread: Set.of(folders.filter_map(name => layout.parse_folder_name(name))),
-    previous,
-  }
+  folders = list_stored(() => io.list_names(layout.map_folder(out, map.name)), edit problems)
+  @unread[map.name] = Set.of((folders else []).filter_map(name => layout.parse_folder_name(name)))
+  @previous_loops[map.name] = previous
 
   var track = Track.new(map)
-  archive.find_best_loop(out, edit track, edit problems)
-  (track, archive)
+  @find_best_loop(out, edit track, edit problems)
+  track
 }
 
 // The last playlist's loop is carried over if all of its frames count, and no other loop is.
@@ -62,14 +70,16 @@ spec fn carries_over(track: Track, previous: Loop?) -> Bool {
 // Reads each forecast, from the newest back, whose pictures would give the map a better loop if
 // they were whole.
 fn Archive.find_best_loop(edit self, out: Path, edit track: Track, edit problems: List<LogLine>) {
-  claim if carries_over(old track, @previous) { carries_over(track, @previous) }
+  spec previous = old @previous_loop(track.map)
+  claim if carries_over(old track, previous) { carries_over(track, previous) }
 
-  for forecast in reverse @unread.keys().sorted() {
-    invariant if carries_over(old track, @previous) { carries_over(track, @previous) }
+  unread = @unread.get(track.map.name)?.keys() else return
+  for forecast in reverse unread.sorted() {
+    invariant if carries_over(old track, previous) { carries_over(track, previous) }
 
     if track.has_newer_loop(forecast) { return }
     frames = @list_frames(out, track, forecast, edit problems)
-    if track.would_gain(forecast, frames, @previous) {
+    if track.would_gain(forecast, frames, @previous_loop(track.map)) {
       @add_frames(out, edit track, forecast, frames, edit problems)
     }
   }
@@ -77,7 +87,9 @@ fn Archive.find_best_loop(edit self, out: Path, edit track: Track, edit problems
 
 // Returns whether the map might be drawn from this forecast, and has frames of it that are unread.
 pub fn Archive.is_wanted(self, track: Track, forecast: Forecast) -> Bool {
-  @unread.has(forecast) and not track.has_newer_loop(forecast)
+  @unread.get(track.map.name) is some(unread)
+    and unread.has(forecast)
+    and not track.has_newer_loop(forecast)
 }
 
 // Reads a forecast's frames, so that they aren't drawn again.
@@ -108,7 +120,7 @@ fn Archive.list_frames(
 
   folder = forecast_folder(out, track.map.name, forecast)
   names = list_stored(() => list_pictures(folder), edit problems) else {
-    @unread.swap_remove(forecast)
+    @mark_read(track.map, forecast)
     return Set()
   }
 
@@ -129,9 +141,10 @@ fn Archive.add_frames(
   }
 
   claim track.map == old track.map and loops.keeps_usable_loop(old track, track)
-  claim if carries_over(old track, @previous) { carries_over(track, @previous) }
+  spec previous = old @previous_loop(track.map)
+  claim if carries_over(old track, previous) { carries_over(track, previous) }
 
-  @unread.swap_remove(forecast)
+  @mark_read(track.map, forecast)
   map = track.map
   for frame in frames {
     invariant loops.keeps_usable_loop(old track, track)
@@ -147,7 +160,7 @@ fn Archive.add_frames(
     }
   }
 
-  if @previous is some(last) and last.forecast == forecast { track.carry_over(last) }
+  if @previous_loop(map) is some(last) and last.forecast == forecast { track.carry_over(last) }
 
   // The last run may have stopped between moving a frame and syncing its folder.
   if track.current?.forecast == forecast {
@@ -172,7 +185,7 @@ fn list_stored(
 
 // Looks again at the pictures of the map's loop, and of each loop that has to take its place. One
 // that isn't whole counts as not drawn, and adds a line to `problems`.
-pub fn recheck(out: Path, edit track: Track, edit archive: Archive, edit problems: List<LogLine>) {
+pub fn Archive.recheck(edit self, out: Path, edit track: Track, edit problems: List<LogLine>) {
   claim was_seen_whole(out, track)
   claim track.map == old track.map and loops.keeps_usable_loop(old track, track)
 
@@ -215,6 +228,6 @@ pub fn recheck(out: Path, edit track: Track, edit archive: Archive, edit problem
       track.lose_frame(forecast, frame)
     }
 
-    if track.current != shown { archive.find_best_loop(out, edit track, edit problems) }
+    if track.current != shown { @find_best_loop(out, edit track, edit problems) }
   }
 }

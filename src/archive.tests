@@ -6,8 +6,8 @@ import ./samples { forecast_at, hourly, loop_of, picture }
 with Fs, Disk, Disks, FileInfo, FileControl = FakeDisk.new(), Random = FakeRandom.new()
 
 fn recovered(map: WeatherMap) -> Track {
-  var problems = List<LogLine>()
-  recover("out", map, none, edit problems).0
+  var archive = Archive.new(), problems = List<LogLine>()
+  archive.recover("out", map, none, edit problems)
 }
 
 test "frames are recovered by their forecast and time, and strays are left out" {
@@ -20,8 +20,8 @@ test "frames are recovered by their forecast and time, and strays are left out" 
   store_bytes(picture("calm"), "wind", forecast_at(6), map.from + 1h)
   for stray in ["notes.txt", "copy/20270106T1900Z.png"] { Fs.files["out/frames/rain/{stray}"] = [] }
 
-  var problems = List<LogLine>()
-  var (track, archive) = recover("out", map, none, edit problems)
+  var archive = Archive.new(), problems = List<LogLine>()
+  var track = archive.recover("out", map, none, edit problems)
   expect track.current == loop_of(6, 2)
   archive.read("out", edit track, forecast_at(12), edit problems)
   expect track.has_frame(forecast_at(12), 1)
@@ -52,10 +52,10 @@ test "a picture that was damaged between runs isn't recovered" {
 test "an error that passes costs no frame when a loop is looked at again" {
   map = hourly("rain", 1, 1)
   store_bytes(picture("wet"), "rain", forecast_at(6), map.from)
-  var problems = List<LogLine>()
-  var (track, archive) = recover("out", map, none, edit problems)
+  var archive = Archive.new(), problems = List<LogLine>()
+  var track = archive.recover("out", map, none, edit problems)
   Disk.read_at.answer_next(:failed(:other))
-  recheck("out", edit track, edit archive, edit problems)
+  archive.recheck("out", edit track, edit problems)
   expect track.usable_loop() is not none and problems.is_empty()
 }
 
@@ -68,8 +68,8 @@ test "an error that passes costs no frame" {
     Fs.list.answer_next(:failed(:other))
   }
 
-  var problems = List<LogLine>()
-  expect recover("out", map, none, edit problems).0.usable_loop() is not none
+  var archive = Archive.new(), problems = List<LogLine>()
+  expect archive.recover("out", map, none, edit problems).usable_loop() is not none
     and problems.is_empty()
 }
 

@@ -25,10 +25,10 @@ claim never uses Schedule.finish except [Worker.collect]
 claim never uses Track.add_frame except [
   Schedule.finish,
   archive.Archive.add_frames,
-  archive.recheck,
+  archive.Archive.recheck,
 ]
 
-claim never uses Track.lose_frame except [archive.recheck]
+claim never uses Track.lose_frame except [archive.Archive.recheck]
 
 const all_usable: u8 = 0
 const some_unusable: u8 = 1

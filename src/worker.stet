@@ -11,7 +11,7 @@ import zone
 import ./archive { Archive }
 import ./forecasts { Forecast, Watch }
 import ./frame_store
-import ./loops { Loop }
+import ./loops { Loop, Track }
 import ./outlet { Outlet }
 import ./playlist { Playlist }
 import ./playlist_file
@@ -41,7 +41,7 @@ pub data Setup {
 pub type Worker {
   setup: Setup,
   schedule: Schedule,
-  archives: List<Archive>,                 // by map
+  archive: Archive,
   processes: children.Children<Size>,      // by renderer
   scratch_files: Map<Size, Path> = Map(),  // by renderer
   watch: Watch = Watch.new(),
@@ -65,16 +65,16 @@ pub fn Worker.new(rundown: Show, setup: Setup) -> Worker {
   clear_scratch(setup.out, edit log)
 
   // After a signal the frames would otherwise seem unreadable, and the playlist would lose them.
-  var problems = List<LogLine>()
-  recovered = tasks.uncanceled(forever, () => {
+  var stored = Archive.new(), problems = List<LogLine>()
+  tracks = tasks.uncanceled(forever, () => {
     last = playlist_file.recover(setup.out, edit problems)
-    rundown.maps.map(map => archive.recover(setup.out, map, last?.loop_for(map), edit problems))
+    rundown.maps.map(map => stored.recover(setup.out, map, last?.loop_for(map), edit problems))
   })
 
   for problem in problems { log.line(problem) }
   Worker {
-    schedule: Schedule.new(recovered.map(((track, _)) => track), setup.renderer_count),
-    archives: recovered.map(((_, unread)) => unread),
+    schedule: Schedule.new(tracks, setup.renderer_count),
+    archive: stored,
     processes: children.Children<Size>.new(max_queued_bytes: 0),
     log,
     setup,
@@ -206,32 +206,33 @@ fn Worker.is_saved(self, place: Size) -> Bool {
 }
 
 fn Worker.recheck(edit self, place: Size, edit problems: List<LogLine>) {
-  var track = @schedule.tracks[place]
-
-  // After a signal the pictures would otherwise seem unreadable.
-  tasks.uncanceled(
-    forever,
-    () => archive.recheck(@setup.out, edit track, edit @archives[place], edit problems),
-  )
-  @schedule.revise(place, track)
+  @revise(place, (edit stored, out, edit track) => stored.recheck(out, edit track, edit problems))
 }
 
 // Finds what earlier runs drew from the forecasts that a map may now be drawn from.
 fn Worker.look_for_stored_frames(edit self) {
   for forecast in copy schedule.recent(@forecasts) {
-    for place in 0..@archives.size { @read_stored_frames(place, forecast) }
+    for place in 0..@schedule.tracks.size { @read_stored_frames(place, forecast) }
   }
 }
 
 fn Worker.read_stored_frames(edit self, place: Size, forecast: Forecast) {
-  if not (@archives[place].is_wanted(@schedule.tracks[place], forecast) and @has_time()) { return }
-  var track = @schedule.tracks[place], problems = List<LogLine>()
-  tasks.uncanceled(
-    forever,
-    () => @archives[place].read(@setup.out, edit track, forecast, edit problems),
+  if not (@archive.is_wanted(@schedule.tracks[place], forecast) and @has_time()) { return }
+  var problems = List<LogLine>()
+  @revise(
+    place,
+    (edit stored, out, edit track) => stored.read(out, edit track, forecast, edit problems),
   )
-  @schedule.revise(place, track)
   for problem in problems { @log.line(problem) }
+}
+
+// Has `look` bring a map's track into line with the disk, and gives the schedule the result.
+inline fn Worker.revise(edit self, place: Size, look: fn(edit Archive, Path, edit Track)) {
+  var track = @schedule.tracks[place]
+
+  // After a signal the pictures would otherwise seem unreadable.
+  tasks.uncanceled(forever, () => look(edit @archive, @setup.out, edit track))
+  @schedule.revise(place, track)
 }
 
 fn Worker.start_renderers(edit self) {
