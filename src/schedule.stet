@@ -155,7 +155,8 @@ pub fn Schedule.time_limit_of(self, renderer: Size) -> Duration? {
 
 // Chooses a frame, and records that the renderer is drawing it.
 pub fn Schedule.assign(edit self, request: Request) -> Job? {
-  require not @running.has(request.renderer), request.forecasts.is_sorted()
+  require not @running.has(request.renderer)
+  proved require request.forecasts.is_sorted()
   claim identical(@tracks, old @tracks)
   claim changes_job(old self, self, request.renderer, result)
   claim identical(@failures, old @failures)

@@ -51,6 +51,8 @@ pub type Worker {
   pub log: Outlet,
   warnings: Set<Text> = Set(),
 }
+  // The schedule needs the forecasts oldest first.
+  claim @forecasts.is_sorted()
   // Nothing that happens in a run loses a usable loop, but the loss of one of its pictures.
   claim every method {
     schedule.keeps_usable_loops(old @schedule.tracks, @schedule.tracks)
