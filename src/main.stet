@@ -1,18 +1,15 @@
 // weather-loops SHOW --forecasts FOLDER --out FOLDER --renderer PROGRAM --airtime TIME
 import cli
-import cores
-import exec
 import io
 import sockets
 import tasks
-import unix { Process }
 import ./archive
 import ./clearing
-import ./forecasts
 import ./frame_store
 import ./loops { Track }
 import ./outlet { Outlet }
 import ./playlist { Playlist }
+import ./refusals
 import ./schedule { Schedule }
 import ./show { Show }
 import ./worker { Setup, Worker }
@@ -82,38 +79,6 @@ fn Options.setup(self, now: Moment) -> Setup {
   }
 }
 
-// Running out of descriptors would leave none for saving the playlist.
-fn has_room_for(renderer_count: Size) -> Bool {
-  :ok(limit, _) = Process.resource_limit(:files) else return true  // This system has no such limit.
-  open_files_for(renderer_count) <= limit
-}
-
-// Each renderer takes four: its pipe, and those for watching it and what it starts.
-fn open_files_for(renderer_count: Size) -> Int { 64 + 4 * renderer_count }
-
-// Returns none if the renderer can be run, or if there's no telling just now.
-fn why_cannot_run(renderer: cli.Setting, out: Path) -> LogLine? {
-  exec.check_exists("{renderer.setting()}") catch e {
-    return match e {
-      :missing | :not_folder | :invalid => "{e}"
-      :denied => why_denied(renderer, out)
-      else => none
-    }
-  }
-
-  none
-}
-
-// The limits deny a program that this one could write to, in the same way as the system denies a
-// file that isn't executable.
-fn why_denied(renderer: cli.Setting, out: Path) -> LogLine {
-  // The limits don't let it look along PATH, or follow a link out of the output folder.
-  either: LogLine = "it isn't executable, or it's inside --out"
-  if not renderer.text().has('/') { return either }
-  is_inside = io.is_within("{renderer.setting()}", out) catch _ { return either }
-  if is_inside { "it's inside --out" } else { "it isn't executable" }
-}
-
 // Fails only before the work has begun.
 fn run(options: Options) -> u8 {
   // Once the work has stopped, the playlist comes before any wait for a renderer or a reader.
@@ -126,39 +91,20 @@ fn run(options: Options) -> u8 {
     out == options.out.path() and options.keep == keep and Worker.deliver returned final
   }
 
-  if not has_room_for(options.renderers) {
-    needed = open_files_for(options.renderers)
-    return io.report(
-      cannot_start,
-      "weather-loops: use fewer renderers, or raise the limit on open files to {needed}",
-    )
-  }
-
+  refusals.check_open_files(options.renderers)
   setup = options.setup(Clock.now())
-  rundown = show.parse(io.read(options.show.path())) catch e {
-    return io.report(cannot_start, "weather-loops: can't read the show: {e}")
-  }
-
-  // A mistyped folder should be reported now, and not by an empty playlist at airtime. One that
-  // doesn't answer may yet come back.
-  _ = forecasts.list(setup.forecast_folder, Clock.now(), patience: 1s) catch cores.Interrupted(_) {}
-
-  // So should a renderer that can't be run, unless there's no time to draw anyway.
-  if Clock.now() < setup.deadline and why_cannot_run(options.renderer, setup.out) is some(reason) {
-    return io.report(
-      cannot_start,
-      "weather-loops: can't run --renderer {options.renderer.text()}: {reason}",
-    )
-  }
-
-  io.make_folders(setup.out)
-  _lock = io.lock("{setup.out}/", 0s) catch io.Error { reason: :busy, .. } {
-    return io.report(cannot_start, "weather-loops: another run is using {options.out}")
-  }
+  rundown = refusals.read_show(options.show.path())
+  refusals.check_forecast_folder(setup.forecast_folder)
+  refusals.check_renderer(setup)
+  _lock = refusals.lock_output_folder(options.out)
 
   var studio = Worker.new(rundown, setup)
   studio.work_until_deadline()
+  wrap_up(options, rundown, edit studio)
+}
 
+// Delivers the playlist, clears out old frames and returns the exit code.
+fn wrap_up(options: Options, rundown: Show, edit studio: Worker) -> u8 {
   // This runs after a signal too. The playlist comes first, since a renderer may be slow to stop.
   var summary = Outlet.open(:output)
   delivered = as_cleanup(() => {
@@ -168,7 +114,8 @@ fn run(options: Options) -> u8 {
   })
 
   if options.keep is some(keep) and delivered is some(final) and not tasks.is_canceled() {
-    cleared = clearing.clear_old_frames(setup.out, final, keep, line => studio.log.line(line))
+    cleared =
+      clearing.clear_old_frames(options.out.path(), final, keep, line => studio.log.line(line))
     summary.write("cleared {cleared.with_noun("old frame", "old frames")}\n")
   }
 
