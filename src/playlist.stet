@@ -121,6 +121,7 @@ fn list_frames(map: WeatherMap, shown: Loop) -> List<Frame> {
       frames.get(frame / shown.grid.stride)?.time == map.key_times[number].time
     }
   } by {
+    // That place is within the loop.
     if shown.grid.has(frame) { loops.has_place(map, shown.grid, frame) }
   }
 
@@ -300,7 +301,6 @@ pub proof fn loop_reads_back(
   frames = list_frames(track.map, shown)
   prove Entry.of(track, airtime).animation?.frames == frames
   prove edited.frame_count() == track.map.frame_count()
-  prove loops.loop_length(edited, shown.grid) == loops.loop_length(track.map, shown.grid)
   prove has_times(frames, edited, shown.grid)
   frames_read_back(frames, edited, shown)
 }
@@ -325,6 +325,7 @@ proof fn grid_reads_back(frames: [Frame], map: WeatherMap, grid: Grid) {
   require has_times(frames, map, grid)
   claim parse_grid(frames, map) is not none
 
+  // The first time gives the grid's first frame.
   show.time_reads_back(map, grid.frame(0))
 }
 

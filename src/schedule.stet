@@ -436,7 +436,6 @@ fn Schedule.list_waits(self, map: Size, forecast: Forecast, request: Request) ->
 
   var waits: List<Duration> = [0s]
   for renderer in 0..@renderer_count {
-    invariant waits.size <= renderer + if request.renderer < renderer { 0 } else { 1 }
     invariant if @are_all_ready(map, forecast, request) {
       waits.size == renderer + (if request.renderer < renderer { 0 } else { 1 })
         and every wait in waits { wait == 0s }

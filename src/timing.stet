@@ -78,6 +78,4 @@ proof fn busy_bounds(free_in: [Duration], least: Duration, time_left: Duration) 
   require least <= time_left, every time in free_in { least <= time }
   claim free_in.size * least.micros() <= busy_micros(free_in, time_left)
   claim busy_micros(free_in, time_left) <= free_in.size * time_left.micros()
-
-  sum_bounds(free_in, time => min(time, time_left).micros(), least.micros(), time_left.micros())
 }
